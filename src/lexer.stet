@@ -1,0 +1,61 @@
+// Splits a draft's text into tokens.
+import scan
+import ./draft { Mistake }
+
+const max_name_size = 100
+
+const letters = ascii_set_where(c => c is 'a'..='z' | 'A'..='Z')
+const digits = ascii_set("0123456789")
+const word_bytes = ascii_set_where(c => c is 'a'..='z' | 'A'..='Z' | '0'..='9' | '_')
+const number_bytes = ascii_set("0123456789._%")
+
+// A sign comes before any that it starts with.
+const signs: List<Text> = [
+  "<=", ">=", "==", "!=", "<", ">", "=", "+", "-", "*", "/", "(", ")", ",", ":",
+]
+
+pub type TokenKind = word | number | sign | end
+
+pub data Token { kind: TokenKind, text: Str, offset: Size, line: Int }
+
+// The last token is always an `:end`, which has no text.
+pub fn tokenize(text: Str) -> List<Token> fails Mistake {
+  lines = scan.LineIndex.new(text)
+  var input = scan.new(text, scan.Comments { line: "#" }), tokens = List<Token>()
+  while input.skip_to_token() is some(first) {
+    offset = input.offset()
+    line = lines.line_at(offset)
+    kind = eat_token(edit input, first) else {
+      character = input.peek() else panic("a byte was left")
+      fail Mistake { line, message: "unexpected character `{character}`" }
+    }
+
+    token = Token { kind, text: text[offset..input.offset()], offset, line }
+    if kind is :word and token.text.size > max_name_size {
+      fail Mistake { line, message: "a name may have {max_name_size} characters" }
+    }
+
+    tokens.push(token)
+  }
+
+  tokens.push(Token { kind: :end, text: "", offset: text.size, line: tokens.last()?.line else 1 })
+  tokens
+}
+
+fn eat_token(edit input: scan.Scanner, first: u8) -> TokenKind? {
+  if letters.has(first) {
+    input.skip_while(word_bytes)
+    return :word
+  }
+
+  if digits.has(first) {
+    input.skip_while(number_bytes)
+    return :number
+  }
+
+  for sign in signs {
+    if input.eat(sign) { return :sign }
+  }
+
+  none
+}

@@ -1,0 +1,43 @@
+// Handles one connection. Each line is a request and gets one reply, in order.
+import net
+import tasks
+import server/listener
+import ./protocol { Refusal, Reply }
+import ./session { Session }
+
+const max_line_size = 1 << 20
+
+// A tool may send this much before it reads any reply.
+const max_unread_size = 16 << 20
+
+pub const options: listener.Options = listener.Options {
+  idle_timeout: 1h,  // A person may be typing the answers.
+  request_read_timeout: 60s,
+  shutdown_timeout: 4s,
+  files_per_connection: 0,
+  memory_per_connection: 16 << 20,
+  limits: tasks.Limits { cpu: :per_slice(10s), memory: 1 << 30 },
+}
+
+pub fn handle_connection(edit connection: listener.Connection) {
+  var session = Session()
+  loop {
+    connection.mark_idle()  // A shutdown doesn't wait for a connection that is between requests.
+    line = connection.read_line(max_line_size)
+    reply = session.respond(line)
+    connection.send_while_reading(protocol.line_of(reply), max_unread_size)
+
+    // The client may be speaking some other protocol, so its later lines mustn't run as requests.
+    if reply is :error(refusal) and refusal.code is :not_json { return }
+  }
+}
+
+pub fn send_goodbye(socket: net.Conn, reason: listener.EndReason) {
+  refusal = match reason {
+    :full => Refusal { code: :full, message: "the server has no room for this connection" }
+    :too_long => Refusal { code: :too_long, message: "a line may have {max_line_size} bytes" }
+    :draining | :idle | :stopped(_) | :closed | :aborted => return
+  }
+
+  _ = Net.write(socket, protocol.line_of(:error(refusal)))
+}
