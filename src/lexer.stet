@@ -16,7 +16,7 @@ const signs: List<Text> = [
 
 pub type TokenKind = word | number | sign | end
 
-pub data Token { kind: TokenKind, text: Str, offset: Size, line: Int }
+pub data Token { kind: TokenKind, text: Text, offset: Size, line: Int }
 
 // The last token is always an `:end`, which has no text.
 pub fn tokenize(text: Str) -> List<Token> fails Mistake {

@@ -1,19 +1,35 @@
 // Reads a draft's text. README.md describes the language.
-import ./draft { Draft, Kind, Mistake }
+import ./draft {
+  Amount, Arithmetic, Comparison, Draft, Form, Formula, Kind, Logic, Mistake, Rule, Term, TermId,
+}
 import ./lexer { Token }
+import ./number { Number }
+
+const max_nesting = 200
 
 const keywords: List<Text> = [
   "fact", "rule", "when", "overrides", "if", "then", "else", "and", "or", "not", "true", "false",
   "min", "max", "round", "brackets", "above",
 ]
 
-type Parser { tokens: List<Token>, at: Size = 0, draft: Draft = Draft {} }
+type Parser {
+  text: Str,
+  tokens: List<Token>,
+  at: Size = 0,
+  draft: Draft = Draft {},
+  rule_names: Set<Text> = Set(),
+}
 
 pub fn parse(text: Str) -> Draft fails Mistake {
-  var parser = Parser { tokens: lexer.tokenize(text) }
+  var parser = Parser { text, tokens: lexer.tokenize(text) }
   while parser.peek().kind is not :end {
-    parser.expect_token("fact")
-    parser.fact()
+    if parser.eat("fact") {
+      parser.fact()
+    } else if parser.eat("rule") {
+      parser.rule()
+    } else {
+      fail parser.expected("`fact` or `rule`")
+    }
   }
 
   take parser.draft
@@ -32,12 +48,142 @@ fn Parser.fact(edit self) {
     fail Mistake { line, message: "there are two facts named {name}" }
   }
 
+  if @draft.amounts.has(name) { fail fact_and_amount(name, line) }
   @draft.facts[name] = kind
+}
+
+// rule NAME: AMOUNT = FORMULA
+fn Parser.rule(edit self) {
+  line = @peek().line
+  name = @name()
+  if not @rule_names.add(name) {
+    fail Mistake { line, message: "there are two rules named {name}" }
+  }
+
+  @expect_token(":")
+  amount = @name()
+  if @draft.facts.has(amount) { fail fact_and_amount(amount, line) }
+  @expect_token("=")
+  formula = @formula()
+  @draft.amounts.get_or_insert(amount, Amount {}).rules.push(Rule { name, line, formula })
+}
+
+fn fact_and_amount(name: Str, line: Int) -> Mistake {
+  Mistake { line, message: "{name} is a fact, so no rule can define it" }
+}
+
+// ## Formulas
+
+// How tightly an operator binds, from the loosest up.
+type Level = either | both | negation | comparison | sum | product | negative
+
+table binary_level(sign: Str) -> Level? {
+  "or"                                       => :either
+  "and"                                      => :both
+  "<" or "<=" or ">" or ">=" or "==" or "!=" => :comparison
+  "+" or "-"                                 => :sum
+  "*" or "/"                                 => :product
+  else                                       => none
+}
+
+fn binary_form(sign: Str, left: TermId, right: TermId) -> Form {
+  if Logic.all.first_where(each => each.sign == sign) is some(logic) {
+    return :logic(logic, left, right)
+  }
+
+  if Comparison.all.first_where(each => each.sign == sign) is some(comparison) {
+    return :comparison(comparison, left, right)
+  }
+
+  arithmetic = Arithmetic.all.first_where(each => each.sign == sign) else panic("it's an operator")
+  :arithmetic(arithmetic, left, right)
+}
+
+fn Parser.formula(edit self) -> Formula fails Mistake {
+  first = @draft.terms.size
+  start = @peek().offset
+  root = @expression() catch TooDeep(_) {
+    fail Mistake { line: @peek().line, message: "a formula may nest {max_nesting} levels deep" }
+  }
+
+  last = @tokens[@at - 1]
+  Formula { text: @text[start..last.offset + last.text.size], first, root }
+}
+
+// Reads up to the first operator that doesn't bind more tightly than `outer`.
+fn Parser.expression(edit self, outer: Level? = none) -> TermId {
+  max_depth max_nesting
+
+  var left = @operand()
+  while binary_level(@peek().text) is some(level) {
+    if outer is some(limit) and Int(level) <= Int(limit) { break }
+    sign = copy @peek()
+    @at += 1
+    right = @expression(level)
+    left = @add_term(binary_form(sign.text, left, right), sign.line)
+  }
+
+  left
+}
+
+fn Parser.operand(edit self) -> TermId {
+  line = @peek().line
+  if @eat("(") {
+    inner = @expression()
+    @expect_token(")")
+    return inner
+  }
+
+  form: Form = if @peek().kind is :number {
+    :literal(:number(@number()))
+  } else if @eat("true") {
+    :literal(:boolean(true))
+  } else if @eat("false") {
+    :literal(:boolean(false))
+  } else if @eat("-") {
+    :negative(@expression(:negative))
+  } else if @eat("not") {
+    :negation(@expression(:negation))
+  } else if @eat("if") {
+    @choice()
+  } else if @eat("min") {
+    @extreme(:min)
+  } else if @eat("max") {
+    @extreme(:max)
+  } else {
+    :name(@name("a formula"))
+  }
+
+  @add_term(form, line)
+}
+
+// if CONDITION then FORMULA else FORMULA
+fn Parser.choice(edit self) -> Form {
+  condition = @expression()
+  @expect_token("then")
+  if_true = @expression()
+  @expect_token("else")
+  :choice(condition, if_true, @expression())
+}
+
+// min(FORMULA, FORMULA), or the same with max.
+fn Parser.extreme(edit self, operator: Arithmetic) -> Form {
+  @expect_token("(")
+  left = @expression()
+  @expect_token(",")
+  right = @expression()
+  @expect_token(")")
+  :arithmetic(operator, left, right)
+}
+
+fn Parser.add_term(edit self, take form: Form, line: Int) -> TermId {
+  @draft.terms.push(Term { form, line })
+  @draft.terms.size - 1
 }
 
 // ## Tokens
 
-fn Parser.peek(self) -> Token { @tokens[@at] }
+fn Parser.peek(self) -> read Token { @tokens[@at] }
 
 fn Parser.eat(edit self, text: Str) -> Bool {
   if @peek().text != text { return false }
@@ -49,9 +195,26 @@ fn Parser.expect_token(edit self, text: Str) {
   if not @eat(text) { fail @expected("`{text}`") }
 }
 
-fn Parser.name(edit self) -> Text {
+// A number such as 12_500, 0.35 or 7.5%.
+fn Parser.number(edit self) -> Number {
+  written = @peek().text.replace("_", "")
+  value = if written.strip_suffix("%") is some(percent) {
+    number.parse(percent)?.divided_by(number.whole(100))
+  } else {
+    number.parse(written)
+  }
+
+  if value is not some(found) or found.is_too_large() {
+    fail @expected("a number of up to {number.max_digits} digits")
+  }
+
+  @at += 1
+  found
+}
+
+fn Parser.name(edit self, wanted: Str = "a name") -> Text {
   token = @peek()
-  if token.kind is not :word or keywords.has(token.text) { fail @expected("a name") }
+  if token.kind is not :word or keywords.has(token.text) { fail @expected(wanted) }
   name: Text = token.text
   @at += 1
   name

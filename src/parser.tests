@@ -17,3 +17,53 @@ test "a mistake in a fact is reported with its line" {
   expect mistake_in("fact {"a".repeat(100)}: number") == "none"
   expect mistake_in("fact {"a".repeat(101)}: number") == "1: a name may have 100 characters"
 }
+
+// Writes a formula again, with parentheses around each operation.
+fn grouped(formula: Str) -> Text {
+  parsed = parse("rule r: x = {formula}")
+  show(parsed.terms, parsed.amounts["x"].rules[0].formula.root)
+}
+
+fn show(terms: [Term], id: TermId) -> Text {
+  match terms[id].form {
+    :literal(:number(value)) => "{value}"
+    :literal(:boolean(value)) => "{value}"
+    :name(name) => name
+    :negative(a) => "(-{show(terms, a)})"
+    :negation(a) => "(not {show(terms, a)})"
+    :arithmetic(operator, a, b) => "({show(terms, a)} {operator.sign} {show(terms, b)})"
+    :comparison(operator, a, b) => "({show(terms, a)} {operator.sign} {show(terms, b)})"
+    :logic(operator, a, b) => "({show(terms, a)} {operator.sign} {show(terms, b)})"
+    :choice(a, b, c) => "({show(terms, a)} ? {show(terms, b)} : {show(terms, c)})"
+  }
+}
+
+test "operators bind as they do in arithmetic and logic" {
+  expect grouped("a - b - c * d / e") == "((a - b) - ((c * d) / e))"
+  expect grouped("-a * (b + 12_500) + 7.5%") == "(((-a) * (b + 12500)) + 0.075)"
+  expect grouped("a or not b <= c + 1 and true") == "(a or ((not (b <= (c + 1))) and true))"
+  expect grouped("if a then 1 else if b then 2 else 3 + 4") == "(a ? 1 : (b ? 2 : (3 + 4)))"
+  expect grouped("max(0, min(a, b))") == "(0 max (a min b))"
+}
+
+test "a rule keeps its line and its formula's text" {
+  rule = parse("\nrule r: x = (a +\n b) # why\nfact a: number").amounts["x"].rules[0]
+  expect rule.line == 2 and rule.formula.text == "(a +\n b)"
+}
+
+test "a mistake in a rule is reported with its line" {
+  expect mistake_in("rule r: x = 1\nrule r: y = 1") == "2: there are two rules named r"
+  expect mistake_in("rule r: x = 1\nfact x: number") == "2: x is a fact, so no rule can define it"
+  expect mistake_in("fact x: number\nrule r: x = 1") == "2: x is a fact, so no rule can define it"
+  expect mistake_in("rule r: x = 1 +\nrule s: y = 1") == "2: expected a formula, but found `rule`"
+  expect mistake_in("rule r: x = 1,000") == "1: expected `fact` or `rule`, but found `,`"
+  expect mistake_in("rule r: x = 1.2.3")
+    == "1: expected a number of up to 200 digits, but found `1.2.3`"
+}
+
+test "a formula may be long, but not endlessly deep" {
+  expect mistake_in("rule r: x = {"1 + ".repeat(5000)}1") == "none"
+  expect mistake_in("rule r: x = {"(".repeat(199)}1{")".repeat(199)}") == "none"
+  opener = each("(", "-", "not ", "if a then b else ", "min(")
+  expect mistake_in("rule r: x = {opener.repeat(200)}1") == "1: a formula may nest 200 levels deep"
+}
