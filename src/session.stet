@@ -1,7 +1,7 @@
 // What one connection has loaded, and the requests that use it. Nothing here waits, and
 // connections share nothing.
 import ./draft { Draft }
-import ./parser
+import ./checker
 import ./protocol { Load, Loaded, Refusal, Reply }
 
 pub type Session { drafts: Map<Text, Frozen<Draft>> = Map() }
@@ -19,7 +19,7 @@ fn Session.carry_out(edit self, line: [u8]) -> Reply fails Refusal {
 }
 
 fn Session.load(edit self, request: Load) -> Reply {
-  draft = parser.parse(request.text) catch mistake {
+  draft = checker.read_draft(request.text) catch mistake {
     fail Refusal { code: :bad_draft, message: mistake.message, line: mistake.line }
   }
 

@@ -1,0 +1,37 @@
+fn mistake_in(rules: Str) -> Text {
+  _ = read_draft("fact n: number fact b: boolean {rules}") catch mistake {
+    return "{mistake.line}: {mistake.message}"
+  }
+
+  "none"
+}
+
+test "a name may be used before it's defined, but has to be defined" {
+  expect mistake_in("rule r: x = if y then late else 0 rule s: y = n > 1 fact late: number")
+    == "none"
+  expect mistake_in("rule r: x = n +\n m") == "2: no fact or amount is named m"
+}
+
+test "an amount can't depend on itself" {
+  expect mistake_in("rule r: x = x + 1") == "1: an amount depends on itself: x uses x"
+  expect mistake_in("rule q: w = x\nrule r: x = y\nrule s: y = if b then 0 else x")
+    == "2: an amount depends on itself: x uses y uses x"
+}
+
+test "numbers and booleans don't mix" {
+  for (formula, message) in [
+    ("n + b", "`+` needs a number, but has a boolean"),
+    ("-b", "`-` needs a number, but has a boolean"),
+    ("max(b, 0)", "`max` needs a number, but has a boolean"),
+    ("0 < n < 9", "`<` needs a number, but has a boolean"),
+    ("not n", "`not` needs a boolean, but has a number"),
+    ("b or n", "`or` needs a boolean, but has a number"),
+    ("if n then 1 else 2", "`if` needs a boolean, but has a number"),
+    ("if b then 1 else b", "`else` needs a number, but has a boolean"),
+  ] {
+    expect mistake_in("rule r: x = {formula}") == "1: {message}"
+  }
+
+  expect mistake_in("rule r: x = n\nrule s: x = b")
+    == "2: s makes x a boolean, but another rule makes it a number"
+}
