@@ -1,0 +1,25 @@
+// What a calculation has found out so far.
+import ./draft { Draft, TermId, Value }
+
+pub type Outcome = value(Value) | problem(Problem)
+
+// Why something has no value. A problem passes unchanged to whatever needs that value.
+pub type Problem = unknown(fact: Text) | division_by_zero(line: Int) | too_large(line: Int)
+
+// Something to find out: a term of a formula, or a fact or an amount. Code that needs one that
+// hasn't been found yet fails with it, and is run again once it has.
+pub type Goal = term(TermId) | name(Text)
+
+pub data Findings { terms: List<Outcome?>, names: Map<Text, Outcome> = Map() }
+
+pub fn Findings.new(draft: Draft) -> Findings {
+  Findings { terms: List.filled_by(draft.terms.size, _ => none) }
+}
+
+pub fn Findings.of_term(self, id: TermId) -> read Outcome fails Goal {
+  @terms[id] else fail Goal.term(id)
+}
+
+pub fn Findings.of_name(self, name: Str) -> read Outcome fails Goal {
+  @names.get(name) else fail Goal.name(name)
+}

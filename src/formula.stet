@@ -1,0 +1,120 @@
+// Works out one term of a formula from its operands. They're needed from left to right, and only
+// while they can still make a difference.
+import ./draft { Arithmetic, Comparison, Logic, Term, TermId, Value }
+import ./findings { Findings, Goal, Outcome, Problem }
+import ./number { Number }
+
+// Fails with the next thing that it needs, if that hasn't been found yet.
+pub fn evaluate(term: Term, found: Findings) -> Outcome fails Goal {
+  // **Nothing stands in for an unknown.** A term has a value only if what it rests on has one.
+  claim if succeeds and result is :value(value) { is_supported(term, value, found) }
+
+  value = value_of_term(term, found) catch Problem(problem) { return :problem(problem) }
+  if value is :number(n) and n.is_too_large() { return :problem(:too_large(term.line)) }
+  :value(value)
+}
+
+spec fn is_found(found: Findings, id: TermId, value: Value) -> Bool {
+  found.terms.get(id) is some(some(:value(each))) and each == value
+}
+
+spec fn has_value(found: Findings, id: TermId) -> Bool {
+  found.terms.get(id) is some(some(:value(_)))
+}
+
+// Whether the operands that have values are enough to settle the term, whatever the others are.
+spec fn is_supported(term: Term, value: Value, found: Findings) -> Bool {
+  match term.form {
+    :literal(written) => value == written
+    :name(name) => found.names.get(name) is some(:value(each)) and each == value
+    :negative(operand) | :negation(operand) => has_value(found, operand)
+    :arithmetic(operator, left, right) => (has_value(found, left) and has_value(found, right))
+      or (operator is :times
+        and value is :number(n)
+        and n.top() == 0
+        and is_found(found, left, value))
+    :comparison(_, left, right) => has_value(found, left) and has_value(found, right)
+    :logic(operator, left, right) => if value == :boolean(operator is :either) {
+      is_found(found, left, value) or is_found(found, right, value)
+    } else {
+      is_found(found, left, value) and is_found(found, right, value)
+    }
+    :choice(condition, if_true, if_false) => (is_found(found, condition, :boolean(true))
+        and is_found(found, if_true, value))
+      or (is_found(found, condition, :boolean(false)) and is_found(found, if_false, value))
+  }
+}
+
+fn value_of_term(term: Term, found: Findings) -> Value fails Goal | Problem {
+  match term.form {
+    :literal(value) => value
+    :name(name) => value_in(found.of_name(name))
+    :negative(operand) => :number(number_in(found.of_term(operand)).negated())
+    :negation(operand) => :boolean(not boolean_in(found.of_term(operand)))
+    :arithmetic(operator, left, right) => {
+      a = number_in(found.of_term(left))
+      if operator is :times and a.is_zero() { return :number(a) }
+      b = number_in(found.of_term(right))
+      :number(calculate(operator, a, b) else fail Problem.division_by_zero(term.line))
+    }
+    :comparison(operator, left, right) => {
+      a = number_in(found.of_term(left))
+      :boolean(compare(operator, a, number_in(found.of_term(right))))
+    }
+    :logic(operator, left, right) => :boolean(combine(operator, left, right, found))
+    :choice(condition, if_true, if_false) =>
+      value_in(found.of_term(if boolean_in(found.of_term(condition)) { if_true } else { if_false }))
+  }
+}
+
+// Returns none for a division by zero.
+fn calculate(operator: Arithmetic, a: Number, b: Number) -> Number? {
+  match operator {
+    :plus => a.plus(b)
+    :minus => a.minus(b)
+    :times => a.times(b)
+    :divided_by => a.divided_by(b)
+    :min => if b.is_below(a) { b } else { a }
+    :max => if a.is_below(b) { b } else { a }
+  }
+}
+
+fn compare(operator: Comparison, a: Number, b: Number) -> Bool {
+  match operator {
+    :below => a.is_below(b)
+    :at_most => not b.is_below(a)
+    :above => b.is_below(a)
+    :at_least => not a.is_below(b)
+    :equal => a == b
+    :unequal => a != b
+  }
+}
+
+// The right side can make up for an unknown on the left, as in `unknown and false`. It can't make
+// up for a fault in the draft, which the rule writer has to hear about.
+fn combine(operator: Logic, left: TermId, right: TermId, found: Findings) -> Bool {
+  first = found.of_term(left)
+  deciding = operator.deciding_value
+  if first is :problem(:unknown(_)) and found.of_term(right) == :value(:boolean(deciding)) {
+    return deciding
+  }
+
+  if boolean_in(first) == deciding { deciding } else { boolean_in(found.of_term(right)) }
+}
+
+fn value_in(outcome: Outcome) -> Value fails Problem {
+  match outcome {
+    :value(value) => value
+    :problem(problem) => fail problem
+  }
+}
+
+fn number_in(outcome: Outcome) -> Number fails Problem {
+  :number(n) = value_in(outcome) else panic("the checker found a number here")
+  n
+}
+
+fn boolean_in(outcome: Outcome) -> Bool fails Problem {
+  :boolean(truth) = value_in(outcome) else panic("the checker found a boolean here")
+  truth
+}

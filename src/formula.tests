@@ -1,0 +1,78 @@
+import ./checker
+
+// Works out a formula in which every fact is unknown. Returns the outcome, and the facts it needed.
+fn worked(formula: Str) -> Text {
+  checked =
+    checker.read_draft("fact n: number fact m: number fact b: boolean rule r: x = {formula}")
+  root = checked.amounts["x"].rules[0].formula.root
+  var found = Findings(checked)
+  while found.terms[root] is none { find(checked.terms, root, edit found) }
+
+  outcome: Text = match found.of_term(root) {
+    :value(:number(n)) => "{n}"
+    :value(:boolean(truth)) => "{truth}"
+    :problem(:unknown(fact)) => "unknown {fact}"
+    :problem(:division_by_zero(line)) => "division by zero on line {line}"
+    :problem(:too_large(line)) => "too large on line {line}"
+  }
+
+  "{outcome} [{found.names.keys().join(" ")}]"
+}
+
+fn find(terms: [Term], id: TermId, edit found: Findings) {
+  outcome = evaluate(terms[id], found) catch goal {
+    match goal {
+      :term(operand) => find(terms, operand, edit found)
+      :name(fact) => found.names[fact] = :problem(:unknown(fact))
+    }
+
+    return
+  }
+
+  found.terms[id] = outcome
+}
+
+test "each operator gives its exact value" {
+  expect worked("100 / 3 * 3 - -0.5 + 10%") == "100.6 []"
+  expect worked("min(2, 3) * max(-1, 1 / 7)") == "2/7 []"
+  for (sign, wanted) in [
+    ("<", "100"),
+    ("<=", "110"),
+    (">", "001"),
+    (">=", "011"),
+    ("==", "010"),
+    ("!=", "101"),
+  ] {
+    outcomes = [1, 2, 3].map(n => worked("if {n} {sign} 4 / 2 then 1 else 0"))
+    expect outcomes.join("").replace(" []", "") == wanted
+  }
+}
+
+test "an unknown is neither zero nor false" {
+  formula =
+    each("n + 1", "1 - n", "2 * n", "n * 0", "0 / n", "-n", "max(n, 0)", "n == 0", "not n > 0")
+  expect worked(formula) == "unknown n [n]"
+  expect worked("if b then 1 else 2") == "unknown b [b]"
+  expect worked("b and true") == "unknown b [b]"
+  expect worked("false or b") == "unknown b [b]"
+}
+
+test "an operand that can't make a difference isn't needed" {
+  expect worked("n + m") == "unknown n [n]"
+  expect worked("(2 - 2) * n") == "0 []"
+  expect worked("if true then 1 else n") == "1 []"
+  expect worked("false and b") == "false []"
+  expect worked("true or b") == "true []"
+}
+
+test "the right side of `and` or `or` can make up for an unknown, but not for a fault" {
+  expect worked("b and false") == "false [b]"
+  expect worked("b or true") == "true [b]"
+  expect worked("b or n > 0") == "unknown b [b n]"
+  expect worked("1\n / 0 > 0 or true") == "division by zero on line 2 []"
+}
+
+test "a number that outgrows the limit is a problem, and isn't rounded" {
+  expect worked("{"9".repeat(200)} + 1") == "too large on line 1 []"
+  expect worked("1 / {"9".repeat(200)} / 2") == "too large on line 1 []"
+}
