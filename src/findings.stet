@@ -4,7 +4,12 @@ import ./draft { Draft, TermId, Value }
 pub type Outcome = value(Value) | problem(Problem)
 
 // Why something has no value. A problem passes unchanged to whatever needs that value.
-pub type Problem = unknown(fact: Text) | division_by_zero(line: Int) | too_large(line: Int)
+pub type Problem =
+  | unknown(fact: Text)
+  | conflict(amount: Text)
+  | no_rule(amount: Text)
+  | division_by_zero(line: Int)
+  | too_large(line: Int)
 
 // Something to find out: a term of a formula, or a fact or an amount. Code that needs one that
 // hasn't been found yet fails with it, and is run again once it has.

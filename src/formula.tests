@@ -14,6 +14,7 @@ fn worked(formula: Str) -> Text {
     :problem(:unknown(fact)) => "unknown {fact}"
     :problem(:division_by_zero(line)) => "division by zero on line {line}"
     :problem(:too_large(line)) => "too large on line {line}"
+    :problem(:conflict(_) | :no_rule(_)) => panic("these formulas use no amount")
   }
 
   "{outcome} [{found.names.keys().join(" ")}]"

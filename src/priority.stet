@@ -1,0 +1,145 @@
+// Decides which of an amount's rules governs. Here a rule is its position among those rules, which
+// are ordered so that each comes after its exceptions.
+import ./findings { Outcome, Problem }
+
+// For each rule, the rules that say they override it.
+pub data Ranking { exceptions: List<List<Size>> }
+  where every rule in 0..exceptions.size { exceptions[rule].all(exception => exception < rule) }
+
+// Whether `strong` takes priority over `weak`, directly or through other exceptions.
+pub spec fn Ranking.outranks(self, strong: Int, weak: Int) -> Bool {
+  decreases weak
+  claim if result { strong < weak }
+
+  0 <= weak < @exceptions.size
+    and any exception in @exceptions[weak] { exception == strong or @outranks(strong, exception) }
+}
+
+// The first three come from the rule's condition. With the other two, it's never looked at.
+pub type Verdict =
+  | applies
+  | condition_false
+  | undecided(Problem)
+  | overridden(by: Size)
+  | blocked(by: Size)  // A stronger rule is undecided.
+
+spec fn is_examined(verdict: Verdict) -> Bool {
+  verdict is :applies | :condition_false | :undecided(_)
+}
+
+// The verdicts on an amount's rules so far, for one household.
+pub type Contest { ranking: Frozen<Ranking>, pub readonly verdicts: List<Verdict> = [] }
+  claim @verdicts.size <= @ranking.exceptions.size
+  claim every rule in 0..@verdicts.size {
+    is_fair(@ranking.value, @verdicts[..rule], @verdicts[rule])
+  }
+
+// **Priority.** A rule is examined only if every rule that outranks it was found not to apply, and
+// it's set aside only for one that outranks it, and applies or may apply.
+spec fn is_fair(ranking: Ranking, earlier: [Verdict], verdict: Verdict) -> Bool {
+  rule = earlier.size
+  match verdict {
+    :overridden(by) => by < rule and ranking.outranks(by, rule) and earlier[by] is :applies
+    :blocked(by) => by < rule and ranking.outranks(by, rule) and earlier[by] is :undecided(_)
+    :applies | :condition_false | :undecided(_) => every strong in 0..rule {
+      if ranking.outranks(strong, rule) { earlier[strong] is :condition_false }
+    }
+  }
+}
+
+pub fn Contest.new(ranking: Frozen<Ranking>) -> Contest { Contest { ranking } }
+
+// Sets aside the rules that it can, and returns the next one whose condition is needed.
+pub fn Contest.next_rule(edit self) -> Size? {
+  while @verdicts.size < @ranking.exceptions.size {
+    verdict = @reason_to_set_aside() else return @verdicts.size
+    @verdicts.push(verdict)
+  }
+
+  none
+}
+
+// Gives the outcome of the condition that `next_rule` asked for.
+pub fn Contest.record(edit self, condition: Outcome) {
+  require @verdicts.size < @ranking.exceptions.size and @reason_to_set_aside() is none
+
+  // A condition that has no value is never taken as false.
+  claim @verdicts.size == (old @verdicts).size + 1
+  claim match @verdicts[@verdicts.size - 1] {
+    :applies => condition is :value(:boolean(true))
+    :condition_false => condition is :value(:boolean(false))
+    :undecided(problem) => condition == :problem(problem)
+    :overridden(_) | :blocked(_) => false
+  }
+
+  @verdicts.push(match condition {
+    :value(:boolean(true)) => :applies
+    :value(:boolean(false)) => :condition_false
+    :value(:number(_)) => panic("the checker found a boolean here")
+    :problem(problem) => :undecided(problem)
+  })
+}
+
+// The verdict on the next rule, if its exceptions' verdicts settle it.
+fn Contest.reason_to_set_aside(self) -> Verdict? {
+  require @verdicts.size < @ranking.exceptions.size
+
+  claim is_fair(@ranking.value, @verdicts, result else :applies)
+
+  var reason: Verdict? = none
+  exceptions = @ranking.exceptions[@verdicts.size]
+  for at, exception in exceptions {
+    invariant if reason is some(verdict) {
+      verdict is :blocked(_) and is_fair(@ranking.value, @verdicts, verdict)
+    } else {
+      every earlier in exceptions[..at] { @verdicts[earlier] is :condition_false }
+    }
+
+    match @verdicts[exception] {
+      :applies => return :overridden(exception)
+      :overridden(by) => return :overridden(by)
+      :undecided(_) => reason = :blocked(exception)
+      :blocked(by) => reason = :blocked(by)
+      :condition_false => {}
+    }
+  }
+
+  // Each exception was examined, so whatever outranks it doesn't apply either.
+  prove if reason is none {
+    every exception in exceptions {
+      every strong in 0..@verdicts.size {
+        if @ranking.outranks(strong, exception) { @verdicts[strong] is :condition_false }
+      }
+    }
+  }
+
+  reason
+}
+
+// Returns the rule that governs `amount`, given a verdict on each of its rules.
+pub fn governing_rule(amount: Str, verdicts: [Verdict]) -> Size fails Problem {
+  // **Conflicts.** Two rules that both still apply are a conflict, whatever else is undecided.
+  claim every a in 0..verdicts.size {
+    every b in 0..a {
+      if verdicts[a] is :applies and verdicts[b] is :applies { fails Problem.conflict(amount) }
+    }
+  }
+
+  // A rule governs exactly when it's the only one that applies, and none is undecided.
+  claim succeeds
+    == (verdicts.count(v => v is :applies) == 1 and not verdicts.any(v => v is :undecided(_)))
+  claim if succeeds { result < verdicts.size and verdicts[result] is :applies }
+
+  if verdicts.count(v => v is :applies) > 1 { fail Problem.conflict(amount) }
+
+  // A fault in the draft comes before an unknown fact, since no answer would mend it.
+  for verdict in verdicts {
+    if verdict is :undecided(problem) and problem is not :unknown(_) { fail problem }
+  }
+
+  for verdict in verdicts {
+    if verdict is :undecided(problem) { fail problem }
+  }
+
+  verdicts.find_where(v => v is :applies) else fail Problem.no_rule(amount)
+}
