@@ -1,28 +1,32 @@
 // Refuses a draft that no household could be run through: one with an undefined name, an amount
-// that depends on itself, or a number where true or false belongs.
+// that depends on itself, a circle of exceptions, or a number where true or false belongs.
 import graph
-import ./draft { Amount, Draft, Formula, Kind, Mistake, Term, TermId }
-import ./parser
+import ./draft { Amount, Draft, Formula, Kind, Mistake, Rule, Term, TermId }
+import ./parser { Parsed }
+import ./priority { Ranking }
 
 // A calculation can rely on these checks, and so never meets a cycle or a value of the wrong kind.
 pub fn read_draft(text: Str) -> Draft fails Mistake {
   parsed = parser.parse(text)
-  var kinds = Kinds { of_names: parsed.facts }
+  var kinds = Kinds { of_names: parsed.facts }, amounts = Map<Text, Amount>()
   for name in amounts_in_order(parsed) {
-    kinds.of_names[name] = kinds.check_amount(parsed.terms, name, parsed.amounts[name])
+    kinds.of_names[name] = kinds.check_rules(parsed.terms, name, parsed.rules[name])
+    amounts[name] = ranked(name, parsed.rules[name])
   }
 
-  parsed
+  Draft { facts: parsed.facts, amounts, terms: parsed.terms }
 }
 
 // Returns the amounts' names, each after those that it uses.
-fn amounts_in_order(parsed: Draft) -> List<Text> {
+fn amounts_in_order(parsed: Parsed) -> List<Text> {
   var uses = List<(Text, Text)>()
-  for name, amount in parsed.amounts {
-    for rule in amount.rules {
-      for term in parsed.terms[rule.formula.first..rule.formula.root + 1] {
+  for name, rules in parsed.rules {
+    for rule in rules {
+      // A condition's terms come straight after the formula's.
+      last = rule.condition?.root else rule.formula.root
+      for term in parsed.terms[rule.formula.first..last + 1] {
         :name(used) = term.form else continue
-        if parsed.amounts.has(used) {
+        if parsed.rules.has(used) {
           uses.push((name, used))
         } else if not parsed.facts.has(used) {
           fail Mistake { line: term.line, message: "no fact or amount is named {used}" }
@@ -31,21 +35,61 @@ fn amounts_in_order(parsed: Draft) -> List<Text> {
     }
   }
 
-  match take graph.dependency_order(parsed.amounts.keys(), uses) {
+  match take graph.dependency_order(parsed.rules.keys(), uses) {
     :sorted(names) => names
     :cycle(names) => fail Mistake {
-      line: parsed.amounts[names[0]].rules[0].line,
+      line: parsed.rules[names[0]][0].line,
       message: "an amount depends on itself: {names.join(" uses ")} uses {names[0]}",
     }
   }
 }
 
+// ## Priority
+
+// Puts each of an amount's rules after its exceptions.
+fn ranked(amount: Str, written: [Rule]) -> Amount {
+  by_name = Map.of(written, rule => (rule.name, rule))
+  var yields_to = List<(Text, Text)>()
+  for rule in written {
+    for weaker in rule.overrides {
+      if not by_name.has(weaker) {
+        fail Mistake { line: rule.line, message: "no rule for {amount} is named {weaker}" }
+      }
+
+      yields_to.push((weaker, rule.name))
+    }
+  }
+
+  order = match take graph.dependency_order(by_name.keys(), yields_to) {
+    :sorted(names) => names
+    :cycle(names) => fail Mistake {
+      line: by_name[names[0]].line,
+      message: "a rule overrides itself: {names[0]} overrides {names.reversed().join(" overrides ")}",
+    }
+  }
+
+  var positions = Map<Text, Size>()
+  for position, name in order { positions[name] = position }
+
+  var exceptions = List.filled_by(order.size, _ => List<Size>())
+  for (weaker, stronger) in yields_to { exceptions[positions[weaker]].push(positions[stronger]) }
+
+  Amount { rules: order.map(name => by_name[name]), ranking: Frozen.of(Ranking { exceptions }) }
+}
+
+// ## Kinds
+
 // The kinds of the names and terms that have been checked so far.
 type Kinds { of_names: Map<Text, Kind>, of_terms: Map<TermId, Kind> = Map() }
 
-fn Kinds.check_amount(edit self, terms: [Term], name: Str, amount: Amount) -> Kind {
+fn Kinds.check_rules(edit self, terms: [Term], name: Str, rules: [Rule]) -> Kind {
   var agreed: Kind? = none
-  for rule in amount.rules {
+  for rule in rules {
+    if rule.condition is some(condition) {
+      _ = @check_formula(terms, condition)
+      _ = @all_are(:boolean, [condition.root], "when", terms[condition.root].line)
+    }
+
     kind = @check_formula(terms, rule.formula)
     if agreed is some(earlier) and kind != earlier {
       message = "{rule.name} makes {name} a {kind.name}, but another rule makes it a {earlier.name}"

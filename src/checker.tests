@@ -35,3 +35,23 @@ test "numbers and booleans don't mix" {
   expect mistake_in("rule r: x = n\nrule s: x = b")
     == "2: s makes x a boolean, but another rule makes it a number"
 }
+
+test "a condition is checked as a formula is" {
+  expect mistake_in("rule r: x = 1 when m") == "1: no fact or amount is named m"
+  expect mistake_in("rule r: x = 1 when x > 0") == "1: an amount depends on itself: x uses x"
+  expect mistake_in("rule r: x = 1\n when n") == "2: `when` needs a boolean, but has a number"
+}
+
+test "an exception overrides rules for its own amount, and never in a circle" {
+  expect mistake_in("rule r: x = 1\nrule s: y = 1 overrides r") == "2: no rule for y is named r"
+  expect mistake_in("rule r: x = 1 overrides r") == "1: a rule overrides itself: r overrides r"
+  expect mistake_in("rule r: x = 1 overrides s rule s: x = 2 overrides t rule t: x = 3 overrides r")
+    == "1: a rule overrides itself: r overrides s overrides t overrides r"
+}
+
+test "each rule is put after its exceptions" {
+  amount =
+    read_draft("rule r: x = 1 rule s: x = 2 overrides r rule t: x = 3 overrides r, s").amounts["x"]
+  expect amount.rules.map(rule => rule.name) == ["t", "s", "r"]
+  expect amount.ranking.exceptions == [[], [0], [1, 0]]
+}

@@ -1,5 +1,6 @@
 // A draft of tax rules, in the form that calculations use.
 import ./number { Number }
+import ./priority { Ranking }
 
 pub type Kind = number | boolean
 pub type Value = number(Number) | boolean(Bool)
@@ -12,15 +13,24 @@ pub fn Value.kind(self) -> Kind {
 }
 
 pub data Draft {
-  facts: Map<Text, Kind> = Map(),
-  amounts: Map<Text, Amount> = Map(),
-  terms: List<Term> = [],  // The parts of all the formulas.
+  facts: Map<Text, Kind>,
+  amounts: Map<Text, Amount>,
+  terms: List<Term>,  // The parts of all the formulas.
 }
 
 // Anything that rules define, even if it's true or false and not a number.
-pub data Amount { rules: List<Rule> = [] }
+pub data Amount {
+  rules: List<Rule>,  // Each comes after those that override it.
+  ranking: Frozen<Ranking>,
+}
 
-pub data Rule { name: Text, line: Int, formula: Formula }
+pub data Rule {
+  name: Text,
+  line: Int,
+  formula: Formula,
+  condition: Formula?,  // A rule without one always applies.
+  overrides: List<Text>,
+}
 
 // A formula's terms are those from `first` to `root`, and each comes after its operands.
 pub data Formula { text: Text, first: TermId, root: TermId }

@@ -1,7 +1,5 @@
 // Reads a draft's text. README.md describes the language.
-import ./draft {
-  Amount, Arithmetic, Comparison, Draft, Form, Formula, Kind, Logic, Mistake, Rule, Term, TermId,
-}
+import ./draft { Arithmetic, Comparison, Form, Formula, Kind, Logic, Mistake, Rule, Term, TermId }
 import ./lexer { Token }
 import ./number { Number }
 
@@ -12,15 +10,22 @@ const keywords: List<Text> = [
   "min", "max", "round", "brackets", "above",
 ]
 
+// What the text says, before any name in a formula has been looked up.
+pub data Parsed {
+  facts: Map<Text, Kind> = Map(),
+  rules: Map<Text, List<Rule>> = Map(),  // Each amount's rules, as they're written.
+  terms: List<Term> = [],
+}
+
 type Parser {
   text: Str,
   tokens: List<Token>,
   at: Size = 0,
-  draft: Draft = Draft {},
+  parsed: Parsed = Parsed {},
   rule_names: Set<Text> = Set(),
 }
 
-pub fn parse(text: Str) -> Draft fails Mistake {
+pub fn parse(text: Str) -> Parsed fails Mistake {
   var parser = Parser { text, tokens: lexer.tokenize(text) }
   while parser.peek().kind is not :end {
     if parser.eat("fact") {
@@ -32,7 +37,7 @@ pub fn parse(text: Str) -> Draft fails Mistake {
     }
   }
 
-  take parser.draft
+  take parser.parsed
 }
 
 // ## Declarations
@@ -44,15 +49,15 @@ fn Parser.fact(edit self) {
   @expect_token(":")
   kind = Kind.from_name(@peek().text) else fail @expected("`number` or `boolean`")
   @at += 1
-  if @draft.facts.has(name) {
+  if @parsed.facts.has(name) {
     fail Mistake { line, message: "there are two facts named {name}" }
   }
 
-  if @draft.amounts.has(name) { fail fact_and_amount(name, line) }
-  @draft.facts[name] = kind
+  if @parsed.rules.has(name) { fail fact_and_amount(name, line) }
+  @parsed.facts[name] = kind
 }
 
-// rule NAME: AMOUNT = FORMULA
+// rule NAME: AMOUNT = FORMULA [when CONDITION] [overrides RULE, RULE]
 fn Parser.rule(edit self) {
   line = @peek().line
   name = @name()
@@ -62,10 +67,17 @@ fn Parser.rule(edit self) {
 
   @expect_token(":")
   amount = @name()
-  if @draft.facts.has(amount) { fail fact_and_amount(amount, line) }
+  if @parsed.facts.has(amount) { fail fact_and_amount(amount, line) }
   @expect_token("=")
   formula = @formula()
-  @draft.amounts.get_or_insert(amount, Amount {}).rules.push(Rule { name, line, formula })
+  condition: Formula? = if @eat("when") { @formula() } else { none }
+  var overrides = List<Text>()
+  if @eat("overrides") {
+    overrides.push(@name())
+    while @eat(",") { overrides.push(@name()) }
+  }
+
+  @parsed.rules.get_or_insert(amount, []).push(Rule { name, line, formula, condition, overrides })
 }
 
 fn fact_and_amount(name: Str, line: Int) -> Mistake {
@@ -100,7 +112,7 @@ fn binary_form(sign: Str, left: TermId, right: TermId) -> Form {
 }
 
 fn Parser.formula(edit self) -> Formula fails Mistake {
-  first = @draft.terms.size
+  first = @parsed.terms.size
   start = @peek().offset
   root = @expression() catch TooDeep(_) {
     fail Mistake { line: @peek().line, message: "a formula may nest {max_nesting} levels deep" }
@@ -177,8 +189,8 @@ fn Parser.extreme(edit self, operator: Arithmetic) -> Form {
 }
 
 fn Parser.add_term(edit self, take form: Form, line: Int) -> TermId {
-  @draft.terms.push(Term { form, line })
-  @draft.terms.size - 1
+  @parsed.terms.push(Term { form, line })
+  @parsed.terms.size - 1
 }
 
 // ## Tokens

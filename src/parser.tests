@@ -21,7 +21,7 @@ test "a mistake in a fact is reported with its line" {
 // Writes a formula again, with parentheses around each operation.
 fn grouped(formula: Str) -> Text {
   parsed = parse("rule r: x = {formula}")
-  show(parsed.terms, parsed.amounts["x"].rules[0].formula.root)
+  show(parsed.terms, parsed.rules["x"][0].formula.root)
 }
 
 fn show(terms: [Term], id: TermId) -> Text {
@@ -47,8 +47,13 @@ test "operators bind as they do in arithmetic and logic" {
 }
 
 test "a rule keeps its line and its formula's text" {
-  rule = parse("\nrule r: x = (a +\n b) # why\nfact a: number").amounts["x"].rules[0]
+  rule = parse("\nrule r: x = (a +\n b) # why\nfact a: number").rules["x"][0]
   expect rule.line == 2 and rule.formula.text == "(a +\n b)"
+}
+
+test "a rule may have a condition, and override other rules" {
+  rule = parse("rule r: x = 1 when a > 2 overrides s, t").rules["x"][0]
+  expect rule.condition?.text == "a > 2" and rule.overrides == ["s", "t"]
 }
 
 test "a mistake in a rule is reported with its line" {

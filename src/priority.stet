@@ -23,10 +23,6 @@ pub type Verdict =
   | overridden(by: Size)
   | blocked(by: Size)  // A stronger rule is undecided.
 
-spec fn is_examined(verdict: Verdict) -> Bool {
-  verdict is :applies | :condition_false | :undecided(_)
-}
-
 // The verdicts on an amount's rules so far, for one household.
 pub type Contest { ranking: Frozen<Ranking>, pub readonly verdicts: List<Verdict> = [] }
   claim @verdicts.size <= @ranking.exceptions.size
