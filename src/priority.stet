@@ -45,8 +45,16 @@ spec fn is_fair(ranking: Ranking, earlier: [Verdict], verdict: Verdict) -> Bool 
 
 pub fn Contest.new(ranking: Frozen<Ranking>) -> Contest { Contest { ranking } }
 
+// Whether there's a next rule, and nothing sets it aside.
+pub spec fn Contest.needs_condition(self) -> Bool {
+  @verdicts.size < @ranking.exceptions.size and @reason_to_set_aside() is none
+}
+
 // Sets aside the rules that it can, and returns the next one whose condition is needed.
 pub fn Contest.next_rule(edit self) -> Size? {
+  claim if result is some(rule) { rule == @verdicts.size and @needs_condition() }
+  claim if result is none { @verdicts.size == @ranking.exceptions.size }
+
   while @verdicts.size < @ranking.exceptions.size {
     verdict = @reason_to_set_aside() else return @verdicts.size
     @verdicts.push(verdict)
@@ -57,7 +65,7 @@ pub fn Contest.next_rule(edit self) -> Size? {
 
 // Gives the outcome of the condition that `next_rule` asked for.
 pub fn Contest.record(edit self, condition: Outcome) {
-  require @verdicts.size < @ranking.exceptions.size and @reason_to_set_aside() is none
+  proved require @needs_condition()
 
   // A condition that has no value is never taken as false.
   claim @verdicts.size == (old @verdicts).size + 1
