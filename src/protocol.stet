@@ -1,35 +1,78 @@
 // The messages on the wire. Each is one line of JSON, whose member "type" says what it is.
 import json { Json }
+import ./draft { Kind }
 
 // A name that the client chooses for a draft or a household.
 pub type Label = Text where 1 <= it.size <= 200
 
 // ## Requests
 
-pub type Request = load(Load)
+pub type Request = load(Load) | open(Open) | answer(Answer) | cancel(Household)
 pub Request is Json { tag = :member("type") }
 
 pub data Load { draft: Label, text: Text }
+pub data Open { household: Label, draft: Label, amount: Label }
+pub data Household { household: Label }
+
+// The value has to be there. It's null if the fact is unknown.
+pub data Answer { household: Label, fact: Label, value: json.RawJson }
 
 pub fn parse_request(line: [u8]) -> Request fails Refusal {
   _ = json.parse(line) catch e { fail Refusal { code: :not_json, message: "{e}" } }
   json.decode_strict<Request>(line) catch e { fail Refusal { code: :bad_request, message: "{e}" } }
 }
 
+// The household that a line names, even if the rest of it makes no sense.
+pub fn household_in(line: [u8]) -> Label? {
+  message = json.parse(line) catch _ { return none }
+  Label.of(try message.at("household").as_text())
+}
+
 // ## Replies
 
-pub type Reply = loaded(Loaded) | error(Refusal)
+pub type Reply = loaded(Loaded) | ask(Ask) | result(Result) | canceled(Household) | error(Refusal)
 pub Reply is Json { tag = :member("type") }
 
 pub data Loaded { draft: Text }
+pub data Ask { household: Text, fact: Text, kind: Kind }
+pub data Result { household: Text, amount: Text, outcome: Outcome }
+
+pub type Outcome =
+  | value(Known)
+  | unknown(Unknown)
+  | conflict(Conflict)
+  | no_rule(NoRule)
+  | division_by_zero(Place)
+  | too_large(Place)
+
+pub Outcome is Json { tag = :member("kind") }
+
+// A number is sent as a string, so that no JSON reader rounds it.
+pub data Known { value: json.Tree }
+pub data Unknown { fact: Text }
+pub data Conflict { amount: Text, rules: List<Text> }
+pub data NoRule { amount: Text }
+pub data Place { line: Int }
 
 // A refused request changes nothing.
 pub data Refusal {
+  household: Text? = none,
   code: Code,
   message: Text,
   line: Int? = none,  // Where a draft's mistake is.
 }
 
-pub type Code = not_json | too_long | full | bad_request | bad_draft
+pub type Code =
+  | not_json
+  | too_long
+  | full
+  | bad_request
+  | bad_draft
+  | no_such_draft
+  | no_such_amount
+  | already_open
+  | not_open
+  | not_asked
+  | bad_value
 
 pub fn line_of(reply: Reply) -> Text { "{json.encode(reply)}\n" }

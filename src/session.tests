@@ -1,0 +1,107 @@
+const allowances = """
+  fact income: number
+  fact age: number
+  fact is_blind: boolean
+  rule general: tax = max(0, income - allowance) * 20%
+  rule standard: allowance = 12_000
+  rule senior: allowance = 15_000 when age >= 65 overrides standard
+  rule blind: allowance = 16_000 when is_blind overrides standard
+  """
+
+fn Session.send(edit self, request: Str) -> Text { json.encode(@respond(request)) }
+
+fn Session.send_load(edit self, text: Str) -> Text {
+  @send(`{"type":"load","draft":"d","text":` + json.quote(text) + "}")
+}
+
+fn Session.send_open(edit self, household: Str, amount: Str) -> Text {
+  @send(`{"type":"open","draft":"d","household":"` + household + `","amount":"` + amount + `"}`)
+}
+
+fn Session.send_answer(edit self, household: Str, fact: Str, value: Str) -> Text {
+  @send(
+    `{"type":"answer","household":"` + household + `","fact":"` + fact + `","value":` + value + "}"
+  )
+}
+
+fn session_with(text: Str) -> Session {
+  var session = Session()
+  expect session.send_load(text) == `{"type":"loaded","draft":"d"}`
+  session
+}
+
+fn part(reply: Str, name: Str) -> Text { json.parse(reply).at(name).json() }
+
+test "households take turns, and each keeps its own facts" {
+  var session = session_with(allowances)
+  expect session.send_open("ann", "tax")
+    == `{"type":"ask","household":"ann","fact":"income","kind":"number"}`
+  expect part(session.send_open("bo", "allowance"), "fact") == `"age"`
+  expect part(session.send_answer("ann", "income", `"30000.01"`), "fact") == `"age"`
+  expect part(session.send_answer("bo", "age", "70"), "kind") == `"boolean"`
+  expect part(session.send_answer("ann", "age", "40"), "fact") == `"is_blind"`
+  expect part(session.send_answer("bo", "is_blind", "true"), "outcome")
+    == `{"kind":"conflict","amount":"allowance","rules":["blind","senior"]}`
+  expect part(session.send_answer("ann", "is_blind", "false"), "outcome")
+    == `{"kind":"value","value":"3600.002"}`
+}
+
+test "each kind of outcome is reported" {
+  for (rule, value, outcome) in [
+    ("n", "0.10000000000000000000001", `{"kind":"value","value":"0.10000000000000000000001"}`),
+    ("1 / n", "3", `{"kind":"value","value":"1/3"}`),
+    ("n > 0", "3", `{"kind":"value","value":true}`),
+    ("n + 1", "null", `{"kind":"unknown","fact":"n"}`),
+    ("1 when n > 0", "0", `{"kind":"no_rule","amount":"x"}`),
+    ("1 / n", "0", `{"kind":"division_by_zero","line":2}`),
+    ("n * {"9".repeat(200)}", "2", `{"kind":"too_large","line":2}`),
+  ] {
+    var session = session_with("fact n: number\nrule r: x = {rule}")
+    _ = session.send_open("ann", "x")
+    expect part(session.send_answer("ann", "n", value), "outcome") == outcome
+  }
+}
+
+test "a refused answer leaves the question open" {
+  var session = session_with(allowances)
+  _ = session.send_open("ann", "allowance")
+  for value in [`""`, `"ten"`, "1e3", "true", "[]"] {
+    expect part(session.send_answer("ann", "age", value), "code") == `"bad_value"`
+  }
+
+  expect session.send_answer("ann", "income", "1")
+    == `{"type":"error","household":"ann","code":"not_asked","message":"this household is waiting for age"}`
+  without_value = session.send(`{"type":"answer","household":"ann","fact":"age"}`)
+  expect part(without_value, "code") == `"bad_request"`
+    and part(without_value, "household") == `"ann"`
+  expect part(session.send_open("ann", "tax"), "code") == `"already_open"`
+  expect part(session.send_answer("ann", "age", "40"), "fact") == `"is_blind"`
+  expect part(session.send_answer("ann", "is_blind", "0"), "code") == `"bad_value"`
+}
+
+test "a calculation needs a draft and one of its amounts" {
+  var session = Session()
+  expect part(session.send_open("ann", "tax"), "code") == `"no_such_draft"`
+  _ = session.send_load(allowances)
+  expect part(session.send_open("ann", "income"), "code") == `"no_such_amount"`
+  expect part(session.send_answer("ann", "income", "1"), "code") == `"not_open"`
+}
+
+test "a canceled household starts afresh" {
+  var session = session_with(allowances)
+  _ = session.send_open("ann", "tax")
+  _ = session.send_answer("ann", "income", "1")
+  cancel = `{"type":"cancel","household":"ann"}`
+  expect session.send(cancel) == `{"type":"canceled","household":"ann"}`
+  expect part(session.send(cancel), "code") == `"not_open"`
+  expect part(session.send_open("ann", "tax"), "fact") == `"income"`
+}
+
+test "a new version of a draft is only for new calculations, and a bad one replaces nothing" {
+  var session = session_with("fact n: number rule r: x = n + 1")
+  _ = session.send_open("ann", "x")
+  _ = session.send_load("rule r: x = 7")
+  expect part(session.send_load("rule r: x = y"), "code") == `"bad_draft"`
+  expect part(session.send_open("bo", "x"), "outcome") == `{"kind":"value","value":"7"}`
+  expect part(session.send_answer("ann", "n", "1"), "outcome") == `{"kind":"value","value":"2"}`
+}
