@@ -113,6 +113,8 @@ fn Kinds.check_term(self, term: Term) -> Kind {
     :literal(value) => value.kind()
     :name(name) => @of_names[name]
     :negative(operand) => @all_are(:number, [operand], "-", term.line)
+    :rounding(operand, _, _) => @all_are(:number, [operand], "round", term.line)
+    :brackets(base, _) => @all_are(:number, [base], "brackets", term.line)
     :negation(operand) => @all_are(:boolean, [operand], "not", term.line)
     :arithmetic(operator, left, right) => @all_are(:number, [left, right], operator.sign, term.line)
     :logic(operator, left, right) => @all_are(:boolean, [left, right], operator.sign, term.line)

@@ -24,6 +24,8 @@ test "numbers and booleans don't mix" {
     ("-b", "`-` needs a number, but has a boolean"),
     ("max(b, 0)", "`max` needs a number, but has a boolean"),
     ("0 < n < 9", "`<` needs a number, but has a boolean"),
+    ("round(b, 1, up)", "`round` needs a number, but has a boolean"),
+    ("brackets(b, 1% above 0)", "`brackets` needs a number, but has a boolean"),
     ("not n", "`not` needs a boolean, but has a number"),
     ("b or n", "`or` needs a boolean, but has a number"),
     ("if n then 1 else 2", "`if` needs a boolean, but has a number"),

@@ -1,4 +1,5 @@
 // A draft of tax rules, in the form that calculations use.
+import ./brackets { Bracket }
 import ./number { Number }
 import ./priority { Ranking }
 
@@ -49,6 +50,8 @@ pub type Form =
   | comparison(Comparison, TermId, TermId)
   | logic(Logic, TermId, TermId)
   | choice(condition: TermId, if_true: TermId, if_false: TermId)
+  | rounding(operand: TermId, step: Number, mode: Round)
+  | brackets(base: TermId, rising: List<Bracket>)
 
 pub table Arithmetic | sign: Str {
   plus               | "+"

@@ -1,5 +1,6 @@
 // Works out one term of a formula from its operands. They're needed from left to right, and only
 // while they can still make a difference.
+import ./brackets
 import ./draft { Arithmetic, Comparison, Logic, Term, TermId, Value }
 import ./findings { Findings, Goal, Outcome, Problem }
 import ./number { Number }
@@ -27,7 +28,8 @@ spec fn is_supported(term: Term, value: Value, found: Findings) -> Bool {
   match term.form {
     :literal(written) => value == written
     :name(name) => found.names.get(name) is some(:value(each)) and each == value
-    :negative(operand) | :negation(operand) => has_value(found, operand)
+    :negative(operand) | :negation(operand) | :rounding(operand, _, _) | :brackets(operand, _) =>
+      has_value(found, operand)
     :arithmetic(operator, left, right) => (has_value(found, left) and has_value(found, right))
       or (operator is :times
         and value is :number(n)
@@ -64,6 +66,8 @@ fn value_of_term(term: Term, found: Findings) -> Value fails Goal | Problem {
     :logic(operator, left, right) => :boolean(combine(operator, left, right, found))
     :choice(condition, if_true, if_false) =>
       value_in(found.of_term(if boolean_in(found.of_term(condition)) { if_true } else { if_false }))
+    :rounding(operand, step, mode) => :number(number_in(found.of_term(operand)).round(step, mode))
+    :brackets(base, rising) => :number(brackets.tax(rising, number_in(found.of_term(base))))
   }
 }
 

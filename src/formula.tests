@@ -77,3 +77,11 @@ test "a number that outgrows the limit is a problem, and isn't rounded" {
   expect worked("{"9".repeat(200)} + 1") == "too large on line 1 []"
   expect worked("1 / {"9".repeat(200)} / 2") == "too large on line 1 []"
 }
+
+test "only `round` rounds, and brackets don't" {
+  expect worked("round(100 / 3, 0.01, half_up) * 3") == "99.99 []"
+  expect worked("round(-1_249, 50, floor)") == "-1250 []"
+  expect worked("brackets(200 / 3, 10% above 0, -1.5% above 50)") == "4.75 []"
+  expect worked("brackets(100 / 3, 10% above 0)") == "10/3 []"
+  expect worked(each("round(n, 1, down)", "brackets(n, 0% above 0)")) == "unknown n [n]"
+}

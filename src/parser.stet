@@ -1,4 +1,5 @@
 // Reads a draft's text. README.md describes the language.
+import ./brackets { Bracket }
 import ./draft { Arithmetic, Comparison, Form, Formula, Kind, Logic, Mistake, Rule, Term, TermId }
 import ./lexer { Token }
 import ./number { Number }
@@ -162,6 +163,10 @@ fn Parser.operand(edit self) -> TermId {
     @extreme(:min)
   } else if @eat("max") {
     @extreme(:max)
+  } else if @eat("round") {
+    @rounding()
+  } else if @eat("brackets") {
+    @brackets()
   } else {
     :name(@name("a formula"))
   }
@@ -186,6 +191,45 @@ fn Parser.extreme(edit self, operator: Arithmetic) -> Form {
   right = @expression()
   @expect_token(")")
   :arithmetic(operator, left, right)
+}
+
+// round(FORMULA, STEP, MODE)
+fn Parser.rounding(edit self) -> Form {
+  @expect_token("(")
+  operand = @expression()
+  @expect_token(",")
+  line = @peek().line
+  step = @number()
+  if not step.is_positive() { fail Mistake { line, message: "a rounding step can't be 0" } }
+  @expect_token(",")
+  mode = Round.from_name(@peek().text)
+    else fail @expected("one of {Round.all.map(mode => mode.name).join(", ")}")
+  @at += 1
+  @expect_token(")")
+  :rounding(operand, step, mode)
+}
+
+// brackets(FORMULA, RATE above THRESHOLD, RATE above THRESHOLD)
+fn Parser.brackets(edit self) -> Form {
+  @expect_token("(")
+  base = @expression()
+  @expect_token(",")
+  var rising = List<Bracket>()
+  loop {
+    line = @peek().line
+    rate = @signed_number()
+    @expect_token("above")
+    threshold = @signed_number()
+    if rising.last() is some(previous) and not previous.threshold.is_below(threshold) {
+      fail Mistake { line, message: "each threshold has to be higher than the one before" }
+    }
+
+    rising.push(Bracket { rate, threshold })
+    if not @eat(",") { break }
+  }
+
+  @expect_token(")")
+  :brackets(base, rising)
 }
 
 fn Parser.add_term(edit self, take form: Form, line: Int) -> TermId {
@@ -222,6 +266,10 @@ fn Parser.number(edit self) -> Number {
 
   @at += 1
   found
+}
+
+fn Parser.signed_number(edit self) -> Number {
+  if @eat("-") { @number().negated() } else { @number() }
 }
 
 fn Parser.name(edit self, wanted: Str = "a name") -> Text {

@@ -35,6 +35,9 @@ fn show(terms: [Term], id: TermId) -> Text {
     :comparison(operator, a, b) => "({show(terms, a)} {operator.sign} {show(terms, b)})"
     :logic(operator, a, b) => "({show(terms, a)} {operator.sign} {show(terms, b)})"
     :choice(a, b, c) => "({show(terms, a)} ? {show(terms, b)} : {show(terms, c)})"
+    :rounding(a, step, mode) => "({show(terms, a)} {mode} to {step})"
+    :brackets(a, rising) =>
+      "({show(terms, a)} at {rising.map(each => (each.threshold, each.rate))})"
   }
 }
 
@@ -71,4 +74,14 @@ test "a formula may be long, but not endlessly deep" {
   expect mistake_in("rule r: x = {"(".repeat(199)}1{")".repeat(199)}") == "none"
   opener = each("(", "-", "not ", "if a then b else ", "min(")
   expect mistake_in("rule r: x = {opener.repeat(200)}1") == "1: a formula may nest 200 levels deep"
+}
+
+test "rounding names its step and mode, and thresholds rise" {
+  expect grouped("round(a + 1, 0.05, half_even)") == "((a + 1) half_even to 0.05)"
+  expect grouped("brackets(a, 10% above -5, -2% above 9)") == "(a at [(-5, 0.1), (9, -0.02)])"
+  expect mistake_in("rule r: x = round(a, 0, up)") == "1: a rounding step can't be 0"
+  expect mistake_in("rule r: x = round(a, 1)") == "1: expected `,`, but found `)`"
+  expect mistake_in("rule r: x = round(a, 1, near)").starts_with("1: expected one of up, down,")
+  expect mistake_in("rule r: x = brackets(a, 1% above 5,\n 2% above 5)")
+    == "2: each threshold has to be higher than the one before"
 }
