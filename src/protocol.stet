@@ -7,12 +7,24 @@ pub type Label = Text where 1 <= it.size <= 200
 
 // ## Requests
 
-pub type Request = load(Load) | open(Open) | answer(Answer) | cancel(Household)
+pub type Request =
+  | load(Load)
+  | open(Open)
+  | answer(Answer)
+  | cancel(Household)
+  | explain(Explain)
+  | release(Handle)
+
 pub Request is Json { tag = :member("type") }
 
 pub data Load { draft: Label, text: Text }
 pub data Open { household: Label, draft: Label, amount: Label }
 pub data Household { household: Label }
+
+pub data Handle { handle: Int }
+
+// With no amount, it's about the one that the calculation was opened for.
+pub data Explain { handle: Int, amount: Label? = none }
 
 // The value has to be there. It's null if the fact is unknown.
 pub data Answer { household: Label, fact: Label, value: json.RawJson }
@@ -30,12 +42,20 @@ pub fn household_in(line: [u8]) -> Label? {
 
 // ## Replies
 
-pub type Reply = loaded(Loaded) | ask(Ask) | result(Result) | canceled(Household) | error(Refusal)
+pub type Reply =
+  | loaded(Loaded)
+  | ask(Ask)
+  | result(Result)
+  | canceled(Household)
+  | explanation(Explanation)
+  | released(Handle)
+  | error(Refusal)
+
 pub Reply is Json { tag = :member("type") }
 
 pub data Loaded { draft: Text }
 pub data Ask { household: Text, fact: Text, kind: Kind }
-pub data Result { household: Text, amount: Text, outcome: Outcome }
+pub data Result { household: Text, amount: Text, outcome: Outcome, handle: Int }
 
 pub type Outcome =
   | value(Known)
@@ -50,9 +70,36 @@ pub Outcome is Json { tag = :member("kind") }
 // A number is sent as a string, so that no JSON reader rounds it.
 pub data Known { value: json.Tree }
 pub data Unknown { fact: Text }
-pub data Conflict { amount: Text, rules: List<Text> }
+pub data Conflict { amount: Text, rules: List<Text>? }
 pub data NoRule { amount: Text }
 pub data Place { line: Int }
+
+pub data Explanation { handle: Int, amount: Text, outcome: Outcome, rules: List<RuleReport> }
+
+pub data RuleReport {
+  rule: Text,
+  line: Int,
+  status: Status,
+  by: Text?,  // The stronger rule, if this one is overridden or blocked.
+  when: Working?,
+  formula: Working,
+}
+
+pub type Status =
+  | governs
+  | conflicts
+  | may_govern
+  | condition_false
+  | undecided
+  | overridden
+  | blocked
+
+// A formula that wasn't needed has no steps and no outcome.
+pub data Working { text: Text, steps: List<Step>, outcome: Outcome? }
+
+// A step either looks up a name or does an operation. Only brackets have shares.
+pub data Step { name: Text?, operation: Text?, shares: List<Share>?, outcome: Outcome }
+pub data Share { from: Text, to: Text, rate: Text, value: Text }
 
 // A refused request changes nothing.
 pub data Refusal {
@@ -74,5 +121,7 @@ pub type Code =
   | not_open
   | not_asked
   | bad_value
+  | no_such_handle
+  | not_reached
 
 pub fn line_of(reply: Reply) -> Text { "{json.encode(reply)}\n" }

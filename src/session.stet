@@ -5,12 +5,17 @@ import ./calculation { Calculation }
 import ./checker
 import ./draft { Draft, Kind, Value }
 import ./number
-import ./protocol { Answer, Ask, Household, Load, Loaded, Open, Refusal, Reply, Result }
+import ./protocol {
+  Answer, Ask, Explain, Explanation, Handle, Household, Load, Loaded, Open, Refusal, Reply, Result,
+}
 import ./report
 
 pub type Session {
   drafts: Map<Text, Frozen<Draft>> = Map(),
   waiting: Map<Text, Calculation> = Map(),  // By household. Each is waiting for a fact.
+  finished: Map<Int, Calculation> = Map(),  // By handle.
+  // A handle is never used again, so a stale one can't explain the wrong result.
+  last_handle: Int = 0,
 }
 
 pub fn Session.new() -> Session { Session {} }
@@ -27,6 +32,8 @@ fn Session.carry_out(edit self, line: [u8]) -> Reply fails Refusal {
     :open(request) => @open(request)
     :answer(request) => @answer(request)
     :cancel(request) => @cancel(request)
+    :explain(request) => @explain(request)
+    :release(request) => @release(request)
   }
 }
 
@@ -47,9 +54,7 @@ fn Session.open(edit self, request: Open) -> Reply {
   }
 
   draft = @drafts.get(name) else fail no_such_draft(name)
-  if not draft.amounts.has(amount) {
-    fail Refusal { code: :no_such_amount, message: "no rule in {name} defines {amount}" }
-  }
+  if not draft.amounts.has(amount) { fail no_such_amount(amount) }
 
   @report_progress(household, Calculation(draft, amount))
 }
@@ -73,6 +78,26 @@ fn Session.cancel(edit self, request: Household) -> Reply {
   :canceled(request)
 }
 
+fn Session.explain(self, request: Explain) -> Reply {
+  calculation = @finished.get(request.handle) else fail no_such_handle()
+  work = calculation.work
+  amount: Str = request.amount else work.amount
+  if not work.draft.amounts.has(amount) { fail no_such_amount(amount) }
+  found = work.found.names.get(amount)
+    else fail Refusal { code: :not_reached, message: "this calculation didn't need {amount}" }
+  :explanation(Explanation {
+    handle: request.handle,
+    amount,
+    outcome: report.outcome(work, found),
+    rules: report.rules(work, amount),
+  })
+}
+
+fn Session.release(edit self, request: Handle) -> Reply {
+  if @finished.swap_remove(request.handle) is none { fail no_such_handle() }
+  :released(request)
+}
+
 // Returns the calculation's next question, or its result.
 fn Session.report_progress(edit self, household: Str, take calculation: Calculation) -> Reply {
   if calculation.question is some(fact) {
@@ -81,8 +106,16 @@ fn Session.report_progress(edit self, household: Str, take calculation: Calculat
     return :ask(ask)
   }
 
-  outcome = report.outcome(calculation.work, calculation.outcome())
-  :result(Result { household, amount: calculation.work.amount, outcome })
+  @last_handle += 1
+  reply: Reply = :result(Result {
+    household,
+    amount: calculation.work.amount,
+    outcome: report.outcome(calculation.work, calculation.outcome()),
+    handle: @last_handle,
+  })
+
+  @finished[@last_handle] = calculation
+  reply
 }
 
 // Returns none for null. A JSON number is read from its digits, and never through a float.
@@ -106,6 +139,14 @@ fn wanted_value(kind: Kind) -> Text {
 
 fn no_such_draft(name: Str) -> Refusal {
   Refusal { code: :no_such_draft, message: "no draft named {name} is loaded" }
+}
+
+fn no_such_amount(name: Str) -> Refusal {
+  Refusal { code: :no_such_amount, message: "no rule in the draft defines {name}" }
+}
+
+fn no_such_handle() -> Refusal {
+  Refusal { code: :no_such_handle, message: "no result on this connection has that handle" }
 }
 
 fn not_open() -> Refusal {

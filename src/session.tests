@@ -105,3 +105,36 @@ test "a new version of a draft is only for new calculations, and a bad one repla
   expect part(session.send_open("bo", "x"), "outcome") == `{"kind":"value","value":"7"}`
   expect part(session.send_answer("ann", "n", "1"), "outcome") == `{"kind":"value","value":"2"}`
 }
+
+fn Session.send_explain(edit self, handle: Int, amount: Str) -> Text {
+  @send(json.object().put("type", "explain").put("handle", handle).put("amount", amount).finish())
+}
+
+test "a handle explains its result after the draft has changed, until it's released" {
+  var session = session_with("fact n: number rule r: x = y rule s: y = n rule t: z = 1")
+  _ = session.send_open("ann", "x")
+  expect part(session.send_answer("ann", "n", "5"), "handle") == "1"
+  _ = session.send_load("rule other: x = 2")
+  expect part(session.send_open("ann", "x"), "handle") == "2"
+
+  five = `"outcome":{"kind":"value","value":"5"}`
+  expect session.send(`{"type":"explain","handle":1}`)
+    == [
+      `{"type":"explanation","handle":1,"amount":"x",`,
+      five,
+      `,"rules":[{"rule":"r","line":1,"status":"governs","formula":{"text":"y","steps":[{"name":"y",`,
+      five,
+      "}],",
+      five,
+      "}}]}",
+    ].join("")
+  expect session.send_explain(1, "y").contains(`"rule":"s"`)
+  expect part(session.send_explain(1, "z"), "code") == `"not_reached"`
+  expect part(session.send_explain(1, "n"), "code") == `"no_such_amount"`
+
+  release = `{"type":"release","handle":1}`
+  expect session.send(release) == `{"type":"released","handle":1}`
+  expect part(session.send(release), "code") == `"no_such_handle"`
+  expect part(session.send_open("ann", "x"), "handle") == "3"
+  expect part(session.send_explain(1, "x"), "code") == `"no_such_handle"`
+}
