@@ -14,7 +14,8 @@ pub fn read_draft(text: Str) -> Draft fails Mistake {
     amounts[name] = ranked(name, parsed.rules[name])
   }
 
-  Draft { facts: parsed.facts, amounts, terms: parsed.terms }
+  weight = 10 + parsed.token_count + text.size / 100
+  Draft { facts: parsed.facts, amounts, terms: parsed.terms, weight }
 }
 
 // Returns the amounts' names, each after those that it uses.

@@ -17,6 +17,9 @@ pub data Draft {
   facts: Map<Text, Kind>,
   amounts: Map<Text, Amount>,
   terms: List<Term>,  // The parts of all the formulas.
+
+  // A measure of the memory that the draft can take, and so can each calculation that uses it.
+  weight: Size,
 }
 
 // Anything that rules define, even if it's true or false and not a number.

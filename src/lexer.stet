@@ -3,6 +3,7 @@ import scan
 import ./draft { Mistake }
 
 const max_name_size = 100
+const max_tokens = 50_000
 
 const letters = ascii_set_where(c => c is 'a'..='z' | 'A'..='Z')
 const digits = ascii_set("0123456789")
@@ -33,6 +34,10 @@ pub fn tokenize(text: Str) -> List<Token> fails Mistake {
     token = Token { kind, text: text[offset..input.offset()], offset, line }
     if kind is :word and token.text.size > max_name_size {
       fail Mistake { line, message: "a name may have {max_name_size} characters" }
+    }
+
+    if tokens.size == max_tokens {
+      fail Mistake { line, message: "a draft may have {max_tokens} words, numbers and signs" }
     }
 
     tokens.push(token)

@@ -16,6 +16,7 @@ pub data Parsed {
   facts: Map<Text, Kind> = Map(),
   rules: Map<Text, List<Rule>> = Map(),  // Each amount's rules, as they're written.
   terms: List<Term> = [],
+  token_count: Size = 0,
 }
 
 type Parser {
@@ -38,6 +39,7 @@ pub fn parse(text: Str) -> Parsed fails Mistake {
     }
   }
 
+  parser.parsed.token_count = parser.at
   take parser.parsed
 }
 

@@ -85,3 +85,9 @@ test "rounding names its step and mode, and thresholds rise" {
   expect mistake_in("rule r: x = brackets(a, 1% above 5,\n 2% above 5)")
     == "2: each threshold has to be higher than the one before"
 }
+
+test "a draft has 50,000 tokens at most" {
+  largest = "rule r: x = 1{"+1".repeat(24_997)}"
+  expect mistake_in(largest) == "none"
+  expect mistake_in("{largest}\n+") == "2: a draft may have 50000 words, numbers and signs"
+}

@@ -9,6 +9,7 @@ pub type Label = Text where 1 <= it.size <= 200
 
 pub type Request =
   | load(Load)
+  | unload(DraftName)
   | open(Open)
   | answer(Answer)
   | cancel(Household)
@@ -18,6 +19,7 @@ pub type Request =
 pub Request is Json { tag = :member("type") }
 
 pub data Load { draft: Label, text: Text }
+pub data DraftName { draft: Label }
 pub data Open { household: Label, draft: Label, amount: Label }
 pub data Household { household: Label }
 
@@ -43,7 +45,8 @@ pub fn household_in(line: [u8]) -> Label? {
 // ## Replies
 
 pub type Reply =
-  | loaded(Loaded)
+  | loaded(DraftName)
+  | unloaded(DraftName)
   | ask(Ask)
   | result(Result)
   | canceled(Household)
@@ -53,7 +56,6 @@ pub type Reply =
 
 pub Reply is Json { tag = :member("type") }
 
-pub data Loaded { draft: Text }
 pub data Ask { household: Text, fact: Text, kind: Kind }
 pub data Result { household: Text, amount: Text, outcome: Outcome, handle: Int }
 
@@ -123,5 +125,6 @@ pub type Code =
   | bad_value
   | no_such_handle
   | not_reached
+  | over_quota
 
 pub fn line_of(reply: Reply) -> Text { "{json.encode(reply)}\n" }

@@ -6,9 +6,13 @@ import ./checker
 import ./draft { Draft, Kind, Value }
 import ./number
 import ./protocol {
-  Answer, Ask, Explain, Explanation, Handle, Household, Load, Loaded, Open, Refusal, Reply, Result,
+  Answer, Ask, DraftName, Explain, Explanation, Handle, Household, Load, Open, Refusal, Reply,
+  Result,
 }
 import ./report
+
+// The total weight of the drafts and calculations that one connection may keep.
+const default_quota = 2_000_000
 
 pub type Session {
   drafts: Map<Text, Frozen<Draft>> = Map(),
@@ -16,9 +20,10 @@ pub type Session {
   finished: Map<Int, Calculation> = Map(),  // By handle.
   // A handle is never used again, so a stale one can't explain the wrong result.
   last_handle: Int = 0,
+  room: Size,  // What's left of the quota.
 }
 
-pub fn Session.new() -> Session { Session {} }
+pub fn Session.new(quota: Size = default_quota) -> Session { Session { room: quota } }
 
 pub fn Session.respond(edit self, line: [u8]) -> Reply {
   @carry_out(line) catch refusal {
@@ -29,6 +34,7 @@ pub fn Session.respond(edit self, line: [u8]) -> Reply {
 fn Session.carry_out(edit self, line: [u8]) -> Reply fails Refusal {
   match protocol.parse_request(line) {
     :load(request) => @load(request)
+    :unload(request) => @unload(request)
     :open(request) => @open(request)
     :answer(request) => @answer(request)
     :cancel(request) => @cancel(request)
@@ -43,8 +49,16 @@ fn Session.load(edit self, request: Load) -> Reply {
     fail Refusal { code: :bad_draft, message: mistake.message, line: mistake.line }
   }
 
+  replaced_weight = @drafts.get(request.draft)?.weight else 0
+  @charge(draft.weight - replaced_weight)
   @drafts[request.draft] = Frozen.of(draft)
-  :loaded(Loaded { draft: request.draft })
+  :loaded(DraftName { draft: request.draft })
+}
+
+fn Session.unload(edit self, request: DraftName) -> Reply {
+  draft = @drafts.swap_remove(request.draft) else fail no_such_draft(request.draft)
+  @room += draft.weight
+  :unloaded(request)
 }
 
 fn Session.open(edit self, request: Open) -> Reply {
@@ -56,6 +70,8 @@ fn Session.open(edit self, request: Open) -> Reply {
   draft = @drafts.get(name) else fail no_such_draft(name)
   if not draft.amounts.has(amount) { fail no_such_amount(amount) }
 
+  // It's charged in full now, so that no answer is ever refused for lack of room.
+  @charge(draft.weight)
   @report_progress(household, Calculation(draft, amount))
 }
 
@@ -74,7 +90,8 @@ fn Session.answer(edit self, request: Answer) -> Reply {
 }
 
 fn Session.cancel(edit self, request: Household) -> Reply {
-  if @waiting.swap_remove(request.household) is none { fail not_open() }
+  calculation = @waiting.swap_remove(request.household) else fail not_open()
+  @room += calculation.work.draft.weight
   :canceled(request)
 }
 
@@ -94,8 +111,18 @@ fn Session.explain(self, request: Explain) -> Reply {
 }
 
 fn Session.release(edit self, request: Handle) -> Reply {
-  if @finished.swap_remove(request.handle) is none { fail no_such_handle() }
+  calculation = @finished.swap_remove(request.handle) else fail no_such_handle()
+  @room += calculation.work.draft.weight
   :released(request)
+}
+
+fn Session.charge(edit self, weight: Int) {
+  if weight > @room {
+    message = "this connection is full, so release a result, cancel a household or unload a draft"
+    fail Refusal { code: :over_quota, message }
+  }
+
+  @room -= weight
 }
 
 // Returns the calculation's next question, or its result.

@@ -138,3 +138,24 @@ test "a handle explains its result after the draft has changed, until it's relea
   expect part(session.send_open("ann", "x"), "handle") == "3"
   expect part(session.send_explain(1, "x"), "code") == `"no_such_handle"`
 }
+
+test "a full connection finishes what it has begun, and gets its room back" {
+  text = "fact n: number rule r: x = n"  // This weighs 20.
+  var session = Session(quota: 60)
+  _ = session.send_load(text)
+  for household in ["ann", "bo"] {
+    expect part(session.send_open(household, "x"), "fact") == `"n"`
+  }
+
+  expect part(session.send_open("cy", "x"), "code") == `"over_quota"`
+  expect part(session.send_load("{text} + 1"), "code") == `"over_quota"`
+  expect part(session.send_load(text), "type") == `"loaded"`
+
+  unload = `{"type":"unload","draft":"d"}`
+  expect session.send(unload) == `{"type":"unloaded","draft":"d"}`
+  expect part(session.send(unload), "code") == `"no_such_draft"`
+  expect part(session.send_answer("ann", "n", "1"), "handle") == "1"
+  _ = session.send(`{"type":"release","handle":1}`)
+  _ = session.send(`{"type":"cancel","household":"bo"}`)
+  expect session.room == 60
+}

@@ -1,8 +1,9 @@
 // Handles one connection. Each line is a request and gets one reply, in order.
 import net
+import serving
 import tasks
 import server/listener
-import ./protocol { Refusal, Reply }
+import ./protocol { Refusal }
 import ./session { Session }
 
 const max_line_size = 1 << 20
@@ -24,8 +25,10 @@ pub fn handle_connection(edit connection: listener.Connection) {
   loop {
     connection.mark_idle()  // A shutdown doesn't wait for a connection that is between requests.
     line = connection.read_line(max_line_size)
-    reply = session.respond(line)
-    connection.send_while_reading(protocol.line_of(reply), max_unread_size)
+
+    // The largest drafts take most of a second, and other connections shouldn't wait for that.
+    reply = serving.yielding(() => session.respond(line))
+    connection.send_while_reading(serving.yielding(() => protocol.line_of(reply)), max_unread_size)
 
     // The client may be speaking some other protocol, so its later lines mustn't run as requests.
     if reply is :error(refusal) and refusal.code is :not_json { return }
