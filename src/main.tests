@@ -1,5 +1,6 @@
 // These tests run the real main on a simulated network and clock.
-import server/scenarios { checkpoint, send_sigterm, write_bytes }
+import tasks
+import server/scenarios { checkpoint, close, send_sigterm, wait, write_bytes }
 
 with scenarios
 
@@ -14,6 +15,44 @@ fn send(connection: Str, request: Str) -> Text {
 
 const load_empty = `{"type":"load","draft":"d","text":""}`
 const loaded = `{"type":"loaded","draft":"d"}`
+
+const load_double = `{"type":"load","draft":"d","text":"fact n: number rule r: x = 2 * n"}`
+
+fn open(household: Str) -> Text {
+  `{"type":"open","household":"#","draft":"d","amount":"x"}`.replace("#", household)
+}
+
+fn answer(household: Str, n: Int) -> Text {
+  `{"type":"answer","household":"#","fact":"n","value":`.replace("#", household) + "{n}}"
+}
+
+test "a household that waits for a fact holds up no other" {
+  with_server(() => {
+    expect send("a", load_double) == loaded
+    expect send("a", open("slow")) == `{"type":"ask","household":"slow","fact":"n","kind":"number"}`
+    expect send("a", "{open("quick")}\n{answer("quick", 4)}").contains(`"value":"8"`)
+    wait(50m)
+    expect send("a", answer("slow", 5)).contains(`"value":"10"`)
+  })
+}
+
+test "connections that use the same names at once share nothing" {
+  with_server(() => {
+    results = simulate(only: [], () => tasks.map_index(3, i => {
+      for request in [copy load_double, open("ann")] { _ = send("tool-{i}", request) }
+
+      send("tool-{i}", answer("ann", i))
+    }))
+
+    for i, result in results {
+      expect result.ends_with("\"value\":\"{2 * i}\"},\"handle\":1}")
+    }
+
+    close("tool-0")
+    expect send("tool-0", `{"type":"explain","handle":1}`).contains(`"code":"no_such_handle"`)
+    expect send("tool-0", open("ann")).contains(`"code":"no_such_draft"`)
+  })
+}
 
 test "a refused request leaves the connection open" {
   with_server(() => {

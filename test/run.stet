@@ -1,7 +1,11 @@
-// Runs the built server over real sockets. Its path is in PROGRAM, and a free port is in PORT.
+// Runs the built server over real sockets, with the largest inputs that it allows.
+// Its path is in PROGRAM, and a free port is in PORT.
+import big
 import exec
+import json
 import net
 import settings
+import tasks
 import server/listener
 
 const max_reply_size = 1 << 30
@@ -14,12 +18,70 @@ fn main() {
     else panic("the server didn't start")
   if Exec.stream(server, :output)?.next() is none { panic("the server didn't start") }
 
-  with_connection(port, connection => {
-    connection.send(`{"type":"load","draft":"d","text":"fact income: number"}` + "\n")
-    expect_reply(edit connection, `{"type":"loaded","draft":"d"}`)
-  })
+  with_connection(port, many_households)
+  with_connection(port, heaviest_draft)
+  with_connection(port, longest_line)
+  _ = tasks.map_index(
+    20,
+    i => with_connection(port, connection => one_household(edit connection, i)),
+  )
 
   if exec.stop(server, :term, 10s) is not :exited(0) { panic("the server didn't stop cleanly") }
+}
+
+fn one_household(edit connection: listener.Connection, n: Int) {
+  connection.send(load("fact n: number rule r: x = 2 * n") + open(0) + answer(0, "{n}"))
+  for part in ["loaded", "ask", "\"value\":\"{2 * n}\""] { expect_reply(edit connection, part) }
+}
+
+// The households all wait at once, and no reply is read until every request has been sent.
+fn many_households(edit connection: listener.Connection) {
+  count = 80_000
+  var requests = load("fact n: number rule r: x = 2 * n")
+  for i in 0..count { requests.add(open(i)) }
+  for i in reverse 0..count { requests.add(answer(i, "{i}")) }
+
+  connection.send(requests)
+  expect_reply(edit connection, "loaded")
+  for i in 0..count {
+    expect_reply(edit connection, "\"household\":\"{i}\",\"fact\"")
+  }
+
+  for i in reverse 0..count { expect_reply(edit connection, "\"value\":\"{2 * i}\"") }
+}
+
+// Fills the quota with the longest formula and the longest numbers, and then explains one result.
+fn heaviest_draft(edit connection: listener.Connection) {
+  connection.send(load("fact n: number rule r: x = n{"+n".repeat(24_995)}"))
+  expect_reply(edit connection, "loaded")
+  longest = "{"7".repeat(195)}/{big.Integer.from_int(2).pow(664)}"
+  for i in 0..38 {
+    connection.send(open(i) + answer(i, longest))
+    for part in ["ask", `"kind":"value"`] { expect_reply(edit connection, part) }
+  }
+
+  connection.send(open(38) + `{"type":"explain","handle":1}` + "\n")
+  for part in ["over_quota", `"status":"governs"`] { expect_reply(edit connection, part) }
+}
+
+fn longest_line(edit connection: listener.Connection) {
+  spare = (1 << 20) - load("").trim_end().size
+  connection.send(load("#".repeat(spare)) + load("#".repeat(spare + 1)))
+  for part in ["loaded", "too_long"] { expect_reply(edit connection, part) }
+}
+
+fn load(text: Str) -> Text {
+  json.object().put("type", "load").put("draft", "d").put("text", text).finish() + "\n"
+}
+
+fn open(household: Int) -> Text {
+  request = json.object().put("type", "open").put("household", "{household}")
+  request.put("draft", "d").put("amount", "x").finish() + "\n"
+}
+
+fn answer(household: Int, value: Str) -> Text {
+  request = json.object().put("type", "answer").put("household", "{household}")
+  request.put("fact", "n").put("value", value).finish() + "\n"
 }
 
 fn with_connection(port: net.Port, talk: fn(edit listener.Connection) fails listener.EndReason) {
