@@ -85,8 +85,8 @@ A name is a letter followed by letters, digits and `_`. An amount is a number or
 | In a formula | |
 |-|-|
 | `12_500`, `0.35`, `7.5%`, `true`, `false`, a fact, an amount | Numbers are exact fractions, so `100 / 3 * 3` is 100. |
-| `-a`; `*` `/`; `+` `-`; `<` `<=` `>` `>=` `==` `!=`; `not`; `and`; `or` | From the tightest to the loosest. Parentheses group, and only numbers are compared. |
-| `if c then a else b`, `min(a, b)`, `max(a, b)` | |
+| `-a`; `*` `/`; `+` `-`; `<` `<=` `>` `>=` `==` `!=`; `not`; `and`; `or` | From the tightest to the loosest, and from the left within a level. Parentheses group, and only numbers are compared. |
+| `if c then a else b`, `min(a, b)`, `max(a, b)` | An `else` reaches as far to the right as it can. |
 | `brackets(base, 10% above 0, 25% above 20_000)` | Each rate applies to the part of the base between its threshold and the next. Rates and thresholds are plain numbers, and thresholds rise. |
 | `round(a, 0.01, half_up)` | Rounds to a multiple of the step. `up` and `down` are away from and toward zero, and the other modes are `ceiling`, `floor`, `half_up`, `half_down` and `half_even`. |
 

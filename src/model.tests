@@ -3,129 +3,97 @@
 import big { Integer }
 import json
 import random
+import ./samples { Amount, Bracket, Expression, Operator, Rule }
 import ./session { Session }
 
-// ## Random drafts
+// ## Numbers
 
-// The facts are n0 to n2 and b0 to b2. The amounts are a0 to a3, and each may use those before it.
-type Expression = whole(Int) | fact(Text) | amount(Int) | apply(Text, List<Expression>)
-
-type Rule { name: Text, formula: Expression, condition: Expression?, overrides: List<Int> }
-
-fn any_number(edit rng: random.Rng, amounts: Int, depth: Int) -> Expression {
-  if depth == 0 or rng.below(4) == 0 {
-    if amounts > 0 and rng.below(2) == 0 { return :amount(rng.below(amounts)) }
-    return if rng.below(2) == 0 { :whole(rng.below(4)) } else { :fact("n{rng.below(3)}") }
-  }
-
-  sign = ["+", "-", "min", "max", "*", "/", "if", "round", "brackets"][rng.below(9)]
-  first = any_number(edit rng, amounts, depth - 1)
-  :apply(sign, match sign {
-    "round" | "brackets" => [first]
-    "*" | "/" => [first, any_number(edit rng, 0, 0)]  // This keeps the numbers short.
-    "if" => [
-      any_test(edit rng, amounts, depth - 1),
-      first,
-      any_number(edit rng, amounts, depth - 1),
-    ]
-    else => [first, any_number(edit rng, amounts, depth - 1)]
-  })
-}
-
-fn any_test(edit rng: random.Rng, amounts: Int, depth: Int) -> Expression {
-  if depth == 0 or rng.below(3) == 0 { return :fact("b{rng.below(3)}") }
-  sign = ["not", "and", "or", "and", "or", "<", ">=", "=="][rng.below(8)]
-  :apply(sign, match sign {
-    "not" => [any_test(edit rng, amounts, depth - 1)]
-    "and" | "or" => [any_test(edit rng, amounts, depth - 1), any_test(edit rng, amounts, depth - 1)]
-    else => [any_number(edit rng, amounts, depth - 1), any_number(edit rng, amounts, depth - 1)]
-  })
-}
-
-fn any_rules(edit rng: random.Rng, amount: Int) -> List<Rule> {
-  var rules = List<Rule>()
-  for at in 0..1 + rng.below(5) {
-    var overrides = List<Int>()
-    for earlier in 0..at {
-      if rng.below(3) > 0 { overrides.push(earlier) }
-    }
-
-    is_general = at == 0 and rng.below(8) > 0
-    condition: Expression? = if is_general { none } else { any_test(edit rng, amount, 2) }
-    rules.push(Rule {
-      name: "r{amount}_{at}",
-      formula: any_number(edit rng, amount, 2),
-      condition,
-      overrides,
-    })
-  }
-
-  rules
-}
-
-fn written(expression: Expression) -> Text {
-  match expression {
-    :whole(n) => "{n}"
-    :fact(name) => name
-    :amount(n) => "a{n}"
-    :apply(sign, operands) => {
-      parts = operands.map(operand => written(operand))
-      match sign {
-        "not" => "(not {parts[0]})"
-        "min" | "max" => "{sign}({parts[0]}, {parts[1]})"
-        "if" => "(if {parts[0]} then {parts[1]} else {parts[2]})"
-        "round" => "round({parts[0]}, 0.5, floor)"
-        "brackets" => "brackets({parts[0]}, 10% above 0, 50% above 2)"
-        else => "({parts[0]} {sign} {parts[1]})"
-      }
-    }
-  }
-}
-
-// The lines are shuffled, since their order isn't meant to matter.
-fn draft_text(edit rng: random.Rng, amounts: [List<Rule>]) -> Text {
-  var lines = List.filled_by(3, i => "fact n{i}: number fact b{i}: boolean")
-  for amount, rules in amounts {
-    for rule in rules {
-      var line = "rule {rule.name}: a{amount} = {written(rule.formula)}"
-      if rule.condition is some(condition) { line.add(" when {written(condition)}") }
-      weaker = rule.overrides.map(at => copy rules[at].name)
-      if not weaker.is_empty() { line.add(" overrides {weaker.join(", ")}") }
-      lines.push(line)
-    }
-  }
-
-  rng.shuffle(edit lines)
-  lines.join("\n")
-}
-
-// ## The model
-
-// It isn't reduced, and `bottom` is positive. True is 1 and false is 0.
+// It's in lowest terms, and `bottom` is positive.
 type Ratio { top: Integer, bottom: Integer }
 
-fn ratio(top: Int, bottom: Int = 1) -> Ratio {
-  Ratio { top: Integer.from_int(top), bottom: Integer.from_int(bottom) }
+fn reduced(top: Integer, bottom: Integer) -> Ratio {
+  var common = bottom.abs(), rest = top.abs()
+  while common.div_rem_floor(rest) is some(division) {
+    common = replace(edit rest, division.remainder)
+  }
+
+  divisor = common.mul_int(bottom.sign())
+  Ratio { top: floor_of(top, divisor), bottom: floor_of(bottom, divisor) }
 }
 
-fn truth(holds: Bool) -> Ratio {
-  ratio(if holds { 1 } else { 0 })
+fn floor_of(top: Integer, bottom: Integer) -> Integer {
+  top.div_rem_floor(bottom)?.quotient else panic("bottom isn't 0")
+}
+
+fn ratio(top: Int, bottom: Int = 1) -> Ratio {
+  reduced(Integer.from_int(top), Integer.from_int(bottom))
 }
 
 fn sum(a: Ratio, b: Ratio) -> Ratio {
-  Ratio { top: a.top.mul(b.bottom).add(b.top.mul(a.bottom)), bottom: a.bottom.mul(b.bottom) }
+  reduced(a.top.mul(b.bottom).add(b.top.mul(a.bottom)), a.bottom.mul(b.bottom))
 }
 
-fn product(a: Ratio, b: Ratio) -> Ratio {
-  Ratio { top: a.top.mul(b.top), bottom: a.bottom.mul(b.bottom) }
-}
-
+fn product(a: Ratio, b: Ratio) -> Ratio { reduced(a.top.mul(b.top), a.bottom.mul(b.bottom)) }
+fn quotient(a: Ratio, b: Ratio) -> Ratio { reduced(a.top.mul(b.bottom), a.bottom.mul(b.top)) }
 fn difference(a: Ratio, b: Ratio) -> Ratio { sum(a, product(b, ratio(-1))) }
 fn order(a: Ratio, b: Ratio) -> Int { difference(a, b).top.sign() }
 
 fn larger(a: Ratio, b: Ratio) -> Ratio {
   if order(a, b) > 0 { a } else { b }
 }
+
+// Chooses between the multiples of `step` on either side.
+fn rounded(a: Ratio, step: Ratio, mode: Str) -> Ratio {
+  steps = quotient(a, step)
+  count = floor_of(steps.top, steps.bottom)
+  below = product(reduced(count, Integer.from_int(1)), step)
+  if below == a { return a }
+  above = sum(below, step)
+  is_positive = a.top.sign() > 0
+  past_half = order(difference(a, below), difference(above, a))
+  goes_up = match mode {
+    "ceiling" => true
+    "floor" => false
+    "up" => is_positive
+    "down" => not is_positive
+    _ if past_half != 0 => past_half > 0
+    "half_up" => is_positive
+    "half_down" => not is_positive
+    else => count.magnitude.is_odd()
+  }
+
+  if goes_up { above } else { below }
+}
+
+// Each threshold changes the rate on all of the base that's above it.
+fn marginal_tax(rising: [Bracket], base: Ratio) -> Ratio {
+  var tax = ratio(0), rate = 0
+  for bracket in rising {
+    excess = larger(difference(base, ratio(bracket.threshold, 100)), ratio(0))
+    tax = sum(tax, product(excess, ratio(bracket.rate - rate, 100)))
+    rate = bracket.rate
+  }
+
+  tax
+}
+
+// A decimal by long division, or a fraction if that doesn't end.
+fn Ratio.text(self) -> Text {
+  size = @top.abs()
+  var text = "{floor_of(size, @bottom)}", rest = size.sub(floor_of(size, @bottom).mul(@bottom))
+  for place in 0..@bottom.magnitude.bit_length() {
+    if rest.is_zero() { break }
+    digit = floor_of(rest.mul_int(10), @bottom)
+    text.add("{if place == 0 { "." } else { "" }}{digit}")
+    rest = rest.mul_int(10).sub(digit.mul(@bottom))
+  }
+
+  if not rest.is_zero() { "{@top}/{@bottom}" } else if @top.negative { "-{text}" } else { text }
+}
+
+// ## The model
+
+type Value = number(Ratio) | boolean(Bool)
 
 // If several conditions have problems, README.md doesn't say which is reported, so this lists each.
 type NoValue { is_unknown: Bool, problems: List<Text> }
@@ -135,57 +103,61 @@ fn fault(problem: Str) -> NoValue { NoValue { is_unknown: false, problems: [prob
 // A fact that isn't in `facts` is unknown.
 type Model { facts: Map<Text, Int>, needed: Set<Text> = Set() }
 
-fn Model.value(edit self, amounts: [List<Rule>], expression: Expression) -> Ratio fails NoValue {
+fn Model.value(edit self, amounts: [Amount], expression: Expression) -> Value fails NoValue {
   match expression {
-    :whole(n) => ratio(n)
+    :number(hundredths) => :number(ratio(hundredths, 100))
+    :truth(holds) => :boolean(holds)
     :fact(name) => {
       @needed.add(name)
-      ratio(@facts.get(name) else fail NoValue { is_unknown: true, problems: ["unknown {name}"] })
+      n = @facts.get(name) else fail NoValue { is_unknown: true, problems: ["unknown {name}"] }
+      if name[0] == 'b' { :boolean(n == 1) } else { :number(ratio(n)) }
     }
     :amount(n) => @amount(amounts, n)
-    :apply(sign, operands) => @apply(amounts, sign, operands)
+    :apply(operator, operands) => @apply(amounts, operator, operands)
   }
 }
 
-fn Model.apply(edit self, amounts: [List<Rule>], sign: Str, operands: [Expression]) -> Ratio
+fn Model.apply(edit self, amounts: [Amount], operator: Operator, operands: [Expression]) -> Value
     fails NoValue {
-  a = @value(amounts, operands[0]) catch left {
-    if not left.is_unknown or sign is not "and" | "or" { fail left }
+  first = @value(amounts, operands[0]) catch left {
+    if not left.is_unknown or operator is not :sign("and" | "or") { fail left }
     right = @value(amounts, operands[1]) catch _ { fail left }
-    if right != truth(sign == "or") { fail left }
+    if right != :boolean(operator is :sign("or")) { fail left }
     return right
   }
 
-  is_zero = a.top.is_zero()
-  match sign {
-    "not" => return truth(is_zero)
-    "and" | "*" => if is_zero { return a }
-    "or" => if not is_zero { return a }
-    "if" => return @value(amounts, operands[if is_zero { 2 } else { 1 }])
-    "round" => {
-      halves = a.top.mul_int(2).div_rem_floor(a.bottom) else panic("bottom is positive")
-      return Ratio { top: halves.quotient, bottom: Integer.from_int(2) }
+  match (operator, first) {
+    (:sign("()"), _) | (:sign("and"), :boolean(false)) | (:sign("or"), :boolean(true)) => first
+    (:sign("and" | "or"), _) => @value(amounts, operands[1])
+    (:sign("not"), :boolean(holds)) => :boolean(not holds)
+    (:sign("if"), :boolean(holds)) => @value(amounts, operands[if holds { 1 } else { 2 }])
+    (:sign("negative"), :number(a)) => :number(difference(ratio(0), a))
+    (:round(step, mode), :number(a)) => :number(rounded(a, ratio(step, 100), mode))
+    (:brackets(rising), :number(a)) => :number(marginal_tax(rising, a))
+    (:sign("*"), :number(a)) if a == ratio(0) => first
+    (:sign(sign), :number(a)) => {
+      :number(b) = @value(amounts, operands[1]) else panic("{sign} needs a number")
+      on_numbers(sign, a, b)
     }
-    "brackets" => {
-      surcharge = product(larger(difference(a, ratio(2)), ratio(0)), ratio(4, 10))
-      return sum(product(larger(a, ratio(0)), ratio(1, 10)), surcharge)
-    }
-    else => {}
+    else => panic("the kinds are mixed")
   }
+}
 
-  b = @value(amounts, operands[1])
-  if sign == "/" and b.top.is_zero() { fail fault("division_by_zero") }
+fn on_numbers(sign: Str, a: Ratio, b: Ratio) -> Value fails NoValue {
   match sign {
-    "+" => sum(a, b)
-    "-" => difference(a, b)
-    "*" => product(a, b)
-    "/" => product(a, Ratio { top: b.bottom.mul_int(b.top.sign()), bottom: b.top.abs() })
-    "min" => if order(a, b) < 0 { a } else { b }
-    "max" => larger(a, b)
-    "<" => truth(order(a, b) < 0)
-    ">=" => truth(order(a, b) >= 0)
-    "==" => truth(order(a, b) == 0)
-    else => b  // `and` and `or`
+    "+" => :number(sum(a, b))
+    "-" => :number(difference(a, b))
+    "*" => :number(product(a, b))
+    "/" => if b == ratio(0) { fail fault("division_by_zero") } else { :number(quotient(a, b)) }
+    "min" => :number(if order(a, b) < 0 { a } else { b })
+    "max" => :number(larger(a, b))
+    "<" => :boolean(order(a, b) < 0)
+    "<=" => :boolean(order(a, b) <= 0)
+    ">" => :boolean(order(a, b) > 0)
+    ">=" => :boolean(order(a, b) >= 0)
+    "==" => :boolean(order(a, b) == 0)
+    "!=" => :boolean(order(a, b) != 0)
+    else => panic("{sign} isn't an operator")
   }
 }
 
@@ -193,18 +165,18 @@ fn outranks(rules: [Rule], strong: Int, weak: Int) -> Bool {
   rules[strong].overrides.any(next => next == weak or outranks(rules, next, weak))
 }
 
-fn Model.amount(edit self, amounts: [List<Rule>], amount: Int) -> Ratio fails NoValue {
-  rules = amounts[amount]
+fn Model.amount(edit self, amounts: [Amount], amount: Int) -> Value fails NoValue {
+  rules = amounts[amount].rules
   var applying = List<Int>(), in_doubt = List<Int>(), faults = List<Text>(), unknowns = List<Text>()
   for at, rule in reverse rules {
     if (applying + in_doubt).any(strong => outranks(rules, strong, at)) { continue }
-    holds = @value(amounts, rule.condition else :whole(1)) catch e {
+    holds = @value(amounts, rule.condition else :truth(true)) catch e {
       if e.is_unknown { unknowns += e.problems } else { faults += e.problems }
       in_doubt.push(at)
       continue
     }
 
-    if not holds.top.is_zero() { applying.push(at) }
+    if holds is :boolean(true) { applying.push(at) }
   }
 
   if applying.size > 1 {
@@ -218,12 +190,10 @@ fn Model.amount(edit self, amounts: [List<Rule>], amount: Int) -> Ratio fails No
 
 // ## The comparison
 
-fn ratio_in(text: Str) -> Ratio {
-  (top, bottom) = text.cut('/')
-  places = text.cut('.').1?.size else 0
-  Ratio {
-    top: Integer.parse_decimal(top.replace(".", "")) else panic("{text} isn't a number"),
-    bottom: Integer.parse_decimal(bottom else "1{"0".repeat(places)}") else panic("no bottom"),
+fn Value.json(self) -> Text {
+  match self {
+    :number(n) => json.quote(n.text())
+    :boolean(holds) => "{holds}"
   }
 }
 
@@ -287,19 +257,19 @@ fn any_facts(edit rng: random.Rng) -> Map<Text, Int> {
 // Returns the kind of each household's outcome.
 fn compare_with_model(seed: u64) -> List<Text> {
   var rng = random.new(seed), kinds = List<Text>()
-  amounts = List.filled_by(4, amount => any_rules(edit rng, amount))
+  amounts = samples.any_amounts(edit rng)
   var households = List.filled_by(6, _ => Household {
     facts: any_facts(edit rng).filter((_, _) => rng.below(6) > 0),
   })
 
-  run_together(edit rng, draft_text(edit rng, amounts), edit households)
+  run_together(edit rng, samples.draft_text(edit rng, amounts), edit households)
   for household in households {
     reply = json.parse(household.reply)
     outcome = reply.at("outcome")
     var model = Model { facts: household.facts }
     {
       wanted = model.amount(amounts, 3)
-      expect order(ratio_in(outcome.at("value").text()), wanted) == 0
+      expect outcome.at("value").json() == wanted.json()
     } catch NoValue(wanted) {
       expect wanted.problems.has(problem_in(outcome))
     }
@@ -325,7 +295,7 @@ test "the random drafts often reach each kind of outcome" {
 // This doesn't use the model's rules, so it would catch a mistake that they share.
 test "an amount that's given despite an unknown fact doesn't depend on that fact" (seed: u64) {
   var rng = random.new(seed)
-  amounts = List.filled_by(4, amount => any_rules(edit rng, amount))
+  amounts = samples.any_amounts(edit rng)
   known = any_facts(edit rng).filter((_, _) => rng.below(4) > 0)
   var households: List<Household> = [Household { facts: known }]
   for _ in 0..6 {
@@ -335,9 +305,10 @@ test "an amount that's given despite an unknown fact doesn't depend on that fact
     households.push(Household { facts })
   }
 
-  run_together(edit rng, draft_text(edit rng, amounts), edit households)
-  values =
-    households.map(household => json.parse(household.reply).at("outcome").at("value").opt_text())
-  despite_unknowns = values[0] else return
-  for value in values { expect value is none or value == despite_unknowns }
+  run_together(edit rng, samples.draft_text(edit rng, amounts), edit households)
+  outcomes = households.map(household => json.parse(household.reply).at("outcome").json())
+  if not is_value(outcomes[0]) { return }
+  for outcome in outcomes { expect not is_value(outcome) or outcome == outcomes[0] }
 }
+
+fn is_value(outcome: Str) -> Bool { outcome.starts_with(`{"kind":"value"`) }
