@@ -3,7 +3,7 @@
 import big { Integer }
 import json
 import random
-import ./samples { Amount, Bracket, Expression, Operator, Rule }
+import ./samples { Amount, Bracket, Draft, Expression, Operator, Rule }
 import ./session { Session }
 
 // ## Numbers
@@ -100,10 +100,49 @@ type NoValue { is_unknown: Bool, problems: List<Text> }
 
 fn fault(problem: Str) -> NoValue { NoValue { is_unknown: false, problems: [problem] } }
 
-// A fact that isn't in `facts` is unknown.
-type Model { facts: Map<Text, Int>, needed: Set<Text> = Set() }
+type Outcome = value(Value) | no_value(NoValue)
 
-fn Model.value(edit self, amounts: [Amount], expression: Expression) -> Value fails NoValue {
+fn Outcome.or_fail(self) -> Value fails NoValue {
+  match self {
+    :value(value) => value
+    :no_value(why) => fail why
+  }
+}
+
+// What an expression came to, and the same for each operand. One that wasn't needed has none.
+type Trace { outcome: Outcome, operands: List<Trace?> }
+
+// What became of a rule. If it was set aside, `by` has each rule that could be named for that.
+type Finding { status: Text, by: List<Text> = [], when: Trace? = none, formula: Trace? = none }
+
+type Account { outcome: Outcome, rules: List<Finding> }
+
+type Model {
+  facts: Map<Text, Int>,  // A fact that isn't here is unknown.
+  needed: Set<Text> = Set(),
+  line: Int = 0,                        // Where the rule that's being worked out is written.
+  accounts: Map<Int, Account> = Map(),  // One for each amount that was reached.
+}
+
+fn Model.trace_on(edit self, line: Int, amounts: [Amount], expression: Expression) -> Trace {
+  outer = replace(edit @line, line)
+  worked = @trace(amounts, expression)
+  @line = outer
+  worked
+}
+
+fn Model.trace(edit self, amounts: [Amount], expression: Expression) -> Trace {
+  count = if expression is :apply(_, parts) { parts.size } else { 0 }
+  var operands: List<Trace?> = List.filled_by(count, _ => none)
+  value = @value(amounts, expression, edit operands) catch why {
+    return Trace { outcome: :no_value(why), operands }
+  }
+
+  Trace { outcome: :value(value), operands }
+}
+
+fn Model.value(edit self, amounts: [Amount], expression: Expression, edit traces: [Trace?]) -> Value
+    fails NoValue {
   match expression {
     :number(hundredths) => :number(ratio(hundredths, 100))
     :truth(holds) => :boolean(holds)
@@ -112,43 +151,63 @@ fn Model.value(edit self, amounts: [Amount], expression: Expression) -> Value fa
       n = @facts.get(name) else fail NoValue { is_unknown: true, problems: ["unknown {name}"] }
       if name[0] == 'b' { :boolean(n == 1) } else { :number(ratio(n)) }
     }
-    :amount(n) => @amount(amounts, n)
-    :apply(operator, operands) => @apply(amounts, operator, operands)
+    :amount(n) => @amount(amounts, n).or_fail()
+    :apply(operator, operands) => @apply(amounts, operator, operands, edit traces)
   }
 }
 
-fn Model.apply(edit self, amounts: [Amount], operator: Operator, operands: [Expression]) -> Value
+fn Model.operand(edit self, amounts: [Amount], operand: Expression, edit kept: Trace?) -> Value
     fails NoValue {
-  first = @value(amounts, operands[0]) catch left {
+  worked = @trace(amounts, operand)
+  kept = worked
+  worked.outcome.or_fail()
+}
+
+fn Model.apply(
+  edit self,
+  amounts: [Amount],
+  operator: Operator,
+  operands: [Expression],
+  edit traces: [Trace?],
+) -> Value fails NoValue {
+  first = @operand(amounts, operands[0], edit traces[0]) catch left {
     if not left.is_unknown or operator is not :sign("and" | "or") { fail left }
-    right = @value(amounts, operands[1]) catch _ { fail left }
+    right = @operand(amounts, operands[1], edit traces[1]) catch _ { fail left }
     if right != :boolean(operator is :sign("or")) { fail left }
     return right
   }
 
   match (operator, first) {
     (:sign("()"), _) | (:sign("and"), :boolean(false)) | (:sign("or"), :boolean(true)) => first
-    (:sign("and" | "or"), _) => @value(amounts, operands[1])
+    (:sign("and" | "or"), _) => @operand(amounts, operands[1], edit traces[1])
     (:sign("not"), :boolean(holds)) => :boolean(not holds)
-    (:sign("if"), :boolean(holds)) => @value(amounts, operands[if holds { 1 } else { 2 }])
+    (:sign("if"), :boolean(holds)) => {
+      taken = if holds { 1 } else { 2 }
+      @operand(amounts, operands[taken], edit traces[taken])
+    }
     (:sign("negative"), :number(a)) => :number(difference(ratio(0), a))
     (:round(step, mode), :number(a)) => :number(rounded(a, ratio(step, 100), mode))
     (:brackets(rising), :number(a)) => :number(marginal_tax(rising, a))
     (:sign("*"), :number(a)) if a == ratio(0) => first
     (:sign(sign), :number(a)) => {
-      :number(b) = @value(amounts, operands[1]) else panic("{sign} needs a number")
-      on_numbers(sign, a, b)
+      :number(b) =
+        @operand(amounts, operands[1], edit traces[1]) else panic("{sign} needs a number")
+      on_numbers(sign, a, b, @line)
     }
     else => panic("the kinds are mixed")
   }
 }
 
-fn on_numbers(sign: Str, a: Ratio, b: Ratio) -> Value fails NoValue {
+fn on_numbers(sign: Str, a: Ratio, b: Ratio, line: Int) -> Value fails NoValue {
   match sign {
     "+" => :number(sum(a, b))
     "-" => :number(difference(a, b))
     "*" => :number(product(a, b))
-    "/" => if b == ratio(0) { fail fault("division_by_zero") } else { :number(quotient(a, b)) }
+    "/" => if b == ratio(0) {
+      fail fault("division_by_zero {line}")
+    } else {
+      :number(quotient(a, b))
+    }
     "min" => :number(if order(a, b) < 0 { a } else { b })
     "max" => :number(larger(a, b))
     "<" => :boolean(order(a, b) < 0)
@@ -165,47 +224,208 @@ fn outranks(rules: [Rule], strong: Int, weak: Int) -> Bool {
   rules[strong].overrides.any(next => next == weak or outranks(rules, next, weak))
 }
 
-fn Model.amount(edit self, amounts: [Amount], amount: Int) -> Value fails NoValue {
+fn Model.amount(edit self, amounts: [Amount], amount: Int) -> Outcome {
   rules = amounts[amount].rules
+  var findings = List.filled_by(rules.size, _ => Finding { status: "" })
   var applying = List<Int>(), in_doubt = List<Int>(), faults = List<Text>(), unknowns = List<Text>()
   for at, rule in reverse rules {
-    if (applying + in_doubt).any(strong => outranks(rules, strong, at)) { continue }
-    holds = @value(amounts, rule.condition else :truth(true)) catch e {
-      if e.is_unknown { unknowns += e.problems } else { faults += e.problems }
+    overriding = applying.filter(strong => outranks(rules, strong, at))
+    blocking = in_doubt.filter(strong => outranks(rules, strong, at))
+    if not overriding.is_empty() {
+      findings[at] = Finding { status: "overridden", by: names(rules, overriding) }
+    } else if not blocking.is_empty() {
+      findings[at] = Finding { status: "blocked", by: names(rules, blocking) }
+    } else {
+      when = @trace_on(rule.line, amounts, rule.condition else :truth(true))
+      findings[at] = Finding { status: "condition_false", when }
+      if when.outcome is :value(:boolean(true)) { applying.push(at) }
+      :no_value(why) = when.outcome else continue
+      if why.is_unknown { unknowns += why.problems } else { faults += why.problems }
+      findings[at].status = "undecided"
       in_doubt.push(at)
-      continue
+    }
+  }
+
+  for at in applying {
+    findings[at].status = if applying.size > 1 { "conflicts" } else { "may_govern" }
+  }
+
+  outcome: Outcome = if applying.size > 1 {
+    :no_value(fault("conflict a{amount} {names(rules, applying).join(" ")}"))
+  } else if not faults.is_empty() {
+    :no_value(NoValue { is_unknown: false, problems: faults })
+  } else if not unknowns.is_empty() {
+    :no_value(NoValue { is_unknown: true, problems: unknowns })
+  } else if applying is [at] {
+    formula = @trace_on(rules[at].line, amounts, rules[at].formula)
+    findings[at].status = "governs"
+    findings[at].formula = formula
+    formula.outcome
+  } else {
+    :no_value(fault("no_rule a{amount}"))
+  }
+
+  @accounts[amount] = Account { outcome, rules: findings }
+  outcome
+}
+
+fn names(rules: [Rule], chosen: [Int]) -> List<Text> {
+  chosen.map(at => copy rules[at].name).sorted()
+}
+
+// ## Comparing outcomes
+
+// Inside a rule's working, a conflict leaves out its rules.
+fn expect_outcome(given: json.Node, wanted: Outcome, is_brief: Bool = false) {
+  kind = given.at("kind").text()
+  match wanted {
+    :value(:number(n)) => expect kind == "value" and given.at("value").text() == n.text()
+    :value(:boolean(holds)) => expect kind == "value" and given.at("value").json() == "{holds}"
+    :no_value(why) => match kind {
+      "unknown" => expect why.problems.has("unknown {given.at("fact").text()}")
+      "no_rule" => expect why.problems.has("no_rule {given.at("amount").text()}")
+      "conflict" => {
+        start = "conflict {given.at("amount").text()} "
+        rivals = given.at("rules").opt_list(f: name => copy name.text())
+        expect (rivals is none) == is_brief
+        expect why.problems.any(problem => {
+          problem.strip_prefix(start) is some(rest)
+            and (rivals is not some(named) or named.join(" ") == rest)
+        })
+      }
+      else => expect why.problems.has("{kind} {given.at("line").int()}")
+    }
+  }
+}
+
+// ## Comparing explanations
+
+fn expect_explanation(given: json.Node, rules: [Rule], wanted: Account) {
+  expect_outcome(given.at("outcome"), wanted.outcome)
+  listed = given.at("rules").items().list()
+  expect listed.size == rules.size
+  positions = rules.map(rule => {
+    listed.find_where(report => report.at("rule").text() == rule.name)
+      else panic("{rule.name} is left out")
+  })
+
+  for at, rule in rules {
+    report = listed[positions[at]]
+    finding = wanted.rules[at]
+    expect rule.overrides.all(weak => positions[at] < positions[weak])
+    expect report.at("line").int() == rule.line
+    expect report.at("status").text() == finding.status
+    if report.at("by").opt_text() is some(by) {
+      expect finding.by.has(by)
+    } else {
+      expect finding.by.is_empty()
     }
 
-    if holds is :boolean(true) { applying.push(at) }
-  }
-
-  if applying.size > 1 {
-    fail fault("conflict {applying.sorted().map(at => copy rules[at].name).join(" ")}")
-  }
-
-  if not faults.is_empty() { fail NoValue { is_unknown: false, problems: faults } }
-  if not unknowns.is_empty() { fail NoValue { is_unknown: true, problems: unknowns } }
-  @value(amounts, rules[applying.first() else fail fault("no_rule a{amount}")].formula)
-}
-
-// ## The comparison
-
-fn Value.json(self) -> Text {
-  match self {
-    :number(n) => json.quote(n.text())
-    :boolean(holds) => "{holds}"
+    expect_working(report.at("formula"), rule.formula, finding.formula)
+    if rule.condition is some(condition) {
+      expect_working(report.at("when"), condition, finding.when)
+    } else {
+      expect not report.at("when").has_value()
+    }
   }
 }
 
-fn problem_in(outcome: json.Node) -> Text {
-  kind = outcome.at("kind").text()
-  match kind {
-    "unknown" => "unknown {outcome.at("fact").text()}"
-    "conflict" => "conflict {outcome.at("rules").decode<List<Text>>().join(" ")}"
-    "no_rule" => "no_rule {outcome.at("amount").text()}"
-    else => kind
+type Step {
+  name: Text? = none,
+  operation: Text? = none,
+  shares: List<List<Text>>? = none,
+  outcome: Outcome,
+}
+
+fn expect_working(given: json.Node, expression: Expression, worked: Trace?) {
+  expect given.at("text").text() == samples.written(expression)
+  if worked is some(whole) {
+    expect_outcome(given.at("outcome"), whole.outcome, is_brief: true)
+  } else {
+    expect not given.at("outcome").has_value()
+  }
+
+  wanted = steps(expression, worked)
+  listed = given.at("steps").items().list()
+  expect listed.size == wanted.size
+  for at, step in listed {
+    expect step.at("name").opt_text() == wanted[at].name
+    expect step.at("operation").opt_text() == wanted[at].operation
+    expect_outcome(step.at("outcome"), wanted[at].outcome, is_brief: true)
+    shares = step.at("shares").opt_list(f: share => {
+      ["from", "to", "rate", "value"].map(key => copy share.at(key).text())
+    })
+
+    expect shares == wanted[at].shares
   }
 }
+
+// Each operation comes after its operands.
+fn steps(expression: Expression, worked: Trace?) -> List<Step> {
+  Trace { outcome, operands: traces } = worked else return []
+  match expression {
+    :number(_) | :truth(_) => []
+    :fact(name) => [Step { name, outcome }]
+    :amount(n) => [Step { name: "a{n}", outcome }]
+    :apply(operator, operands) => {
+      var all = List<Step>()
+      for at, operand in operands { all += steps(operand, traces[at]) }
+
+      if operator is not :sign("()") {
+        all.push(Step {
+          operation: operation(operator, traces),
+          shares: shares(operator, traces[0]),
+          outcome,
+        })
+      }
+
+      all
+    }
+  }
+}
+
+fn operation(operator: Operator, traces: [Trace?]) -> Text {
+  parts = traces.map(worked => shown(worked))
+  match operator {
+    :round(step, mode) => "round({parts[0]}, {ratio(step, 100).text()}, {mode})"
+    :brackets(_) => "brackets({parts[0]})"
+    :sign(sign) => match sign {
+      "negative" => "-({parts[0]})"
+      "not" => "not {parts[0]}"
+      "min" | "max" => "{sign}({parts[0]}, {parts[1]})"
+      "if" => "if {parts[0]} then {parts[1]} else {parts[2]}"
+      else => "{parts[0]} {sign} {parts[1]}"
+    }
+  }
+}
+
+fn shown(operand: Trace?) -> Text {
+  match operand?.outcome else return "_" {
+    :value(:number(n)) => if n.text().has('/') { "({n.text()})" } else { n.text() }
+    :value(:boolean(holds)) => "{holds}"
+    :no_value(_) => "?"
+  }
+}
+
+// Each is the `from`, `to`, `rate` and `value` of a bracket that the base reaches into.
+fn shares(operator: Operator, operand: Trace?) -> List<List<Text>>? {
+  :brackets(rising) = operator else return none
+  some(:value(:number(base))) = operand?.outcome else return none
+  var all = List<List<Text>>()
+  for at, bracket in rising {
+    from = ratio(bracket.threshold, 100)
+    top = rising.get(at + 1).map(next => ratio(next.threshold, 100)) else base
+    to = if order(top, base) < 0 { top } else { base }
+    rate = ratio(bracket.rate, 100)
+    if order(from, to) < 0 {
+      all.push([from, to, rate, product(difference(to, from), rate)].map(n => n.text()))
+    }
+  }
+
+  all
+}
+
+// ## Running households
 
 type Household { facts: Map<Text, Int>, asked: List<Text> = [], reply: Text = "" }
 
@@ -225,21 +445,28 @@ fn Household.answer(edit self, edit server: Session, name: Str) {
   @reply = json.encode(server.respond(line))
 }
 
-// Runs the households through a3 on one session, answering their questions in a random order.
-fn run_together(edit rng: random.Rng, text: Str, edit households: [Household]) {
+fn load(edit server: Session, text: Str) {
+  request = json.object().put("type", "load").put("draft", "d").put("text", text)
+  expect server.respond(request.finish()) is :loaded(_)
+}
+
+// Runs the households through a3 on one session, answering their questions in a random order. Once
+// they've begun, the draft is replaced by another with the same names, which mustn't show.
+fn run_together(edit rng: random.Rng, text: Str, edit households: [Household]) -> Session {
   var server = Session()
-  expect server.respond(
-    json.object().put("type", "load").put("draft", "d").put("text", text).finish()
-  ) is :loaded(_)
+  load(edit server, text)
   for at, edit household in households {
     open = `{"type":"open","draft":"d","amount":"a3","household":"#"}`.replace("#", "{at}")
     household.reply = json.encode(server.respond(open))
   }
 
+  load(edit server, samples.any_draft(edit rng).text)
   while households.any(household => is_ask(household.reply)) {
     at = rng.below(households.size)
     if is_ask(households[at].reply) { households[at].answer(edit server, "{at}") }
   }
+
+  server
 }
 
 fn is_ask(reply: Str) -> Bool { reply.starts_with(`{"type":"ask"`) }
@@ -254,48 +481,53 @@ fn any_facts(edit rng: random.Rng) -> Map<Text, Int> {
   facts
 }
 
-// Returns the kind of each household's outcome.
+// Returns the kind of each household's outcome, and the status of each rule that was explained.
 fn compare_with_model(seed: u64) -> List<Text> {
-  var rng = random.new(seed), kinds = List<Text>()
-  amounts = samples.any_amounts(edit rng)
+  var rng = random.new(seed), seen = List<Text>()
+  Draft { amounts, text } = samples.any_draft(edit rng)
   var households = List.filled_by(6, _ => Household {
     facts: any_facts(edit rng).filter((_, _) => rng.below(6) > 0),
   })
 
-  run_together(edit rng, samples.draft_text(edit rng, amounts), edit households)
+  var server = run_together(edit rng, text, edit households)
   for household in households {
     reply = json.parse(household.reply)
-    outcome = reply.at("outcome")
     var model = Model { facts: household.facts }
-    {
-      wanted = model.amount(amounts, 3)
-      expect outcome.at("value").json() == wanted.json()
-    } catch NoValue(wanted) {
-      expect wanted.problems.has(problem_in(outcome))
-    }
-
+    expect_outcome(reply.at("outcome"), model.amount(amounts, 3))
     expect household.asked.sorted() == model.needed.keys().sorted()
-    kinds.push(outcome.at("kind").text())
+    seen.push(reply.at("outcome").at("kind").text())
+
+    for at, amount in amounts {
+      request = json.object().put("type", "explain").put("handle", reply.at("handle").int())
+      explanation = json.parse(json.encode(server.respond(request.put("amount", "a{at}").finish())))
+      if model.accounts.get(at) is some(account) {
+        expect_explanation(explanation.root(), amount.rules, account)
+        for finding in account.rules { seen.push(finding.status) }
+      } else {
+        expect explanation.at("code").text() == "not_reached"
+      }
+    }
   }
 
-  kinds
+  seen
 }
 
-test "outcomes and questions match the model's" (seed: u64) { _ = compare_with_model(seed) }
+test "outcomes, questions and explanations match the model's" (seed: u64) {
+  _ = compare_with_model(seed)
+}
 
-test "the random drafts often reach each kind of outcome" {
+test "the random drafts often reach each kind of outcome, and each status" {
   var counts = Map<Text, Int>()
   for seed in 0..200 {
-    for kind in compare_with_model(u64(seed)) { counts.increment(kind) }
+    for word in compare_with_model(u64(seed)) { counts.increment(word) }
   }
 
-  expect counts.size == 5 and counts.all((_, count) => count >= 10)
+  expect counts.size == 5 + 7 and counts.all((_, count) => count >= 10)
 }
 
 // This doesn't use the model's rules, so it would catch a mistake that they share.
 test "an amount that's given despite an unknown fact doesn't depend on that fact" (seed: u64) {
   var rng = random.new(seed)
-  amounts = samples.any_amounts(edit rng)
   known = any_facts(edit rng).filter((_, _) => rng.below(4) > 0)
   var households: List<Household> = [Household { facts: known }]
   for _ in 0..6 {
@@ -305,7 +537,7 @@ test "an amount that's given despite an unknown fact doesn't depend on that fact
     households.push(Household { facts })
   }
 
-  run_together(edit rng, samples.draft_text(edit rng, amounts), edit households)
+  _ = run_together(edit rng, samples.any_draft(edit rng).text, edit households)
   outcomes = households.map(household => json.parse(household.reply).at("outcome").json())
   if not is_value(outcomes[0]) { return }
   for outcome in outcomes { expect not is_value(outcome) or outcome == outcomes[0] }

@@ -55,3 +55,18 @@ test "a rule that was overridden shows no work" {
   expect report.when == Working { text: "b", steps: [], outcome: none }
   expect report.formula == Working { text: "1 + 1", steps: [], outcome: none }
 }
+
+test "a blocked rule names the undecided one, wherever that's listed" {
+  expect statuses("false", "b")
+    == "first condition_false -, second undecided -, general blocked second"
+}
+
+test "a rule doesn't conflict just because its rival's condition needs an amount that does" {
+  reports = explained("""
+    rule first: x = 1
+    rule second: x = 2 when y
+    rule yes: y = true
+    rule no: y = false
+    """)
+  expect reports.map(report => report.status) == [:may_govern, :undecided]
+}

@@ -3,9 +3,17 @@
 import random
 
 // The facts are n0 to n2 and b0 to b2. The amounts are a0 to a3, and each may use those before it.
+pub data Draft { amounts: List<Amount>, text: Text }
+
 pub data Amount { is_boolean: Bool, rules: List<Rule> }
 
-pub data Rule { name: Text, formula: Expression, condition: Expression?, overrides: List<Int> }
+pub data Rule {
+  name: Text,
+  formula: Expression,
+  condition: Expression?,
+  overrides: List<Int>,
+  line: Int = 0,
+}
 
 // Each number that's written in a draft is a count of hundredths.
 pub type Expression =
@@ -21,13 +29,11 @@ pub type Operator = sign(Text) | round(step: Int, mode: Text) | brackets(List<Br
 
 pub data Bracket { rate: Int, threshold: Int }
 
-pub const modes: List<Text> = [
-  "up", "down", "ceiling", "floor", "half_up", "half_down", "half_even",
-]
+const modes: List<Text> = ["up", "down", "ceiling", "floor", "half_up", "half_down", "half_even"]
 
 // ## Drawing
 
-pub fn any_amounts(edit rng: random.Rng) -> List<Amount> {
+pub fn any_draft(edit rng: random.Rng) -> Draft {
   var amounts = List<Amount>()
   for _ in 0..4 {
     is_boolean = rng.below(4) == 0
@@ -35,7 +41,16 @@ pub fn any_amounts(edit rng: random.Rng) -> List<Amount> {
     amounts.push(Amount { is_boolean, rules })
   }
 
-  amounts
+  lines = shuffled_lines(edit rng, amounts)
+  for edit amount in amounts {
+    for edit rule in amount.rules {
+      rule.line = 1
+        + (lines.find_where(line => line.starts_with("rule {rule.name}:"))
+          else panic("it was written"))
+    }
+  }
+
+  Draft { amounts, text: lines.join("\n") }
 }
 
 fn any_rules(edit rng: random.Rng, amounts: [Amount], is_boolean: Bool) -> List<Rule> {
@@ -117,7 +132,7 @@ fn any_brackets(edit rng: random.Rng) -> List<Bracket> {
 // ## Writing
 
 // The lines are shuffled, since their order isn't meant to matter.
-pub fn draft_text(edit rng: random.Rng, amounts: [Amount]) -> Text {
+fn shuffled_lines(edit rng: random.Rng, amounts: [Amount]) -> List<Text> {
   var lines = List.filled_by(3, i => "fact n{i}: number fact b{i}: boolean")
   for at, amount in amounts {
     for rule in amount.rules {
@@ -130,7 +145,7 @@ pub fn draft_text(edit rng: random.Rng, amounts: [Amount]) -> Text {
   }
 
   rng.shuffle(edit lines)
-  lines.join("\n")
+  lines
 }
 
 // Adds only the parentheses that are needed, so that the parser has to know what binds tightest.
