@@ -20,7 +20,7 @@ pub type Session {
   finished: Map<Int, Calculation> = Map(),  // By handle.
   // A handle is never used again, so a stale one can't explain the wrong result.
   last_handle: Int = 0,
-  room: Size,  // What's left of the quota.
+  pub readonly room: Size,  // What's left of the quota.
 }
 
 pub fn Session.new(quota: Size = default_quota) -> Session { Session { room: quota } }

@@ -1,0 +1,215 @@
+// Sends a session random requests, many of which it has to refuse, and compares each reply with a
+// plain ledger of what the connection keeps. The ledger is written from README.md.
+import json
+import random
+import ./session { Session }
+
+// In each version, x is the constant plus the facts, which it asks for in this order.
+type Version { text: Text, weight: Int, constant: Int, facts: List<Text> }
+
+fn any_version(edit rng: random.Rng) -> Version {
+  constant = 100 * rng.below(9)
+  names: List<Text> = if rng.below(2) == 0 { ["m", "n"] } else { ["n", "m"] }
+  facts = copy names[..rng.below(3)]
+  var text = "fact m: number fact n: number rule r: x = {constant}", words = 14
+  for fact in facts {
+    text.add(" + {fact} * 2 - {fact}")
+    words += 6
+  }
+
+  text.add(" #{"-".repeat(rng.below(300))}")
+  Version { text, weight: 10 + words + text.size / 100, constant, facts }
+}
+
+type Request =
+  | load(draft: Text, version: Version?)  // With no version, the text has a mistake.
+  | unload(draft: Text)
+  | open(household: Text, draft: Text, amount: Text)
+  | answer(household: Text, fact: Text, value: Answer)
+  | cancel(household: Text)
+  | explain(handle: Int)
+  | release(handle: Int)
+  | nonsense
+
+type Answer = number(Int) | unknown | wrong_kind
+
+fn any_request(edit rng: random.Rng, last_handle: Int) -> Request {
+  draft = "d{rng.below(2)}"
+  household = "h{rng.below(3)}"
+  handle = last_handle + 1 - rng.below(min(last_handle + 2, 1 + rng.below(30)))
+  match rng.below(20) {
+    0..=1 => :load(draft, if rng.below(5) > 0 { any_version(edit rng) } else { none })
+    2 => :unload(draft)
+    3..=6 => :open(household, draft, if rng.below(6) > 0 { "x" } else { "n" })
+    7..=12 => :answer(household, ["m", "n"][rng.below(2)], match rng.below(6) {
+      0 => :unknown
+      1 => :wrong_kind
+      else => :number(rng.below(50))
+    })
+    13 => :cancel(household)
+    14 => :explain(handle)
+    15 => :nonsense
+    else => :release(handle)
+  }
+}
+
+fn Request.line(self) -> Text {
+  request = json.object()
+  match self {
+    :load(draft, version) => request
+      .put("type", "load")
+      .put("draft", draft)
+      .put("text", version?.text else "rule")
+      .finish()
+    :unload(draft) => request.put("type", "unload").put("draft", draft).finish()
+    :open(household, draft, amount) => {
+      named = request.put("type", "open").put("household", household)
+      named.put("draft", draft).put("amount", amount).finish()
+    }
+    :answer(household, fact, value) => {
+      named = request.put("type", "answer").put("household", household).put("fact", fact)
+      match value {
+        :number(n) => named.put("value", n).finish()
+        :unknown => named.put("value", json.Tree.null).finish()
+        :wrong_kind => named.put("value", true).finish()
+      }
+    }
+    :cancel(household) => request.put("type", "cancel").put("household", household).finish()
+    :explain(handle) => request.put("type", "explain").put("handle", handle).finish()
+    :release(handle) => request.put("type", "release").put("handle", handle).finish()
+    :nonsense => request.put("type", "cancel").finish()
+  }
+}
+
+// ## The ledger
+
+type Waiting { weight: Int, total: Int, facts_left: List<Text> }
+type Finished { weight: Int, outcome: Text }
+type Refused { code: Text }
+
+type Ledger {
+  quota: Size,
+  drafts: Map<Text, Version> = Map(),
+  waiting: Map<Text, Waiting> = Map(),
+  finished: Map<Int, Finished> = Map(),
+  last_handle: Int = 0,
+}
+
+// It's added up afresh each time, so it can't drift as a running total could.
+fn Ledger.weight(self) -> Int {
+  @drafts.values().sum(version => version.weight)
+    + @waiting.values().sum(waiting => waiting.weight)
+    + @finished.values().sum(finished => finished.weight)
+}
+
+// Returns how the reply has to start. A refusal leaves the ledger alone, so if one changed the
+// session, the room or a later reply would differ.
+fn Ledger.carry_out(edit self, request: Request) -> Text fails Refused {
+  match request {
+    :load(draft, version) => {
+      loaded = version else fail Refused { code: "bad_draft" }
+      @expect_room(loaded.weight - (@drafts.get(draft)?.weight else 0))
+      @drafts[draft] = loaded
+      `{"type":"loaded","draft":"` + draft + `"}`
+    }
+    :unload(draft) => {
+      _ = @drafts.swap_remove(draft) else fail Refused { code: "no_such_draft" }
+      `{"type":"unloaded","draft":"` + draft + `"}`
+    }
+    :open(household, draft, amount) => {
+      if @waiting.has(household) { fail Refused { code: "already_open" } }
+      Version { weight, constant, facts, .. } = @drafts.get(draft)
+        else fail Refused { code: "no_such_draft" }
+      if amount != "x" { fail Refused { code: "no_such_amount" } }
+      @expect_room(weight)
+      @go_on(household, Waiting { weight, total: constant, facts_left: facts })
+    }
+    :answer(household, fact, value) => {
+      Waiting { weight, total, facts_left } = @waiting.get(household)
+        else fail Refused { code: "not_open" }
+      if fact != facts_left[0] { fail Refused { code: "not_asked" } }
+      match value {
+        :wrong_kind => fail Refused { code: "bad_value" }
+        :unknown => @finish(household, weight, `{"kind":"unknown","fact":"` + fact + `"}`)
+        :number(n) =>
+          @go_on(household, Waiting { weight, total: total + n, facts_left: facts_left[1..] })
+      }
+    }
+    :cancel(household) => {
+      _ = @waiting.swap_remove(household) else fail Refused { code: "not_open" }
+      `{"type":"canceled","household":"` + household + `"}`
+    }
+    :explain(handle) => {
+      finished = @finished.get(handle) else fail Refused { code: "no_such_handle" }
+      `{"type":"explanation","handle":` + "{handle}" + `,"amount":"x","outcome":` + finished.outcome
+    }
+    :release(handle) => {
+      _ = @finished.swap_remove(handle) else fail Refused { code: "no_such_handle" }
+      `{"type":"released","handle":` + "{handle}}"
+    }
+    :nonsense => fail Refused { code: "bad_request" }
+  }
+}
+
+fn Ledger.expect_room(self, added: Int) {
+  if @weight() + added > @quota { fail Refused { code: "over_quota" } }
+}
+
+fn Ledger.go_on(edit self, household: Str, take waiting: Waiting) -> Text {
+  if waiting.facts_left.is_empty() {
+    return @finish(household, waiting.weight, `{"kind":"value","value":"` + "{waiting.total}\"}")
+  }
+
+  ask = json.object().put("type", "ask").put("household", household)
+  reply = ask.put("fact", waiting.facts_left[0]).put("kind", "number").finish()
+  @waiting[household] = waiting
+  reply
+}
+
+fn Ledger.finish(edit self, household: Str, weight: Int, outcome: Str) -> Text {
+  _ = @waiting.swap_remove(household)
+  @last_handle += 1
+  @finished[@last_handle] = Finished { weight, outcome }
+  `{"type":"result","household":"`
+    + household
+    + `","amount":"x","outcome":`
+    + "{outcome},\"handle\":{@last_handle}}"
+}
+
+// ## The comparison
+
+// Returns each reply's type, or its code if it's a refusal.
+fn compare_with_ledger(seed: u64) -> List<Text> {
+  var rng = random.new(seed), seen = List<Text>()
+  var ledger = Ledger { quota: 20 + rng.below(400) }
+  var server = Session(ledger.quota)
+  for _ in 0..300 {
+    request = any_request(edit rng, ledger.last_handle)
+    reply = json.encode(server.respond(request.line()))
+    {
+      wanted = ledger.carry_out(request)
+      expect reply.starts_with(wanted)
+      seen.push(json.parse(reply).at("type").text())
+    } catch Refused(refused) {
+      expect json.parse(reply).at("code").text() == refused.code
+      seen.push(refused.code)
+    }
+
+    expect server.room == ledger.quota - ledger.weight()
+  }
+
+  seen
+}
+
+test "replies and room match the ledger's, and a refused request changes nothing" (seed: u64) {
+  _ = compare_with_ledger(seed)
+}
+
+test "the random requests often reach each reply, and each refusal that they can" {
+  var counts = Map<Text, Int>()
+  for seed in 0..30 {
+    for word in compare_with_ledger(u64(seed)) { counts.increment(word) }
+  }
+
+  expect counts.size == 7 + 10 and counts.all((_, count) => count >= 30)
+}
