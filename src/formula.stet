@@ -89,8 +89,8 @@ fn compare(operator: Comparison, a: Number, b: Number) -> Bool {
     :at_most => not b.is_below(a)
     :above => b.is_below(a)
     :at_least => not a.is_below(b)
-    :equal => a == b
-    :unequal => a != b
+    :equal => a.equals(b)
+    :unequal => not a.equals(b)
   }
 }
 

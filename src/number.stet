@@ -12,7 +12,7 @@ const too_large: Integer = ten.pow(max_digits)
 // No number within `max_digits` is written longer than this.
 const max_text_size = 1_000
 
-// It's kept in lowest terms, so `==` compares values.
+// It's kept in lowest terms, but that's only tested. So compare values by `equals`, and not `==`.
 pub type Number { numerator: Integer, denominator: Integer }
   claim @denominator.value() > 0
 
@@ -125,6 +125,12 @@ pub fn Number.is_below(self, other: Number) -> Bool {
   claim result == (@top() * other.bottom() < other.top() * @bottom())
 
   @numerator.mul(other.denominator).compare(other.numerator.mul(@denominator)) < 0
+}
+
+pub fn Number.equals(self, other: Number) -> Bool {
+  claim result == (@top() * other.bottom() == other.top() * @bottom())
+
+  @numerator.mul(other.denominator).compare(other.numerator.mul(@denominator)) == 0
 }
 
 pub fn Number.is_too_large(self) -> Bool {

@@ -46,3 +46,25 @@ test "a number reads back from its text" (top: Int, bottom: i16) {
   quotient = whole(top).divided_by(whole(bottom)) else return
   expect parse("{quotient}") == quotient
 }
+
+// The text of a number, and whether it's too large, depend on this.
+test "results are in lowest terms" (a: i16, b: i16, c: i16, d: i16, mode: Round) {
+  x = whole(a).divided_by(whole(b)) else return
+  y = whole(c).divided_by(whole(d)) else return
+  var results: List<Number> = [x, x.negated(), x.plus(y), x.minus(y), x.minus(x), x.times(y)]
+  if x.divided_by(y) is some(quotient) { results.push(quotient) }
+  if y.is_positive() { results.push(x.round(y, mode)) }
+  for found in results {
+    expect (found.numerator.to_int() else 0).gcd(found.denominator.to_int() else 0) == 1
+  }
+}
+
+test "a factor of many digits cancels too" {
+  factor = n("{"123456789".repeat(each(3, 10, 22))}7")
+  expect n("14").times(factor).divided_by(n("21").times(factor)) == n("2/3")
+}
+
+test "equal values are equal, whatever their terms" {
+  two_quarters = Number { numerator: Integer.from_int(2), denominator: Integer.from_int(4) }
+  expect two_quarters.equals(n("0.5")) and not two_quarters.equals(n("2/5"))
+}
