@@ -107,6 +107,45 @@ pub fn Number.round(self, step: Number, mode: Round) -> Number {
   fraction(steps.mul(step.numerator), step.denominator)
 }
 
+// ## Arithmetic for claims
+
+// A fraction that's never reduced, so that its arithmetic is plainly right.
+pub spec data Ratio { top: Int, bottom: Int }
+
+pub spec fn Number.ratio(self) -> Ratio { Ratio { top: @top(), bottom: @bottom() } }
+
+pub spec fn Number.has_value(self, ratio: Ratio) -> Bool {
+  ratio.bottom > 0 and @is_exactly(ratio.top, ratio.bottom)
+}
+
+pub spec fn Ratio.plus(self, other: Ratio) -> Ratio {
+  Ratio { top: @top * other.bottom + other.top * @bottom, bottom: @bottom * other.bottom }
+}
+
+pub spec fn Ratio.minus(self, other: Ratio) -> Ratio {
+  Ratio { top: @top * other.bottom - other.top * @bottom, bottom: @bottom * other.bottom }
+}
+
+pub spec fn Ratio.times(self, other: Ratio) -> Ratio {
+  Ratio { top: @top * other.top, bottom: @bottom * other.bottom }
+}
+
+// It has the sign of `self - other`.
+pub spec fn Number.excess_over(self, other: Number) -> Int {
+  @top() * other.bottom() - other.top() * @bottom()
+}
+
+// Reducing the operands first makes no difference to a sum or a product.
+pub proof fn sum_is_exact(a: Number, x: Ratio, b: Number, y: Ratio, sum: Number) {
+  require a.has_value(x), b.has_value(y), sum.has_value(a.ratio().plus(b.ratio()))
+  claim sum.has_value(x.plus(y))
+}
+
+pub proof fn product_is_exact(a: Number, x: Ratio, b: Number, product: Number) {
+  require a.has_value(x), product.has_value(a.ratio().times(b.ratio()))
+  claim product.has_value(x.times(b.ratio()))
+}
+
 // ## Comparing
 
 pub fn Number.is_zero(self) -> Bool {
