@@ -28,3 +28,16 @@ pub fn Findings.of_term(self, id: TermId) -> read Outcome fails Goal {
 pub fn Findings.of_name(self, name: Str) -> read Outcome fails Goal {
   @names.get(name) else fail Goal.name(name)
 }
+
+// ## For claims
+
+pub spec fn Findings.at(self, id: Int) -> Outcome? {
+  if 0 <= id < @terms.size { @terms[id] } else { none }
+}
+
+pub spec fn Findings.has(self, goal: Goal) -> Bool {
+  match goal {
+    :term(id) => @at(id) is not none
+    :name(name) => @names.has(name)
+  }
+}

@@ -3,51 +3,33 @@
 import ./brackets
 import ./draft { Arithmetic, Comparison, Logic, Term, TermId, Value }
 import ./findings { Findings, Goal, Outcome, Problem }
+import ./meaning
 import ./number { Number }
 
 // Fails with the next thing that it needs, if that hasn't been found yet.
 pub fn evaluate(term: Term, found: Findings) -> Outcome fails Goal {
-  // **Nothing stands in for an unknown.** A term has a value only if what it rests on has one.
-  claim if succeeds and result is :value(value) { is_supported(term, value, found) }
+  claim if succeeds { meaning.is_outcome(term, result, found) }
+  claim if fails needed {
+    meaning.needs(term.form, needed, found) and not found.has(needed)
+  }
+
+  // A value is only withheld if it's too large.
+  claim if value_of_term(term, found) returns value {
+    succeeds and (result == :value(value) or (value is :number(n) and n.is_too_large()))
+  }
 
   value = value_of_term(term, found) catch Problem(problem) { return :problem(problem) }
   if value is :number(n) and n.is_too_large() { return :problem(:too_large(term.line)) }
   :value(value)
 }
 
-spec fn is_found(found: Findings, id: TermId, value: Value) -> Bool {
-  found.terms.get(id) is some(some(:value(each))) and each == value
-}
-
-spec fn has_value(found: Findings, id: TermId) -> Bool {
-  found.terms.get(id) is some(some(:value(_)))
-}
-
-// Whether the operands that have values are enough to settle the term, whatever the others are.
-spec fn is_supported(term: Term, value: Value, found: Findings) -> Bool {
-  match term.form {
-    :literal(written) => value == written
-    :name(name) => found.names.get(name) is some(:value(each)) and each == value
-    :negative(operand) | :negation(operand) | :rounding(operand, _, _) | :brackets(operand, _) =>
-      has_value(found, operand)
-    :arithmetic(operator, left, right) => (has_value(found, left) and has_value(found, right))
-      or (operator is :times
-        and value is :number(n)
-        and n.top() == 0
-        and is_found(found, left, value))
-    :comparison(_, left, right) => has_value(found, left) and has_value(found, right)
-    :logic(operator, left, right) => if value == :boolean(operator is :either) {
-      is_found(found, left, value) or is_found(found, right, value)
-    } else {
-      is_found(found, left, value) and is_found(found, right, value)
-    }
-    :choice(condition, if_true, if_false) => (is_found(found, condition, :boolean(true))
-        and is_found(found, if_true, value))
-      or (is_found(found, condition, :boolean(false)) and is_found(found, if_false, value))
-  }
-}
-
 fn value_of_term(term: Term, found: Findings) -> Value fails Goal | Problem {
+  claim if succeeds { meaning.is_value(term.form, result, found) }
+  claim if fails Problem(problem) { meaning.is_problem(term, problem, found) }
+  claim if fails Goal(needed) {
+    meaning.needs(term.form, needed, found) and not found.has(needed)
+  }
+
   match term.form {
     :literal(value) => value
     :name(name) => value_in(found.of_name(name))
@@ -73,6 +55,9 @@ fn value_of_term(term: Term, found: Findings) -> Value fails Goal | Problem {
 
 // Returns none for a division by zero.
 fn calculate(operator: Arithmetic, a: Number, b: Number) -> Number? {
+  claim (result is none) == (operator is :divided_by and b.top() == 0)
+  claim if result is some(n) { meaning.is_result(operator, a, b, n) }
+
   match operator {
     :plus => a.plus(b)
     :minus => a.minus(b)
@@ -84,6 +69,8 @@ fn calculate(operator: Arithmetic, a: Number, b: Number) -> Number? {
 }
 
 fn compare(operator: Comparison, a: Number, b: Number) -> Bool {
+  claim result == meaning.holds(operator, a.excess_over(b))
+
   match operator {
     :below => a.is_below(b)
     :at_most => not b.is_below(a)

@@ -96,15 +96,19 @@ pub fn Number.divided_by(self, other: Number) -> Number? {
 pub fn Number.round(self, step: Number, mode: Round) -> Number {
   require step.is_positive()
 
-  // The result is the step times the count of steps, rounded as the mode says.
-  claim any count: Integer {
-    big.is_rounded_quotient(count.value(), @top() * step.bottom(), @bottom() * step.top(), mode)
-      and result.is_exactly(count.value() * step.top(), step.bottom())
-  }
+  claim @rounds_to(result, step, mode)
 
   steps = @numerator.mul(step.denominator).div_rounded(@denominator.mul(step.numerator), mode)
     else panic("the step isn't 0")
   fraction(steps.mul(step.numerator), step.denominator)
+}
+
+// Whether `rounded` is the step times the count of steps, rounded as the mode says.
+pub spec fn Number.rounds_to(self, rounded: Number, step: Number, mode: Round) -> Bool {
+  step.top() > 0 and any count: Integer {
+    big.is_rounded_quotient(count.value(), @top() * step.bottom(), @bottom() * step.top(), mode)
+      and rounded.is_exactly(count.value() * step.top(), step.bottom())
+  }
 }
 
 // ## Arithmetic for claims

@@ -1,0 +1,138 @@
+// What each part of a formula means, as README.md gives it. Only claims use this.
+import ./brackets
+import ./draft { Arithmetic, Comparison, Form, Term, TermId, Value }
+import ./findings { Findings, Goal, Outcome, Problem }
+import ./number { Number }
+
+// Whether the term comes to this, given what its operands were found to be.
+pub spec fn is_outcome(term: Term, outcome: Outcome, found: Findings) -> Bool {
+  match outcome {
+    :value(value) => is_value(term.form, value, found)
+    :problem(problem) => is_problem(term, problem, found) or problem == :too_large(term.line)
+  }
+}
+
+// **Values are exact, and nothing stands in for an unknown.** The operands that have values settle
+// the term, whatever the others are.
+pub spec fn is_value(form: Form, value: Value, found: Findings) -> Bool {
+  match form {
+    :literal(written) => value == written
+    :name(name) => found.names.get(name) is some(:value(named)) and named == value
+    :negative(operand) => number_at(found, operand) is some(a)
+      and value is :number(n)
+      and n.is_exactly(-a.top(), a.bottom())
+    :negation(operand) => value is :boolean(truth) and has(found, operand, :boolean(not truth))
+    :arithmetic(operator, left, right) => number_at(found, left) is some(a)
+      and value is :number(n)
+      and if operator is :times and a.top() == 0 {
+        n == a
+      } else {
+        number_at(found, right) is some(b) and is_result(operator, a, b, n)
+      }
+    :comparison(operator, left, right) => number_at(found, left) is some(a)
+      and number_at(found, right) is some(b)
+      and value == :boolean(holds(operator, a.excess_over(b)))
+    :logic(operator, left, right) => value is :boolean(truth)
+      and if truth == (operator is :either) {
+        has(found, left, value) or (needs(form, :term(right), found) and has(found, right, value))
+      } else {
+        has(found, left, value) and has(found, right, value)
+      }
+    :choice(condition, if_true, if_false) => found.at(condition) is some(:value(:boolean(truth)))
+      and has(found, if truth { if_true } else { if_false }, value)
+    :rounding(operand, step, mode) =>
+      number_at(found, operand) is some(a) and value is :number(n) and a.rounds_to(n, step, mode)
+    :brackets(base, rising) => number_at(found, base) is some(a)
+      and value is :number(n)
+      and n.has_value(brackets.owed(rising, a))
+  }
+}
+
+pub spec fn is_result(operator: Arithmetic, a: Number, b: Number, n: Number) -> Bool {
+  opaque
+
+  match operator {
+    :plus => n.has_value(a.ratio().plus(b.ratio()))
+    :minus => n.has_value(a.ratio().minus(b.ratio()))
+    :times => n.has_value(a.ratio().times(b.ratio()))
+    :divided_by => b.top() != 0 and n.is_exactly(a.top() * b.bottom(), a.bottom() * b.top())
+    :min => (n == a or n == b) and n.excess_over(a) <= 0 and n.excess_over(b) <= 0
+    :max => (n == a or n == b) and n.excess_over(a) >= 0 and n.excess_over(b) >= 0
+  }
+}
+
+// `excess` has the sign of the left side minus the right.
+pub spec fn holds(operator: Comparison, excess: Int) -> Bool {
+  match operator {
+    :below => excess < 0
+    :at_most => excess <= 0
+    :above => excess > 0
+    :at_least => excess >= 0
+    :equal => excess == 0
+    :unequal => excess != 0
+  }
+}
+
+// A term has the problem of the first operand that it needs and that has one, or divides by zero.
+pub spec fn is_problem(term: Term, problem: Problem, found: Findings) -> Bool {
+  match term.form {
+    :literal(_) => false
+    :name(name) => found.names.get(name) is some(:problem(named)) and named == problem
+    :negative(operand) | :negation(operand) | :rounding(operand, _, _) | :brackets(operand, _) =>
+      lacks(found, operand, problem)
+    :arithmetic(_, left, right) | :comparison(_, left, right) => lacks(found, left, problem)
+      or (needs(term.form, :term(right), found) and lacks(found, right, problem))
+      or (term.form is :arithmetic(:divided_by, _, _)
+        and number_at(found, left) is not none
+        and number_at(found, right) is some(b)
+        and b.top() == 0
+        and problem == :division_by_zero(term.line))
+    :logic(operator, left, right) => if found.at(left) is some(:problem(:unknown(_))) {
+      lacks(found, left, problem)
+        and found.has(:term(right))
+        and not has(found, right, :boolean(operator is :either))
+    } else {
+      lacks(found, left, problem)
+        or (has(found, left, :boolean(operator is :both)) and lacks(found, right, problem))
+    }
+    :choice(condition, if_true, if_false) => lacks(found, condition, problem)
+      or (found.at(condition) is some(:value(:boolean(truth)))
+        and lacks(found, if truth { if_true } else { if_false }, problem))
+  }
+}
+
+// **Only what matters.** An untaken branch is never needed, and nor is the right side of
+// `false and`, `true or` or `0 *`, or of an operand that spoils the term.
+pub spec fn needs(form: Form, goal: Goal, found: Findings) -> Bool {
+  :term(id) = goal else return form is :name(name) and goal == :name(name)
+  match form {
+    :literal(_) | :name(_) => false
+    :negative(operand) | :negation(operand) | :rounding(operand, _, _) | :brackets(operand, _) =>
+      id == operand
+    :arithmetic(operator, left, right) => id == left
+      or (id == right
+        and number_at(found, left) is some(a)
+        and not (operator is :times and a.top() == 0))
+    :comparison(_, left, right) =>
+      id == left or (id == right and number_at(found, left) is not none)
+    :logic(operator, left, right) => id == left
+      or (id == right
+        and (has(found, left, :boolean(operator is :both))
+          or found.at(left) is some(:problem(:unknown(_)))))
+    :choice(condition, if_true, if_false) => id == condition
+      or (id == if_true and has(found, condition, :boolean(true)))
+      or (id == if_false and has(found, condition, :boolean(false)))
+  }
+}
+
+spec fn has(found: Findings, id: TermId, value: Value) -> Bool {
+  found.at(id) is some(:value(held)) and held == value
+}
+
+spec fn lacks(found: Findings, id: TermId, problem: Problem) -> Bool {
+  found.at(id) is some(:problem(held)) and held == problem
+}
+
+spec fn number_at(found: Findings, id: TermId) -> Number? {
+  if found.at(id) is some(:value(:number(n))) { n } else { none }
+}
