@@ -3,7 +3,6 @@
 import graph
 import ./draft { Amount, Draft, Formula, Kind, Mistake, Rule, Term, TermId }
 import ./parser { Parsed }
-import ./priority { Ranking }
 
 // A calculation can rely on these checks, and so never meets a cycle or a value of the wrong kind.
 pub fn read_draft(text: Str) -> Draft fails Mistake {
@@ -49,11 +48,13 @@ fn amounts_in_order(parsed: Parsed) -> List<Text> {
 
 // Puts each of an amount's rules after its exceptions.
 fn ranked(amount: Str, written: [Rule]) -> Amount {
-  by_name = Map.of(written, rule => (rule.name, rule))
+  claim if succeeds { is_permutation(result.rules, written) }
+
+  lines = Map.of(written, rule => (rule.name, rule.line))
   var yields_to = List<(Text, Text)>()
   for rule in written {
     for weaker in rule.overrides {
-      if not by_name.has(weaker) {
+      if not lines.has(weaker) {
         fail Mistake { line: rule.line, message: "no rule for {amount} is named {weaker}" }
       }
 
@@ -61,10 +62,10 @@ fn ranked(amount: Str, written: [Rule]) -> Amount {
     }
   }
 
-  order = match take graph.dependency_order(by_name.keys(), yields_to) {
+  order = match take graph.dependency_order(lines.keys(), yields_to) {
     :sorted(names) => names
     :cycle(names) => fail Mistake {
-      line: by_name[names[0]].line,
+      line: lines[names[0]],
       message: "a rule overrides itself: {names[0]} overrides {names.reversed().join(" overrides ")}",
     }
   }
@@ -72,10 +73,7 @@ fn ranked(amount: Str, written: [Rule]) -> Amount {
   var positions = Map<Text, Size>()
   for position, name in order { positions[name] = position }
 
-  var exceptions = List.filled_by(order.size, _ => List<Size>())
-  for (weaker, stronger) in yields_to { exceptions[positions[weaker]].push(positions[stronger]) }
-
-  Amount { rules: order.map(name => by_name[name]), ranking: Frozen.of(Ranking { exceptions }) }
+  Amount(written.sorted_by(rule => positions[rule.name]))
 }
 
 // ## Kinds

@@ -20,12 +20,68 @@ pub data Draft {
 
   // A measure of the memory that the draft can take, and so can each calculation that uses it.
   weight: Size,
-}
+} where amounts.all((name, _) => not facts.has(name))
 
 // Anything that rules define, even if it's true or false and not a number.
-pub data Amount {
-  rules: List<Rule>,  // Each comes after those that override it.
-  ranking: Frozen<Ranking>,
+pub type Amount {
+  pub readonly rules: List<Rule>,  // Each comes after those that override it.
+  pub readonly ranking: Frozen<Ranking>,
+}
+  // **Priority comes from `overrides`,** and from nothing else.
+  claim @ranking.exceptions.size == @rules.size
+  claim every weak, exceptions in @ranking.exceptions {
+    every strong, rule in @rules {
+      exceptions.has(strong) == rule.overrides.has(@rules[weak].name)
+    }
+  }
+
+// Making the ranking panics if a rule comes before one that overrides it.
+pub fn Amount.new(take rules: List<Rule>) -> Amount {
+  claim result.rules == old rules
+
+  overriding = overriding_each(rules)
+
+  // A rule's exceptions are tried as they were written, which settles the one that `by` names.
+  exceptions = List.filled_by(rules.size, weak => {
+    positions = overriding.get(rules[weak].name) else return List<Size>()
+    positions.sorted_by(strong => rules[strong].formula.first)
+  })
+
+  Amount { rules, ranking: Frozen.of(Ranking { exceptions }) }
+}
+
+// For each name that's overridden, the positions of the rules that do so.
+fn overriding_each(rules: [Rule]) -> Map<Text, List<Size>> {
+  claim every name: Text {
+    every strong, rule in rules { is_listed(result, name, strong) == rule.overrides.has(name) }
+  }
+
+  var overriding = Map<Text, List<Size>>()
+  for position, rule in rules {
+    invariant every name: Text {
+      every strong, other in rules {
+        is_listed(overriding, name, strong) == (strong < position and other.overrides.has(name))
+      }
+    }
+
+    for at, weaker in rule.overrides {
+      invariant every name: Text {
+        every strong, other in rules {
+          is_listed(overriding, name, strong)
+            == ((strong < position and other.overrides.has(name))
+              or (strong == position and rule.overrides[..at].has(name)))
+        }
+      }
+
+      overriding.get_or_insert(weaker, []).push(position)
+    }
+  }
+
+  overriding
+}
+
+spec fn is_listed(overriding: Map<Text, List<Size>>, name: Str, position: Int) -> Bool {
+  overriding.get(name) is some(positions) and positions.any(listed => listed == position)
 }
 
 pub data Rule {
