@@ -41,3 +41,12 @@ pub spec fn Findings.has(self, goal: Goal) -> Bool {
     :name(name) => @names.has(name)
   }
 }
+
+// Whether all that was found before is still there, unchanged.
+pub spec fn Findings.extends(self, before: Findings) -> Bool {
+  @terms.size == before.terms.size
+    and (every id in 0..@terms.size { before.at(id) is none or @at(id) == before.at(id) })
+    and every name: Text {
+      not before.names.has(name) or @names.get(name) == before.names.get(name)
+    }
+}

@@ -1,8 +1,11 @@
-// What each part of a formula means, as README.md gives it. Only claims use this.
+// What a draft's formulas and rules mean, as README.md gives it. Only claims use this.
 import ./brackets
-import ./draft { Arithmetic, Comparison, Form, Term, TermId, Value }
+import ./draft { Amount, Arithmetic, Comparison, Form, Term, TermId, Value }
 import ./findings { Findings, Goal, Outcome, Problem }
 import ./number { Number }
+import ./priority { Verdict }
+
+// ## Formulas
 
 // Whether the term comes to this, given what its operands were found to be.
 pub spec fn is_outcome(term: Term, outcome: Outcome, found: Findings) -> Bool {
@@ -135,4 +138,89 @@ spec fn lacks(found: Findings, id: TermId, problem: Problem) -> Bool {
 
 spec fn number_at(found: Findings, id: TermId) -> Number? {
   if found.at(id) is some(:value(:number(n))) { n } else { none }
+}
+
+// ## Amounts
+
+// Here a rule is its position among an amount's rules.
+pub spec fn condition_of(amount: Amount, rule: Int, found: Findings) -> Outcome? {
+  written = amount.rules.get(rule) else return none
+  if written.condition is some(condition) {
+    found.at(condition.root)
+  } else {
+    :value(:boolean(true))
+  }
+}
+
+spec fn is_ruled_out(amount: Amount, rule: Int, found: Findings) -> Bool {
+  condition_of(amount, rule, found) is some(:value(:boolean(false)))
+}
+
+// Whether every rule that outranks this one was found not to apply.
+pub spec fn is_examined(amount: Amount, rule: Int, found: Findings) -> Bool {
+  every strong in 0..rule {
+    if amount.ranking.outranks(strong, rule) { is_ruled_out(amount, strong, found) }
+  }
+}
+
+pub spec fn applies(amount: Amount, rule: Int, found: Findings) -> Bool {
+  is_examined(amount, rule, found)
+    and condition_of(amount, rule, found) is some(:value(:boolean(true)))
+}
+
+pub spec fn is_undecided(amount: Amount, rule: Int, found: Findings) -> Bool {
+  is_examined(amount, rule, found) and condition_of(amount, rule, found) is some(:problem(_))
+}
+
+// Whether the rule applies, and outranks each other one that wasn't ruled out.
+pub spec fn governs(amount: Amount, rule: Int, found: Findings) -> Bool {
+  applies(amount, rule, found) and every other in 0..amount.rules.size {
+    other == rule or is_ruled_out(amount, other, found) or amount.ranking.outranks(rule, other)
+  }
+}
+
+pub spec fn is_conflict(amount: Amount, found: Findings) -> Bool {
+  any a in 0..amount.rules.size {
+    any b in 0..a { applies(amount, a, found) and applies(amount, b, found) }
+  }
+}
+
+pub spec fn is_verdict(amount: Amount, rule: Int, verdict: Verdict, found: Findings) -> Bool {
+  match verdict {
+    :applies => applies(amount, rule, found)
+    :condition_false => is_examined(amount, rule, found) and is_ruled_out(amount, rule, found)
+    :undecided(problem) => is_examined(amount, rule, found)
+      and condition_of(amount, rule, found) is some(:problem(held))
+      and held == problem
+    :overridden(by) => amount.ranking.outranks(by, rule) and applies(amount, by, found)
+    :blocked(by) => amount.ranking.outranks(by, rule) and is_undecided(amount, by, found)
+  }
+}
+
+// **Conflicts.** If two rules apply, that's the outcome. Otherwise a condition with no value spoils
+// the amount, and only a rule that governs can give it a value.
+pub spec fn is_decision(name: Str, amount: Amount, outcome: Outcome, found: Findings) -> Bool {
+  if is_conflict(amount, found) {
+    return outcome is :problem(:conflict(named)) and named == name
+  }
+
+  if every rule in 0..amount.rules.size { is_ruled_out(amount, rule, found) } {
+    return outcome is :problem(:no_rule(named)) and named == name
+  }
+
+  any rule, written in amount.rules {
+    (is_undecided(amount, rule, found) and condition_of(amount, rule, found) == outcome)
+      or (governs(amount, rule, found) and found.at(written.formula.root) == outcome)
+  }
+}
+
+// **Only what matters.** An overridden rule's condition is never needed, and nor is the formula of
+// a rule that doesn't govern.
+pub spec fn amount_needs(amount: Amount, goal: Goal, found: Findings) -> Bool {
+  goal is :term(id) and any rule, written in amount.rules {
+    (written.condition is some(condition)
+        and id == condition.root
+        and is_examined(amount, rule, found))
+      or (id == written.formula.root and governs(amount, rule, found))
+  }
 }

@@ -24,7 +24,10 @@ pub type Verdict =
   | blocked(by: Size)  // A stronger rule is undecided.
 
 // The verdicts on an amount's rules so far, for one household.
-pub type Contest { ranking: Frozen<Ranking>, pub readonly verdicts: List<Verdict> = [] }
+pub type Contest {
+  pub readonly ranking: Frozen<Ranking>,
+  pub readonly verdicts: List<Verdict> = [],
+}
   claim @verdicts.size <= @ranking.exceptions.size
   claim every rule in 0..@verdicts.size {
     is_fair(@ranking.value, @verdicts[..rule], @verdicts[rule])
@@ -54,13 +57,26 @@ pub spec fn Contest.needs_condition(self) -> Bool {
 pub fn Contest.next_rule(edit self) -> Size? {
   claim if result is some(rule) { rule == @verdicts.size and @needs_condition() }
   claim if result is none { @verdicts.size == @ranking.exceptions.size }
+  claim only_sets_aside(old @verdicts, @verdicts)
 
   while @verdicts.size < @ranking.exceptions.size {
+    invariant only_sets_aside(old @verdicts, @verdicts)
+
     verdict = @reason_to_set_aside() else return @verdicts.size
     @verdicts.push(verdict)
   }
 
   none
+}
+
+spec fn only_sets_aside(before: [Verdict], after: [Verdict]) -> Bool {
+  before.size <= after.size and every rule, verdict in after {
+    if rule < before.size {
+      verdict == before[rule]
+    } else {
+      verdict is :overridden(_) | :blocked(_)
+    }
+  }
 }
 
 // Gives the outcome of the condition that `next_rule` asked for.
@@ -69,6 +85,7 @@ pub fn Contest.record(edit self, condition: Outcome) {
 
   // A condition that has no value is never taken as false.
   claim @verdicts.size == (old @verdicts).size + 1
+  claim every rule, verdict in old @verdicts { @verdicts[rule] == verdict }
   claim match @verdicts[@verdicts.size - 1] {
     :applies => condition is :value(:boolean(true))
     :condition_false => condition is :value(:boolean(false))
@@ -89,6 +106,7 @@ fn Contest.reason_to_set_aside(self) -> Verdict? {
   require @verdicts.size < @ranking.exceptions.size
 
   claim is_fair(@ranking.value, @verdicts, result else :applies)
+  claim result is none | some(:overridden(_) | :blocked(_))
 
   var reason: Verdict? = none
   exceptions = @ranking.exceptions[@verdicts.size]
@@ -133,6 +151,17 @@ pub fn governing_rule(amount: Str, verdicts: [Verdict]) -> Size fails Problem {
   claim succeeds
     == (verdicts.count(v => v is :applies) == 1 and not verdicts.any(v => v is :undecided(_)))
   claim if succeeds { result < verdicts.size and verdicts[result] is :applies }
+
+  // With no conflict, the problem is a condition's, unless no rule applies or may apply.
+  claim if fails problem {
+    if verdicts.count(v => v is :applies) > 1 {
+      problem == :conflict(amount)
+    } else if verdicts.any(v => v is :undecided(_)) {
+      verdicts.has(:undecided(problem))
+    } else {
+      problem == :no_rule(amount) and not verdicts.any(v => v is :applies)
+    }
+  }
 
   if verdicts.count(v => v is :applies) > 1 { fail Problem.conflict(amount) }
 

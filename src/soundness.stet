@@ -1,0 +1,230 @@
+// Says that all a calculation has found follows from its draft, and shows that finding more doesn't
+// undo that. Only proofs use this.
+import ./draft { Amount, Draft, Term, TermId }
+import ./findings { Findings, Outcome }
+import ./meaning
+import ./priority { Contest, Verdict }
+
+pub spec fn is_sound(draft: Draft, found: Findings, contests: Map<Text, Contest>) -> Bool {
+  terms_follow(draft, found)
+    and amounts_follow(draft, found, contests)
+    and conflicts_are_real(draft, found)
+}
+
+spec fn terms_follow(draft: Draft, found: Findings) -> Bool {
+  found.terms.size == draft.terms.size and every id, term in draft.terms {
+    if found.at(id) is some(outcome) { meaning.is_outcome(term, outcome, found) }
+  }
+}
+
+spec fn amounts_follow(draft: Draft, found: Findings, contests: Map<Text, Contest>) -> Bool {
+  every name: Text {
+    if draft.amounts.get(name) is some(amount) {
+      (contests.get(name) is not some(contest) or is_faithful(contest, amount, found))
+        and if found.names.get(name) is some(outcome) {
+          contests.get(name) is some(decided)
+            and decided.verdicts.size == amount.rules.size
+            and meaning.is_decision(name, amount, outcome, found)
+        }
+    }
+  }
+}
+
+spec fn conflicts_are_real(draft: Draft, found: Findings) -> Bool {
+  (every id in 0..found.terms.size { is_real(found.at(id), draft, found) })
+    and every name: Text { is_real(found.names.get(name), draft, found) }
+}
+
+// If the outcome is a conflict, it names an amount that was reached, and two of its rules apply.
+pub spec fn is_real(outcome: Outcome?, draft: Draft, found: Findings) -> Bool {
+  some(:problem(:conflict(name))) = outcome else return true
+  found.names.has(name)
+    and draft.amounts.get(name) is some(amount)
+    and meaning.is_conflict(amount, found)
+}
+
+// Whether the contest is this amount's, and its verdicts come from the conditions that were found.
+pub spec fn is_faithful(contest: Contest, amount: Amount, found: Findings) -> Bool {
+  contest.ranking == amount.ranking
+    and every rule, verdict in contest.verdicts { meaning.is_verdict(amount, rule, verdict, found) }
+}
+
+// Once each rule has a verdict, the verdicts tell which rules apply.
+pub proof fn verdicts_decide(verdicts: [Verdict], amount: Amount, found: Findings) {
+  require verdicts.size == amount.rules.size
+  require every rule, verdict in verdicts { meaning.is_verdict(amount, rule, verdict, found) }
+
+  claim every rule, verdict in verdicts {
+    (verdict is :applies) == meaning.applies(amount, rule, found)
+  }
+
+  claim every rule, verdict in verdicts {
+    (verdict is :undecided(_)) == meaning.is_undecided(amount, rule, found)
+  }
+
+  claim (verdicts.count(v => v is :applies) > 1) == meaning.is_conflict(amount, found)
+}
+
+// ## Finding more
+
+pub proof fn adding_term(
+  draft: Draft,
+  before: Findings,
+  after: Findings,
+  contests: Map<Text, Contest>,
+  id: TermId,
+) {
+  require is_sound(draft, before, contests)
+  require id < draft.terms.size and before.at(id) is none
+  require after.at(id) is some(outcome) and meaning.is_outcome(draft.terms[id], outcome, before)
+  require identical(after.names, before.names)
+    and after.terms == before.terms.with_item_at(id, after.at(id))
+
+  claim after.extends(before) and is_sound(draft, after, contests)
+
+  prove after.extends(before)
+
+  all_stay(draft, before, after, contests)
+  prove is_real(after.at(id), draft, before)
+  prove terms_follow(draft, after)
+  prove amounts_follow(draft, after, contests)
+  prove conflicts_are_real(draft, after)
+}
+
+pub proof fn adding_name(
+  draft: Draft,
+  before: Findings,
+  after: Findings,
+  contests: Map<Text, Contest>,
+  name: Text,
+) {
+  require is_sound(draft, before, contests)
+  require not before.names.has(name) and after.terms == before.terms
+  require every other: Text {
+    other == name or after.names.get(other) == before.names.get(other)
+  }
+
+  require after.names.get(name) is some(outcome)
+    and if draft.amounts.get(name) is some(amount) {
+      contests.get(name) is some(contest)
+        and contest.verdicts.size == amount.rules.size
+        and meaning.is_decision(name, amount, outcome, before)
+    } else {
+      outcome is not :problem(:conflict(_))
+    }
+
+  claim after.extends(before) and is_sound(draft, after, contests)
+
+  prove after.extends(before)
+
+  all_stay(draft, before, after, contests)
+  prove terms_follow(draft, after)
+  prove amounts_follow(draft, after, contests)
+  prove is_real(after.names.get(name), draft, after)
+  prove conflicts_are_real(draft, after)
+}
+
+proof fn all_stay(draft: Draft, before: Findings, after: Findings, contests: Map<Text, Contest>) {
+  require after.extends(before)
+
+  claim every term in draft.terms {
+    every outcome: Outcome {
+      if meaning.is_outcome(term, outcome, before) { meaning.is_outcome(term, outcome, after) }
+    }
+  }
+
+  claim every name: Text {
+    if draft.amounts.get(name) is some(amount) {
+      (not meaning.is_conflict(amount, before) or meaning.is_conflict(amount, after))
+        and if contests.get(name) is some(contest) and is_faithful(contest, amount, before) {
+          is_faithful(contest, amount, after) and every outcome: Outcome {
+            if contest.verdicts.size == amount.rules.size
+                and meaning.is_decision(name, amount, outcome, before) {
+              meaning.is_decision(name, amount, outcome, after)
+            }
+          }
+        }
+    }
+  }
+
+  prove every term in draft.terms {
+    every outcome: Outcome {
+      if meaning.is_outcome(term, outcome, before) { meaning.is_outcome(term, outcome, after) }
+    }
+  } by {
+    outcome_stays(term, outcome, before, after)
+  }
+
+  prove every name: Text {
+    if draft.amounts.get(name) is some(amount) and meaning.is_conflict(amount, before) {
+      meaning.is_conflict(amount, after)
+    }
+  } by {
+    rules_stay(draft.amounts[name], before, after)
+  }
+
+  prove every name: Text {
+    if draft.amounts.get(name) is some(amount)
+        and contests.get(name) is some(contest)
+        and is_faithful(contest, amount, before) {
+      is_faithful(contest, amount, after) and every outcome: Outcome {
+        if contest.verdicts.size == amount.rules.size
+            and meaning.is_decision(name, amount, outcome, before) {
+          meaning.is_decision(name, amount, outcome, after)
+        }
+      }
+    }
+  } by {
+    contest_stays(name, contests[name], draft.amounts[name], before, after)
+  }
+}
+
+proof fn outcome_stays(term: Term, outcome: Outcome, before: Findings, after: Findings) {
+  require after.extends(before), meaning.is_outcome(term, outcome, before)
+  claim meaning.is_outcome(term, outcome, after)
+}
+
+proof fn rules_stay(amount: Amount, before: Findings, after: Findings) {
+  require after.extends(before)
+
+  claim every rule in 0..amount.rules.size {
+    if meaning.condition_of(amount, rule, before) is some(outcome) {
+      meaning.condition_of(amount, rule, after) == outcome
+    }
+  }
+
+  claim every rule in 0..amount.rules.size {
+    if meaning.is_examined(amount, rule, before) { meaning.is_examined(amount, rule, after) }
+  }
+
+  claim every rule in 0..amount.rules.size {
+    if meaning.governs(amount, rule, before) { meaning.governs(amount, rule, after) }
+  }
+
+  claim if meaning.is_conflict(amount, before) { meaning.is_conflict(amount, after) }
+}
+
+proof fn contest_stays(
+  name: Text,
+  contest: Contest,
+  amount: Amount,
+  before: Findings,
+  after: Findings,
+) {
+  require after.extends(before), is_faithful(contest, amount, before)
+
+  claim is_faithful(contest, amount, after)
+  claim every outcome: Outcome {
+    if contest.verdicts.size == amount.rules.size
+        and meaning.is_decision(name, amount, outcome, before) {
+      meaning.is_decision(name, amount, outcome, after)
+    }
+  }
+
+  rules_stay(amount, before, after)
+  prove is_faithful(contest, amount, after)
+  if contest.verdicts.size == amount.rules.size {
+    verdicts_decide(contest.verdicts, amount, before)
+    verdicts_decide(contest.verdicts, amount, after)
+  }
+}
