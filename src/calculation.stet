@@ -21,11 +21,19 @@ pub type Calculation {
 
   // **Every outcome follows from the draft and the answers.**
   claim @work.is_sound()
+  claim if @question is none { @work.found.names.has(@work.amount) }
+
+  // **A fact is only asked for if the requested amount needs it.**
+  claim if @question is some(fact) { @work.is_on_track() and @work.is_waiting_for(fact) }
 
 pub fn Calculation.new(draft: Frozen<Draft>, amount: Str) -> Calculation {
   require draft.amounts.has(amount)
 
   claim result.asked == list_of(result.question)
+  claim identical(result.work.draft, draft) and result.work.amount == amount
+
+  // It knows no fact until it's told.
+  claim every fact, _ in draft.facts { not result.work.found.names.has(fact) }
 
   var work = Work { draft, amount, found: Findings(draft.value), goals: [:name(amount)] }
   question = work.run()
@@ -50,6 +58,12 @@ pub fn Calculation.answer(edit self, value: Value?) {
   }
 
   claim @work.found.extends(old @work.found)
+  claim identical(@work.draft, old @work.draft) and @work.amount == old @work.amount
+
+  // It learns no other fact.
+  claim every fact, _ in @work.draft.facts {
+    old @question == fact or @work.found.names.has(fact) == (old @work.found).names.has(fact)
+  }
 
   fact = @question else panic("it's waiting")
   @work.found.names[fact] = if value is some(given) {
@@ -60,6 +74,13 @@ pub fn Calculation.answer(edit self, value: Value?) {
 
   proof soundness.adding_name(@work.draft.value, old @work.found, @work.found, @work.contests, fact)
 
+  proof soundness.chain_stays(
+    @work.amount,
+    @work.goals,
+    @work.draft.value,
+    old @work.found,
+    @work.found,
+  )
   @question = @work.run()
   @asked = proof_only(@asked + list_of(@question))
 }
@@ -84,17 +105,35 @@ pub data Work {
 
 pub spec fn Work.is_sound(self) -> Bool { soundness.is_sound(@draft.value, @found, @contests) }
 
+spec fn Work.is_on_track(self) -> Bool { meaning.is_chain(@amount, @goals, @draft.value, @found) }
+
+spec fn Work.is_waiting_for(self, fact: Str) -> Bool {
+  @goals.last() is some(:name(name)) and name == fact
+}
+
+spec fn knows_same_facts(draft: Draft, a: Findings, b: Findings) -> Bool {
+  every fact, _ in draft.facts { a.names.has(fact) == b.names.has(fact) }
+}
+
 // Returns the next fact to ask for, or none once the amount has its outcome.
 fn Work.run(edit self) -> Text? {
-  proved require @is_sound()
+  proved require @is_sound() and @is_on_track()
 
   claim if result is some(fact) { @draft.facts.has(fact) and not @found.names.has(fact) }
   claim @found.extends(old @found)
-  claim @is_sound()
+  claim @is_sound() and knows_same_facts(@draft.value, old @found, @found)
+  claim if result is some(fact) {
+    @is_on_track() and @is_waiting_for(fact)
+  } else {
+    @found.names.has(@amount)
+  }
 
   while @goals.last() is some(goal) {
     invariant @is_sound() and @found.extends(old @found)
+    invariant knows_same_facts(@draft.value, old @found, @found)
+    invariant if @goals.is_empty() { @found.names.has(@amount) } else { @is_on_track() }
 
+    spec before = @found
     {
       match goal {
         :term(id) => if @found.terms[id] is none {
@@ -110,6 +149,7 @@ fn Work.run(edit self) -> Text? {
       continue
     }
 
+    proof soundness.chain_stays(@amount, @goals, @draft.value, before, @found)
     _ = @goals.pop()
   }
 
@@ -121,6 +161,10 @@ fn find_term(id: TermId, draft: Draft, edit found: Findings, contests: Map<Text,
   proved require soundness.is_sound(draft, found, contests) and found.at(id) is none
 
   claim soundness.is_sound(draft, found, contests) and found.extends(old found)
+  claim identical(found.names, old found.names)
+  claim if fails needed {
+    identical(found, old found) and meaning.leads_to(:term(id), needed, draft, found)
+  }
 
   found.terms[id] = formula.evaluate(draft.terms[id], found)
   proof soundness.adding_term(draft, old found, found, contests, id)
@@ -131,6 +175,13 @@ fn find_amount(name: Text, draft: Draft, edit found: Findings, edit contests: Ma
   proved require soundness.is_sound(draft, found, contests) and not found.names.has(name)
 
   claim soundness.is_sound(draft, found, contests) and found.extends(old found)
+  claim if succeeds {
+    found.names.has(name) and knows_same_facts(draft, old found, found)
+  }
+
+  claim if fails needed {
+    identical(found, old found) and meaning.leads_to(:name(name), needed, draft, found)
+  }
 
   amount = draft.amounts[name]
   edit contest = contests.get_or_insert_by(name, () => Contest(amount.ranking))

@@ -1,6 +1,6 @@
 // What a draft's formulas and rules mean, as README.md gives it. Only claims use this.
 import ./brackets
-import ./draft { Amount, Arithmetic, Comparison, Form, Term, TermId, Value }
+import ./draft { Amount, Arithmetic, Comparison, Draft, Form, Term, TermId, Value }
 import ./findings { Findings, Goal, Outcome, Problem }
 import ./number { Number }
 import ./priority { Verdict }
@@ -222,5 +222,21 @@ pub spec fn amount_needs(amount: Amount, goal: Goal, found: Findings) -> Bool {
         and id == condition.root
         and is_examined(amount, rule, found))
       or (id == written.formula.root and governs(amount, rule, found))
+  }
+}
+
+// ## Questions
+
+// Whether the goals lead from the requested amount, each to something that it needs.
+pub spec fn is_chain(amount: Str, goals: [Goal], draft: Draft, found: Findings) -> Bool {
+  goals.first() is some(:name(first))
+    and first == amount
+    and every at in 1..goals.size { leads_to(goals[at - 1], goals[at], draft, found) }
+}
+
+pub spec fn leads_to(goal: Goal, next: Goal, draft: Draft, found: Findings) -> Bool {
+  match goal {
+    :term(id) => draft.terms.get(id) is some(term) and needs(term.form, next, found)
+    :name(name) => draft.amounts.get(name) is some(amount) and amount_needs(amount, next, found)
   }
 }

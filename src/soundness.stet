@@ -1,7 +1,7 @@
 // Says that all a calculation has found follows from its draft, and shows that finding more doesn't
 // undo that. Only proofs use this.
 import ./draft { Amount, Draft, Term, TermId }
-import ./findings { Findings, Outcome }
+import ./findings { Findings, Goal, Outcome }
 import ./meaning
 import ./priority { Contest, Verdict }
 
@@ -122,6 +122,28 @@ pub proof fn adding_name(
   prove amounts_follow(draft, after, contests)
   prove is_real(after.names.get(name), draft, after)
   prove conflicts_are_real(draft, after)
+}
+
+pub proof fn chain_stays(
+  amount: Str,
+  goals: [Goal],
+  draft: Draft,
+  before: Findings,
+  after: Findings,
+) {
+  require after.extends(before), meaning.is_chain(amount, goals, draft, before)
+  claim meaning.is_chain(amount, goals, draft, after)
+
+  prove every at in 1..goals.size { meaning.leads_to(goals[at - 1], goals[at], draft, after) } by {
+    link_stays(goals[at - 1], goals[at], draft, before, after)
+  }
+}
+
+proof fn link_stays(goal: Goal, next: Goal, draft: Draft, before: Findings, after: Findings) {
+  require after.extends(before), meaning.leads_to(goal, next, draft, before)
+  claim meaning.leads_to(goal, next, draft, after)
+
+  if goal is :name(name) { rules_stay(draft.amounts[name], before, after) }
 }
 
 proof fn all_stay(draft: Draft, before: Findings, after: Findings, contests: Map<Text, Contest>) {
