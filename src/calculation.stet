@@ -85,12 +85,6 @@ pub fn Calculation.answer(edit self, value: Value?) {
   @asked = proof_only(@asked + list_of(@question))
 }
 
-pub fn Calculation.outcome(self) -> read Outcome {
-  require @question is none
-
-  @work.found.names[@work.amount]
-}
-
 spec fn list_of(question: Text?) -> [Text] {
   if question is some(fact) { [fact] } else { [] }
 }

@@ -29,7 +29,7 @@ fn calculate(text: Str, amount: Str, interview: [(Str, Value?)]) -> Outcome {
   }
 
   expect calculation.question is none
-  calculation.outcome()
+  calculation.work.found.names[amount]
 }
 
 test "an exception that applies spares the questions of the rule that it overrides" {

@@ -152,7 +152,7 @@ pub spec fn condition_of(amount: Amount, rule: Int, found: Findings) -> Outcome?
   }
 }
 
-spec fn is_ruled_out(amount: Amount, rule: Int, found: Findings) -> Bool {
+pub spec fn is_ruled_out(amount: Amount, rule: Int, found: Findings) -> Bool {
   condition_of(amount, rule, found) is some(:value(:boolean(false)))
 }
 

@@ -3,22 +3,68 @@
 import json
 import ./brackets
 import ./calculation { Work }
-import ./draft { Form, Formula, TermId }
-import ./findings { Outcome }
+import ./draft { Amount, Form, Formula, TermId }
+import ./findings { Findings, Outcome }
+import ./meaning
 import ./priority { Verdict }
 import ./protocol {
   Conflict, Known, NoRule, Place, RuleReport, Share, Status, Step, Unknown, Working,
 }
+import ./soundness
 
 // ## Outcomes
 
-pub fn outcome(work: Work, found: Outcome) -> protocol.Outcome {
+// The outcome of an amount that the calculation reached.
+pub fn outcome(work: Work, name: Str) -> protocol.Outcome {
+  proved require work.is_sound() and work.found.names.has(name)
+
+  claim tells_outcome(result, work, name)
+
+  found = work.found.names[name]
+  prove soundness.is_real(found, work.draft.value, work.found)
   :problem(:conflict(amount)) = found else return brief_outcome(found)
   :conflict(Conflict { amount, rules: rivals(work, amount) })
 }
 
+pub spec fn tells_outcome(told: protocol.Outcome, work: Work, name: Str) -> Bool {
+  work.found.names.get(name) is some(found)
+    and tells(told, found)
+    and if told is :conflict(conflict) {
+      work.draft.amounts.get(conflict.amount) is some(amount)
+        and conflict.rules is some(names)
+        and names_rivals(names, amount, work.found)
+    }
+}
+
+// How a number is written is left to the tests.
+spec fn tells(told: protocol.Outcome, found: Outcome) -> Bool {
+  match (found, told) {
+    (:value(:number(_)), :value(_)) => true
+    (:value(:boolean(truth)), :value(known)) => known.value is :bool(given) and given == truth
+    (:problem(:unknown(fact)), :unknown(unknown)) => unknown.fact == fact
+    (:problem(:conflict(amount)), :conflict(conflict)) => conflict.amount == amount
+    (:problem(:no_rule(amount)), :no_rule(no_rule)) => no_rule.amount == amount
+    (:problem(:division_by_zero(line)), :division_by_zero(place)) => place.line == line
+    (:problem(:too_large(line)), :too_large(place)) => place.line == line
+    else => false
+  }
+}
+
+// **A conflict names each rule that applies,** and no other.
+spec fn names_rivals(names: [Text], amount: Amount, found: Findings) -> Bool {
+  meaning.is_conflict(amount, found)
+    and (every at, rule in amount.rules {
+      not meaning.applies(amount, at, found) or names.has(rule.name)
+    })
+    and every name in names {
+      any at, rule in amount.rules { rule.name == name and meaning.applies(amount, at, found) }
+    }
+}
+
 // Leaves out the rules in a conflict, which would otherwise be repeated for each step it spoils.
 fn brief_outcome(found: Outcome) -> protocol.Outcome {
+  claim tells(result, found)
+
   match found {
     :value(:number(n)) => :value(Known { value: json.from_text("{n}") })
     :value(:boolean(truth)) => :value(Known { value: :bool(truth) })
@@ -32,9 +78,22 @@ fn brief_outcome(found: Outcome) -> protocol.Outcome {
 
 // The names of an amount's rules that apply and aren't overridden, in alphabetical order.
 fn rivals(work: Work, amount: Str) -> List<Text> {
+  proved require work.is_sound()
+    and soundness.is_real(:problem(:conflict(amount)), work.draft.value, work.found)
+
+  claim names_rivals(result, work.draft.amounts[amount], work.found)
+
+  ranked = work.draft.amounts[amount].rules
+  verdicts = work.contests[amount].verdicts
+  proof soundness.verdicts_decide(verdicts, work.draft.amounts[amount], work.found)
   var names = List<Text>()
-  for rule, verdict in work.contests[amount].verdicts {
-    if verdict is :applies { names.push(work.draft.amounts[amount].rules[rule].name) }
+  for rule, verdict in verdicts {
+    invariant every at in 0..rule { verdicts[at] is not :applies or names.has(ranked[at].name) }
+    invariant every name in names {
+      any at in 0..rule { ranked[at].name == name and verdicts[at] is :applies }
+    }
+
+    if verdict is :applies { names.push(ranked[rule].name) }
   }
 
   names.sorted()
@@ -44,41 +103,118 @@ fn rivals(work: Work, amount: Str) -> List<Text> {
 
 // Reports on each rule for an amount that the calculation reached, exceptions first.
 pub fn rules(work: Work, amount: Str) -> List<RuleReport> {
-  ranked = work.draft.amounts[amount].rules
+  proved require work.is_sound() and work.draft.amounts.has(amount) and work.found.names.has(amount)
+
+  claim tells_rules(result, work, amount)
+
+  ranked = work.draft.amounts[amount]
   verdicts = work.contests[amount].verdicts
-  if_it_applies = status_of_applying_rules(amount, verdicts)
-  List.filled_by(ranked.size, at => {
-    (status, stronger): (Status, Size?) = match verdicts[at] {
-      :applies => (if_it_applies, none)
-      :condition_false => (:condition_false, none)
-      :undecided(_) => (:undecided, none)
-      :overridden(by) => (:overridden, by)
-      :blocked(by) => (:blocked, by)
-    }
-
-    rule = ranked[at]
-    RuleReport {
-      rule: rule.name,
-      line: rule.line,
-      status,
-      by: stronger.map(by => copy ranked[by].name),
-      when: rule.condition.map(condition => working(work, condition)),
-      formula: working(work, rule.formula),
-    }
-  })
-}
-
-fn status_of_applying_rules(amount: Str, verdicts: [Verdict]) -> Status {
-  _ = priority.governing_rule(amount, verdicts) catch problem {
-    return if problem == :conflict(amount) { :conflicts } else { :may_govern }
+  proof soundness.verdicts_decide(verdicts, ranked, work.found)
+  if_it_applies = status_of_applying_rules(verdicts)
+  prove every at, verdict in verdicts {
+    if verdict is :applies { is_status(if_it_applies, none, at, ranked, work.found) }
   }
 
-  :governs
+  List.filled_by(
+    ranked.rules.size,
+    at => rule_report(work, ranked, at, verdicts[at], if_it_applies),
+  )
+}
+
+fn rule_report(
+  work: Work,
+  amount: Amount,
+  at: Size,
+  verdict: Verdict,
+  if_it_applies: Status,
+) -> RuleReport {
+  proved require meaning.is_verdict(amount, at, verdict, work.found)
+  proved require if verdict is :applies { is_status(if_it_applies, none, at, amount, work.found) }
+
+  claim tells_rule(result, at, amount, work.found)
+
+  (status, stronger): (Status, Size?) = match verdict {
+    :applies => (if_it_applies, none)
+    :condition_false => (:condition_false, none)
+    :undecided(_) => (:undecided, none)
+    :overridden(by) => (:overridden, by)
+    :blocked(by) => (:blocked, by)
+  }
+
+  rule = amount.rules[at]
+  RuleReport {
+    rule: rule.name,
+    line: rule.line,
+    status,
+    by: stronger.map(by => copy amount.rules[by].name),
+    when: rule.condition.map(condition => working(work, condition)),
+    formula: working(work, rule.formula),
+  }
+}
+
+fn status_of_applying_rules(verdicts: [Verdict]) -> Status {
+  if verdicts.count(v => v is :applies) > 1 { return :conflicts }
+  if verdicts.any(v => v is :undecided(_)) { :may_govern } else { :governs }
+}
+
+pub spec fn tells_rules(reports: [RuleReport], work: Work, name: Str) -> Bool {
+  work.draft.amounts.get(name) is some(amount)
+    and reports.size == amount.rules.size
+    and every at, report in reports { tells_rule(report, at, amount, work.found) }
+}
+
+spec fn tells_rule(report: RuleReport, at: Int, amount: Amount, found: Findings) -> Bool {
+  amount.rules.get(at) is some(rule)
+    and report.rule == rule.name
+    and report.line == rule.line
+    and is_status(report.status, report.by, at, amount, found)
+    and tells_formula(report.formula, rule.formula, found)
+    and if rule.condition is some(condition) {
+      report.when is some(when) and tells_formula(when, condition, found)
+    } else {
+      report.when is none
+    }
+}
+
+// **A status is true of its rule,** as README.md's table defines it.
+spec fn is_status(status: Status, by: Text?, at: Int, amount: Amount, found: Findings) -> Bool {
+  (by is not none) == (status is :overridden | :blocked) and match status {
+    :governs => meaning.governs(amount, at, found)
+    :conflicts => meaning.applies(amount, at, found) and meaning.is_conflict(amount, found)
+    :may_govern => meaning.applies(amount, at, found)
+      and not meaning.is_conflict(amount, found)
+      and any rival in 0..amount.rules.size { meaning.is_undecided(amount, rival, found) }
+    :condition_false =>
+      meaning.is_examined(amount, at, found) and meaning.is_ruled_out(amount, at, found)
+    :undecided => meaning.is_undecided(amount, at, found)
+    :overridden => any strong, rule in amount.rules {
+      by == rule.name
+        and amount.ranking.outranks(strong, at)
+        and meaning.applies(amount, strong, found)
+    }
+    :blocked => any strong, rule in amount.rules {
+      by == rule.name
+        and amount.ranking.outranks(strong, at)
+        and meaning.is_undecided(amount, strong, found)
+    }
+  }
+}
+
+// The steps are left to the tests.
+spec fn tells_formula(told: Working, formula: Formula, found: Findings) -> Bool {
+  told.text == formula.text
+    and if found.at(formula.root) is some(worked) {
+      told.outcome is some(given) and tells(given, worked)
+    } else {
+      told.outcome is none
+    }
 }
 
 // ## Formulas
 
 fn working(work: Work, formula: Formula) -> Working {
+  claim tells_formula(result, formula, work.found)
+
   var steps = List<Step>()
   for id in formula.first..=formula.root {
     found = work.found.terms[id] else continue

@@ -100,12 +100,14 @@ fn Session.explain(self, request: Explain) -> Reply {
   work = calculation.work
   amount: Str = request.amount else work.amount
   if not work.draft.amounts.has(amount) { fail no_such_amount(amount) }
-  found = work.found.names.get(amount)
-    else fail Refusal { code: :not_reached, message: "this calculation didn't need {amount}" }
+  if not work.found.names.has(amount) {
+    fail Refusal { code: :not_reached, message: "this calculation didn't need {amount}" }
+  }
+
   :explanation(Explanation {
     handle: request.handle,
     amount,
-    outcome: report.outcome(work, found),
+    outcome: report.outcome(work, amount),
     rules: report.rules(work, amount),
   })
 }
@@ -137,7 +139,7 @@ fn Session.report_progress(edit self, household: Str, take calculation: Calculat
   reply: Reply = :result(Result {
     household,
     amount: calculation.work.amount,
-    outcome: report.outcome(calculation.work, calculation.outcome()),
+    outcome: report.outcome(calculation.work, calculation.work.amount),
     handle: @last_handle,
   })
 
