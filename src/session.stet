@@ -21,11 +21,28 @@ pub type Session {
   // A handle is never used again, so a stale one can't explain the wrong result.
   last_handle: Int = 0,
   pub readonly room: Size,  // What's left of the quota.
+  quota: ProofOnly<Size>,
+}
+  // **The room is always what the kept drafts and calculations leave.**
+  claim @room
+      + @drafts.values().sum(draft => draft.weight)
+      + @waiting.values().sum(calculation => calculation.work.draft.weight)
+      + @finished.values().sum(calculation => calculation.work.draft.weight)
+    == @quota
+
+  claim every handle, _ in @finished { handle <= @last_handle }
+
+pub fn Session.new(quota: Size = default_quota) -> Session {
+  claim result.room == quota
+
+  Session { room: quota, quota: proof_only(quota) }
 }
 
-pub fn Session.new(quota: Size = default_quota) -> Session { Session { room: quota } }
-
 pub fn Session.respond(edit self, line: [u8]) -> Reply {
+  // **A refused request changes nothing.**
+  claim if result is :error(_) { identical(self, old self) }
+  claim @quota == old @quota
+
   @carry_out(line) catch refusal {
     :error(Refusal { ..refusal, household: protocol.household_in(line) })
   }
@@ -49,8 +66,9 @@ fn Session.load(edit self, request: Load) -> Reply {
     fail Refusal { code: :bad_draft, message: mistake.message, line: mistake.line }
   }
 
-  replaced_weight = @drafts.get(request.draft)?.weight else 0
-  @charge(draft.weight - replaced_weight)
+  added_weight = draft.weight - (@drafts.get(request.draft)?.weight else 0)
+  @check_room(added_weight)
+  @room -= added_weight
   @drafts[request.draft] = Frozen.of(draft)
   :loaded(DraftName { draft: request.draft })
 }
@@ -71,7 +89,7 @@ fn Session.open(edit self, request: Open) -> Reply {
   if not draft.amounts.has(amount) { fail no_such_amount(amount) }
 
   // It's charged in full now, so that no answer is ever refused for lack of room.
-  @charge(draft.weight)
+  @check_room(draft.weight)
   @report_progress(household, Calculation(draft, amount))
 }
 
@@ -85,6 +103,7 @@ fn Session.answer(edit self, request: Answer) -> Reply {
 
   value = read_value(request.value, waiting.work.draft.facts[fact])
   var calculation = @waiting.swap_remove(household) else panic("it was just found")
+  @room += calculation.work.draft.weight
   calculation.answer(value)
   @report_progress(household, calculation)
 }
@@ -118,17 +137,18 @@ fn Session.release(edit self, request: Handle) -> Reply {
   :released(request)
 }
 
-fn Session.charge(edit self, weight: Int) {
+fn Session.check_room(self, weight: Int) {
   if weight > @room {
     message = "this connection is full, so release a result, cancel a household or unload a draft"
     fail Refusal { code: :over_quota, message }
   }
-
-  @room -= weight
 }
 
-// Returns the calculation's next question, or its result.
+// Keeps the calculation, and returns its next question or its result.
 fn Session.report_progress(edit self, household: Str, take calculation: Calculation) -> Reply {
+  proved require not @waiting.has(household) and calculation.work.draft.weight <= @room
+
+  @room -= calculation.work.draft.weight
   if calculation.question is some(fact) {
     ask = Ask { household, fact, kind: calculation.work.draft.facts[fact] }
     @waiting[household] = calculation
