@@ -10,7 +10,7 @@ import ./soundness { is_faithful }
 pub type Calculation {
   pub readonly work: Work,
   pub readonly question: Text?,  // The fact that it's waiting for. With none, it has its result.
-  asked: ProofOnly<List<Text>>,  // Every question so far.
+  pub readonly asked: ProofOnly<List<Text>>,  // Every question so far.
 }
   // **No fact is asked for twice.**
   claim every fact in @asked { @asked.count_of(fact) == 1 }
@@ -48,15 +48,7 @@ pub fn Calculation.answer(edit self, value: Value?) {
   claim @asked == old @asked + list_of(@question)
 
   // An unknown is kept as an unknown, and nothing that was found before is changed.
-  claim if old @question is some(fact) {
-    @work.found.names.get(fact) is some(kept)
-      and if value is some(given) {
-        kept == :value(given)
-      } else {
-        kept == :problem(:unknown(fact))
-      }
-  }
-
+  claim if old @question is some(fact) { @was_told(fact, value) }
   claim @work.found.extends(old @work.found)
   claim identical(@work.draft, old @work.draft) and @work.amount == old @work.amount
 
@@ -83,6 +75,15 @@ pub fn Calculation.answer(edit self, value: Value?) {
   )
   @question = @work.run()
   @asked = proof_only(@asked + list_of(@question))
+}
+
+pub spec fn Calculation.was_told(self, fact: Str, value: Value?) -> Bool {
+  @work.found.names.get(fact) is some(kept)
+    and if value is some(given) {
+      kept == :value(given)
+    } else {
+      kept is :problem(:unknown(named)) and named == fact
+    }
 }
 
 spec fn list_of(question: Text?) -> [Text] {

@@ -1,13 +1,15 @@
 // One connection's drafts and calculations, and the requests that use them. Nothing here waits, and
 // connections share nothing.
+part promises
+
 import json
-import ./calculation { Calculation }
+import ./calculation { Calculation, Work }
 import ./checker
 import ./draft { Draft, Kind, Value }
 import ./number
 import ./protocol {
   Answer, Ask, DraftName, Explain, Explanation, Handle, Household, Load, Open, Refusal, Reply,
-  Result,
+  Request, Result,
 }
 import ./report
 
@@ -42,6 +44,22 @@ pub fn Session.respond(edit self, line: [u8]) -> Reply {
   // **A refused request changes nothing.**
   claim if result is :error(_) { identical(self, old self) }
   claim @quota == old @quota
+  claim @is_truthful(result, old self) and @leaves_others_alone(result, old self)
+  claim if protocol.parse_request(line) returns request {
+    result is :error(_) or @carried_out(request, result, old self)
+  }
+
+  // A good request to open or to answer is accepted, whatever other households are waiting for.
+  claim if protocol.parse_request(line) returns :open(request) {
+    (result is not :error(_)) == (old self).can_open(request)
+  }
+
+  claim if protocol.parse_request(line) returns :answer(request)
+      and (old @waiting).get(request.household) is some(asking)
+      and asking.question == request.fact
+      and read_value(request.value, asking.work.draft.facts[request.fact]) returns given {
+    @calculation_in(result) is some(after) and after.was_told(request.fact, given)
+  }
 
   @carry_out(line) catch refusal {
     :error(Refusal { ..refusal, household: protocol.household_in(line) })

@@ -1,0 +1,117 @@
+// What a session's claims say of each reply. `self` is the session after it, and `before` is the
+// session that got the request.
+part of session
+
+spec fn Session.is_truthful(self, reply: Reply, before: Session) -> Bool {
+  match reply {
+    // **No household is asked for a fact twice.** Its calculation's list gets each `ask`.
+    :ask(ask) => @waiting.get(ask.household) is some(asking)
+      and asking.question == ask.fact
+      and not before.asked_of(ask.household).has(ask.fact)
+      and asking.asked == before.asked_of(ask.household) + [ask.fact]
+      and before.leads_to(ask.household, asking)
+    :result(told) => @finished.get(told.handle) is some(done)
+      and told.handle > before.last_handle
+      and not @waiting.has(told.household)
+      and before.leads_to(told.household, done)
+      and told.amount == done.work.amount
+      and report.tells_outcome(told.outcome, done.work, told.amount)
+    :explanation(told) => before.finished.get(told.handle) is some(done)
+      and report.tells_outcome(told.outcome, done.work, told.amount)
+      and report.tells_rules(told.rules, done.work, told.amount)
+    :canceled(canceled) => not @waiting.has(canceled.household)
+    :released(released) => not @finished.has(released.handle)
+    :loaded(_) | :unloaded(_) | :error(_) => true
+  }
+}
+
+spec fn Session.asked_of(self, household: Str) -> [Text] {
+  if @waiting.get(household) is some(asking) { asking.asked } else { [] }
+}
+
+// **A household's facts are its own.** Its calculation starts with none, and then keeps its draft
+// and all that it has found, and learns only the fact that it asked for.
+spec fn Session.leads_to(self, household: Str, next: Calculation) -> Bool {
+  Work { draft, amount, found, .. } = next.work
+  previous = @waiting.get(household)
+    else return every fact, _ in draft.facts { not found.names.has(fact) }
+  identical(draft, previous.work.draft)
+    and amount == previous.work.amount
+    and found.extends(previous.work.found)
+    and every fact, _ in draft.facts {
+      previous.question == fact or found.names.has(fact) == previous.work.found.names.has(fact)
+    }
+}
+
+// **A request touches only the household and the handle that its reply names.** So loading a draft
+// changes no calculation and no explanation.
+spec fn Session.leaves_others_alone(self, reply: Reply, before: Session) -> Bool {
+  @last_handle >= before.last_handle
+    and (every household: Text {
+      household_of(reply) == household
+        or identical(@waiting.get(household), before.waiting.get(household))
+    })
+    and every handle: Int {
+      handle_of(reply) == handle or identical(@finished.get(handle), before.finished.get(handle))
+    }
+}
+
+spec fn household_of(reply: Reply) -> Text? {
+  match reply {
+    :ask(ask) => ask.household
+    :result(told) => told.household
+    :canceled(canceled) => canceled.household
+    else => none
+  }
+}
+
+spec fn handle_of(reply: Reply) -> Int? {
+  match reply {
+    :result(told) => told.handle
+    :released(released) => released.handle
+    else => none
+  }
+}
+
+// Whether the reply is to this request, and about what it named.
+spec fn Session.carried_out(self, request: Request, reply: Reply, before: Session) -> Bool {
+  match request {
+    :load(load) => reply is :loaded(loaded) and loaded.draft == load.draft
+    :unload(named) => reply == :unloaded(named)
+    :open(open) => household_of(reply) == open.household
+      and not before.waiting.has(open.household)
+      and @calculation_in(reply) is some(begun)
+      and begun.work.amount == open.amount
+      and before.drafts.get(open.draft) is some(draft)
+      and identical(begun.work.draft, draft)
+    :answer(answer) => household_of(reply) == answer.household
+      and reply is :ask(_) | :result(_)
+      and before.waiting.get(answer.household) is some(asking)
+      and asking.question == answer.fact
+    :cancel(named) => reply == :canceled(named)
+    :explain(explain) => reply is :explanation(told)
+      and told.handle == explain.handle
+      and before.finished.get(told.handle) is some(done)
+      and if explain.amount is some(amount) {
+        told.amount == amount
+      } else {
+        told.amount == done.work.amount
+      }
+    :release(named) => reply == :released(named)
+  }
+}
+
+spec fn Session.calculation_in(self, reply: Reply) -> Calculation? {
+  match reply {
+    :ask(ask) => @waiting.get(ask.household)
+    :result(told) => @finished.get(told.handle)
+    else => none
+  }
+}
+
+spec fn Session.can_open(self, request: Open) -> Bool {
+  not @waiting.has(request.household)
+    and @drafts.get(request.draft) is some(draft)
+    and draft.amounts.has(request.amount)
+    and draft.weight <= @room
+}
