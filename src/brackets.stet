@@ -49,13 +49,12 @@ pub fn tax(brackets: [Bracket], base: Number) -> Number {
   parts = slices(brackets, base)
   prove parts.size == count_reached(brackets, base)
   for at, slice in parts {
+    // The total is the tax on the brackets so far.
     invariant total.has_value(owed_in_first(at, brackets, base))
 
     share = slice.tax()
     sum = total.plus(share)
     prove total.bottom() > 0 and share.bottom() > 0
-    prove sum.has_value(total.ratio().plus(share.ratio()))
-    prove share.has_value(owed_in(at, brackets, base))
     proof number.sum_is_exact(
       total,
       owed_in_first(at, brackets, base),

@@ -124,8 +124,9 @@ fn Work.run(edit self) -> Text? {
   }
 
   while @goals.last() is some(goal) {
+    // Each turn finds one more outcome that follows from the others, or one more goal that's
+    // needed.
     invariant @is_sound() and @found.extends(old @found)
-    invariant knows_same_facts(@draft.value, old @found, @found)
     invariant if @goals.is_empty() { @found.names.has(@amount) } else { @is_on_track() }
 
     spec before = @found
@@ -204,7 +205,6 @@ fn decide(name: Str, amount: Amount, found: Findings, edit contest: Contest) -> 
     }
   }
 
-  prove is_faithful(contest, amount, found)
   proof soundness.verdicts_decide(contest.verdicts, amount, found)
   governing = priority.governing_rule(name, contest.verdicts) catch problem {
     return :problem(problem)

@@ -60,8 +60,6 @@ pub fn Contest.next_rule(edit self) -> Size? {
   claim only_sets_aside(old @verdicts, @verdicts)
 
   while @verdicts.size < @ranking.exceptions.size {
-    invariant only_sets_aside(old @verdicts, @verdicts)
-
     verdict = @reason_to_set_aside() else return @verdicts.size
     @verdicts.push(verdict)
   }

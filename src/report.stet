@@ -21,7 +21,6 @@ pub fn outcome(work: Work, name: Str) -> protocol.Outcome {
   claim tells_outcome(result, work, name)
 
   found = work.found.names[name]
-  prove soundness.is_real(found, work.draft.value, work.found)
   :problem(:conflict(amount)) = found else return brief_outcome(found)
   :conflict(Conflict { amount, rules: rivals(work, amount) })
 }
@@ -88,7 +87,6 @@ fn rivals(work: Work, amount: Str) -> List<Text> {
   proof soundness.verdicts_decide(verdicts, work.draft.amounts[amount], work.found)
   var names = List<Text>()
   for rule, verdict in verdicts {
-    invariant every at in 0..rule { verdicts[at] is not :applies or names.has(ranked[at].name) }
     invariant every name in names {
       any at in 0..rule { ranked[at].name == name and verdicts[at] is :applies }
     }

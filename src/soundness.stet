@@ -82,13 +82,8 @@ pub proof fn adding_term(
 
   claim after.extends(before) and is_sound(draft, after, contests)
 
-  prove after.extends(before)
-
   all_stay(draft, before, after, contests)
   prove is_real(after.at(id), draft, before)
-  prove terms_follow(draft, after)
-  prove amounts_follow(draft, after, contests)
-  prove conflicts_are_real(draft, after)
 }
 
 pub proof fn adding_name(
@@ -115,12 +110,7 @@ pub proof fn adding_name(
 
   claim after.extends(before) and is_sound(draft, after, contests)
 
-  prove after.extends(before)
-
   all_stay(draft, before, after, contests)
-  prove terms_follow(draft, after)
-  prove amounts_follow(draft, after, contests)
-  prove is_real(after.names.get(name), draft, after)
   prove conflicts_are_real(draft, after)
 }
 
@@ -142,10 +132,9 @@ pub proof fn chain_stays(
 proof fn link_stays(goal: Goal, next: Goal, draft: Draft, before: Findings, after: Findings) {
   require after.extends(before), meaning.leads_to(goal, next, draft, before)
   claim meaning.leads_to(goal, next, draft, after)
-
-  if goal is :name(name) { rules_stay(draft.amounts[name], before, after) }
 }
 
+// What followed from the earlier findings follows from the later ones too.
 proof fn all_stay(draft: Draft, before: Findings, after: Findings, contests: Map<Text, Contest>) {
   require after.extends(before)
 
@@ -156,36 +145,12 @@ proof fn all_stay(draft: Draft, before: Findings, after: Findings, contests: Map
   }
 
   claim every name: Text {
-    if draft.amounts.get(name) is some(amount) {
-      (not meaning.is_conflict(amount, before) or meaning.is_conflict(amount, after))
-        and if contests.get(name) is some(contest) and is_faithful(contest, amount, before) {
-          is_faithful(contest, amount, after) and every outcome: Outcome {
-            if contest.verdicts.size == amount.rules.size
-                and meaning.is_decision(name, amount, outcome, before) {
-              meaning.is_decision(name, amount, outcome, after)
-            }
-          }
-        }
-    }
-  }
-
-  prove every term in draft.terms {
-    every outcome: Outcome {
-      if meaning.is_outcome(term, outcome, before) { meaning.is_outcome(term, outcome, after) }
-    }
-  } by {
-    outcome_stays(term, outcome, before, after)
-  }
-
-  prove every name: Text {
     if draft.amounts.get(name) is some(amount) and meaning.is_conflict(amount, before) {
       meaning.is_conflict(amount, after)
     }
-  } by {
-    rules_stay(draft.amounts[name], before, after)
   }
 
-  prove every name: Text {
+  claim every name: Text {
     if draft.amounts.get(name) is some(amount)
         and contests.get(name) is some(contest)
         and is_faithful(contest, amount, before) {
@@ -199,11 +164,6 @@ proof fn all_stay(draft: Draft, before: Findings, after: Findings, contests: Map
   } by {
     contest_stays(name, contests[name], draft.amounts[name], before, after)
   }
-}
-
-proof fn outcome_stays(term: Term, outcome: Outcome, before: Findings, after: Findings) {
-  require after.extends(before), meaning.is_outcome(term, outcome, before)
-  claim meaning.is_outcome(term, outcome, after)
 }
 
 proof fn rules_stay(amount: Amount, before: Findings, after: Findings) {
@@ -244,9 +204,5 @@ proof fn contest_stays(
   }
 
   rules_stay(amount, before, after)
-  prove is_faithful(contest, amount, after)
-  if contest.verdicts.size == amount.rules.size {
-    verdicts_decide(contest.verdicts, amount, before)
-    verdicts_decide(contest.verdicts, amount, after)
-  }
+  if contest.verdicts.size == amount.rules.size { verdicts_decide(contest.verdicts, amount, after) }
 }
