@@ -66,3 +66,10 @@ test "a long chain of amounts, each used twice, takes no stack and little time" 
 
   expect calculate(text, "a3000", [("a0", whole(5))]) == :value(whole(3_005))
 }
+
+test "a conflict to the right of an unknown leaves an unknown, which `and false` can make up for" {
+  rules = "fact a: boolean rule s: y = true rule t: y = false rule r: x ="
+  expect calculate("{rules} a and y", "x", [("a", none)]) == :problem(:unknown("a"))
+  expect calculate("{rules} a and y and false", "x", [("a", none)]) == :value(no)
+  expect calculate("{rules} a and y and false", "x", [("a", yes)]) == :problem(:conflict("y"))
+}

@@ -1,3 +1,5 @@
+import ./draft { Arithmetic, Comparison }
+
 fn mistake_in(rules: Str) -> Text {
   _ = read_draft("fact n: number fact b: boolean {rules}") catch mistake {
     return "{mistake.line}: {mistake.message}"
@@ -57,3 +59,24 @@ test "each rule is put after its exceptions" {
   expect amount.rules.map(rule => rule.name) == ["t", "s", "r"]
   expect amount.ranking.exceptions == [[], [0], [1, 0]]
 }
+
+// The proofs only cover calculations that don't panic, and one would on an operand of the wrong
+// kind.
+test "each operand's kind is checked, wherever it stands" {
+  (a, b, c) = (each("n", "b"), each("n", "b"), each("n", "b"))
+  for sign in Arithmetic.all.map(operator => operator.sign)
+      + Comparison.all.map(operator => operator.sign) {
+    formula: Text = if sign is "min" | "max" { "{sign}({a}, {b})" } else { "{a} {sign} {b}" }
+    expect is_accepted(formula) == (a == "n" and b == "n")
+  }
+
+  for sign in ["and", "or"] {
+    expect is_accepted("{a} {sign} {b}") == (a == "b" and b == "b")
+  }
+
+  expect is_accepted("if {a} then {b} else {c}") == (a == "b" and b == c)
+  expect is_accepted("1 + if b then {b} else {c}") == (b == "n" and c == "n")
+  expect is_accepted("y + 1 rule s: y = {a}") == (a == "n")
+}
+
+fn is_accepted(formula: Str) -> Bool { mistake_in("rule r: x = {formula}") == "none" }

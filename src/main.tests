@@ -63,6 +63,17 @@ test "a refused request leaves the connection open" {
   })
 }
 
+test "one household's refused answer costs another nothing" {
+  with_server(() => {
+    for request in [copy load_double, open("ann"), open("bo")] { _ = send("a", request) }
+
+    expect send("a", answer("ann", 1).replace(":1}", ":true}")).contains(`"code":"bad_value"`)
+    expect send("a", answer("ann", 1).replace(`"n"`, `"m"`)).contains(`"code":"not_asked"`)
+    expect send("a", answer("cy", 1)).contains(`"code":"not_open"`)
+    expect send("a", answer("bo", 4)).contains(`"value":"8"`)
+  })
+}
+
 test "a line that isn't JSON closes the connection, and the lines after it aren't run" {
   with_server(() => {
     reply = write_bytes("a", "HELLO\n{load_empty}\n", 1s)

@@ -84,10 +84,18 @@ test "rounding names its step and mode, and thresholds rise" {
   expect mistake_in("rule r: x = round(a, 1, near)").starts_with("1: expected one of up, down,")
   expect mistake_in("rule r: x = brackets(a, 1% above 5,\n 2% above 5)")
     == "2: each threshold has to be higher than the one before"
+  expect mistake_in("rule r: x = brackets(a, 1% above 0, 2% above 9, 3% above 5)")
+    == "1: each threshold has to be higher than the one before"
 }
 
 test "a draft has 50,000 tokens at most" {
   largest = "rule r: x = 1{"+1".repeat(24_997)}"
   expect mistake_in(largest) == "none"
   expect mistake_in("{largest}\n+") == "2: a draft may have 50000 words, numbers and signs"
+}
+
+test "a percentage has the same limit as any number" {
+  expect mistake_in("rule r: x = 0.{"0".repeat(196)}1%") == "none"
+  expect mistake_in("rule r: x = 0.{"0".repeat(197)}1%")
+    .starts_with("1: expected a number of up to")
 }

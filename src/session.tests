@@ -159,3 +159,15 @@ test "a full connection finishes what it has begun, and gets its room back" {
   _ = session.send(`{"type":"cancel","household":"bo"}`)
   expect session.room == 60
 }
+
+test "a misspelled member is refused, and isn't ignored" {
+  var session = session_with("rule r: x = y rule s: y = 1")
+  _ = session.send_open("ann", "x")
+  expect part(session.send(`{"type":"explain","handle":1,"amont":"y"}`), "code") == `"bad_request"`
+}
+
+test "a household's name has 1 to 200 bytes" {
+  var session = session_with("rule r: x = 1")
+  expect part(session.send_open("h".repeat(200), "x"), "type") == `"result"`
+  expect part(session.send_open("h".repeat(each(0, 201)), "x"), "code") == `"bad_request"`
+}
