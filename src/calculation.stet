@@ -157,7 +157,10 @@ fn find_term(id: TermId, draft: Draft, edit found: Findings, contests: Map<Text,
   proved require soundness.is_sound(draft, found, contests) and found.at(id) is none
 
   claim soundness.is_sound(draft, found, contests) and found.extends(old found)
-  claim identical(found.names, old found.names)
+  claim if succeeds {
+    found.has(:term(id)) and identical(found.names, old found.names)
+  }
+
   claim if fails needed {
     identical(found, old found) and meaning.leads_to(:term(id), needed, draft, found)
   }
