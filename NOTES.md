@@ -8,7 +8,7 @@ SPEC.md is a short brief. These are the readings that the owner should confirm.
 - **Is it a conflict if both exceptions give the same amount?** Taken as yes, since the draft still doesn't say which one governs. It isn't a conflict if a third rule applies and overrides them.
 - **What is an "unknown fact"?** Both one that hasn't been asked for yet, and one that the tool says it doesn't know. The calculation waits for the first, and goes on without the second where it can.
 - **Which facts "matter"?** Those that the calculation reaches, going from the strongest rule down and from left to right in a formula. The server does no algebra, so `income - income` asks for `income`. An exception that's undecided doesn't stop its rivals from being examined, since they may show a conflict or a fault.
-- **Is a conflict reported if the result doesn't need that amount?** Taken as no. A conflict is found only in an amount that this household's calculation reaches. In `a and b` with `a` unknown, one in `b` shows only in the explanation, and the result is unknown.
+- **Is a conflict reported if the result doesn't need that amount?** Taken as no. A conflict is found only in an amount that this household's calculation reaches. In `a and b` with `a` unknown, one in `b` shows only in the explanation, and `a and b` is unknown. So `a and b and false` is false, though a true `a` would have given the conflict.
 
 ## What must always hold
 1. When two exceptions apply and neither takes priority, I get a conflict that names both, and never an amount.
@@ -22,5 +22,7 @@ SPEC.md is a short brief. These are the readings that the owner should confirm.
 - An outcome names one unknown fact, even if several were met. The explanation shows them all.
 - A circle of amounts is refused even if no household could go all the way around it.
 - A conflict's rules are in alphabetical order. The order of rules in a draft never gives priority.
+- If several rules could be a rule's `by`, it names just one. One that applies comes before one that's undecided.
+- A request with a member that its type doesn't have is a `bad_request`.
 - Handles count up from 1 on each connection, and are never used again.
 - A blank line isn't JSON, so it closes the connection.

@@ -137,14 +137,28 @@ Any request may get an **`error`** {household?, code, message, line?}, and then 
 - A draft weighs 10, plus its count of words, numbers and signs, plus 1 for each 100 bytes. Each calculation weighs as much as its draft, until it's canceled or released. A connection may keep 2,000,000, which is over 18,000 households for the draft above, and at worst about 750 MB. If the server runs out of memory, it drops connections.
 
 ## What's proved, and what's tested
-Proved:
-- A calculation never asks for the same fact twice. It keeps each answer as it was given, and an unknown as an unknown.
-- A step of a formula has a value only if the operands that it rests on have values, so nothing stands in for an unknown. A condition with no value is never taken as false.
-- A rule's condition is examined only if every rule that outranks it was found not to apply. If two examined rules apply, the decision is a conflict, and a rule governs exactly when it's the only one that applies and none is undecided. Turning `overrides` into that ranking, carrying the decision through to the result, and listing a conflict's names are only tested.
-- Adding, subtracting, multiplying and dividing two numbers is exact, and `round` gives the multiple that its mode calls for. This rests on a common divisor really dividing, which is checked on every call. That each sign in a formula does the right operation is only tested.
-- Brackets cut the base into slices that meet end to end, each with its own bracket's rate. Adding up their tax is only tested.
+The proofs start at a draft and a request that have been read, and end at the reply before it's written as JSON. They cover each request that gets a reply. That a request never panics and always ends is only tested.
 
-The rest is only tested, including reading drafts and numbers, explanations, quotas, and that households and connections stay apart. src/model.tests compares outcomes and questions with a plain model on random drafts, and test/run.stet runs the largest inputs through the built server.
+Proved:
+- **Conflicts.** An amount's ranking is exactly what its rules' `overrides` say. A rule applies if its condition is true, and every rule that outranks it was found not to apply. If two apply for an amount that's reached, its outcome is that conflict and never a value. A conflict in a result or an explanation's `outcome` is always a real one, and names the rules that apply and no others. Only a rule that governs gives an amount its value.
+- **Unknowns.** An answer is kept as it was read, and an unknown as an unknown. Each part of a formula has a value only if the operands that have values settle it. Otherwise it has the problem of the first operand that it needs and that has one, or divides by zero or is too large. A condition with no value is never taken as false. Which problem is reported when several conditions have one is only tested.
+- **Questions.** No `ask` repeats a fact within a calculation. Each fact that's asked for is needed by a chain of rules and operands from the requested amount, with no overridden rule or untaken branch in it.
+- **Exact amounts.** Every operator and comparison, `min`, `max` and `if` gives its exact value. `round` gives the multiple that its mode calls for, and `brackets` gives the sum of each rate on its own slice. Where `too_large` begins, and that fractions are in lowest terms, are only tested.
+- **Households stay apart.** A request changes no calculation but the one that its reply names. A calculation starts with no facts, learns only its own answers, and keeps the draft that it began with. A good `open` that fits in the quota is accepted, and so is a good `answer`, whatever other households are waiting for.
+- **Explanations.** An explanation comes from its handle's calculation, which stays the same until it's released. It lists each of the amount's rules, and each status and `by` is true of that rule. Its `when` and `formula` have that rule's text, and the outcome that was found. Their steps and shares are only tested.
+- **Refusals and the quota.** A request that gets an `error` has changed nothing. A connection's room is always its quota less the weight of the drafts and calculations that it keeps, and is never negative. What a draft weighs, and the memory that this stands for, aren't proved.
+
+Checked as it runs, since they come from a library's unproved code: that a common divisor really divides, on each operation, and that each rule comes after its exceptions, on each `load`.
+
+Only tested:
+- Reading drafts, requests and numbers, and refusing bad ones. That includes precedence, kinds, circles, rising thresholds, and reading `null` as unknown.
+- Writing replies. That includes the digits of every number in an outcome, and the order of a conflict's rules.
+- That good requests other than `open` and `answer` are accepted, which code a refusal has, and that a draft stays under its name until it's replaced or unloaded.
+- Connections: the order of replies, the limit on a line, and that connections stay apart.
+
+src/model.tests compares outcomes, questions and whole explanations with a plain model, on random drafts from src/samples.tests. src/ledger.tests compares replies, refusals and the room with a plain ledger, on random requests. test/run.stet runs the largest inputs through the built server.
 
 ## The code
 In src/, lexer, parser and checker turn text into a draft. calculation works backward through one, using formula for each term and priority for each amount, and report explains what it found. session carries out one connection's requests, and talk reads and writes its lines.
+
+Three files are only for proofs. meaning says what formulas and rules mean, soundness says that a calculation's findings follow from that, and promises says what holds of each reply.
