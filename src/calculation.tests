@@ -67,9 +67,21 @@ test "a long chain of amounts, each used twice, takes no stack and little time" 
   expect calculate(text, "a3000", [("a0", whole(5))]) == :value(whole(3_005))
 }
 
-test "a conflict to the right of an unknown leaves an unknown, which `and false` can make up for" {
-  rules = "fact a: boolean rule s: y = true rule t: y = false rule r: x ="
-  expect calculate("{rules} a and y", "x", [("a", none)]) == :problem(:unknown("a"))
-  expect calculate("{rules} a and y and false", "x", [("a", none)]) == :value(no)
-  expect calculate("{rules} a and y and false", "x", [("a", yes)]) == :problem(:conflict("y"))
+const conflicting = "fact a: boolean rule s: y = true rule t: y = false"
+
+test "an unknown doesn't hide a conflict to its right" {
+  condition = each("a and y and false", "a or y or true", "a and y", "a or y")
+  text = "{conflicting} rule general: x = 100 rule exempt: x = 0 when {condition} overrides general"
+  expect calculate(text, "x", [("a", none)]) == :problem(:conflict("y"))
+}
+
+test "a fault in one condition doesn't hide a conflict in another, whichever is written first" {
+  (first, second) = each(("1 / 0 > 0", "y"), ("y", "1 / 0 > 0"))
+  text = "{conflicting} rule p: x = 1 when {first} rule q: x = 2 when {second}"
+  expect calculate(text, "x", []) == :problem(:conflict("y"))
+}
+
+test "a division that's guarded by an unknown leaves that unknown" {
+  text = "fact a: boolean rule r: x = a and 1 / 0 > 0"
+  expect calculate(text, "x", [("a", none)]) == :problem(:unknown("a"))
 }
