@@ -23,6 +23,18 @@ pub type Calculation {
   claim @work.is_sound()
   claim if @question is none { @work.found.names.has(@work.amount) }
 
+  // **No conflict is hidden.** If two rules apply for any amount that was reached, the result is a
+  // conflict.
+  claim every name, amount in @work.draft.amounts {
+    if @question is none
+        and @work.found.names.has(name)
+        and meaning.is_conflict(amount, @work.found) {
+      @work.found.has_conflict(:name(@work.amount))
+    }
+  }
+
+  claim @work.loses_no_conflict()
+
   // **A fact is only asked for if the requested amount needs it.**
   claim if @question is some(fact) { @work.is_on_track() and @work.is_waiting_for(fact) }
 
@@ -37,6 +49,7 @@ pub fn Calculation.new(draft: Frozen<Draft>, amount: Str) -> Calculation {
 
   var work = Work { draft, amount, found: Findings(draft.value), goals: [:name(amount)] }
   question = work.run()
+  proof soundness.conflicts_are_found(draft.value, work.found, work.contests)
   Calculation { work, question, asked: proof_only(list_of(question)) }
 }
 
@@ -74,6 +87,7 @@ pub fn Calculation.answer(edit self, value: Value?) {
     @work.found,
   )
   @question = @work.run()
+  proof soundness.conflicts_are_found(@work.draft.value, @work.found, @work.contests)
   @asked = proof_only(@asked + list_of(@question))
 }
 
@@ -102,6 +116,10 @@ pub spec fn Work.is_sound(self) -> Bool { soundness.is_sound(@draft.value, @foun
 
 spec fn Work.is_on_track(self) -> Bool { meaning.is_chain(@amount, @goals, @draft.value, @found) }
 
+spec fn Work.loses_no_conflict(self) -> Bool {
+  soundness.loses_no_conflict(@amount, @goals, @draft.value, @found)
+}
+
 spec fn Work.is_waiting_for(self, fact: Str) -> Bool {
   @goals.last() is some(:name(name)) and name == fact
 }
@@ -112,15 +130,15 @@ spec fn knows_same_facts(draft: Draft, a: Findings, b: Findings) -> Bool {
 
 // Returns the next fact to ask for, or none once the amount has its outcome.
 fn Work.run(edit self) -> Text? {
-  proved require @is_sound() and @is_on_track()
+  proved require @is_sound() and @is_on_track() and @loses_no_conflict()
 
   claim if result is some(fact) { @draft.facts.has(fact) and not @found.names.has(fact) }
-  claim @found.extends(old @found)
+  claim @found.extends(old @found) and @loses_no_conflict()
   claim @is_sound() and knows_same_facts(@draft.value, old @found, @found)
   claim if result is some(fact) {
     @is_on_track() and @is_waiting_for(fact)
   } else {
-    @found.names.has(@amount)
+    @found.names.has(@amount) and @goals.is_empty()
   }
 
   while @goals.last() is some(goal) {
@@ -128,6 +146,7 @@ fn Work.run(edit self) -> Text? {
     // needed.
     invariant @is_sound() and @found.extends(old @found)
     invariant if @goals.is_empty() { @found.names.has(@amount) } else { @is_on_track() }
+    invariant @loses_no_conflict()
 
     spec before = @found
     {
@@ -146,6 +165,7 @@ fn Work.run(edit self) -> Text? {
     }
 
     proof soundness.chain_stays(@amount, @goals, @draft.value, before, @found)
+    proof soundness.finishing_goal(@amount, @goals, @draft.value, before, @found, @contests)
     _ = @goals.pop()
   }
 
@@ -158,7 +178,7 @@ fn find_term(id: TermId, draft: Draft, edit found: Findings, contests: Map<Text,
 
   claim soundness.is_sound(draft, found, contests) and found.extends(old found)
   claim if succeeds {
-    found.has(:term(id)) and identical(found.names, old found.names)
+    found.adds_only(:term(id), old found) and identical(found.names, old found.names)
   }
 
   claim if fails needed {
@@ -175,7 +195,7 @@ fn find_amount(name: Text, draft: Draft, edit found: Findings, edit contests: Ma
 
   claim soundness.is_sound(draft, found, contests) and found.extends(old found)
   claim if succeeds {
-    found.names.has(name) and knows_same_facts(draft, old found, found)
+    found.adds_only(:name(name), old found) and knows_same_facts(draft, old found, found)
   }
 
   claim if fails needed {

@@ -42,6 +42,13 @@ pub spec fn Findings.has(self, goal: Goal) -> Bool {
   }
 }
 
+pub spec fn Findings.has_conflict(self, goal: Goal) -> Bool {
+  match goal {
+    :term(id) => @at(id) is some(:problem(:conflict(_)))
+    :name(name) => @names.get(name) is some(:problem(:conflict(_)))
+  }
+}
+
 // Whether all that was found before is still there, unchanged.
 pub spec fn Findings.extends(self, before: Findings) -> Bool {
   @terms.size == before.terms.size
@@ -49,4 +56,9 @@ pub spec fn Findings.extends(self, before: Findings) -> Bool {
     and every name: Text {
       not before.names.has(name) or @names.get(name) == before.names.get(name)
     }
+}
+
+// Whether the goal has been found, and nothing else is new.
+pub spec fn Findings.adds_only(self, goal: Goal, before: Findings) -> Bool {
+  @has(goal) and every other: Goal { other == goal or @has(other) == before.has(other) }
 }

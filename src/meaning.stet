@@ -11,7 +11,9 @@ import ./priority { Verdict }
 pub spec fn is_outcome(term: Term, outcome: Outcome, found: Findings) -> Bool {
   match outcome {
     :value(value) => is_value(term.form, value, found)
-    :problem(problem) => is_problem(term, problem, found) or problem == :too_large(term.line)
+    :problem(problem) => is_problem(term, problem, found)
+      or (problem == :too_large(term.line)
+        and any n: Number { is_value(term.form, :number(n), found) })
   }
 }
 
@@ -77,6 +79,7 @@ pub spec fn holds(operator: Comparison, excess: Int) -> Bool {
 }
 
 // A term has the problem of the first operand that it needs and that has one, or divides by zero.
+// But a conflict comes before an unknown.
 pub spec fn is_problem(term: Term, problem: Problem, found: Findings) -> Bool {
   match term.form {
     :literal(_) => false
@@ -91,7 +94,7 @@ pub spec fn is_problem(term: Term, problem: Problem, found: Findings) -> Bool {
         and b.top() == 0
         and problem == :division_by_zero(term.line))
     :logic(operator, left, right) => if found.at(left) is some(:problem(:unknown(_))) {
-      lacks(found, left, problem)
+      lacks(found, if found.has_conflict(:term(right)) { right } else { left }, problem)
         and found.has(:term(right))
         and not has(found, right, :boolean(operator is :either))
     } else {
@@ -209,8 +212,17 @@ pub spec fn is_decision(name: Str, amount: Amount, outcome: Outcome, found: Find
   }
 
   any rule, written in amount.rules {
-    (is_undecided(amount, rule, found) and condition_of(amount, rule, found) == outcome)
+    (is_undecided(amount, rule, found)
+        and condition_of(amount, rule, found) == outcome
+        and (outcome is :problem(:conflict(_)) or not has_conflict_in_condition(amount, found)))
       or (governs(amount, rule, found) and found.at(written.formula.root) == outcome)
+  }
+}
+
+spec fn has_conflict_in_condition(amount: Amount, found: Findings) -> Bool {
+  any rule in 0..amount.rules.size {
+    is_examined(amount, rule, found)
+      and condition_of(amount, rule, found) is some(:problem(:conflict(_)))
   }
 }
 

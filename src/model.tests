@@ -95,10 +95,13 @@ fn Ratio.text(self) -> Text {
 
 type Value = number(Ratio) | boolean(Bool)
 
-// If several conditions have problems, README.md doesn't say which is reported, so this lists each.
+// If several conditions' problems rank alike, README.md doesn't say which is reported, so this
+// lists each.
 type NoValue { is_unknown: Bool, problems: List<Text> }
 
 fn fault(problem: Str) -> NoValue { NoValue { is_unknown: false, problems: [problem] } }
+
+fn is_conflict(problem: Str) -> Bool { problem.starts_with("conflict") }
 
 type Outcome = value(Value) | no_value(NoValue)
 
@@ -172,7 +175,10 @@ fn Model.apply(
 ) -> Value fails NoValue {
   first = @operand(amounts, operands[0], edit traces[0]) catch left {
     if not left.is_unknown or operator is not :sign("and" | "or") { fail left }
-    right = @operand(amounts, operands[1], edit traces[1]) catch _ { fail left }
+    right = @operand(amounts, operands[1], edit traces[1]) catch why {
+      fail if why.problems.any(is_conflict) { why } else { left }
+    }
+
     if right != :boolean(operator is :sign("or")) { fail left }
     return right
   }
@@ -252,6 +258,8 @@ fn Model.amount(edit self, amounts: [Amount], amount: Int) -> Outcome {
 
   outcome: Outcome = if applying.size > 1 {
     :no_value(fault("conflict a{amount} {names(rules, applying).join(" ")}"))
+  } else if faults.any(is_conflict) {
+    :no_value(NoValue { is_unknown: false, problems: faults.filter(is_conflict) })
   } else if not faults.is_empty() {
     :no_value(NoValue { is_unknown: false, problems: faults })
   } else if not unknowns.is_empty() {

@@ -161,6 +161,9 @@ pub fn governing_rule(amount: Str, verdicts: [Verdict]) -> Size fails Problem {
     }
   }
 
+  // No other problem hides a conflict in a condition.
+  claim if verdicts.any(v => v is :undecided(:conflict(_))) { fails Problem.conflict(_) }
+
   if verdicts.count(v => v is :applies) > 1 { fail Problem.conflict(amount) }
 
   // A fault in the draft comes before an unknown fact, since no answer would mend it.

@@ -11,6 +11,7 @@ spec fn Session.is_truthful(self, reply: Reply, before: Session) -> Bool {
       and asking.asked == before.asked_of(ask.household) + [ask.fact]
       and before.leads_to(ask.household, asking)
     :result(told) => @finished.get(told.handle) is some(done)
+      and done.question is none
       and told.handle > before.last_handle
       and not @waiting.has(told.household)
       and before.leads_to(told.household, done)

@@ -65,6 +65,98 @@ pub proof fn verdicts_decide(verdicts: [Verdict], amount: Amount, found: Finding
   claim (verdicts.count(v => v is :applies) > 1) == meaning.is_conflict(amount, found)
 }
 
+// ## Passing a conflict on
+
+// Whether any conflict that was found has reached the requested amount, or is on its way there.
+pub spec fn loses_no_conflict(amount: Text, goals: [Goal], draft: Draft, found: Findings) -> Bool {
+  (every goal: Goal { not found.has_conflict(goal) })
+    or found.has_conflict(:name(amount))
+    or any at in 0..goals.size { needs_conflict(goals[at], draft, found) }
+}
+
+spec fn needs_conflict(goal: Goal, draft: Draft, found: Findings) -> Bool {
+  any needed: Goal {
+    found.has_conflict(needed) and meaning.leads_to(goal, needed, draft, found)
+  }
+}
+
+// Whatever needs a conflict comes to a conflict.
+proof fn conflict_spreads(
+  goal: Goal,
+  needed: Goal,
+  draft: Draft,
+  found: Findings,
+  contests: Map<Text, Contest>,
+) {
+  require is_sound(draft, found, contests), found.has(goal)
+  require found.has_conflict(needed), meaning.leads_to(goal, needed, draft, found)
+
+  claim found.has_conflict(goal)
+
+  if goal is :name(name) {
+    amount_passes_conflict(name, draft.amounts[name], found.names[name], needed, found)
+  }
+}
+
+proof fn amount_passes_conflict(
+  name: Text,
+  amount: Amount,
+  outcome: Outcome,
+  needed: Goal,
+  found: Findings,
+) {
+  require meaning.is_decision(name, amount, outcome, found)
+  require found.has_conflict(needed), meaning.amount_needs(amount, needed, found)
+
+  claim outcome is :problem(:conflict(_))
+}
+
+pub proof fn conflicts_are_found(draft: Draft, found: Findings, contests: Map<Text, Contest>) {
+  require is_sound(draft, found, contests)
+
+  claim every name, amount in draft.amounts {
+    if found.names.has(name) and meaning.is_conflict(amount, found) {
+      found.has_conflict(:name(name))
+    }
+  }
+}
+
+// Once the last goal is found, any conflict in it is needed by the goal before.
+pub proof fn finishing_goal(
+  amount: Text,
+  goals: [Goal],
+  draft: Draft,
+  before: Findings,
+  after: Findings,
+  contests: Map<Text, Contest>,
+) {
+  require after.extends(before), is_sound(draft, after, contests)
+  require meaning.is_chain(amount, goals, draft, after)
+  require loses_no_conflict(amount, goals, draft, before)
+  require goals.last() is some(last) and after.adds_only(last, before)
+
+  claim loses_no_conflict(amount, goals[..goals.size - 1], draft, after)
+
+  prove every goal: Goal {
+    every needed: Goal {
+      if meaning.leads_to(goal, needed, draft, before) {
+        meaning.leads_to(goal, needed, draft, after)
+      }
+    }
+  } by {
+    link_stays(goal, needed, draft, before, after)
+  }
+
+  done = goals[goals.size - 1]
+  prove every needed: Goal {
+    if after.has_conflict(needed) and meaning.leads_to(done, needed, draft, after) {
+      after.has_conflict(done)
+    }
+  } by {
+    conflict_spreads(done, needed, draft, after, contests)
+  }
+}
+
 // ## Finding more
 
 pub proof fn adding_term(
