@@ -8,10 +8,11 @@ SPEC.md is a short brief. These are the readings that the owner should confirm.
 - **Is it a conflict if both exceptions give the same amount?** Taken as yes, since the draft still doesn't say which one governs. It isn't a conflict if a third rule applies and overrides them.
 - **What is an "unknown fact"?** Both one that hasn't been asked for yet, and one that the tool says it doesn't know. The calculation waits for the first, and goes on without the second where it can.
 - **Which facts "matter"?** Those that the calculation reaches, going from the strongest rule down and from left to right in a formula. The server does no algebra, so `income - income` asks for `income`. An exception that's undecided doesn't stop its rivals from being examined, since they may show a conflict or a fault.
-- **Is a conflict reported if the result doesn't need that amount?** Taken as no. A conflict is found only in an amount that this household's calculation reaches. In `a and b` with `a` unknown, one in `b` shows only in the explanation, and `a and b` is unknown. So `a and b and false` is false, though a true `a` would have given the conflict.
+- **Is a conflict reported if the result doesn't need that amount?** Taken as no. A conflict is found only in an amount that this household's calculation reaches. With `n` unknown, `n + b` stops before `b`. So `n + b > 0 and false` is false, though any known `n` would have shown a conflict in `b`. The alternative is to go on past an unknown, and ask for facts that can't give a value.
+- **Should a fault other than a conflict get past an unknown?** Taken as no, since the unknown may be its guard. With `has_kids` unknown and `kids` 0, `has_kids and cost / kids > 5` is unknown, and the division by zero shows only in the explanation. The same goes for `no_rule` and `too_large`.
 
 ## What must always hold
-1. When two exceptions apply and neither takes priority, I get a conflict that names both, and never an amount.
+1. When two exceptions apply and neither takes priority, I get a conflict that names both, and never an amount. That goes for every amount that my calculation reaches, and if several conflict, I get one of them.
 2. A fact that I don't know is never treated as zero, or as false.
 3. I'm never asked for the same fact twice in one calculation, nor for one that only an overridden rule or an untaken branch needs.
 4. Amounts are exact. Nothing is rounded unless a rule says so.

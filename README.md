@@ -92,10 +92,10 @@ A name is a letter followed by letters, digits and `_`. An amount is a number or
 
 **Which rule governs.** A rule outranks those that it overrides, and all that they outrank. Its condition is examined only once every rule that outranks it has been found not to apply. Then, among an amount's examined rules:
 1. If two or more apply, the outcome is a conflict that names them all.
-2. Otherwise, if a condition has no value, the amount has that condition's problem. A fault in the draft is reported before an unknown fact.
+2. Otherwise, if a condition has no value, the amount has that condition's problem. A conflict is reported first, then any other fault in the draft, and then an unknown fact.
 3. Otherwise the one that applies governs, and only its formula is worked out. If none applies, the outcome is `no_rule`.
 
-**Which facts are asked for.** A formula is worked out from left to right. It skips the untaken branch of an `if`, and the right side of `false and`, `true or` and `0 *`. It stops at the first operand that has no value, and has that operand's problem. The exception is an unknown on the left of `and` or `or`, since `unknown and false` is false, and `unknown or true` is true.
+**Which facts are asked for.** A formula is worked out from left to right. It skips the untaken branch of an `if`, and the right side of `false and`, `true or` and `0 *`. It stops at the first operand that has no value, and has that operand's problem. The exception is an unknown on the left of `and` or `or`, since `unknown and false` is false, and `unknown or true` is true. A conflict on the right is passed on, and anything else there leaves the unknown.
 
 ## Protocol
 Each message is one line of JSON, whose `type` says what it is. Every request gets exactly one reply, in order, and a tool needn't wait for one before it sends the next. The server calls back by replying with `ask`.
@@ -140,8 +140,8 @@ Any request may get an **`error`** {household?, code, message, line?}, and then 
 The proofs start at a draft and a request that have been read, and end at the reply before it's written as JSON. They cover each request that gets a reply. That a request never panics and always ends is only tested.
 
 Proved:
-- **Conflicts.** An amount's ranking is exactly what its rules' `overrides` say. A rule applies if its condition is true, and every rule that outranks it was found not to apply. If two apply for an amount that's reached, its outcome is that conflict and never a value. A conflict in a result or an explanation's `outcome` is always a real one, and names the rules that apply and no others. Only a rule that governs gives an amount its value.
-- **Unknowns.** An answer is kept as it was read, and an unknown as an unknown. Each part of a formula has a value only if the operands that have values settle it. Otherwise it has the problem of the first operand that it needs and that has one, or divides by zero or is too large. A condition with no value is never taken as false. Which problem is reported when several conditions have one is only tested.
+- **Conflicts.** An amount's ranking is exactly what its rules' `overrides` say. A rule applies if its condition is true, and every rule that outranks it was found not to apply. If two apply for an amount that's reached, its outcome is that conflict, and the result is a conflict too, though it may name another amount's. A conflict in a result or an explanation's `outcome` is always a real one, and names the rules that apply and no others. Only a rule that governs gives an amount its value.
+- **Unknowns.** An answer is kept as it was read, and an unknown as an unknown. Each part of a formula has a value only if the operands that have values settle it. Otherwise it has the problem of the first operand that it needs and that has one, or a conflict that follows an unknown, or it divides by zero or is too large. A condition with no value is never taken as false. That one condition's fault comes before another's unknown is only tested, unless the fault is a conflict.
 - **Questions.** No `ask` repeats a fact within a calculation. Each fact that's asked for is needed by a chain of rules and operands from the requested amount, with no overridden rule or untaken branch in it.
 - **Exact amounts.** Every operator and comparison, `min`, `max` and `if` gives its exact value. `round` gives the multiple that its mode calls for, and `brackets` gives the sum of each rate on its own slice. Where `too_large` begins, and that fractions are in lowest terms, are only tested.
 - **Households stay apart.** A request changes no calculation but the one that its reply names. A calculation starts with no facts, learns only its own answers, and keeps the draft that it began with. A good `open` that fits in the quota is accepted, and so is a good `answer`, whatever other households are waiting for.

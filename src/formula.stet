@@ -86,8 +86,12 @@ fn compare(operator: Comparison, a: Number, b: Number) -> Bool {
 fn combine(operator: Logic, left: TermId, right: TermId, found: Findings) -> Bool {
   first = found.of_term(left)
   deciding = operator.deciding_value
-  if first is :problem(:unknown(_)) and found.of_term(right) == :value(:boolean(deciding)) {
-    return deciding
+  if first is :problem(:unknown(_)) {
+    second = found.of_term(right)
+    if second == :value(:boolean(deciding)) { return deciding }
+
+    // An unknown can be made up for further out, so it mustn't stand in for a conflict.
+    if second is :problem(:conflict(amount)) { fail Problem.conflict(amount) }
   }
 
   if boolean_in(first) == deciding { deciding } else { boolean_in(found.of_term(right)) }

@@ -166,7 +166,11 @@ pub fn governing_rule(amount: Str, verdicts: [Verdict]) -> Size fails Problem {
 
   if verdicts.count(v => v is :applies) > 1 { fail Problem.conflict(amount) }
 
-  // A fault in the draft comes before an unknown fact, since no answer would mend it.
+  for verdict in verdicts {
+    if verdict is :undecided(problem) and problem is :conflict(_) { fail problem }
+  }
+
+  // Any other fault in the draft comes before an unknown fact, since no answer would mend it.
   for verdict in verdicts {
     if verdict is :undecided(problem) and problem is not :unknown(_) { fail problem }
   }
