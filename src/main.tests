@@ -82,6 +82,14 @@ test "a line that isn't JSON closes the connection, and the lines after it aren'
   })
 }
 
+test "a tool that pauses before it reads its replies loses nothing" {
+  with_server(() => {
+    _ = write_bytes("a", "{load_empty}\n".repeat(5_000), 0s)
+    wait(5m)
+    expect write_bytes("a", "", 1s).bytes().utf8_lossy().count(loaded) == 5_000
+  })
+}
+
 test "a shutdown doesn't wait for an idle client" {
   with_server(() => {
     expect send("a", load_empty) == loaded
