@@ -90,6 +90,33 @@ test "a tool that pauses before it reads its replies loses nothing" {
   })
 }
 
+test "a tool has an hour, wherever it pauses" {
+  count = each(1, 5_000)  // The larger batch's replies fill the socket.
+  batch = "{load_empty}\n".repeat(count)
+  sent = each(0, 1, batch.size - 1, batch.size)
+  with_server(() => {
+    _ = write_bytes("a", batch[..sent], 0s)
+    wait(59m)
+    replies = write_bytes("a", batch[sent..], 1s)
+    expect replies.bytes().utf8_lossy().count(loaded) == count and not replies.is_closed()
+
+    _ = write_bytes("a", batch[..sent], 0s)
+    wait(65m)
+    expect write_bytes("a", "", 1s).is_closed()
+  })
+}
+
+test "a shutdown gives a client that isn't reading only a few seconds" {
+  with_server(() => {
+    _ = write_bytes("a", "{load_empty}\n".repeat(5_000), 0s)
+    wait(1s)
+    since = checkpoint()
+    send_sigterm()
+    expect since.exit_codes() == [0]
+    expect checkpoint().at - since.at < 5000
+  })
+}
+
 test "a shutdown doesn't wait for an idle client" {
   with_server(() => {
     expect send("a", load_empty) == loaded
