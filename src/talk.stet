@@ -11,9 +11,13 @@ const max_line_size = 1 << 20
 // A tool may send this much before it reads any reply.
 const max_unread_size = 16 << 20
 
+// While a person types an answer, a tool may have replies unread, or a request partly sent.
+const max_pause = 1h
+
 pub const options: listener.Options = listener.Options {
-  idle_timeout: 1h,  // A person may be typing the answers.
-  request_read_timeout: 60s,
+  idle_timeout: max_pause,
+  request_read_timeout: max_pause,
+  write_timeout: max_pause,
   shutdown_timeout: 4s,
   files_per_connection: 0,
   memory_per_connection: 16 << 20,
