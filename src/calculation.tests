@@ -85,3 +85,8 @@ test "a division that's guarded by an unknown leaves that unknown" {
   text = "fact a: boolean rule r: x = a and 1 / 0 > 0"
   expect calculate(text, "x", [("a", none)]) == :problem(:unknown("a"))
 }
+
+test "an exception after a comment counts, if lines end in a carriage return" {
+  text = "rule general: x = 100 # for most\rrule exempt: x = 0 overrides general"
+  expect calculate(text, "x", []) == :value(whole(0))
+}
