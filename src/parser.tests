@@ -8,6 +8,14 @@ test "facts are declared with their kinds, among comments" {
   expect parsed.facts == Map.of_pairs([("income", Kind.number), ("is_blind", Kind.boolean)])
 }
 
+test "each kind of line break ends a comment, and counts as one line" {
+  breaks: List<Text> = ["\n", "\r\n", "\r", "\u{2028}", "\u{2029}"]
+  (a, b) = (each(breaks), each(breaks))
+  rules = parse("# é{a}{a}rule r: x = 1 + # why{b}2{a}#{b}rule s: x = 3 # last").rules["x"]
+  expect rules.map(rule => rule.line) == [3, 6]
+  expect rules.map(rule => rule.formula.text) == ["1 + # why{b}2", "3"]
+}
+
 test "a mistake in a fact is reported with its line" {
   expect mistake_in("fact a: number\nfact a: number") == "2: there are two facts named a"
   expect mistake_in("\n\nfact a: money") == "3: expected `number` or `boolean`, but found `money`"
