@@ -27,3 +27,4 @@ SPEC.md is a short brief. These are the readings that the owner should confirm.
 - A request with a member that its type doesn't have is a `bad_request`.
 - Handles count up from 1 on each connection, and are never used again.
 - A blank line isn't JSON, so it closes the connection.
+- A draft's line, and so its comment, ends at LF, CR LF, CR, U+2028 or U+2029.

@@ -10,6 +10,8 @@ const digits = ascii_set("0123456789")
 const word_bytes = ascii_set_where(c => c is 'a'..='z' | 'A'..='Z' | '0'..='9' | '_')
 const number_bytes = ascii_set("0123456789._%")
 
+const other_line_breaks: List<Text> = ["\r\n", "\r", "\u{2028}", "\u{2029}"]
+
 // A sign comes before any that it starts with.
 const signs: List<Text> = [
   "<=", ">=", "==", "!=", "<", ">", "=", "+", "-", "*", "/", "(", ")", ",", ":",
@@ -20,7 +22,8 @@ pub type TokenKind = word | number | sign | end
 pub data Token { kind: TokenKind, text: Text, offset: Size, line: Int }
 
 // The last token is always an `:end`, which has no text.
-pub fn tokenize(text: Str) -> List<Token> fails Mistake {
+pub fn tokenize(written: Str) -> List<Token> fails Mistake {
+  text = with_line_feeds(written)
   lines = scan.LineIndex.new(text)
   var input = scan.new(text, scan.Comments { line: "#" }), tokens = List<Token>()
   while input.skip_to_token() is some(first) {
@@ -45,6 +48,16 @@ pub fn tokenize(text: Str) -> List<Token> fails Mistake {
 
   tokens.push(Token { kind: :end, text: "", offset: text.size, line: tokens.last()?.line else 1 })
   tokens
+}
+
+// The scanner only ends a line at LF. Each break keeps its size, so that offsets don't move.
+fn with_line_feeds(written: Str) -> Text {
+  var text: Text = written
+  for line_break in other_line_breaks {
+    text = text.replace(line_break, "\n".pad_start(line_break.size))
+  }
+
+  text
 }
 
 fn eat_token(edit input: scan.Scanner, first: u8) -> TokenKind? {
