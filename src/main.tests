@@ -74,6 +74,19 @@ test "one household's refused answer costs another nothing" {
   })
 }
 
+test "a request that repeats a member is refused, and costs no household anything" {
+  with_server(() => {
+    for request in [copy load_double, open("ann")] { _ = send("a", request) }
+
+    for ending in [`:1,"value":2}`, `:1,"type":"answer"}`, `:{"a":1,"a":2}}`] {
+      expect send("a", answer("ann", 1).replace(":1}", ending))
+        .contains(`"household":"ann","code":"bad_request"`)
+    }
+
+    expect send("a", answer("ann", 4)).contains(`"value":"8"`)
+  })
+}
+
 test "a line that isn't JSON closes the connection, and the lines after it aren't run" {
   with_server(() => {
     reply = write_bytes("a", "HELLO\n{load_empty}\n", 1s)
