@@ -24,7 +24,7 @@ SPEC.md is a short brief. These are the readings that the owner should confirm.
 - A circle of amounts is refused even if no household could go all the way around it.
 - A conflict's rules are in alphabetical order. The order of rules in a draft never gives priority.
 - If several rules could be a rule's `by`, it names just one. One that applies comes before one that's undecided.
-- A request with a member that its type doesn't have is a `bad_request`.
+- A request that repeats a member, or has one that its type doesn't, is a `bad_request`.
 - Handles count up from 1 on each connection, and are never used again.
 - A blank line isn't JSON, so it closes the connection.
 - A draft's line, and so its comment, ends at LF, CR LF, CR, U+2028 or U+2029.

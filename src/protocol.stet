@@ -31,14 +31,17 @@ pub data Explain { handle: Int, amount: Label? = none }
 // The value has to be there. It's null if the fact is unknown.
 pub data Answer { household: Label, fact: Label, value: json.RawJson }
 
+// Any JSON passes, so that a bad request isn't taken for another protocol.
+const any_json: json.Options = json.Options { allow_duplicates: true, keep_deeper_raw: true }
+
 pub fn parse_request(line: [u8]) -> Request fails Refusal {
-  _ = json.parse(line) catch e { fail Refusal { code: :not_json, message: "{e}" } }
+  _ = json.parse_with(line, any_json) catch e { fail Refusal { code: :not_json, message: "{e}" } }
   json.decode_strict<Request>(line) catch e { fail Refusal { code: :bad_request, message: "{e}" } }
 }
 
 // The household that a line names, even if the rest of it makes no sense.
 pub fn household_in(line: [u8]) -> Label? {
-  message = json.parse(line) catch _ { return none }
+  message = json.parse_with(line, any_json) catch _ { return none }
   Label.of(try message.at("household").as_text())
 }
 

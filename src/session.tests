@@ -65,7 +65,7 @@ test "each kind of outcome is reported" {
 test "a refused answer leaves the question open" {
   var session = session_with(allowances)
   _ = session.send_open("ann", "allowance")
-  for value in [`""`, `"ten"`, "1e3", "true", "[]"] {
+  for value in [`""`, `"ten"`, "1e3", "true", "[]", "[".repeat(500) + "]".repeat(500)] {
     expect part(session.send_answer("ann", "age", value), "code") == `"bad_value"`
   }
 
