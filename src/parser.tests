@@ -84,6 +84,10 @@ test "a formula may be long, but not endlessly deep" {
   expect mistake_in("rule r: x = {opener.repeat(200)}1") == "1: a formula may nest 200 levels deep"
 }
 
+test "an operator isn't a level of nesting" {
+  expect mistake_in("rule r: x = {"1 + 2 * (".repeat(67)}1{")".repeat(67)}") == "none"
+}
+
 test "rounding names its step and mode, and thresholds rise" {
   expect grouped("round(a + 1, 0.05, half_even)") == "((a + 1) half_even to 0.05)"
   expect grouped("brackets(a, 10% above -5, -2% above 9)") == "(a at [(-5, 0.1), (9, -0.02)])"
