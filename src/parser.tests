@@ -88,6 +88,21 @@ test "an operator isn't a level of nesting" {
   expect mistake_in("rule r: x = {"1 + 2 * (".repeat(67)}1{")".repeat(67)}") == "none"
 }
 
+test "each way to nest is one level, whatever operators come before it" {
+  operators = each("", "1 + ", "a or b and 1 < 2 + 3 * ")
+  (opener, closer) = each(
+    ("(", ")"),
+    ("if ", " then 1 else 2"),
+    ("if a then 1 else ", ""),
+    ("min(1, ", ")"),
+    ("round(", ", 1, up)"),
+    ("brackets(", ", 1% above 0)"),
+  )
+  count = each(199, 200)  // The innermost number is a level too.
+  mistake = mistake_in("rule r: x = {"{operators}{opener}".repeat(count)}1{closer.repeat(count)}")
+  expect mistake == if count == 199 { "none" } else { "1: a formula may nest 200 levels deep" }
+}
+
 test "rounding names its step and mode, and thresholds rise" {
   expect grouped("round(a + 1, 0.05, half_even)") == "((a + 1) half_even to 0.05)"
   expect grouped("brackets(a, 10% above -5, -2% above 9)") == "(a at [(-5, 0.1), (9, -0.02)])"
