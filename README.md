@@ -132,7 +132,7 @@ Any request may get an **`error`** {household?, code, message, line?}, and then 
 
 ## Limits
 - A line has at most 1 MiB, and a tool may send 16 MiB before it reads a reply. A connection closes after an hour of silence, of a line that's unfinished, or of replies that can't be sent.
-- A draft has at most 50,000 words, numbers and signs, nested 200 deep. Its names have 100 characters, and the name of a draft or a household has 200 bytes.
+- A draft has at most 50,000 words, numbers and signs, nested 200 deep, counting the innermost name or number. Its names have 100 characters, and the name of a draft or a household has 200 bytes.
 - A number's numerator and denominator have at most 200 digits each. A longer result is `too_large`, and is never rounded to fit.
 - A draft weighs 10, plus its count of words, numbers and signs, plus 1 for each 100 bytes. Each calculation weighs as much as its draft, until it's canceled or released. A connection may keep 2,000,000, which is over 18,000 households for the draft above, and at worst about 750 MB. If the server runs out of memory, it drops connections.
 

@@ -127,8 +127,6 @@ fn Parser.formula(edit self) -> Formula fails Mistake {
 
 // Reads up to the first operator that doesn't bind more tightly than `outer`.
 fn Parser.expression(edit self, outer: Level? = none) -> TermId {
-  max_depth max_nesting
-
   var left = @operand()
   while binary_level(@peek().text) is some(level) {
     if outer is some(limit) and Int(level) <= Int(limit) { break }
@@ -142,6 +140,8 @@ fn Parser.expression(edit self, outer: Level? = none) -> TermId {
 }
 
 fn Parser.operand(edit self) -> TermId {
+  max_depth max_nesting
+
   line = @peek().line
   if @eat("(") {
     inner = @expression()

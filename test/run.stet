@@ -20,6 +20,7 @@ fn main() {
 
   with_connection(port, many_households)
   with_connection(port, heaviest_draft)
+  with_connection(port, deepest_formula)
   with_connection(port, longest_line)
   _ = tasks.map_index(
     20,
@@ -62,6 +63,13 @@ fn heaviest_draft(edit connection: listener.Connection) {
 
   connection.send(open(38) + `{"type":"explain","handle":1}` + "\n")
   for part in ["over_quota", `"status":"governs"`] { expect_reply(edit connection, part) }
+}
+
+// Each level has an operator of each tightness, which takes the most stack.
+fn deepest_formula(edit connection: listener.Connection) {
+  opening = "if false or true and 1 < 2 + 3 * ".repeat(199)
+  connection.send(load("rule r: x = {opening}1{" then 7 else 0".repeat(199)}") + open(0))
+  for part in ["loaded", `"value":"7"`] { expect_reply(edit connection, part) }
 }
 
 fn longest_line(edit connection: listener.Connection) {
