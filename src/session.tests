@@ -1,3 +1,6 @@
+import random
+import ./samples
+
 const allowances = """
   fact income: number
   fact age: number
@@ -170,4 +173,45 @@ test "a household's name has 1 to 200 bytes" {
   var session = session_with("rule r: x = 1")
   expect part(session.send_open("h".repeat(200), "x"), "type") == `"result"`
   expect part(session.send_open("h".repeat(each(0, 201)), "x"), "code") == `"bad_request"`
+}
+
+// Adds, drops or replaces a word, or cuts the draft short.
+fn damaged(edit rng: random.Rng, text: Str) -> Text {
+  var words: List<Text> = text.split(' ').map(word => copy word)
+  at = rng.below(words.size)
+  other = copy words[rng.below(words.size)]
+  match rng.below(8) {
+    0 => words.truncate(at)
+    1 => _ = words.remove(at)
+    2 => words.insert(at, other)
+    3 => words[at].push_char(Char(u8(rng.below(256))))
+    else => words[at] = other
+  }
+
+  words.join(" ")
+}
+
+test "a damaged draft is refused at one of its lines, or else runs to a result" (seed: u64) {
+  var rng = random.new(seed), session = Session()
+  whole = samples.any_draft(edit rng).text
+  for _ in 0..10 {
+    text = damaged(edit rng, whole)
+    var reply = session.send_load(text)
+    if part(reply, "type") == `"error"` {
+      expect part(reply, "code") == `"bad_draft"`
+      expect 1 <= json.parse(reply).at("line").int() <= 1 + text.count("\n") + text.count("\r")
+      continue
+    }
+
+    reply = session.send_open("ann", "a3")
+    while part(reply, "type") == `"ask"` {
+      value: Str = if part(reply, "kind") == `"number"` { "2" } else { "false" }
+      reply = session.send_answer("ann", json.parse(reply).at("fact").text(), value)
+    }
+
+    // The damage may have taken away a3's only rule.
+    if reply.contains(`"code":"no_such_amount"`) { continue }
+    handle = json.parse(reply).at("handle").int()
+    expect part(session.send_explain(handle, "a3"), "outcome") == part(reply, "outcome")
+  }
 }
