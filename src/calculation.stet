@@ -146,6 +146,8 @@ fn Work.run(edit self) -> Text? {
     // needed.
     invariant @is_sound() and @found.extends(old @found)
     invariant if @goals.is_empty() { @found.names.has(@amount) } else { @is_on_track() }
+
+    // A conflict passes from each goal to the one that's waiting for it.
     invariant @loses_no_conflict()
 
     spec before = @found
@@ -164,7 +166,6 @@ fn Work.run(edit self) -> Text? {
       continue
     }
 
-    proof soundness.chain_stays(@amount, @goals, @draft.value, before, @found)
     proof soundness.finishing_goal(@amount, @goals, @draft.value, before, @found, @contests)
     _ = @goals.pop()
   }
