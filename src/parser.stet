@@ -127,6 +127,9 @@ fn Parser.formula(edit self) -> Formula fails Mistake {
 
 // Reads up to the first operator that doesn't bind more tightly than `outer`.
 fn Parser.expression(edit self, outer: Level? = none) -> TermId {
+  // It only calls itself for a tighter level, so `operand` reaches its limit first.
+  max_depth max_nesting * Level.all.size
+
   var left = @operand()
   while binary_level(@peek().text) is some(level) {
     if outer is some(limit) and Int(level) <= Int(limit) { break }
