@@ -134,7 +134,7 @@ Any request may get an **`error`** {household?, code, message, line?}, and then 
 - A line has at most 1 MiB, and a tool may send 16 MiB before it reads a reply. A connection closes after an hour of silence, of a line that's unfinished, or of replies that can't be sent.
 - A draft has at most 50,000 words, numbers and signs, nested 200 deep, counting the innermost name or number. Its names have 100 characters, and the name of a draft or a household has 200 bytes.
 - A number's numerator and denominator have at most 200 digits each. A longer result is `too_large`, and is never rounded to fit.
-- A draft weighs 10, plus its count of words, numbers and signs, plus 1 for each 100 bytes. Each calculation weighs as much as its draft, until it's canceled or released. A connection may keep 2,000,000, which is over 18,000 households for the draft above, and at worst about 750 MB. If the server runs out of memory, it drops connections.
+- A draft weighs 10, plus its count of words, numbers and signs, plus 1 for each 100 bytes. Each calculation weighs as much as its draft, until it's canceled or released. A connection may keep 2,000,000, which is over 18,000 households for the draft above, and at worst about 750 MB. The largest explanation is about 70 MB, and takes 200 MB more to write. If the server runs out of memory, it drops connections.
 
 ## What's proved, and what's tested
 The proofs start at a draft and a request that have been read, and end at the reply before it's written as JSON. They cover each request that gets a reply. That a request never panics and always ends is only tested.
@@ -154,7 +154,7 @@ Only tested:
 - Reading drafts, requests and numbers, and refusing bad ones. That includes precedence, kinds, circles, rising thresholds, and reading `null` as unknown.
 - Writing replies. That includes the digits of every number in an outcome, and the order of a conflict's rules.
 - That good requests other than `open` and `answer` are accepted, which code a refusal has, and that a draft stays under its name until it's replaced or unloaded.
-- Connections: the order of replies, the limit on a line, and that connections stay apart.
+- Connections: the order of replies, the limits on a line and on a pause, and that connections stay apart.
 
 src/model.tests compares outcomes, questions and whole explanations with a plain model, on random drafts from src/samples.tests. src/ledger.tests compares replies, refusals and the room with a plain ledger, on random requests. test/run.stet runs the largest inputs through the built server.
 
