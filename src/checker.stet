@@ -1,5 +1,6 @@
 // Refuses a draft that no household could be run through: one with an undefined name, an amount
-// that depends on itself, a circle of exceptions, or a number where true or false belongs.
+// that depends on itself, a circle of exceptions, a number where true or false belongs, or a
+// member's fact where there's no such member.
 import graph
 import ./draft { Amount, Draft, Formula, Kind, Mistake, Rule, Term, TermId }
 import ./parser { Parsed }
@@ -7,6 +8,7 @@ import ./parser { Parsed }
 // A calculation can rely on these checks, and so never meets a cycle or a value of the wrong kind.
 pub fn read_draft(text: Str) -> Draft fails Mistake {
   parsed = parser.parse(text)
+  check_groups(parsed)
   var kinds = Kinds { of_names: parsed.facts }, amounts = Map<Text, Amount>()
   for name in amounts_in_order(parsed) {
     kinds.of_names[name] = kinds.check_rules(parsed.terms, name, parsed.rules[name])
@@ -14,7 +16,7 @@ pub fn read_draft(text: Str) -> Draft fails Mistake {
   }
 
   weight = 10 + parsed.token_count + text.size / 100
-  Draft { facts: parsed.facts, amounts, terms: parsed.terms, weight }
+  Draft { facts: parsed.facts, amounts, group_of: parsed.group_of, terms: parsed.terms, weight }
 }
 
 // Returns the amounts' names, each after those that it uses.
@@ -22,9 +24,7 @@ fn amounts_in_order(parsed: Parsed) -> List<Text> {
   var uses = List<(Text, Text)>()
   for name, rules in parsed.rules {
     for rule in rules {
-      // A condition's terms come straight after the formula's.
-      last = rule.condition?.root else rule.formula.root
-      for term in parsed.terms[rule.formula.first..last + 1] {
+      for term in terms_of(rule, parsed.terms) {
         :name(used) = term.form else continue
         if parsed.rules.has(used) {
           uses.push((name, used))
@@ -40,6 +40,43 @@ fn amounts_in_order(parsed: Parsed) -> List<Text> {
     :cycle(names) => fail Mistake {
       line: parsed.rules[names[0]][0].line,
       message: "an amount depends on itself: {names.join(" uses ")} uses {names[0]}",
+    }
+  }
+}
+
+// A condition's terms come straight after the formula's.
+fn terms_of(rule: Rule, terms: [Term]) -> [Term] {
+  last = rule.condition?.root else rule.formula.root
+  terms[rule.formula.first..last + 1]
+}
+
+// ## Groups
+
+fn check_groups(parsed: Parsed) {
+  for used in parsed.used_as_groups {
+    if parsed.facts.get(used.text) is not some(:group) {
+      fail Mistake { line: used.line, message: "{used.text} isn't a group" }
+    }
+  }
+
+  for name, rules in parsed.rules {
+    for rule in rules {
+      check_scope(parsed, terms_of(rule, parsed.terms), parsed.group_of.get(name))
+    }
+  }
+}
+
+// The terms are worked out for a member of `group`, or with none, for the household.
+fn check_scope(parsed: Parsed, terms: [Term], group: Text?) {
+  for term in terms {
+    :name(name) = term.form else continue
+    if parsed.facts.get(name) is some(:group) {
+      fail Mistake { line: term.line, message: "{name} is a group, so it has no value" }
+    }
+
+    if parsed.group_of.get(name) is some(owner) and group != owner {
+      message = "{name} is of {owner}, so only that group's rules and totals can use it"
+      fail Mistake { line: term.line, message }
     }
   }
 }

@@ -80,3 +80,29 @@ test "each operand's kind is checked, wherever it stands" {
 }
 
 fn is_accepted(formula: Str) -> Bool { mistake_in("rule r: x = {formula}") == "none" }
+
+// The groups are declared after what uses them.
+fn mistake_with_groups(rules: Str) -> Text {
+  mistake_in("\n{rules}\nfact age of kids: number fact kids: group fact jobs: group")
+}
+
+test "a member's rule may use that member's facts and amounts, and the household's" {
+  expect mistake_with_groups(
+    "rule r: x of kids = age + n + y + z rule s: y of kids = 1 rule t: z = 1"
+  ) == "none"
+}
+
+test "no other rule may use a member's fact or amount" {
+  name = each("age", "y")
+  rule = each("x = #", "x = 1 when # > 0", "x of jobs = #").replace("#", name)
+  expect mistake_with_groups("rule r: {rule} rule s: y of kids = 1")
+    == "2: {name} is of kids, so only that group's rules and totals can use it"
+}
+
+test "a group isn't a value, and nothing else is a group" {
+  expect mistake_with_groups("rule r: x = {each("kids", "kids + 1", "if b then kids else kids")}")
+    == "2: kids is a group, so it has no value"
+  name = each("n", "age", "y", "missing")
+  use = each("fact f of #: number", "rule r: x of # = 1").replace("#", name)
+  expect mistake_with_groups("{use} rule s: y = 1") == "2: {name} isn't a group"
+}

@@ -3,7 +3,7 @@ import ./brackets { Bracket }
 import ./number { Number }
 import ./priority { Ranking }
 
-pub type Kind = number | boolean
+pub type Kind = number | boolean | group
 pub type Value = number(Number) | boolean(Bool)
 
 pub fn Value.kind(self) -> Kind {
@@ -16,7 +16,8 @@ pub fn Value.kind(self) -> Kind {
 pub data Draft {
   facts: Map<Text, Kind>,
   amounts: Map<Text, Amount>,
-  terms: List<Term>,  // The parts of all the formulas.
+  group_of: Map<Text, Text>,  // For each fact or amount that's a member's.
+  terms: List<Term>,          // The parts of all the formulas.
 
   // A measure of the memory that the draft can take, and so can each calculation that uses it.
   weight: Size,

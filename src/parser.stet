@@ -15,6 +15,8 @@ const keywords: List<Text> = [
 pub data Parsed {
   facts: Map<Text, Kind> = Map(),
   rules: Map<Text, List<Rule>> = Map(),  // Each amount's rules, as they're written.
+  group_of: Map<Text, Text> = Map(),
+  used_as_groups: List<Token> = [],
   terms: List<Term> = [],
   token_count: Size = 0,
 }
@@ -45,22 +47,31 @@ pub fn parse(text: Str) -> Parsed fails Mistake {
 
 // ## Declarations
 
-// fact NAME: KIND
+// fact NAME [of GROUP]: KIND
 fn Parser.fact(edit self) {
   line = @peek().line
   name = @name()
+  group = @owning_group()
   @expect_token(":")
-  kind = Kind.from_name(@peek().text) else fail @expected("`number` or `boolean`")
+  kind = Kind.from_name(@peek().text) else fail @expected("`number`, `boolean` or `group`")
   @at += 1
   if @parsed.facts.has(name) {
     fail Mistake { line, message: "there are two facts named {name}" }
   }
 
   if @parsed.rules.has(name) { fail fact_and_amount(name, line) }
+  if group is some(owner) {
+    if kind is :group {
+      fail Mistake { line, message: "{name} is a group, so it can't be of {owner}" }
+    }
+
+    @parsed.group_of[name] = owner
+  }
+
   @parsed.facts[name] = kind
 }
 
-// rule NAME: AMOUNT = FORMULA [when CONDITION] [overrides RULE, RULE]
+// rule NAME: AMOUNT [of GROUP] = FORMULA [when CONDITION] [overrides RULE, RULE]
 fn Parser.rule(edit self) {
   line = @peek().line
   name = @name()
@@ -71,6 +82,12 @@ fn Parser.rule(edit self) {
   @expect_token(":")
   amount = @name()
   if @parsed.facts.has(amount) { fail fact_and_amount(amount, line) }
+  group = @owning_group()
+  if @parsed.rules.get(amount) is some(earlier) and @parsed.group_of.get(amount) != group {
+    fail Mistake { line, message: "{name} and {earlier[0].name} disagree about {amount}'s group" }
+  }
+
+  if group is some(owner) { @parsed.group_of[amount] = owner }
   @expect_token("=")
   formula = @formula()
   condition: Formula? = if @eat("when") { @formula() } else { none }
@@ -81,6 +98,16 @@ fn Parser.rule(edit self) {
   }
 
   @parsed.rules.get_or_insert(amount, []).push(Rule { name, line, formula, condition, overrides })
+}
+
+fn Parser.owning_group(edit self) -> Text? {
+  if @eat("of") { @group() } else { none }
+}
+
+// The group may be declared later, so the checker looks it up.
+fn Parser.group(edit self) -> Text {
+  @parsed.used_as_groups.push(@peek())
+  @name("a group")
 }
 
 fn fact_and_amount(name: Str, line: Int) -> Mistake {

@@ -18,7 +18,8 @@ test "each kind of line break ends a comment, and counts as one line" {
 
 test "a mistake in a fact is reported with its line" {
   expect mistake_in("fact a: number\nfact a: number") == "2: there are two facts named a"
-  expect mistake_in("\n\nfact a: money") == "3: expected `number` or `boolean`, but found `money`"
+  expect mistake_in("\n\nfact a: money")
+    == "3: expected `number`, `boolean` or `group`, but found `money`"
   expect mistake_in("fact when: number") == "1: expected a name, but found `when`"
   expect mistake_in("fact a\n\n") == "1: expected `:`, but found the end"
   expect mistake_in("fact é") == "1: unexpected character `é`"
@@ -125,4 +126,17 @@ test "a percentage has the same limit as any number" {
   expect mistake_in("rule r: x = 0.{"0".repeat(196)}1%") == "none"
   expect mistake_in("rule r: x = 0.{"0".repeat(197)}1%")
     .starts_with("1: expected a number of up to")
+}
+
+test "`of` and `group` can still be names" {
+  parsed = parse("fact group: group fact of of group: number rule of: x of group = of")
+  expect parsed.facts == Map.of_pairs([("group", Kind.group), ("of", Kind.number)])
+  expect parsed.group_of.keys() == ["of", "x"] and parsed.group_of.values() == ["group", "group"]
+}
+
+test "a group isn't of a group, and an amount's rules agree about its group" {
+  expect mistake_in("\nfact toys of g: group") == "2: toys is a group, so it can't be of g"
+  (first, second) = each(("", "of g"), ("of g", ""), ("of g", "of h"))
+  expect mistake_in("rule r: x {first} = 1\nrule s: x {second} = 2")
+    == "2: s and r disagree about x's group"
 }

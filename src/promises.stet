@@ -114,5 +114,6 @@ spec fn Session.can_open(self, request: Open) -> Bool {
   not @waiting.has(request.household)
     and @drafts.get(request.draft) is some(draft)
     and draft.amounts.has(request.amount)
+    and not draft.group_of.has(request.amount)
     and draft.weight <= @room
 }

@@ -105,6 +105,9 @@ fn Session.open(edit self, request: Open) -> Reply {
 
   draft = @drafts.get(name) else fail no_such_draft(name)
   if not draft.amounts.has(amount) { fail no_such_amount(amount) }
+  if draft.group_of.get(amount) is some(group) {
+    fail Refusal { code: :no_such_amount, message: "{amount} is of {group}, not of the household" }
+  }
 
   // It's charged in full now, so that no answer is ever refused for lack of room.
   @check_room(draft.weight)
@@ -201,6 +204,7 @@ fn wanted_value(kind: Kind) -> Text {
   match kind {
     :number => "expected null, or a number such as -12.5 of up to {number.max_digits} digits"
     :boolean => "expected null, true or false"
+    :group => "expected null, or a list of distinct names"
   }
 }
 

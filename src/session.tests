@@ -90,6 +90,11 @@ test "a calculation needs a draft and one of its amounts" {
   expect part(session.send_answer("ann", "income", "1"), "code") == `"not_open"`
 }
 
+test "neither a member's amount nor a group can be opened" {
+  var session = session_with("fact kids: group rule r: x of kids = 1")
+  expect part(session.send_open("ann", each("x", "kids")), "code") == `"no_such_amount"`
+}
+
 test "a canceled household starts afresh" {
   var session = session_with(allowances)
   _ = session.send_open("ann", "tax")
