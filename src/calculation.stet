@@ -1,7 +1,7 @@
 // One household's calculation. It works backward from an amount, and stops at each fact that it
 // needs. Its place is kept as data, so a waiting calculation holds no task and no stack.
 import ./draft { Amount, Draft, TermId, Value }
-import ./findings { Findings, Goal, Outcome, Problem }
+import ./findings { Findings, Goal, Name, Outcome, Problem, Scope }
 import ./formula
 import ./meaning
 import ./priority { Contest }
@@ -9,14 +9,14 @@ import ./soundness { is_faithful }
 
 pub type Calculation {
   pub readonly work: Work,
-  pub readonly question: Text?,  // The fact that it's waiting for. With none, it has its result.
-  pub readonly asked: ProofOnly<List<Text>>,  // Every question so far.
+  pub readonly question: Name?,  // The fact that it's waiting for. With none, it has its result.
+  pub readonly asked: ProofOnly<List<Name>>,  // Every question so far.
 }
-  // **No fact is asked for twice.**
+  // **No fact is asked for twice,** whether it's a group, the household's or one member's.
   claim every fact in @asked { @asked.count_of(fact) == 1 }
   claim every fact in @asked { @work.found.names.has(fact) or @question == fact }
   claim if @question is some(fact) {
-    @work.draft.facts.has(fact) and not @work.found.names.has(fact)
+    @work.draft.facts.has(fact.text) and not @work.found.names.has(fact)
   }
 
   // **Every outcome follows from the draft and the answers.**
@@ -25,10 +25,11 @@ pub type Calculation {
 
   // **No conflict is hidden.** If two rules apply for any amount that was reached, the result is a
   // conflict.
-  claim every name, amount in @work.draft.amounts {
+  claim every name: Name {
     if @question is none
         and @work.found.names.has(name)
-        and meaning.is_conflict(amount, @work.found) {
+        and @work.draft.amounts.get(name.text) is some(amount)
+        and meaning.is_conflict(amount, @work.found.scope(name.member)) {
       @work.found.has_conflict(:name(@work.amount))
     }
   }
@@ -42,12 +43,15 @@ pub fn Calculation.new(draft: Frozen<Draft>, amount: Str) -> Calculation {
   require draft.amounts.has(amount)
 
   claim result.asked == list_of(result.question)
-  claim identical(result.work.draft, draft) and result.work.amount == amount
+  claim identical(result.work.draft, draft) and result.work.amount == Name { text: amount }
 
   // It knows no fact until it's told.
-  claim every fact, _ in draft.facts { not result.work.found.names.has(fact) }
+  claim every fact: Name {
+    if draft.facts.has(fact.text) { not result.work.found.names.has(fact) }
+  }
 
-  var work = Work { draft, amount, found: Findings(draft.value), goals: [:name(amount)] }
+  name = Name { text: amount }
+  var work = Work { draft, amount: name, found: Findings(draft.value), goals: [:name(name)] }
   question = work.run()
   proof soundness.conflicts_are_found(draft.value, work.found, work.contests)
   Calculation { work, question, asked: proof_only(list_of(question)) }
@@ -56,7 +60,7 @@ pub fn Calculation.new(draft: Frozen<Draft>, amount: Str) -> Calculation {
 // Answers the question, with none if the fact is unknown, and goes on to the next or to the result.
 pub fn Calculation.answer(edit self, value: Value?) {
   require @question is some(fact)
-    and (value is not some(given) or given.kind() == @work.draft.facts[fact])
+    and (value is not some(given) or given.kind() == @work.draft.facts[fact.text])
 
   claim @asked == old @asked + list_of(@question)
 
@@ -66,8 +70,10 @@ pub fn Calculation.answer(edit self, value: Value?) {
   claim identical(@work.draft, old @work.draft) and @work.amount == old @work.amount
 
   // It learns no other fact.
-  claim every fact, _ in @work.draft.facts {
-    old @question == fact or @work.found.names.has(fact) == (old @work.found).names.has(fact)
+  claim every fact: Name {
+    if @work.draft.facts.has(fact.text) and old @question != fact {
+      @work.found.names.has(fact) == (old @work.found).names.has(fact)
+    }
   }
 
   fact = @question else panic("it's waiting")
@@ -91,7 +97,7 @@ pub fn Calculation.answer(edit self, value: Value?) {
   @asked = proof_only(@asked + list_of(@question))
 }
 
-pub spec fn Calculation.was_told(self, fact: Str, value: Value?) -> Bool {
+pub spec fn Calculation.was_told(self, fact: Name, value: Value?) -> Bool {
   @work.found.names.get(fact) is some(kept)
     and if value is some(given) {
       kept == :value(given)
@@ -100,15 +106,15 @@ pub spec fn Calculation.was_told(self, fact: Str, value: Value?) -> Bool {
     }
 }
 
-spec fn list_of(question: Text?) -> [Text] {
+spec fn list_of(question: Name?) -> [Name] {
   if question is some(fact) { [fact] } else { [] }
 }
 
 pub data Work {
   draft: Frozen<Draft>,
-  amount: Text,
+  amount: Name,
   found: Findings,
-  contests: Map<Text, Contest> = Map(),  // One for each amount that has been reached.
+  contests: Map<Name, Contest> = Map(),  // One for each amount that has been reached.
   goals: List<Goal>,                     // Each is waiting for the one after it.
 }
 
@@ -120,19 +126,21 @@ spec fn Work.loses_no_conflict(self) -> Bool {
   soundness.loses_no_conflict(@amount, @goals, @draft.value, @found)
 }
 
-spec fn Work.is_waiting_for(self, fact: Str) -> Bool {
+spec fn Work.is_waiting_for(self, fact: Name) -> Bool {
   @goals.last() is some(:name(name)) and name == fact
 }
 
 spec fn knows_same_facts(draft: Draft, a: Findings, b: Findings) -> Bool {
-  every fact, _ in draft.facts { a.names.has(fact) == b.names.has(fact) }
+  every fact: Name {
+    if draft.facts.has(fact.text) { a.names.has(fact) == b.names.has(fact) }
+  }
 }
 
 // Returns the next fact to ask for, or none once the amount has its outcome.
-fn Work.run(edit self) -> Text? {
+fn Work.run(edit self) -> Name? {
   proved require @is_sound() and @is_on_track() and @loses_no_conflict()
 
-  claim if result is some(fact) { @draft.facts.has(fact) and not @found.names.has(fact) }
+  claim if result is some(fact) { @draft.facts.has(fact.text) and not @found.names.has(fact) }
   claim @found.extends(old @found) and @loses_no_conflict()
   claim @is_sound() and knows_same_facts(@draft.value, old @found, @found)
   claim if result is some(fact) {
@@ -153,11 +161,11 @@ fn Work.run(edit self) -> Text? {
     spec before = @found
     {
       match goal {
-        :term(id) => if @found.terms[id] is none {
-          find_term(id, @draft.value, edit @found, @contests)
+        :term(id, member) => if @found.scope(member).get(id) is none {
+          find_term(id, member, @draft.value, edit @found, @contests)
         }
         :name(name) => if not @found.names.has(name) {
-          if @draft.facts.has(name) { return name }
+          if @draft.facts.has(name.text) { return name }
           find_amount(name, @draft.value, edit @found, edit @contests)
         }
       }
@@ -173,24 +181,30 @@ fn Work.run(edit self) -> Text? {
   none
 }
 
-fn find_term(id: TermId, draft: Draft, edit found: Findings, contests: Map<Text, Contest>)
-    fails Goal {
-  proved require soundness.is_sound(draft, found, contests) and found.at(id) is none
+fn find_term(
+  id: TermId,
+  member: Text?,
+  draft: Draft,
+  edit found: Findings,
+  contests: Map<Name, Contest>,
+) fails Goal {
+  proved require soundness.is_sound(draft, found, contests) and found.at(id, member) is none
 
   claim soundness.is_sound(draft, found, contests) and found.extends(old found)
   claim if succeeds {
-    found.adds_only(:term(id), old found) and identical(found.names, old found.names)
+    found.adds_only(:term(id, member), old found) and identical(found.names, old found.names)
   }
 
   claim if fails needed {
-    identical(found, old found) and meaning.leads_to(:term(id), needed, draft, found)
+    identical(found, old found) and meaning.leads_to(:term(id, member), needed, draft, found)
   }
 
-  found.terms[id] = formula.evaluate(draft.terms[id], found)
-  proof soundness.adding_term(draft, old found, found, contests, id)
+  outcome = formula.evaluate(draft.terms[id], found.scope(member))
+  found.set_term(id, member, outcome)
+  proof soundness.adding_term(draft, old found, found, contests, id, member)
 }
 
-fn find_amount(name: Text, draft: Draft, edit found: Findings, edit contests: Map<Text, Contest>)
+fn find_amount(name: Name, draft: Draft, edit found: Findings, edit contests: Map<Name, Contest>)
     fails Goal {
   proved require soundness.is_sound(draft, found, contests) and not found.names.has(name)
 
@@ -203,15 +217,15 @@ fn find_amount(name: Text, draft: Draft, edit found: Findings, edit contests: Ma
     identical(found, old found) and meaning.leads_to(:name(name), needed, draft, found)
   }
 
-  amount = draft.amounts[name]
+  amount = draft.amounts[name.text]
   edit contest = contests.get_or_insert_by(name, () => Contest(amount.ranking))
-  found.names[name] = decide(name, amount, found, edit contest)
+  found.names[name] = decide(name, amount, found.scope(name.member), edit contest)
   prove soundness.is_sound(draft, old found, contests)
   proof soundness.adding_name(draft, old found, found, contests, name)
 }
 
 // Judges an amount's rules from the strongest down, and then uses the one that governs.
-fn decide(name: Str, amount: Amount, found: Findings, edit contest: Contest) -> Outcome fails Goal {
+fn decide(name: Name, amount: Amount, found: Scope, edit contest: Contest) -> Outcome fails Goal {
   proved require is_faithful(contest, amount, found)
 
   claim is_faithful(contest, amount, found)

@@ -24,12 +24,12 @@ const no: Value = :boolean(false)
 fn calculate(text: Str, amount: Str, interview: [(Str, Value?)]) -> Outcome {
   var calculation = Calculation(Frozen.of(checker.read_draft(text)), amount)
   for (fact, value) in interview {
-    expect calculation.question == fact
+    expect calculation.question == Name { text: fact }
     calculation.answer(value)
   }
 
   expect calculation.question is none
-  calculation.work.found.names[amount]
+  calculation.work.found.names[Name { text: amount }]
 }
 
 test "an exception that applies spares the questions of the rule that it overrides" {
@@ -43,7 +43,7 @@ test "a fact that's used twice is asked for once" {
 
 test "an unknown fact isn't asked for again" {
   text = "fact a: boolean rule r: x = a or a or y rule s: y = a"
-  expect calculate(text, "x", [("a", none)]) == :problem(:unknown("a"))
+  expect calculate(text, "x", [("a", none)]) == :problem(:unknown(Name { text: "a" }))
 }
 
 test "a conflict reaches the amounts that need it" {
@@ -53,11 +53,12 @@ test "a conflict reaches the amounts that need it" {
     ("age", whole(70)),
     ("is_blind", yes),
   ])
-  expect outcome == :problem(:conflict("allowance"))
+  expect outcome == :problem(:conflict(Name { text: "allowance" }))
 }
 
 test "the general rule isn't used while an exception may apply" {
-  expect calculate(allowances, "tax", [("is_diplomat", none)]) == :problem(:unknown("is_diplomat"))
+  expect calculate(allowances, "tax", [("is_diplomat", none)])
+    == :problem(:unknown(Name { text: "is_diplomat" }))
 }
 
 test "a long chain of amounts, each used twice, takes no stack and little time" {
@@ -72,18 +73,18 @@ const conflicting = "fact a: boolean rule s: y = true rule t: y = false"
 test "an unknown doesn't hide a conflict to its right" {
   condition = each("a and y and false", "a or y or true", "a and y", "a or y")
   text = "{conflicting} rule general: x = 100 rule exempt: x = 0 when {condition} overrides general"
-  expect calculate(text, "x", [("a", none)]) == :problem(:conflict("y"))
+  expect calculate(text, "x", [("a", none)]) == :problem(:conflict(Name { text: "y" }))
 }
 
 test "a fault in one condition doesn't hide a conflict in another, whichever is written first" {
   (first, second) = each(("1 / 0 > 0", "y"), ("y", "1 / 0 > 0"))
   text = "{conflicting} rule p: x = 1 when {first} rule q: x = 2 when {second}"
-  expect calculate(text, "x", []) == :problem(:conflict("y"))
+  expect calculate(text, "x", []) == :problem(:conflict(Name { text: "y" }))
 }
 
 test "a division that's guarded by an unknown leaves that unknown" {
   text = "fact a: boolean rule r: x = a and 1 / 0 > 0"
-  expect calculate(text, "x", [("a", none)]) == :problem(:unknown("a"))
+  expect calculate(text, "x", [("a", none)]) == :problem(:unknown(Name { text: "a" }))
 }
 
 test "an exception after a comment counts, if lines end in a carriage return" {

@@ -7,12 +7,16 @@ import ./parser { Parsed }
 
 // A calculation can rely on these checks, and so never meets a cycle or a value of the wrong kind.
 pub fn read_draft(text: Str) -> Draft fails Mistake {
-  parsed = parser.parse(text)
+  var parsed = parser.parse(text)
   check_groups(parsed)
   var kinds = Kinds { of_names: parsed.facts }, amounts = Map<Text, Amount>()
   for name in amounts_in_order(parsed) {
     kinds.of_names[name] = kinds.check_rules(parsed.terms, name, parsed.rules[name])
     amounts[name] = ranked(name, parsed.rules[name])
+  }
+
+  for edit term in parsed.terms {
+    if term.form is :name(name) and parsed.group_of.has(name) { term.form = :member_name(name) }
   }
 
   weight = 10 + parsed.token_count + text.size / 100
@@ -147,7 +151,7 @@ fn Kinds.check_formula(edit self, terms: [Term], formula: Formula) -> Kind {
 fn Kinds.check_term(self, term: Term) -> Kind {
   match term.form {
     :literal(value) => value.kind()
-    :name(name) => @of_names[name]
+    :name(name) | :member_name(name) => @of_names[name]
     :negative(operand) => @all_are(:number, [operand], "-", term.line)
     :rounding(operand, _, _) => @all_are(:number, [operand], "round", term.line)
     :brackets(base, _) => @all_are(:number, [base], "brackets", term.line)

@@ -104,6 +104,7 @@ pub data Term { form: Form, line: Int }
 pub type Form =
   | literal(Value)
   | name(Text)
+  | member_name(Text)  // The checker changes a name to this if it's of a group.
   | negative(TermId)
   | negation(TermId)
   | arithmetic(Arithmetic, TermId, TermId)

@@ -3,59 +3,114 @@ import ./draft { Draft, TermId, Value }
 
 pub type Outcome = value(Value) | problem(Problem)
 
+// A fact or an amount. With no member, it's the household's.
+pub data Name { text: Text, member: Text? = none }
+
 // Why something has no value. A problem passes unchanged to whatever needs that value.
 pub type Problem =
-  | unknown(fact: Text)
-  | conflict(amount: Text)
-  | no_rule(amount: Text)
-  | division_by_zero(line: Int)
-  | too_large(line: Int)
+  | unknown(fact: Name)
+  | conflict(amount: Name)
+  | no_rule(amount: Name)
+  | division_by_zero(line: Int, member: Text?)
+  | too_large(line: Int, member: Text?)
 
 // Something to find out: a term of a formula, or a fact or an amount. Code that needs one that
 // hasn't been found yet fails with it, and is run again once it has.
-pub type Goal = term(TermId) | name(Text)
+pub type Goal = term(id: TermId, member: Text?) | name(Name)
 
-pub data Findings { terms: List<Outcome?>, names: Map<Text, Outcome> = Map() }
-
-pub fn Findings.new(draft: Draft) -> Findings {
-  Findings { terms: List.filled_by(draft.terms.size, _ => none) }
+// A member is known here by name alone. No term, fact or amount belongs to two groups, so namesakes
+// in different groups never meet.
+pub data Findings {
+  terms: List<Outcome?>,
+  member_terms: Map<Text, List<Outcome?>> = Map(),
+  names: Map<Name, Outcome> = Map(),
 }
 
-pub fn Findings.of_term(self, id: TermId) -> read Outcome fails Goal {
-  @terms[id] else fail Goal.term(id)
-}
+pub fn Findings.new(draft: Draft) -> Findings { Findings { terms: blank(draft.terms.size) } }
 
-pub fn Findings.of_name(self, name: Str) -> read Outcome fails Goal {
+fn blank(size: Size) -> List<Outcome?> { List.filled_by(size, _ => none) }
+
+pub fn Findings.of_name(self, name: Name) -> read Outcome fails Goal {
   @names.get(name) else fail Goal.name(name)
+}
+
+pub fn Findings.set_term(edit self, id: TermId, member: Text?, take outcome: Outcome) {
+  claim @at(id, member) == old outcome and @has_same_terms_but(id, member, old self)
+
+  if member is some(name) {
+    size = @terms.size
+    edit terms = @member_terms.get_or_insert_by(name, () => blank(size))
+    terms[id] = outcome
+  } else {
+    @terms[id] = outcome
+  }
+}
+
+// The findings as a formula sees them when it's worked out for one member, or for the household.
+pub data Scope { all: read Findings, member: Text? }
+
+pub fn Findings.scope(self, member: Text?) -> Scope { Scope { all: self, member } }
+
+pub fn Scope.get(self, id: TermId) -> read Outcome? {
+  claim result == @at(id)
+
+  name = @member else return @all.terms[id]
+  (try @all.member_terms.get(name))[id]
+}
+
+pub fn Scope.of_term(self, id: TermId) -> read Outcome fails Goal {
+  @get(id) else fail Goal.term(id, @member)
 }
 
 // ## For claims
 
-pub spec fn Findings.at(self, id: Int) -> Outcome? {
-  if 0 <= id < @terms.size { @terms[id] } else { none }
+pub spec fn Findings.at(self, id: Int, member: Text?) -> Outcome? {
+  terms = if member is some(name) { try @member_terms.get(name) } else { @terms }
+  if 0 <= id < terms.size { terms[id] } else { none }
 }
+
+pub spec fn Scope.at(self, id: Int) -> Outcome? { @all.at(id, @member) }
 
 pub spec fn Findings.has(self, goal: Goal) -> Bool {
   match goal {
-    :term(id) => @at(id) is not none
+    :term(id, member) => @at(id, member) is not none
     :name(name) => @names.has(name)
   }
 }
 
 pub spec fn Findings.has_conflict(self, goal: Goal) -> Bool {
   match goal {
-    :term(id) => @at(id) is some(:problem(:conflict(_)))
+    :term(id, member) => @at(id, member) is some(:problem(:conflict(_)))
     :name(name) => @names.get(name) is some(:problem(:conflict(_)))
   }
 }
 
 // Whether all that was found before is still there, unchanged.
 pub spec fn Findings.extends(self, before: Findings) -> Bool {
-  @terms.size == before.terms.size
-    and (every id in 0..@terms.size { before.at(id) is none or @at(id) == before.at(id) })
-    and every name: Text {
+  (every member: Text? {
+    every id: TermId {
+      before.at(id, member) is none or @at(id, member) == before.at(id, member)
+    }
+  })
+    and every name: Name {
       not before.names.has(name) or @names.get(name) == before.names.get(name)
     }
+}
+
+pub spec fn Scope.extends(self, before: Scope) -> Bool {
+  @member == before.member and @all.extends(before.all)
+}
+
+pub spec fn Findings.has_same_terms(self, before: Findings) -> Bool {
+  identical(@terms, before.terms) and identical(@member_terms, before.member_terms)
+}
+
+pub spec fn Findings.has_same_terms_but(self, id: TermId, member: Text?, before: Findings) -> Bool {
+  every whose: Text? {
+    every other: TermId {
+      (other == id and whose == member) or @at(other, whose) == before.at(other, whose)
+    }
+  }
 }
 
 // Whether the goal has been found, and nothing else is new.

@@ -2,15 +2,15 @@
 // while they can still make a difference.
 import ./brackets
 import ./draft { Arithmetic, Comparison, Logic, Term, TermId, Value }
-import ./findings { Findings, Goal, Outcome, Problem }
+import ./findings { Goal, Name, Outcome, Problem, Scope }
 import ./meaning
 import ./number { Number }
 
 // Fails with the next thing that it needs, if that hasn't been found yet.
-pub fn evaluate(term: Term, found: Findings) -> Outcome fails Goal {
+pub fn evaluate(term: Term, found: Scope) -> Outcome fails Goal {
   claim if succeeds { meaning.is_outcome(term, result, found) }
   claim if fails needed {
-    meaning.needs(term.form, needed, found) and not found.has(needed)
+    meaning.needs(term.form, needed, found) and not found.all.has(needed)
   }
 
   // A value is only withheld if it's too large.
@@ -19,27 +19,31 @@ pub fn evaluate(term: Term, found: Findings) -> Outcome fails Goal {
   }
 
   value = value_of_term(term, found) catch Problem(problem) { return :problem(problem) }
-  if value is :number(n) and n.is_too_large() { return :problem(:too_large(term.line)) }
+  if value is :number(n) and n.is_too_large() {
+    return :problem(:too_large(term.line, found.member))
+  }
+
   :value(value)
 }
 
-fn value_of_term(term: Term, found: Findings) -> Value fails Goal | Problem {
+fn value_of_term(term: Term, found: Scope) -> Value fails Goal | Problem {
   claim if succeeds { meaning.is_value(term.form, result, found) }
   claim if fails Problem(problem) { meaning.is_problem(term, problem, found) }
   claim if fails Goal(needed) {
-    meaning.needs(term.form, needed, found) and not found.has(needed)
+    meaning.needs(term.form, needed, found) and not found.all.has(needed)
   }
 
   match term.form {
     :literal(value) => value
-    :name(name) => value_in(found.of_name(name))
+    :name(text) => value_in(found.all.of_name(Name { text }))
+    :member_name(text) => value_in(found.all.of_name(Name { text, member: found.member }))
     :negative(operand) => :number(number_in(found.of_term(operand)).negated())
     :negation(operand) => :boolean(not boolean_in(found.of_term(operand)))
     :arithmetic(operator, left, right) => {
       a = number_in(found.of_term(left))
       if operator is :times and a.is_zero() { return :number(a) }
       b = number_in(found.of_term(right))
-      :number(calculate(operator, a, b) else fail Problem.division_by_zero(term.line))
+      :number(calculate(operator, a, b) else fail Problem.division_by_zero(term.line, found.member))
     }
     :comparison(operator, left, right) => {
       a = number_in(found.of_term(left))
@@ -83,7 +87,7 @@ fn compare(operator: Comparison, a: Number, b: Number) -> Bool {
 
 // The right side can make up for an unknown on the left, as in `unknown and false`. It can't make
 // up for a fault in the draft, which the rule writer has to hear about.
-fn combine(operator: Logic, left: TermId, right: TermId, found: Findings) -> Bool {
+fn combine(operator: Logic, left: TermId, right: TermId, found: Scope) -> Bool {
   first = found.of_term(left)
   deciding = operator.deciding_value
   if first is :problem(:unknown(_)) {

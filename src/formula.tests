@@ -1,36 +1,41 @@
 import ./checker
+import ./findings { Findings }
 
 // Works out a formula in which every fact is unknown. Returns the outcome, and the facts it needed.
-fn worked(formula: Str) -> Text {
-  checked =
-    checker.read_draft("fact n: number fact m: number fact b: boolean rule r: x = {formula}")
+fn worked(formula: Str, member: Text? = none) -> Text {
+  checked = checker.read_draft(
+    "fact n: number fact m: number fact b: boolean fact kids: group fact age of kids: number "
+      + "rule r: x {if member is none { "" } else { "of kids" }} = {formula}"
+  )
   root = checked.amounts["x"].rules[0].formula.root
   var found = Findings(checked)
-  while found.terms[root] is none { find(checked.terms, root, edit found) }
+  while found.scope(member).get(root) is none { find(checked.terms, root, member, edit found) }
 
-  outcome: Text = match found.of_term(root) {
+  outcome: Text = match found.scope(member).of_term(root) {
     :value(:number(n)) => "{n}"
     :value(:boolean(truth)) => "{truth}"
-    :problem(:unknown(fact)) => "unknown {fact}"
-    :problem(:division_by_zero(line)) => "division by zero on line {line}"
-    :problem(:too_large(line)) => "too large on line {line}"
+    :problem(:unknown(fact)) => "unknown {fact.text}{whose(fact.member)}"
+    :problem(:division_by_zero(line, who)) => "division by zero on line {line}{whose(who)}"
+    :problem(:too_large(line, who)) => "too large on line {line}{whose(who)}"
     :problem(:conflict(_) | :no_rule(_)) => panic("these formulas use no amount")
   }
 
-  "{outcome} [{found.names.keys().join(" ")}]"
+  "{outcome} [{found.names.keys().map(fact => fact.text + whose(fact.member)).join(" ")}]"
 }
 
-fn find(terms: [Term], id: TermId, edit found: Findings) {
-  outcome = evaluate(terms[id], found) catch goal {
+fn whose(member: Text?) -> Text { member.map(name => " of {name}") else "" }
+
+fn find(terms: [Term], id: TermId, member: Text?, edit found: Findings) {
+  outcome = evaluate(terms[id], found.scope(member)) catch goal {
     match goal {
-      :term(operand) => find(terms, operand, edit found)
+      :term(operand, who) => find(terms, operand, who, edit found)
       :name(fact) => found.names[fact] = :problem(:unknown(fact))
     }
 
     return
   }
 
-  found.terms[id] = outcome
+  found.set_term(id, member, outcome)
 }
 
 test "each operator gives its exact value" {
@@ -84,4 +89,11 @@ test "only `round` rounds, and brackets don't" {
   expect worked("brackets(200 / 3, 10% above 0, -1.5% above 50)") == "4.75 []"
   expect worked("brackets(100 / 3, 10% above 0)") == "10/3 []"
   expect worked(each("round(n, 1, down)", "brackets(n, 0% above 0)")) == "unknown n [n]"
+}
+
+test "a member's formula reads that member's facts, and its problems say whose they are" {
+  expect worked("age + 1", "ada") == "unknown age of ada [age of ada]"
+  expect worked("b or age > 1", "ada") == "unknown b [b age of ada]"
+  expect worked("1 / 0", "ada") == "division by zero on line 1 of ada []"
+  expect worked("{"9".repeat(200)} + 1", "ada") == "too large on line 1 of ada []"
 }

@@ -1,28 +1,30 @@
 // What a draft's formulas and rules mean, as README.md gives it. Only claims use this.
 import ./brackets
 import ./draft { Amount, Arithmetic, Comparison, Draft, Form, Term, TermId, Value }
-import ./findings { Findings, Goal, Outcome, Problem }
+import ./findings { Findings, Goal, Name, Outcome, Problem, Scope }
 import ./number { Number }
 import ./priority { Verdict }
 
 // ## Formulas
 
 // Whether the term comes to this, given what its operands were found to be.
-pub spec fn is_outcome(term: Term, outcome: Outcome, found: Findings) -> Bool {
+pub spec fn is_outcome(term: Term, outcome: Outcome, found: Scope) -> Bool {
   match outcome {
     :value(value) => is_value(term.form, value, found)
     :problem(problem) => is_problem(term, problem, found)
-      or (problem == :too_large(term.line)
+      or (problem == :too_large(term.line, found.member)
         and any n: Number { is_value(term.form, :number(n), found) })
   }
 }
 
 // **Values are exact, and nothing stands in for an unknown.** The operands that have values settle
 // the term, whatever the others are.
-pub spec fn is_value(form: Form, value: Value, found: Findings) -> Bool {
+pub spec fn is_value(form: Form, value: Value, found: Scope) -> Bool {
   match form {
     :literal(written) => value == written
-    :name(name) => found.names.get(name) is some(:value(named)) and named == value
+    :name(_) | :member_name(_) => name_in(form, found) is some(name)
+      and found.all.names.get(name) is some(:value(named))
+      and named == value
     :negative(operand) => number_at(found, operand) is some(a)
       and value is :number(n)
       and n.is_exactly(-a.top(), a.bottom())
@@ -39,7 +41,7 @@ pub spec fn is_value(form: Form, value: Value, found: Findings) -> Bool {
       and value == :boolean(holds(operator, a.excess_over(b)))
     :logic(operator, left, right) => value is :boolean(truth)
       and if truth == (operator is :either) {
-        has(found, left, value) or (needs(form, :term(right), found) and has(found, right, value))
+        has(found, left, value) or (needs_operand(form, right, found) and has(found, right, value))
       } else {
         has(found, left, value) and has(found, right, value)
       }
@@ -80,22 +82,28 @@ pub spec fn holds(operator: Comparison, excess: Int) -> Bool {
 
 // A term has the problem of the first operand that it needs and that has one, or divides by zero.
 // But a conflict comes before an unknown.
-pub spec fn is_problem(term: Term, problem: Problem, found: Findings) -> Bool {
+pub spec fn is_problem(term: Term, problem: Problem, found: Scope) -> Bool {
   match term.form {
     :literal(_) => false
-    :name(name) => found.names.get(name) is some(:problem(named)) and named == problem
+    :name(_) | :member_name(_) => name_in(term.form, found) is some(name)
+      and found.all.names.get(name) is some(:problem(named))
+      and named == problem
     :negative(operand) | :negation(operand) | :rounding(operand, _, _) | :brackets(operand, _) =>
       lacks(found, operand, problem)
     :arithmetic(_, left, right) | :comparison(_, left, right) => lacks(found, left, problem)
-      or (needs(term.form, :term(right), found) and lacks(found, right, problem))
+      or (needs_operand(term.form, right, found) and lacks(found, right, problem))
       or (term.form is :arithmetic(:divided_by, _, _)
         and number_at(found, left) is not none
         and number_at(found, right) is some(b)
         and b.top() == 0
-        and problem == :division_by_zero(term.line))
+        and problem == :division_by_zero(term.line, found.member))
     :logic(operator, left, right) => if found.at(left) is some(:problem(:unknown(_))) {
-      lacks(found, if found.has_conflict(:term(right)) { right } else { left }, problem)
-        and found.has(:term(right))
+      lacks(
+        found,
+        if found.at(right) is some(:problem(:conflict(_))) { right } else { left },
+        problem,
+      )
+        and found.at(right) is not none
         and not has(found, right, :boolean(operator is :either))
     } else {
       lacks(found, left, problem)
@@ -107,12 +115,28 @@ pub spec fn is_problem(term: Term, problem: Problem, found: Findings) -> Bool {
   }
 }
 
+// **Nobody is given another's facts.** A formula that's worked out for a member reads only that
+// member's facts and amounts, and the household's.
+spec fn name_in(form: Form, found: Scope) -> Name? {
+  match form {
+    :name(text) => Name { text, member: none }
+    :member_name(text) => Name { text, member: found.member }
+    else => none
+  }
+}
+
+pub spec fn needs(form: Form, goal: Goal, found: Scope) -> Bool {
+  match goal {
+    :term(id, member) => member == found.member and needs_operand(form, id, found)
+    :name(name) => name_in(form, found) == name
+  }
+}
+
 // **Only what matters.** An untaken branch is never needed, and nor is the right side of
 // `false and`, `true or` or `0 *`, or of an operand that spoils the term.
-pub spec fn needs(form: Form, goal: Goal, found: Findings) -> Bool {
-  :term(id) = goal else return form is :name(name) and goal == :name(name)
+spec fn needs_operand(form: Form, id: TermId, found: Scope) -> Bool {
   match form {
-    :literal(_) | :name(_) => false
+    :literal(_) | :name(_) | :member_name(_) => false
     :negative(operand) | :negation(operand) | :rounding(operand, _, _) | :brackets(operand, _) =>
       id == operand
     :arithmetic(operator, left, right) => id == left
@@ -131,22 +155,22 @@ pub spec fn needs(form: Form, goal: Goal, found: Findings) -> Bool {
   }
 }
 
-spec fn has(found: Findings, id: TermId, value: Value) -> Bool {
+spec fn has(found: Scope, id: TermId, value: Value) -> Bool {
   found.at(id) is some(:value(held)) and held == value
 }
 
-spec fn lacks(found: Findings, id: TermId, problem: Problem) -> Bool {
+spec fn lacks(found: Scope, id: TermId, problem: Problem) -> Bool {
   found.at(id) is some(:problem(held)) and held == problem
 }
 
-spec fn number_at(found: Findings, id: TermId) -> Number? {
+spec fn number_at(found: Scope, id: TermId) -> Number? {
   if found.at(id) is some(:value(:number(n))) { n } else { none }
 }
 
 // ## Amounts
 
 // Here a rule is its position among an amount's rules.
-pub spec fn condition_of(amount: Amount, rule: Int, found: Findings) -> Outcome? {
+pub spec fn condition_of(amount: Amount, rule: Int, found: Scope) -> Outcome? {
   written = amount.rules.get(rule) else return none
   if written.condition is some(condition) {
     found.at(condition.root)
@@ -155,40 +179,40 @@ pub spec fn condition_of(amount: Amount, rule: Int, found: Findings) -> Outcome?
   }
 }
 
-pub spec fn is_ruled_out(amount: Amount, rule: Int, found: Findings) -> Bool {
+pub spec fn is_ruled_out(amount: Amount, rule: Int, found: Scope) -> Bool {
   condition_of(amount, rule, found) is some(:value(:boolean(false)))
 }
 
 // Whether every rule that outranks this one was found not to apply.
-pub spec fn is_examined(amount: Amount, rule: Int, found: Findings) -> Bool {
+pub spec fn is_examined(amount: Amount, rule: Int, found: Scope) -> Bool {
   every strong in 0..rule {
     if amount.ranking.outranks(strong, rule) { is_ruled_out(amount, strong, found) }
   }
 }
 
-pub spec fn applies(amount: Amount, rule: Int, found: Findings) -> Bool {
+pub spec fn applies(amount: Amount, rule: Int, found: Scope) -> Bool {
   is_examined(amount, rule, found)
     and condition_of(amount, rule, found) is some(:value(:boolean(true)))
 }
 
-pub spec fn is_undecided(amount: Amount, rule: Int, found: Findings) -> Bool {
+pub spec fn is_undecided(amount: Amount, rule: Int, found: Scope) -> Bool {
   is_examined(amount, rule, found) and condition_of(amount, rule, found) is some(:problem(_))
 }
 
 // Whether the rule applies, and outranks each other one that wasn't ruled out.
-pub spec fn governs(amount: Amount, rule: Int, found: Findings) -> Bool {
+pub spec fn governs(amount: Amount, rule: Int, found: Scope) -> Bool {
   applies(amount, rule, found) and every other in 0..amount.rules.size {
     other == rule or is_ruled_out(amount, other, found) or amount.ranking.outranks(rule, other)
   }
 }
 
-pub spec fn is_conflict(amount: Amount, found: Findings) -> Bool {
+pub spec fn is_conflict(amount: Amount, found: Scope) -> Bool {
   any a in 0..amount.rules.size {
     any b in 0..a { applies(amount, a, found) and applies(amount, b, found) }
   }
 }
 
-pub spec fn is_verdict(amount: Amount, rule: Int, verdict: Verdict, found: Findings) -> Bool {
+pub spec fn is_verdict(amount: Amount, rule: Int, verdict: Verdict, found: Scope) -> Bool {
   match verdict {
     :applies => applies(amount, rule, found)
     :condition_false => is_examined(amount, rule, found) and is_ruled_out(amount, rule, found)
@@ -202,7 +226,7 @@ pub spec fn is_verdict(amount: Amount, rule: Int, verdict: Verdict, found: Findi
 
 // **Conflicts.** If two rules apply, that's the outcome. Otherwise a condition with no value spoils
 // the amount, and only a rule that governs can give it a value.
-pub spec fn is_decision(name: Str, amount: Amount, outcome: Outcome, found: Findings) -> Bool {
+pub spec fn is_decision(name: Name, amount: Amount, outcome: Outcome, found: Scope) -> Bool {
   if is_conflict(amount, found) {
     return outcome is :problem(:conflict(named)) and named == name
   }
@@ -219,7 +243,7 @@ pub spec fn is_decision(name: Str, amount: Amount, outcome: Outcome, found: Find
   }
 }
 
-spec fn has_conflict_in_condition(amount: Amount, found: Findings) -> Bool {
+spec fn has_conflict_in_condition(amount: Amount, found: Scope) -> Bool {
   any rule in 0..amount.rules.size {
     is_examined(amount, rule, found)
       and condition_of(amount, rule, found) is some(:problem(:conflict(_)))
@@ -228,8 +252,8 @@ spec fn has_conflict_in_condition(amount: Amount, found: Findings) -> Bool {
 
 // **Only what matters.** An overridden rule's condition is never needed, and nor is the formula of
 // a rule that doesn't govern.
-pub spec fn amount_needs(amount: Amount, goal: Goal, found: Findings) -> Bool {
-  goal is :term(id) and any rule, written in amount.rules {
+pub spec fn amount_needs(amount: Amount, goal: Goal, found: Scope) -> Bool {
+  goal is :term(id, member) and member == found.member and any rule, written in amount.rules {
     (written.condition is some(condition)
         and id == condition.root
         and is_examined(amount, rule, found))
@@ -240,7 +264,7 @@ pub spec fn amount_needs(amount: Amount, goal: Goal, found: Findings) -> Bool {
 // ## Questions
 
 // Whether the goals lead from the requested amount, each to something that it needs.
-pub spec fn is_chain(amount: Str, goals: [Goal], draft: Draft, found: Findings) -> Bool {
+pub spec fn is_chain(amount: Name, goals: [Goal], draft: Draft, found: Findings) -> Bool {
   goals.first() is some(:name(first))
     and first == amount
     and every at in 1..goals.size { leads_to(goals[at - 1], goals[at], draft, found) }
@@ -248,7 +272,9 @@ pub spec fn is_chain(amount: Str, goals: [Goal], draft: Draft, found: Findings) 
 
 pub spec fn leads_to(goal: Goal, next: Goal, draft: Draft, found: Findings) -> Bool {
   match goal {
-    :term(id) => draft.terms.get(id) is some(term) and needs(term.form, next, found)
-    :name(name) => draft.amounts.get(name) is some(amount) and amount_needs(amount, next, found)
+    :term(id, member) =>
+      draft.terms.get(id) is some(term) and needs(term.form, next, found.scope(member))
+    :name(name) => draft.amounts.get(name.text) is some(amount)
+      and amount_needs(amount, next, found.scope(name.member))
   }
 }

@@ -37,7 +37,7 @@ fn show(terms: [Term], id: TermId) -> Text {
   match terms[id].form {
     :literal(:number(value)) => "{value}"
     :literal(:boolean(value)) => "{value}"
-    :name(name) => name
+    :name(name) | :member_name(name) => name
     :negative(a) => "(-{show(terms, a)})"
     :negation(a) => "(not {show(terms, a)})"
     :arithmetic(operator, a, b) => "({show(terms, a)} {operator.sign} {show(terms, b)})"

@@ -1,6 +1,6 @@
 // Decides which of an amount's rules governs. Here a rule is its position among those rules, which
 // are ordered so that each comes after its exceptions.
-import ./findings { Outcome, Problem }
+import ./findings { Name, Outcome, Problem }
 
 // For each rule, the rules that say they override it.
 pub data Ranking { exceptions: List<List<Size>> }
@@ -137,7 +137,7 @@ fn Contest.reason_to_set_aside(self) -> Verdict? {
 }
 
 // Returns the rule that governs `amount`, given a verdict on each of its rules.
-pub fn governing_rule(amount: Str, verdicts: [Verdict]) -> Size fails Problem {
+pub fn governing_rule(amount: Name, verdicts: [Verdict]) -> Size fails Problem {
   // **Conflicts.** Two rules that both still apply are a conflict, whatever else is undecided.
   claim every a in 0..verdicts.size {
     every b in 0..a {

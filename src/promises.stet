@@ -6,27 +6,30 @@ spec fn Session.is_truthful(self, reply: Reply, before: Session) -> Bool {
   match reply {
     // **No household is asked for a fact twice.** Its calculation's list gets each `ask`.
     :ask(ask) => @waiting.get(ask.household) is some(asking)
-      and asking.question == ask.fact
-      and not before.asked_of(ask.household).has(ask.fact)
-      and asking.asked == before.asked_of(ask.household) + [ask.fact]
+      and asking.question == asked_in(ask)
+      and not before.asked_of(ask.household).has(asked_in(ask))
+      and asking.asked == before.asked_of(ask.household) + [asked_in(ask)]
       and before.leads_to(ask.household, asking)
     :result(told) => @finished.get(told.handle) is some(done)
       and done.question is none
       and told.handle > before.last_handle
       and not @waiting.has(told.household)
       and before.leads_to(told.household, done)
-      and told.amount == done.work.amount
-      and report.tells_outcome(told.outcome, done.work, told.amount)
+      and told.amount == done.work.amount.text
+      and report.tells_outcome(told.outcome, done.work, done.work.amount)
     :explanation(told) => before.finished.get(told.handle) is some(done)
-      and report.tells_outcome(told.outcome, done.work, told.amount)
-      and report.tells_rules(told.rules, done.work, told.amount)
+      and report.tells_outcome(told.outcome, done.work, Name { text: told.amount })
+      and report.tells_rules(told.rules, done.work, Name { text: told.amount })
     :canceled(canceled) => not @waiting.has(canceled.household)
     :released(released) => not @finished.has(released.handle)
     :loaded(_) | :unloaded(_) | :error(_) => true
   }
 }
 
-spec fn Session.asked_of(self, household: Str) -> [Text] {
+spec fn asked_in(ask: Ask) -> Name { Name { text: ask.fact, member: ask.member } }
+spec fn answered_in(answer: Answer) -> Name { Name { text: answer.fact, member: answer.member } }
+
+spec fn Session.asked_of(self, household: Str) -> [Name] {
   if @waiting.get(household) is some(asking) { asking.asked } else { [] }
 }
 
@@ -34,13 +37,17 @@ spec fn Session.asked_of(self, household: Str) -> [Text] {
 // and all that it has found, and learns only the fact that it asked for.
 spec fn Session.leads_to(self, household: Str, next: Calculation) -> Bool {
   Work { draft, amount, found, .. } = next.work
-  previous = @waiting.get(household)
-    else return every fact, _ in draft.facts { not found.names.has(fact) }
+  previous = @waiting.get(household) else return every fact: Name {
+    if draft.facts.has(fact.text) { not found.names.has(fact) }
+  }
+
   identical(draft, previous.work.draft)
     and amount == previous.work.amount
     and found.extends(previous.work.found)
-    and every fact, _ in draft.facts {
-      previous.question == fact or found.names.has(fact) == previous.work.found.names.has(fact)
+    and every fact: Name {
+      if draft.facts.has(fact.text) and previous.question != fact {
+        found.names.has(fact) == previous.work.found.names.has(fact)
+      }
     }
 }
 
@@ -82,13 +89,13 @@ spec fn Session.carried_out(self, request: Request, reply: Reply, before: Sessio
     :open(open) => household_of(reply) == open.household
       and not before.waiting.has(open.household)
       and @calculation_in(reply) is some(begun)
-      and begun.work.amount == open.amount
+      and begun.work.amount == Name { text: open.amount }
       and before.drafts.get(open.draft) is some(draft)
       and identical(begun.work.draft, draft)
     :answer(answer) => household_of(reply) == answer.household
       and reply is :ask(_) | :result(_)
       and before.waiting.get(answer.household) is some(asking)
-      and asking.question == answer.fact
+      and asking.question == answered_in(answer)
     :cancel(named) => reply == :canceled(named)
     :explain(explain) => reply is :explanation(told)
       and told.handle == explain.handle
@@ -96,7 +103,7 @@ spec fn Session.carried_out(self, request: Request, reply: Reply, before: Sessio
       and if explain.amount is some(amount) {
         told.amount == amount
       } else {
-        told.amount == done.work.amount
+        told.amount == done.work.amount.text
       }
     :release(named) => reply == :released(named)
   }

@@ -29,7 +29,7 @@ pub data Handle { handle: Int }
 pub data Explain { handle: Int, amount: Label? = none }
 
 // The value has to be there. It's null if the fact is unknown.
-pub data Answer { household: Label, fact: Label, value: json.RawJson }
+pub data Answer { household: Label, fact: Label, member: Text? = none, value: json.RawJson }
 
 // Any JSON passes, so that a bad request isn't taken for another protocol.
 const any_json: json.Options = json.Options { allow_duplicates: true, keep_deeper_raw: true }
@@ -59,7 +59,7 @@ pub type Reply =
 
 pub Reply is Json { tag = :member("type") }
 
-pub data Ask { household: Text, fact: Text, kind: Kind }
+pub data Ask { household: Text, fact: Text, member: Text?, kind: Kind }
 pub data Result { household: Text, amount: Text, outcome: Outcome, handle: Int }
 
 pub type Outcome =
@@ -74,10 +74,10 @@ pub Outcome is Json { tag = :member("kind") }
 
 // A number is sent as a string, so that no JSON reader rounds it.
 pub data Known { value: json.Tree }
-pub data Unknown { fact: Text }
-pub data Conflict { amount: Text, rules: List<Text>? }
-pub data NoRule { amount: Text }
-pub data Place { line: Int }
+pub data Unknown { fact: Text, member: Text? }
+pub data Conflict { amount: Text, member: Text?, rules: List<Text>? }
+pub data NoRule { amount: Text, member: Text? }
+pub data Place { line: Int, member: Text? }
 
 pub data Explanation { handle: Int, amount: Text, outcome: Outcome, rules: List<RuleReport> }
 

@@ -3,8 +3,8 @@
 import json
 import ./brackets
 import ./calculation { Work }
-import ./draft { Amount, Form, Formula, TermId }
-import ./findings { Findings, Outcome }
+import ./draft { Amount, Form, Formula, Term, TermId }
+import ./findings { Name, Outcome, Scope }
 import ./meaning
 import ./priority { Verdict }
 import ./protocol {
@@ -15,23 +15,23 @@ import ./soundness
 // ## Outcomes
 
 // The outcome of an amount that the calculation reached.
-pub fn outcome(work: Work, name: Str) -> protocol.Outcome {
+pub fn outcome(work: Work, name: Name) -> protocol.Outcome {
   proved require work.is_sound() and work.found.names.has(name)
 
   claim tells_outcome(result, work, name)
 
   found = work.found.names[name]
   :problem(:conflict(amount)) = found else return brief_outcome(found)
-  :conflict(Conflict { amount, rules: rivals(work, amount) })
+  :conflict(Conflict { amount: amount.text, member: amount.member, rules: rivals(work, amount) })
 }
 
-pub spec fn tells_outcome(told: protocol.Outcome, work: Work, name: Str) -> Bool {
+pub spec fn tells_outcome(told: protocol.Outcome, work: Work, name: Name) -> Bool {
   work.found.names.get(name) is some(found)
     and tells(told, found)
     and if told is :conflict(conflict) {
       work.draft.amounts.get(conflict.amount) is some(amount)
         and conflict.rules is some(names)
-        and names_rivals(names, amount, work.found)
+        and names_rivals(names, amount, work.found.scope(conflict.member))
     }
 }
 
@@ -40,17 +40,22 @@ spec fn tells(told: protocol.Outcome, found: Outcome) -> Bool {
   match (found, told) {
     (:value(:number(_)), :value(_)) => true
     (:value(:boolean(truth)), :value(known)) => known.value is :bool(given) and given == truth
-    (:problem(:unknown(fact)), :unknown(unknown)) => unknown.fact == fact
-    (:problem(:conflict(amount)), :conflict(conflict)) => conflict.amount == amount
-    (:problem(:no_rule(amount)), :no_rule(no_rule)) => no_rule.amount == amount
-    (:problem(:division_by_zero(line)), :division_by_zero(place)) => place.line == line
-    (:problem(:too_large(line)), :too_large(place)) => place.line == line
+    (:problem(:unknown(fact)), :unknown(unknown)) => fact
+      == Name { text: unknown.fact, member: unknown.member }
+    (:problem(:conflict(amount)), :conflict(conflict)) => amount
+      == Name { text: conflict.amount, member: conflict.member }
+    (:problem(:no_rule(amount)), :no_rule(no_rule)) => amount
+      == Name { text: no_rule.amount, member: no_rule.member }
+    (:problem(:division_by_zero(line, member)), :division_by_zero(place)) =>
+      place.line == line and place.member == member
+    (:problem(:too_large(line, member)), :too_large(place)) =>
+      place.line == line and place.member == member
     else => false
   }
 }
 
 // **A conflict names each rule that applies,** and no other.
-spec fn names_rivals(names: [Text], amount: Amount, found: Findings) -> Bool {
+spec fn names_rivals(names: [Text], amount: Amount, found: Scope) -> Bool {
   meaning.is_conflict(amount, found)
     and (every at, rule in amount.rules {
       not meaning.applies(amount, at, found) or names.has(rule.name)
@@ -67,24 +72,29 @@ fn brief_outcome(found: Outcome) -> protocol.Outcome {
   match found {
     :value(:number(n)) => :value(Known { value: json.from_text("{n}") })
     :value(:boolean(truth)) => :value(Known { value: :bool(truth) })
-    :problem(:unknown(fact)) => :unknown(Unknown { fact })
-    :problem(:conflict(amount)) => :conflict(Conflict { amount, rules: none })
-    :problem(:no_rule(amount)) => :no_rule(NoRule { amount })
-    :problem(:division_by_zero(line)) => :division_by_zero(Place { line })
-    :problem(:too_large(line)) => :too_large(Place { line })
+    :problem(:unknown(fact)) => :unknown(Unknown { fact: fact.text, member: fact.member })
+    :problem(:conflict(amount)) =>
+      :conflict(Conflict { amount: amount.text, member: amount.member, rules: none })
+    :problem(:no_rule(amount)) => :no_rule(NoRule { amount: amount.text, member: amount.member })
+    :problem(:division_by_zero(line, member)) => :division_by_zero(Place { line, member })
+    :problem(:too_large(line, member)) => :too_large(Place { line, member })
   }
 }
 
 // The names of an amount's rules that apply and aren't overridden, in alphabetical order.
-fn rivals(work: Work, amount: Str) -> List<Text> {
+fn rivals(work: Work, amount: Name) -> List<Text> {
   proved require work.is_sound()
     and soundness.is_real(:problem(:conflict(amount)), work.draft.value, work.found)
 
-  claim names_rivals(result, work.draft.amounts[amount], work.found)
+  claim names_rivals(result, work.draft.amounts[amount.text], work.found.scope(amount.member))
 
-  ranked = work.draft.amounts[amount].rules
+  ranked = work.draft.amounts[amount.text].rules
   verdicts = work.contests[amount].verdicts
-  proof soundness.verdicts_decide(verdicts, work.draft.amounts[amount], work.found)
+  proof soundness.verdicts_decide(
+    verdicts,
+    work.draft.amounts[amount.text],
+    work.found.scope(amount.member),
+  )
   var names = List<Text>()
   for rule, verdict in verdicts {
     invariant every name in names {
@@ -100,36 +110,40 @@ fn rivals(work: Work, amount: Str) -> List<Text> {
 // ## Rules
 
 // Reports on each rule for an amount that the calculation reached, exceptions first.
-pub fn rules(work: Work, amount: Str) -> List<RuleReport> {
-  proved require work.is_sound() and work.draft.amounts.has(amount) and work.found.names.has(amount)
+pub fn rules(work: Work, amount: Name) -> List<RuleReport> {
+  proved require work.is_sound()
+    and work.draft.amounts.has(amount.text)
+    and work.found.names.has(amount)
 
   claim tells_rules(result, work, amount)
 
-  ranked = work.draft.amounts[amount]
+  ranked = work.draft.amounts[amount.text]
   verdicts = work.contests[amount].verdicts
-  proof soundness.verdicts_decide(verdicts, ranked, work.found)
+  found = work.found.scope(amount.member)
+  proof soundness.verdicts_decide(verdicts, ranked, found)
   if_it_applies = status_of_applying_rules(verdicts)
   prove every at, verdict in verdicts {
-    if verdict is :applies { is_status(if_it_applies, none, at, ranked, work.found) }
+    if verdict is :applies { is_status(if_it_applies, none, at, ranked, found) }
   }
 
   List.filled_by(
     ranked.rules.size,
-    at => rule_report(work, ranked, at, verdicts[at], if_it_applies),
+    at => rule_report(work.draft.terms, found, ranked, at, verdicts[at], if_it_applies),
   )
 }
 
 fn rule_report(
-  work: Work,
+  terms: [Term],
+  found: Scope,
   amount: Amount,
   at: Size,
   verdict: Verdict,
   if_it_applies: Status,
 ) -> RuleReport {
-  proved require meaning.is_verdict(amount, at, verdict, work.found)
-  proved require if verdict is :applies { is_status(if_it_applies, none, at, amount, work.found) }
+  proved require meaning.is_verdict(amount, at, verdict, found)
+  proved require if verdict is :applies { is_status(if_it_applies, none, at, amount, found) }
 
-  claim tells_rule(result, at, amount, work.found)
+  claim tells_rule(result, at, amount, found)
 
   (status, stronger): (Status, Size?) = match verdict {
     :applies => (if_it_applies, none)
@@ -145,8 +159,8 @@ fn rule_report(
     line: rule.line,
     status,
     by: stronger.map(by => copy amount.rules[by].name),
-    when: rule.condition.map(condition => working(work, condition)),
-    formula: working(work, rule.formula),
+    when: rule.condition.map(condition => working(terms, found, condition)),
+    formula: working(terms, found, rule.formula),
   }
 }
 
@@ -155,13 +169,15 @@ fn status_of_applying_rules(verdicts: [Verdict]) -> Status {
   if verdicts.any(v => v is :undecided(_)) { :may_govern } else { :governs }
 }
 
-pub spec fn tells_rules(reports: [RuleReport], work: Work, name: Str) -> Bool {
-  work.draft.amounts.get(name) is some(amount)
+pub spec fn tells_rules(reports: [RuleReport], work: Work, name: Name) -> Bool {
+  work.draft.amounts.get(name.text) is some(amount)
     and reports.size == amount.rules.size
-    and every at, report in reports { tells_rule(report, at, amount, work.found) }
+    and every at, report in reports {
+      tells_rule(report, at, amount, work.found.scope(name.member))
+    }
 }
 
-spec fn tells_rule(report: RuleReport, at: Int, amount: Amount, found: Findings) -> Bool {
+spec fn tells_rule(report: RuleReport, at: Int, amount: Amount, found: Scope) -> Bool {
   amount.rules.get(at) is some(rule)
     and report.rule == rule.name
     and report.line == rule.line
@@ -175,7 +191,7 @@ spec fn tells_rule(report: RuleReport, at: Int, amount: Amount, found: Findings)
 }
 
 // **A status is true of its rule,** as README.md's table defines it.
-spec fn is_status(status: Status, by: Text?, at: Int, amount: Amount, found: Findings) -> Bool {
+spec fn is_status(status: Status, by: Text?, at: Int, amount: Amount, found: Scope) -> Bool {
   (by is not none) == (status is :overridden | :blocked) and match status {
     :governs => meaning.governs(amount, at, found)
     :conflicts => meaning.applies(amount, at, found) and meaning.is_conflict(amount, found)
@@ -199,7 +215,7 @@ spec fn is_status(status: Status, by: Text?, at: Int, amount: Amount, found: Fin
 }
 
 // The steps are left to the tests.
-spec fn tells_formula(told: Working, formula: Formula, found: Findings) -> Bool {
+spec fn tells_formula(told: Working, formula: Formula, found: Scope) -> Bool {
   told.text == formula.text
     and if found.at(formula.root) is some(worked) {
       told.outcome is some(given) and tells(given, worked)
@@ -210,48 +226,48 @@ spec fn tells_formula(told: Working, formula: Formula, found: Findings) -> Bool 
 
 // ## Formulas
 
-fn working(work: Work, formula: Formula) -> Working {
-  claim tells_formula(result, formula, work.found)
+fn working(terms: [Term], found: Scope, formula: Formula) -> Working {
+  claim tells_formula(result, formula, found)
 
   var steps = List<Step>()
   for id in formula.first..=formula.root {
-    found = work.found.terms[id] else continue
-    form = work.draft.terms[id].form
+    worked = found.get(id) else continue
+    form = terms[id].form
     if form is :literal(_) { continue }
     steps.push(Step {
-      name: if form is :name(name) { name } else { none },
-      operation: operation(work, form),
-      shares: shares(work, form),
-      outcome: brief_outcome(found),
+      name: if form is :name(name) | :member_name(name) { name } else { none },
+      operation: operation(found, form),
+      shares: shares(found, form),
+      outcome: brief_outcome(worked),
     })
   }
 
-  outcome = work.found.terms[formula.root].map(found => brief_outcome(found))
+  outcome = found.get(formula.root).map(worked => brief_outcome(worked))
   Working { text: formula.text, steps, outcome }
 }
 
 // Writes an operation with its operands' values in their places.
-fn operation(work: Work, form: Form) -> Text? {
+fn operation(found: Scope, form: Form) -> Text? {
   match form {
-    :literal(_) | :name(_) => none
-    :negative(a) => "-({shown(work, a)})"
-    :negation(a) => "not {shown(work, a)}"
+    :literal(_) | :name(_) | :member_name(_) => none
+    :negative(a) => "-({shown(found, a)})"
+    :negation(a) => "not {shown(found, a)}"
     :arithmetic(operator, a, b) => if operator is :min | :max {
-      "{operator.sign}({shown(work, a)}, {shown(work, b)})"
+      "{operator.sign}({shown(found, a)}, {shown(found, b)})"
     } else {
-      "{shown(work, a)} {operator.sign} {shown(work, b)}"
+      "{shown(found, a)} {operator.sign} {shown(found, b)}"
     }
-    :comparison(operator, a, b) => "{shown(work, a)} {operator.sign} {shown(work, b)}"
-    :logic(operator, a, b) => "{shown(work, a)} {operator.sign} {shown(work, b)}"
-    :choice(a, b, c) => "if {shown(work, a)} then {shown(work, b)} else {shown(work, c)}"
-    :rounding(a, step, mode) => "round({shown(work, a)}, {step}, {mode.name})"
-    :brackets(a, _) => "brackets({shown(work, a)})"
+    :comparison(operator, a, b) => "{shown(found, a)} {operator.sign} {shown(found, b)}"
+    :logic(operator, a, b) => "{shown(found, a)} {operator.sign} {shown(found, b)}"
+    :choice(a, b, c) => "if {shown(found, a)} then {shown(found, b)} else {shown(found, c)}"
+    :rounding(a, step, mode) => "round({shown(found, a)}, {step}, {mode.name})"
+    :brackets(a, _) => "brackets({shown(found, a)})"
   }
 }
 
 // An operand is `_` if it wasn't needed, and `?` if it has no value.
-fn shown(work: Work, operand: TermId) -> Text {
-  match work.found.terms[operand] else return "_" {
+fn shown(found: Scope, operand: TermId) -> Text {
+  match found.get(operand) else return "_" {
     :value(:number(n)) => {
       text = "{n}"
       if text.has('/') { "({text})" } else { text }
@@ -261,9 +277,9 @@ fn shown(work: Work, operand: TermId) -> Text {
   }
 }
 
-fn shares(work: Work, form: Form) -> List<Share>? {
+fn shares(found: Scope, form: Form) -> List<Share>? {
   :brackets(operand, rising) = form else return none
-  some(:value(:number(base))) = work.found.terms[operand] else return none
+  some(:value(:number(base))) = found.get(operand) else return none
   brackets.slices(rising, base).map(slice => Share {
     from: "{slice.from}",
     to: "{slice.to}",

@@ -6,7 +6,7 @@ fn explained(text: Str) -> List<RuleReport> {
   var calculation = Calculation(Frozen.of(checker.read_draft("fact b: boolean {text}")), "x")
   while calculation.question is not none { calculation.answer(none) }
 
-  rules(calculation.work, "x")
+  rules(calculation.work, Name { text: "x" })
 }
 
 fn statuses(first: Str, second: Str) -> Text {

@@ -6,6 +6,7 @@ import json
 import ./calculation { Calculation, Work }
 import ./checker
 import ./draft { Draft, Kind, Value }
+import ./findings { Name }
 import ./number
 import ./protocol {
   Answer, Ask, DraftName, Explain, Explanation, Handle, Household, Load, Open, Refusal, Reply,
@@ -56,9 +57,9 @@ pub fn Session.respond(edit self, line: [u8]) -> Reply {
 
   claim if protocol.parse_request(line) returns :answer(request)
       and (old @waiting).get(request.household) is some(asking)
-      and asking.question == request.fact
+      and asking.question == answered_in(request)
       and read_value(request.value, asking.work.draft.facts[request.fact]) returns given {
-    @calculation_in(result) is some(after) and after.was_told(request.fact, given)
+    @calculation_in(result) is some(after) and after.was_told(answered_in(request), given)
   }
 
   @carry_out(line) catch refusal {
@@ -115,11 +116,14 @@ fn Session.open(edit self, request: Open) -> Reply {
 }
 
 fn Session.answer(edit self, request: Answer) -> Reply {
-  Answer { household, fact, .. } = request
+  Answer { household, fact, member, .. } = request
   waiting = @waiting.get(household) else fail not_open()
   question = waiting.question else panic("it's waiting")
-  if fact != question {
-    fail Refusal { code: :not_asked, message: "this household is waiting for {question}" }
+  if fact != question.text or member != question.member {
+    fail Refusal {
+      code: :not_asked,
+      message: "this household is waiting for {described(question)}",
+    }
   }
 
   value = read_value(request.value, waiting.work.draft.facts[fact])
@@ -138,15 +142,15 @@ fn Session.cancel(edit self, request: Household) -> Reply {
 fn Session.explain(self, request: Explain) -> Reply {
   calculation = @finished.get(request.handle) else fail no_such_handle()
   work = calculation.work
-  amount: Str = request.amount else work.amount
-  if not work.draft.amounts.has(amount) { fail no_such_amount(amount) }
+  amount = Name { text: request.amount else work.amount.text }
+  if not work.draft.amounts.has(amount.text) { fail no_such_amount(amount.text) }
   if not work.found.names.has(amount) {
-    fail Refusal { code: :not_reached, message: "this calculation didn't need {amount}" }
+    fail Refusal { code: :not_reached, message: "this calculation didn't need {described(amount)}" }
   }
 
   :explanation(Explanation {
     handle: request.handle,
-    amount,
+    amount: amount.text,
     outcome: report.outcome(work, amount),
     rules: report.rules(work, amount),
   })
@@ -171,7 +175,13 @@ fn Session.report_progress(edit self, household: Str, take calculation: Calculat
 
   @room -= calculation.work.draft.weight
   if calculation.question is some(fact) {
-    ask = Ask { household, fact, kind: calculation.work.draft.facts[fact] }
+    ask = Ask {
+      household,
+      fact: fact.text,
+      member: fact.member,
+      kind: calculation.work.draft.facts[fact.text],
+    }
+
     @waiting[household] = calculation
     return :ask(ask)
   }
@@ -179,7 +189,7 @@ fn Session.report_progress(edit self, household: Str, take calculation: Calculat
   @last_handle += 1
   reply: Reply = :result(Result {
     household,
-    amount: calculation.work.amount,
+    amount: calculation.work.amount.text,
     outcome: report.outcome(calculation.work, calculation.work.amount),
     handle: @last_handle,
   })
@@ -206,6 +216,10 @@ fn wanted_value(kind: Kind) -> Text {
     :boolean => "expected null, true or false"
     :group => "expected null, or a list of distinct names"
   }
+}
+
+fn described(name: Name) -> Text {
+  if name.member is some(member) { "{member}'s {name.text}" } else { name.text }
 }
 
 fn no_such_draft(name: Str) -> Refusal {

@@ -1,56 +1,62 @@
 // Says that all a calculation has found follows from its draft, and shows that finding more doesn't
 // undo that. Only proofs use this.
 import ./draft { Amount, Draft, Term, TermId }
-import ./findings { Findings, Goal, Outcome }
+import ./findings { Findings, Goal, Name, Outcome, Scope }
 import ./meaning
 import ./priority { Contest, Verdict }
 
-pub spec fn is_sound(draft: Draft, found: Findings, contests: Map<Text, Contest>) -> Bool {
+pub spec fn is_sound(draft: Draft, found: Findings, contests: Map<Name, Contest>) -> Bool {
   terms_follow(draft, found)
     and amounts_follow(draft, found, contests)
     and conflicts_are_real(draft, found)
 }
 
 spec fn terms_follow(draft: Draft, found: Findings) -> Bool {
-  found.terms.size == draft.terms.size and every id, term in draft.terms {
-    if found.at(id) is some(outcome) { meaning.is_outcome(term, outcome, found) }
+  every member: Text? {
+    every id: TermId {
+      if found.at(id, member) is some(outcome) {
+        id < draft.terms.size and meaning.is_outcome(draft.terms[id], outcome, found.scope(member))
+      }
+    }
   }
 }
 
-spec fn amounts_follow(draft: Draft, found: Findings, contests: Map<Text, Contest>) -> Bool {
-  every name: Text {
-    if draft.amounts.get(name) is some(amount) {
-      (contests.get(name) is not some(contest) or is_faithful(contest, amount, found))
+spec fn amounts_follow(draft: Draft, found: Findings, contests: Map<Name, Contest>) -> Bool {
+  every name: Name {
+    if draft.amounts.get(name.text) is some(amount) {
+      (contests.get(name) is not some(contest)
+          or is_faithful(contest, amount, found.scope(name.member)))
         and if found.names.get(name) is some(outcome) {
           contests.get(name) is some(decided)
             and decided.verdicts.size == amount.rules.size
-            and meaning.is_decision(name, amount, outcome, found)
+            and meaning.is_decision(name, amount, outcome, found.scope(name.member))
         }
     }
   }
 }
 
 spec fn conflicts_are_real(draft: Draft, found: Findings) -> Bool {
-  (every id in 0..found.terms.size { is_real(found.at(id), draft, found) })
-    and every name: Text { is_real(found.names.get(name), draft, found) }
+  (every member: Text? {
+    every id: TermId { is_real(found.at(id, member), draft, found) }
+  }) and every name: Name { is_real(found.names.get(name), draft, found) }
 }
 
 // If the outcome is a conflict, it names an amount that was reached, and two of its rules apply.
 pub spec fn is_real(outcome: Outcome?, draft: Draft, found: Findings) -> Bool {
   some(:problem(:conflict(name))) = outcome else return true
   found.names.has(name)
-    and draft.amounts.get(name) is some(amount)
-    and meaning.is_conflict(amount, found)
+    and draft.amounts.get(name.text) is some(amount)
+    and meaning.is_conflict(amount, found.scope(name.member))
 }
 
 // Whether the contest is this amount's, and its verdicts come from the conditions that were found.
-pub spec fn is_faithful(contest: Contest, amount: Amount, found: Findings) -> Bool {
+pub spec fn is_faithful(contest: Contest, amount: Amount, found: Scope) -> Bool {
   contest.ranking == amount.ranking
     and every rule, verdict in contest.verdicts { meaning.is_verdict(amount, rule, verdict, found) }
 }
 
 // Once each rule has a verdict, the verdicts tell which rules apply.
-pub proof fn verdicts_decide(verdicts: [Verdict], amount: Amount, found: Findings) {
+pub proof fn verdicts_decide(verdicts: [Verdict], amount: Amount, found: Scope) {
   require verdicts.size == amount.rules.size
   require every rule, verdict in verdicts { meaning.is_verdict(amount, rule, verdict, found) }
 
@@ -68,7 +74,7 @@ pub proof fn verdicts_decide(verdicts: [Verdict], amount: Amount, found: Finding
 // ## Passing a conflict on
 
 // Whether any conflict that was found has reached the requested amount, or is on its way there.
-pub spec fn loses_no_conflict(amount: Text, goals: [Goal], draft: Draft, found: Findings) -> Bool {
+pub spec fn loses_no_conflict(amount: Name, goals: [Goal], draft: Draft, found: Findings) -> Bool {
   (every goal: Goal { not found.has_conflict(goal) })
     or found.has_conflict(:name(amount))
     or any at in 0..goals.size { needs_conflict(goals[at], draft, found) }
@@ -86,7 +92,7 @@ proof fn conflict_spreads(
   needed: Goal,
   draft: Draft,
   found: Findings,
-  contests: Map<Text, Contest>,
+  contests: Map<Name, Contest>,
 ) {
   require is_sound(draft, found, contests), found.has(goal)
   require found.has_conflict(needed), meaning.leads_to(goal, needed, draft, found)
@@ -94,28 +100,36 @@ proof fn conflict_spreads(
   claim found.has_conflict(goal)
 
   if goal is :name(name) {
-    amount_passes_conflict(name, draft.amounts[name], found.names[name], needed, found)
+    amount_passes_conflict(
+      name,
+      draft.amounts[name.text],
+      found.names[name],
+      needed,
+      found.scope(name.member),
+    )
   }
 }
 
 proof fn amount_passes_conflict(
-  name: Text,
+  name: Name,
   amount: Amount,
   outcome: Outcome,
   needed: Goal,
-  found: Findings,
+  found: Scope,
 ) {
   require meaning.is_decision(name, amount, outcome, found)
-  require found.has_conflict(needed), meaning.amount_needs(amount, needed, found)
+  require found.all.has_conflict(needed), meaning.amount_needs(amount, needed, found)
 
   claim outcome is :problem(:conflict(_))
 }
 
-pub proof fn conflicts_are_found(draft: Draft, found: Findings, contests: Map<Text, Contest>) {
+pub proof fn conflicts_are_found(draft: Draft, found: Findings, contests: Map<Name, Contest>) {
   require is_sound(draft, found, contests)
 
-  claim every name, amount in draft.amounts {
-    if found.names.has(name) and meaning.is_conflict(amount, found) {
+  claim every name: Name {
+    if found.names.has(name)
+        and draft.amounts.get(name.text) is some(amount)
+        and meaning.is_conflict(amount, found.scope(name.member)) {
       found.has_conflict(:name(name))
     }
   }
@@ -123,12 +137,12 @@ pub proof fn conflicts_are_found(draft: Draft, found: Findings, contests: Map<Te
 
 // Once the last goal is found, any conflict in it is needed by the goal before.
 pub proof fn finishing_goal(
-  amount: Text,
+  amount: Name,
   goals: [Goal],
   draft: Draft,
   before: Findings,
   after: Findings,
-  contests: Map<Text, Contest>,
+  contests: Map<Name, Contest>,
 ) {
   require after.extends(before), is_sound(draft, after, contests)
   require meaning.is_chain(amount, goals, draft, after)
@@ -163,39 +177,40 @@ pub proof fn adding_term(
   draft: Draft,
   before: Findings,
   after: Findings,
-  contests: Map<Text, Contest>,
+  contests: Map<Name, Contest>,
   id: TermId,
+  member: Text?,
 ) {
   require is_sound(draft, before, contests)
-  require id < draft.terms.size and before.at(id) is none
-  require after.at(id) is some(outcome) and meaning.is_outcome(draft.terms[id], outcome, before)
-  require identical(after.names, before.names)
-    and after.terms == before.terms.with_item_at(id, after.at(id))
+  require id < draft.terms.size and before.at(id, member) is none
+  require after.at(id, member) is some(outcome)
+    and meaning.is_outcome(draft.terms[id], outcome, before.scope(member))
+  require identical(after.names, before.names) and after.has_same_terms_but(id, member, before)
 
   claim after.extends(before) and is_sound(draft, after, contests)
 
   all_stay(draft, before, after, contests)
-  prove is_real(after.at(id), draft, before)
+  prove is_real(after.at(id, member), draft, before)
 }
 
 pub proof fn adding_name(
   draft: Draft,
   before: Findings,
   after: Findings,
-  contests: Map<Text, Contest>,
-  name: Text,
+  contests: Map<Name, Contest>,
+  name: Name,
 ) {
   require is_sound(draft, before, contests)
-  require not before.names.has(name) and after.terms == before.terms
-  require every other: Text {
+  require not before.names.has(name) and after.has_same_terms(before)
+  require every other: Name {
     other == name or after.names.get(other) == before.names.get(other)
   }
 
   require after.names.get(name) is some(outcome)
-    and if draft.amounts.get(name) is some(amount) {
+    and if draft.amounts.get(name.text) is some(amount) {
       contests.get(name) is some(contest)
         and contest.verdicts.size == amount.rules.size
-        and meaning.is_decision(name, amount, outcome, before)
+        and meaning.is_decision(name, amount, outcome, before.scope(name.member))
     } else {
       outcome is not :problem(:conflict(_))
     }
@@ -207,7 +222,7 @@ pub proof fn adding_name(
 }
 
 pub proof fn chain_stays(
-  amount: Str,
+  amount: Name,
   goals: [Goal],
   draft: Draft,
   before: Findings,
@@ -227,38 +242,49 @@ proof fn link_stays(goal: Goal, next: Goal, draft: Draft, before: Findings, afte
 }
 
 // What followed from the earlier findings follows from the later ones too.
-proof fn all_stay(draft: Draft, before: Findings, after: Findings, contests: Map<Text, Contest>) {
+proof fn all_stay(draft: Draft, before: Findings, after: Findings, contests: Map<Name, Contest>) {
   require after.extends(before)
 
   claim every term in draft.terms {
-    every outcome: Outcome {
-      if meaning.is_outcome(term, outcome, before) { meaning.is_outcome(term, outcome, after) }
+    every member: Text? {
+      every outcome: Outcome {
+        if meaning.is_outcome(term, outcome, before.scope(member)) {
+          meaning.is_outcome(term, outcome, after.scope(member))
+        }
+      }
     }
   }
 
-  claim every name: Text {
-    if draft.amounts.get(name) is some(amount) and meaning.is_conflict(amount, before) {
-      meaning.is_conflict(amount, after)
+  claim every name: Name {
+    if draft.amounts.get(name.text) is some(amount)
+        and meaning.is_conflict(amount, before.scope(name.member)) {
+      meaning.is_conflict(amount, after.scope(name.member))
     }
   }
 
-  claim every name: Text {
-    if draft.amounts.get(name) is some(amount)
+  claim every name: Name {
+    if draft.amounts.get(name.text) is some(amount)
         and contests.get(name) is some(contest)
-        and is_faithful(contest, amount, before) {
-      is_faithful(contest, amount, after) and every outcome: Outcome {
+        and is_faithful(contest, amount, before.scope(name.member)) {
+      is_faithful(contest, amount, after.scope(name.member)) and every outcome: Outcome {
         if contest.verdicts.size == amount.rules.size
-            and meaning.is_decision(name, amount, outcome, before) {
-          meaning.is_decision(name, amount, outcome, after)
+            and meaning.is_decision(name, amount, outcome, before.scope(name.member)) {
+          meaning.is_decision(name, amount, outcome, after.scope(name.member))
         }
       }
     }
   } by {
-    contest_stays(name, contests[name], draft.amounts[name], before, after)
+    contest_stays(
+      name,
+      contests[name],
+      draft.amounts[name.text],
+      before.scope(name.member),
+      after.scope(name.member),
+    )
   }
 }
 
-proof fn rules_stay(amount: Amount, before: Findings, after: Findings) {
+proof fn rules_stay(amount: Amount, before: Scope, after: Scope) {
   require after.extends(before)
 
   claim every rule in 0..amount.rules.size {
@@ -278,13 +304,7 @@ proof fn rules_stay(amount: Amount, before: Findings, after: Findings) {
   claim if meaning.is_conflict(amount, before) { meaning.is_conflict(amount, after) }
 }
 
-proof fn contest_stays(
-  name: Text,
-  contest: Contest,
-  amount: Amount,
-  before: Findings,
-  after: Findings,
-) {
+proof fn contest_stays(name: Name, contest: Contest, amount: Amount, before: Scope, after: Scope) {
   require after.extends(before), is_faithful(contest, amount, before)
 
   claim is_faithful(contest, amount, after)
