@@ -1,7 +1,7 @@
 // One household's calculation. It works backward from an amount, and stops at each fact that it
 // needs. Its place is kept as data, so a waiting calculation holds no task and no stack.
 import ./draft { Amount, Draft, TermId, Value }
-import ./findings { Findings, Goal, Name, Outcome, Problem, Scope }
+import ./findings { Findings, Goal, Name, Outcome, Problem, Scope, Subtotal }
 import ./formula
 import ./meaning
 import ./priority { Contest }
@@ -167,6 +167,9 @@ fn Work.run(edit self) -> Name? {
         :name(name) => if not @found.names.has(name) {
           if @draft.facts.has(name.text) { return name }
           find_amount(name, @draft.value, edit @found, edit @contests)
+        }
+        :subtotal(subtotal) => if not @found.subtotals.has(subtotal) {
+          @found.subtotals[subtotal] = formula.evaluate_subtotal(subtotal, @found)
         }
       }
     } catch needed {

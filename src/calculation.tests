@@ -20,11 +20,13 @@ fn whole(n: Int) -> Value { :number(number.whole(n)) }
 const yes: Value = :boolean(true)
 const no: Value = :boolean(false)
 
-// Expects just these questions, in this order, and returns the outcome.
+// Expects just these questions, in this order, and returns the outcome. A member's fact is written
+// as in `age.ada`.
 fn calculate(text: Str, amount: Str, interview: [(Str, Value?)]) -> Outcome {
   var calculation = Calculation(Frozen.of(checker.read_draft(text)), amount)
   for (fact, value) in interview {
-    expect calculation.question == Name { text: fact }
+    (name, member) = fact.cut('.')
+    expect calculation.question == Name { text: name, member }
     calculation.answer(value)
   }
 
@@ -90,4 +92,72 @@ test "a division that's guarded by an unknown leaves that unknown" {
 test "an exception after a comment counts, if lines end in a carriage return" {
   text = "rule general: x = 100 # for most\rrule exempt: x = 0 overrides general"
   expect calculate(text, "x", []) == :value(whole(0))
+}
+
+// ## Totals
+
+const family = """
+  fact kids: group fact jobs: group
+  fact n of kids: number fact b of kids: boolean fact pay of jobs: number
+  """
+
+const three: Value = :members(["ada", "ben", "cy"])
+
+fn total(formula: Str, interview: [(Str, Value?)]) -> Outcome {
+  calculate("{family} rule r: x = {formula}", "x", interview)
+}
+
+test "totals take each member in order, and share the group and its facts" {
+  outcome = total("sum(kids, n) * count(kids, n > 1)", [
+    ("kids", three),
+    ("n.ada", whole(1)),
+    ("n.ben", whole(10)),
+    ("n.cy", whole(100)),
+  ])
+  expect outcome == :value(whole(222))
+}
+
+test "an unknown group isn't an empty one" {
+  (formula, if_empty) = each(
+    ("sum(kids, 0)", whole(0)),
+    ("count(kids, false)", whole(0)),
+    ("any(kids, false)", no),
+    ("all(kids, true)", yes),
+  )
+  expect total(formula, [("kids", :members([]))]) == :value(if_empty)
+  expect total(formula, [("kids", none)]) == :problem(:unknown(Name { text: "kids" }))
+}
+
+test "namesakes in two groups are unrelated" {
+  ada: Value = :members(["ada"])
+  outcome = total("sum(kids, n) - sum(jobs, pay)", [
+    ("kids", ada),
+    ("n.ada", whole(7)),
+    ("jobs", ada),
+    ("pay.ada", whole(2)),
+  ])
+  expect outcome == :value(whole(5))
+}
+
+test "past a member's unknown, `any` passes on a conflict, but no other fault" {
+  rules = "any(kids, y) rule s: y of kids = true when 1 / n > 0 rule t: y of kids = true when n > 1"
+  expect total(rules, [("kids", three), ("n.ada", none), ("n.ben", whole(2))])
+    == :problem(:conflict(Name { text: "y", member: "ben" }))
+  expect total(rules, [("kids", three), ("n.ada", none), ("n.ben", whole(0)), ("n.cy", whole(1))])
+    == :value(yes)
+  expect total(rules, [("kids", three), ("n.ada", whole(-1))])
+    == :problem(:no_rule(Name { text: "y", member: "ada" }))
+}
+
+test "a fault names a member only if it arises in that member's own working" {
+  nines = "9".repeat(200)
+  expect total("sum(kids, 1 / 0)", [("kids", three)]) == :problem(:division_by_zero(2, "ada"))
+  expect total("sum(kids, y) rule s: y = 1 / 0", [("kids", three)])
+    == :problem(:division_by_zero(2, none))
+  expect total("sum(kids,\n{nines} + 1)", [("kids", three)]) == :problem(:too_large(3, "ada"))
+  expect total("sum(kids,\n{nines} * n)", [
+    ("kids", three),
+    ("n.ada", whole(1)),
+    ("n.ben", whole(1)),
+  ]) == :problem(:too_large(2, none))
 }

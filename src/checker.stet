@@ -2,7 +2,7 @@
 // that depends on itself, a circle of exceptions, a number where true or false belongs, or a
 // member's fact where there's no such member.
 import graph
-import ./draft { Amount, Draft, Formula, Kind, Mistake, Rule, Term, TermId }
+import ./draft { Amount, Draft, Form, Formula, Kind, Mistake, Rule, Term, TermId, Total }
 import ./parser { Parsed }
 
 // A calculation can rely on these checks, and so never meets a cycle or a value of the wrong kind.
@@ -42,10 +42,19 @@ fn amounts_in_order(parsed: Parsed) -> List<Text> {
   match take graph.dependency_order(parsed.rules.keys(), uses) {
     :sorted(names) => names
     :cycle(names) => fail Mistake {
-      line: parsed.rules[names[0]][0].line,
+      line: line_of_circle(parsed, names),
       message: "an amount depends on itself: {names.join(" uses ")} uses {names[0]}",
     }
   }
+}
+
+// Each amount in the circle uses the next. NOTES.md has a question about the line.
+fn line_of_circle(parsed: Parsed, circle: [Text]) -> Int {
+  rules = parsed.rules[circle[0]]
+  if not circle.any(name => parsed.group_of.has(name)) { return rules[0].line }
+  next: Form = :name(circle[1 % circle.size])
+  rules.first_where(rule => terms_of(rule, parsed.terms).any(term => term.form == next))?.line
+    else panic("a rule uses the next amount")
 }
 
 // A condition's terms come straight after the formula's.
@@ -64,24 +73,36 @@ fn check_groups(parsed: Parsed) {
   }
 
   for name, rules in parsed.rules {
-    for rule in rules {
-      check_scope(parsed, terms_of(rule, parsed.terms), parsed.group_of.get(name))
-    }
+    for rule in rules { check_scopes(parsed, rule, parsed.group_of.get(name)) }
   }
 }
 
-// The terms are worked out for a member of `group`, or with none, for the household.
-fn check_scope(parsed: Parsed, terms: [Term], group: Text?) {
-  for term in terms {
-    :name(name) = term.form else continue
-    if parsed.facts.get(name) is some(:group) {
-      fail Mistake { line: term.line, message: "{name} is a group, so it has no value" }
+// The rule is for each member of `rule_group`, or with none, for the household.
+fn check_scopes(parsed: Parsed, rule: Rule, rule_group: Text?) {
+  // Going backward, a total comes before the terms inside it.
+  var around: Total? = none
+  for at, term in reverse terms_of(rule, parsed.terms) {
+    if around is some(total) and rule.formula.first + at < total.first { around = none }
+    group = around?.group else rule_group
+    if term.form is :name(name) { check_use(parsed, name, group, term.line) }
+    :total(total) = term.form else continue
+    if group is not none {
+      place: Str = if around is none { "a member's rule" } else { "another total" }
+      fail Mistake { line: term.line, message: "`{total.operator.name}` can't be inside {place}" }
     }
 
-    if parsed.group_of.get(name) is some(owner) and group != owner {
-      message = "{name} is of {owner}, so only that group's rules and totals can use it"
-      fail Mistake { line: term.line, message }
-    }
+    around = total
+  }
+}
+
+fn check_use(parsed: Parsed, name: Str, group: Text?, line: Int) {
+  if parsed.facts.get(name) is some(:group) {
+    fail Mistake { line, message: "{name} is a group, so it has no value" }
+  }
+
+  if parsed.group_of.get(name) is some(owner) and group != owner {
+    message = "{name} is of {owner}, so only that group's rules and totals can use it"
+    fail Mistake { line, message }
   }
 }
 
@@ -165,6 +186,11 @@ fn Kinds.check_term(self, term: Term) -> Kind {
     :choice(condition, if_true, if_false) => {
       _ = @all_are(:boolean, [condition], "if", term.line)
       @all_are(@of_terms[if_true], [if_false], "else", term.line)
+    }
+    :total(total) => {
+      wanted: Kind = if total.operator is :sum { :number } else { :boolean }
+      _ = @all_are(wanted, [total.operand], total.operator.name, term.line)
+      if total.operator is :count { :number } else { wanted }
     }
   }
 }

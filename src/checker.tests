@@ -94,15 +94,51 @@ test "a member's rule may use that member's facts and amounts, and the household
 
 test "no other rule may use a member's fact or amount" {
   name = each("age", "y")
-  rule = each("x = #", "x = 1 when # > 0", "x of jobs = #").replace("#", name)
+  rule = each(
+    "x = #",
+    "x = 1 when # > 0",
+    "x of jobs = #",
+    "x = sum(jobs, #)",
+    "x = # + sum(kids, 1)",
+    "x = sum(kids, 1) + #",
+  ).replace("#", name)
   expect mistake_with_groups("rule r: {rule} rule s: y of kids = 1")
     == "2: {name} is of kids, so only that group's rules and totals can use it"
 }
 
 test "a group isn't a value, and nothing else is a group" {
-  expect mistake_with_groups("rule r: x = {each("kids", "kids + 1", "if b then kids else kids")}")
-    == "2: kids is a group, so it has no value"
+  expect mistake_with_groups(
+    "rule r: x = {each("kids", "kids + 1", "sum(kids, kids)", "if b then kids else kids")}"
+  ) == "2: kids is a group, so it has no value"
   name = each("n", "age", "y", "missing")
-  use = each("fact f of #: number", "rule r: x of # = 1").replace("#", name)
+  use = each("fact f of #: number", "rule r: x of # = 1", "rule r: x = sum(#, 1)")
+    .replace("#", name)
   expect mistake_with_groups("{use} rule s: y = 1") == "2: {name} isn't a group"
+}
+
+test "a total is only in a household's rule, and has operands of the right kinds" {
+  for (rule, message) in [
+    ("x = sum(kids, count(jobs, true))", "`count` can't be inside another total"),
+    ("x of kids = sum(kids, age)", "`sum` can't be inside a member's rule"),
+    ("x of kids = 1 when any(jobs, b)", "`any` can't be inside a member's rule"),
+    ("x = sum(kids, b)", "`sum` needs a number, but has a boolean"),
+    ("x = count(kids, age)", "`count` needs a boolean, but has a number"),
+    ("x = any(kids, age)", "`any` needs a boolean, but has a number"),
+    ("x = all(kids, age)", "`all` needs a boolean, but has a number"),
+    ("x = not count(kids, b)", "`not` needs a boolean, but has a number"),
+    ("x = 1 + all(kids, b)", "`+` needs a number, but has a boolean"),
+  ] {
+    expect mistake_with_groups("rule r: {rule}") == "2: {message}"
+  }
+
+  expect mistake_with_groups("rule r: x = sum(kids, age) + count(jobs, b) when all(kids, age > n)")
+    == "none"
+}
+
+test "a circle is found through a total" {
+  expect mistake_with_groups("rule r: x = sum(kids, x)")
+    == "2: an amount depends on itself: x uses x"
+  expect mistake_with_groups(
+    "rule q: y of kids = 0 rule r: x = sum(kids, y)\nrule s: y of kids = x"
+  ) == "3: an amount depends on itself: y uses x uses y"
 }

@@ -4,12 +4,15 @@ import ./number { Number }
 import ./priority { Ranking }
 
 pub type Kind = number | boolean | group
-pub type Value = number(Number) | boolean(Bool)
+
+// Only a group has `members`, and only a total reads them.
+pub type Value = number(Number) | boolean(Bool) | members(List<Text>)
 
 pub fn Value.kind(self) -> Kind {
   match self {
     :number(_) => :number
     :boolean(_) => :boolean
+    :members(_) => :group
   }
 }
 
@@ -113,6 +116,12 @@ pub type Form =
   | choice(condition: TermId, if_true: TermId, if_false: TermId)
   | rounding(operand: TermId, step: Number, mode: Round)
   | brackets(base: TermId, rising: List<Bracket>)
+  | total(Total)
+
+// The terms from `first` to `operand` are worked out for each member of the group.
+pub data Total { operator: Aggregate, group: Text, first: TermId, operand: TermId, line: Int }
+
+pub type Aggregate = sum | count | any | all
 
 pub table Arithmetic | sign: Str {
   plus               | "+"

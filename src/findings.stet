@@ -1,5 +1,5 @@
 // What a calculation has found out so far.
-import ./draft { Draft, TermId, Value }
+import ./draft { Draft, TermId, Total, Value }
 
 pub type Outcome = value(Value) | problem(Problem)
 
@@ -14,9 +14,13 @@ pub type Problem =
   | division_by_zero(line: Int, member: Text?)
   | too_large(line: Int, member: Text?)
 
-// Something to find out: a term of a formula, or a fact or an amount. Code that needs one that
-// hasn't been found yet fails with it, and is run again once it has.
-pub type Goal = term(id: TermId, member: Text?) | name(Name)
+// A total over its group's first `count` members. Each builds on the one before, as the steps of
+// `a + b + c` do, so a total never starts again after it has waited for a fact.
+pub data Subtotal { total: Total, count: Size }
+
+// Something to find out: a term of a formula, a fact or an amount, or a subtotal. Code that needs
+// one that hasn't been found yet fails with it, and is run again once it has.
+pub type Goal = term(id: TermId, member: Text?) | name(Name) | subtotal(Subtotal)
 
 // A member is known here by name alone. No term, fact or amount belongs to two groups, so namesakes
 // in different groups never meet.
@@ -24,6 +28,7 @@ pub data Findings {
   terms: List<Outcome?>,
   member_terms: Map<Text, List<Outcome?>> = Map(),
   names: Map<Name, Outcome> = Map(),
+  subtotals: Map<Subtotal, Outcome> = Map(),
 }
 
 pub fn Findings.new(draft: Draft) -> Findings { Findings { terms: blank(draft.terms.size) } }
@@ -32,6 +37,16 @@ fn blank(size: Size) -> List<Outcome?> { List.filled_by(size, _ => none) }
 
 pub fn Findings.of_name(self, name: Name) -> read Outcome fails Goal {
   @names.get(name) else fail Goal.name(name)
+}
+
+pub fn Findings.of_subtotal(self, subtotal: Subtotal) -> read Outcome fails Goal {
+  @subtotals.get(subtotal) else fail Goal.subtotal(subtotal)
+}
+
+// Returns none unless the group is known.
+pub fn Findings.members(self, group: Str) -> [Text]? {
+  some(:value(:members(members))) = @names.get(Name { text: group }) else return none
+  members
 }
 
 pub fn Findings.set_term(edit self, id: TermId, member: Text?, take outcome: Outcome) {
@@ -75,6 +90,7 @@ pub spec fn Findings.has(self, goal: Goal) -> Bool {
   match goal {
     :term(id, member) => @at(id, member) is not none
     :name(name) => @names.has(name)
+    :subtotal(subtotal) => @subtotals.has(subtotal)
   }
 }
 
@@ -82,6 +98,7 @@ pub spec fn Findings.has_conflict(self, goal: Goal) -> Bool {
   match goal {
     :term(id, member) => @at(id, member) is some(:problem(:conflict(_)))
     :name(name) => @names.get(name) is some(:problem(:conflict(_)))
+    :subtotal(subtotal) => @subtotals.get(subtotal) is some(:problem(:conflict(_)))
   }
 }
 
@@ -94,6 +111,10 @@ pub spec fn Findings.extends(self, before: Findings) -> Bool {
   })
     and every name: Name {
       not before.names.has(name) or @names.get(name) == before.names.get(name)
+    }
+    and every subtotal: Subtotal {
+      not before.subtotals.has(subtotal)
+        or @subtotals.get(subtotal) == before.subtotals.get(subtotal)
     }
 }
 

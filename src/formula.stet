@@ -1,8 +1,8 @@
 // Works out one term of a formula from its operands. They're needed from left to right, and only
 // while they can still make a difference.
 import ./brackets
-import ./draft { Arithmetic, Comparison, Logic, Term, TermId, Value }
-import ./findings { Goal, Name, Outcome, Problem, Scope }
+import ./draft { Arithmetic, Comparison, Logic, Term, TermId, Total, Value }
+import ./findings { Findings, Goal, Name, Outcome, Problem, Scope, Subtotal }
 import ./meaning
 import ./number { Number }
 
@@ -49,11 +49,16 @@ fn value_of_term(term: Term, found: Scope) -> Value fails Goal | Problem {
       a = number_in(found.of_term(left))
       :boolean(compare(operator, a, number_in(found.of_term(right))))
     }
-    :logic(operator, left, right) => :boolean(combine(operator, left, right, found))
+    :logic(operator, left, right) => :boolean(combine(operator, found.of_term(left), right, found))
     :choice(condition, if_true, if_false) =>
       value_in(found.of_term(if boolean_in(found.of_term(condition)) { if_true } else { if_false }))
     :rounding(operand, step, mode) => :number(number_in(found.of_term(operand)).round(step, mode))
     :brackets(base, rising) => :number(brackets.tax(rising, number_in(found.of_term(base))))
+    :total(total) => {
+      if found.all.of_name(Name { text: total.group }) is :problem(problem) { fail problem }
+      count = members_of(total, found.all).size
+      value_in(found.all.of_subtotal(Subtotal { total, count }))
+    }
   }
 }
 
@@ -87,8 +92,7 @@ fn compare(operator: Comparison, a: Number, b: Number) -> Bool {
 
 // The right side can make up for an unknown on the left, as in `unknown and false`. It can't make
 // up for a fault in the draft, which the rule writer has to hear about.
-fn combine(operator: Logic, left: TermId, right: TermId, found: Scope) -> Bool {
-  first = found.of_term(left)
+fn combine(operator: Logic, first: Outcome, right: TermId, found: Scope) -> Bool {
   deciding = operator.deciding_value
   if first is :problem(:unknown(_)) {
     second = found.of_term(right)
@@ -100,6 +104,48 @@ fn combine(operator: Logic, left: TermId, right: TermId, found: Scope) -> Bool {
 
   if boolean_in(first) == deciding { deciding } else { boolean_in(found.of_term(right)) }
 }
+
+// ## Totals
+
+// Takes one more member into a total. Like `evaluate`, it fails with the next thing that it needs.
+pub fn evaluate_subtotal(subtotal: Subtotal, found: Findings) -> Outcome fails Goal {
+  value = value_of_subtotal(subtotal, found) catch Problem(problem) { return :problem(problem) }
+  if value is :number(n) and n.is_too_large() {
+    return :problem(:too_large(subtotal.total.line, none))
+  }
+
+  :value(value)
+}
+
+fn value_of_subtotal(subtotal: Subtotal, found: Findings) -> Value fails Goal | Problem {
+  Subtotal { total, count } = subtotal
+  if count == 0 {
+    return match total.operator {
+      :sum | :count => :number(number.whole(0))
+      :any => :boolean(false)
+      :all => :boolean(true)
+    }
+  }
+
+  member = found.scope(members_of(total, found)[count - 1])
+  earlier = found.of_subtotal(Subtotal { total, count: count - 1 })
+  match total.operator {
+    :sum => :number(number_in(earlier).plus(number_in(member.of_term(total.operand))))
+    :count => {
+      counted = number_in(earlier)
+      added = if boolean_in(member.of_term(total.operand)) { 1 } else { 0 }
+      :number(counted.plus(number.whole(added)))
+    }
+    :any => :boolean(combine(:either, earlier, total.operand, member))
+    :all => :boolean(combine(:both, earlier, total.operand, member))
+  }
+}
+
+fn members_of(total: Total, found: Findings) -> [Text] {
+  found.members(total.group) else panic("the group is known by now")
+}
+
+// ## Operands
 
 fn value_in(outcome: Outcome) -> Value fails Problem {
   match outcome {

@@ -17,7 +17,8 @@ fn worked(formula: Str, member: Text? = none) -> Text {
     :problem(:unknown(fact)) => "unknown {fact.text}{whose(fact.member)}"
     :problem(:division_by_zero(line, who)) => "division by zero on line {line}{whose(who)}"
     :problem(:too_large(line, who)) => "too large on line {line}{whose(who)}"
-    :problem(:conflict(_) | :no_rule(_)) => panic("these formulas use no amount")
+    :value(:members(_)) | :problem(:conflict(_) | :no_rule(_)) =>
+      panic("these formulas use no group or amount")
   }
 
   "{outcome} [{found.names.keys().map(fact => fact.text + whose(fact.member)).join(" ")}]"
@@ -30,6 +31,7 @@ fn find(terms: [Term], id: TermId, member: Text?, edit found: Findings) {
     match goal {
       :term(operand, who) => find(terms, operand, who, edit found)
       :name(fact) => found.names[fact] = :problem(:unknown(fact))
+      :subtotal(_) => panic("every group is unknown")
     }
 
     return

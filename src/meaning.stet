@@ -1,7 +1,9 @@
 // What a draft's formulas and rules mean, as README.md gives it. Only claims use this.
 import ./brackets
-import ./draft { Amount, Arithmetic, Comparison, Draft, Form, Term, TermId, Value }
-import ./findings { Findings, Goal, Name, Outcome, Problem, Scope }
+import ./draft {
+  Aggregate, Amount, Arithmetic, Comparison, Draft, Form, Term, TermId, Total, Value,
+}
+import ./findings { Findings, Goal, Name, Outcome, Problem, Scope, Subtotal }
 import ./number { Number }
 import ./priority { Verdict }
 
@@ -52,6 +54,7 @@ pub spec fn is_value(form: Form, value: Value, found: Scope) -> Bool {
     :brackets(base, rising) => number_at(found, base) is some(a)
       and value is :number(n)
       and n.has_value(brackets.owed(rising, a))
+    :total(total) => outcome_of_total(total, found.all) is some(:value(whole)) and whole == value
   }
 }
 
@@ -112,6 +115,7 @@ pub spec fn is_problem(term: Term, problem: Problem, found: Scope) -> Bool {
     :choice(condition, if_true, if_false) => lacks(found, condition, problem)
       or (found.at(condition) is some(:value(:boolean(truth)))
         and lacks(found, if truth { if_true } else { if_false }, problem))
+    :total(total) => outcome_of_total(total, found.all) is some(:problem(met)) and met == problem
   }
 }
 
@@ -121,6 +125,7 @@ spec fn name_in(form: Form, found: Scope) -> Name? {
   match form {
     :name(text) => Name { text, member: none }
     :member_name(text) => Name { text, member: found.member }
+    :total(total) => Name { text: total.group, member: none }
     else => none
   }
 }
@@ -129,6 +134,10 @@ pub spec fn needs(form: Form, goal: Goal, found: Scope) -> Bool {
   match goal {
     :term(id, member) => member == found.member and needs_operand(form, id, found)
     :name(name) => name_in(form, found) == name
+    :subtotal(subtotal) => form is :total(total)
+      and subtotal.total == total
+      and found.all.names.get(Name { text: total.group }) is some(:value(:members(members)))
+      and subtotal.count == members.size
   }
 }
 
@@ -136,7 +145,7 @@ pub spec fn needs(form: Form, goal: Goal, found: Scope) -> Bool {
 // `false and`, `true or` or `0 *`, or of an operand that spoils the term.
 spec fn needs_operand(form: Form, id: TermId, found: Scope) -> Bool {
   match form {
-    :literal(_) | :name(_) | :member_name(_) => false
+    :literal(_) | :name(_) | :member_name(_) | :total(_) => false
     :negative(operand) | :negation(operand) | :rounding(operand, _, _) | :brackets(operand, _) =>
       id == operand
     :arithmetic(operator, left, right) => id == left
@@ -165,6 +174,52 @@ spec fn lacks(found: Scope, id: TermId, problem: Problem) -> Bool {
 
 spec fn number_at(found: Scope, id: TermId) -> Number? {
   if found.at(id) is some(:value(:number(n))) { n } else { none }
+}
+
+// ## Totals
+
+// **An unknown group is never empty.** A total has its group's problem, or else is the subtotal
+// over all of the members.
+spec fn outcome_of_total(total: Total, found: Findings) -> Outcome? {
+  match try found.names.get(Name { text: total.group }) {
+    :value(:members(members)) => found.subtotals.get(Subtotal { total, count: members.size })
+    :value(_) => none
+    :problem(problem) => :problem(problem)
+  }
+}
+
+// **Only what matters.** A member isn't needed once those before it have settled or spoiled the
+// total.
+pub spec fn subtotal_needs(subtotal: Subtotal, goal: Goal, found: Findings) -> Bool {
+  Subtotal { total, count } = subtotal
+  match goal {
+    :name(_) => false
+    :subtotal(earlier) => earlier.total == total and earlier.count == count - 1
+    :term(id, member) => id == total.operand
+      and last_member(subtotal, found) is some(last)
+      and member == last
+      and before_last_member(subtotal, found) is some(earlier)
+      and goes_on(total.operator, earlier)
+  }
+}
+
+spec fn goes_on(operator: Aggregate, earlier: Outcome) -> Bool {
+  match operator {
+    :sum | :count => earlier is :value(:number(_))
+    :any => earlier is :value(:boolean(false)) | :problem(:unknown(_))
+    :all => earlier is :value(:boolean(true)) | :problem(:unknown(_))
+  }
+}
+
+spec fn last_member(subtotal: Subtotal, found: Findings) -> Text? {
+  some(:value(:members(members))) =
+    found.names.get(Name { text: subtotal.total.group }) else return none
+  members.get(subtotal.count - 1)
+}
+
+spec fn before_last_member(subtotal: Subtotal, found: Findings) -> Outcome? {
+  if subtotal.count == 0 { return none }
+  found.subtotals.get(Subtotal { total: subtotal.total, count: subtotal.count - 1 })
 }
 
 // ## Amounts
@@ -276,5 +331,6 @@ pub spec fn leads_to(goal: Goal, next: Goal, draft: Draft, found: Findings) -> B
       draft.terms.get(id) is some(term) and needs(term.form, next, found.scope(member))
     :name(name) => draft.amounts.get(name.text) is some(amount)
       and amount_needs(amount, next, found.scope(name.member))
+    :subtotal(subtotal) => subtotal_needs(subtotal, next, found)
   }
 }

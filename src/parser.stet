@@ -1,6 +1,8 @@
 // Reads a draft's text. README.md describes the language.
 import ./brackets { Bracket }
-import ./draft { Arithmetic, Comparison, Form, Formula, Kind, Logic, Mistake, Rule, Term, TermId }
+import ./draft {
+  Aggregate, Arithmetic, Comparison, Form, Formula, Kind, Logic, Mistake, Rule, Term, TermId, Total,
+}
 import ./lexer { Token }
 import ./number { Number }
 
@@ -200,7 +202,7 @@ fn Parser.operand(edit self) -> TermId {
   } else if @eat("brackets") {
     @brackets()
   } else {
-    :name(@name("a formula"))
+    @name_or_total()
   }
 
   @add_term(form, line)
@@ -262,6 +264,19 @@ fn Parser.brackets(edit self) -> Form {
 
   @expect_token(")")
   :brackets(base, rising)
+}
+
+// sum(GROUP, FORMULA), or the same with count, any or all. With no `(`, those words are names.
+fn Parser.name_or_total(edit self) -> Form {
+  line = @peek().line
+  name = @name("a formula")
+  if Aggregate.from_name(name) is not some(operator) or not @eat("(") { return :name(name) }
+  group = @group()
+  @expect_token(",")
+  first = @parsed.terms.size
+  operand = @expression()
+  @expect_token(")")
+  :total(Total { operator, group, first, operand, line })
 }
 
 fn Parser.add_term(edit self, take form: Form, line: Int) -> TermId {

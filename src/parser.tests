@@ -37,6 +37,7 @@ fn show(terms: [Term], id: TermId) -> Text {
   match terms[id].form {
     :literal(:number(value)) => "{value}"
     :literal(:boolean(value)) => "{value}"
+    :literal(:members(_)) => panic("a draft lists no members")
     :name(name) | :member_name(name) => name
     :negative(a) => "(-{show(terms, a)})"
     :negation(a) => "(not {show(terms, a)})"
@@ -47,6 +48,7 @@ fn show(terms: [Term], id: TermId) -> Text {
     :rounding(a, step, mode) => "({show(terms, a)} {mode} to {step})"
     :brackets(a, rising) =>
       "({show(terms, a)} at {rising.map(each => (each.threshold, each.rate))})"
+    :total(total) => "({total.operator.name} {show(terms, total.operand)} over {total.group})"
   }
 }
 
@@ -96,6 +98,7 @@ test "each way to nest is one level, whatever operators come before it" {
     ("if ", " then 1 else 2"),
     ("if a then 1 else ", ""),
     ("min(1, ", ")"),
+    ("sum(g, ", ")"),
     ("round(", ", 1, up)"),
     ("brackets(", ", 1% above 0)"),
   )
@@ -139,4 +142,10 @@ test "a group isn't of a group, and an amount's rules agree about its group" {
   (first, second) = each(("", "of g"), ("of g", ""), ("of g", "of h"))
   expect mistake_in("rule r: x {first} = 1\nrule s: x {second} = 2")
     == "2: s and r disagree about x's group"
+}
+
+test "a total's word is a name unless a parenthesis follows it" {
+  word = each("sum", "count", "any", "all")
+  expect grouped("# * #(#, # + 1) - 2".replace("#", word))
+    == "((# * (# (# + 1) over #)) - 2)".replace("#", word)
 }

@@ -94,7 +94,7 @@ pub fn Contest.record(edit self, condition: Outcome) {
   @verdicts.push(match condition {
     :value(:boolean(true)) => :applies
     :value(:boolean(false)) => :condition_false
-    :value(:number(_)) => panic("the checker found a boolean here")
+    :value(_) => panic("the checker found a boolean here")
     :problem(problem) => :undecided(problem)
   })
 }

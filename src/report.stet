@@ -72,6 +72,7 @@ fn brief_outcome(found: Outcome) -> protocol.Outcome {
   match found {
     :value(:number(n)) => :value(Known { value: json.from_text("{n}") })
     :value(:boolean(truth)) => :value(Known { value: :bool(truth) })
+    :value(:members(_)) => panic("the checker lets no group be a value")
     :problem(:unknown(fact)) => :unknown(Unknown { fact: fact.text, member: fact.member })
     :problem(:conflict(amount)) =>
       :conflict(Conflict { amount: amount.text, member: amount.member, rules: none })
@@ -262,6 +263,7 @@ fn operation(found: Scope, form: Form) -> Text? {
     :choice(a, b, c) => "if {shown(found, a)} then {shown(found, b)} else {shown(found, c)}"
     :rounding(a, step, mode) => "round({shown(found, a)}, {step}, {mode.name})"
     :brackets(a, _) => "brackets({shown(found, a)})"
+    :total(total) => "{total.operator.name}({total.group})"
   }
 }
 
@@ -273,6 +275,7 @@ fn shown(found: Scope, operand: TermId) -> Text {
       if text.has('/') { "({text})" } else { text }
     }
     :value(:boolean(truth)) => "{truth}"
+    :value(:members(_)) => panic("the checker lets no group be a value")
     :problem(_) => "?"
   }
 }
