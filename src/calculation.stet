@@ -11,6 +11,7 @@ pub type Calculation {
   pub readonly work: Work,
   pub readonly question: Name?,  // The fact that it's waiting for. With none, it has its result.
   pub readonly asked: ProofOnly<List<Name>>,  // Every question so far.
+  pub readonly weight: Size,  // What it takes of the quota.
 }
   // **No fact is asked for twice,** whether it's a group, the household's or one member's.
   claim every fact in @asked { @asked.count_of(fact) == 1 }
@@ -45,6 +46,8 @@ pub fn Calculation.new(draft: Frozen<Draft>, amount: Str) -> Calculation {
   claim result.asked == list_of(result.question)
   claim identical(result.work.draft, draft) and result.work.amount == Name { text: amount }
 
+  claim result.weight == draft.weight
+
   // It knows no fact until it's told.
   claim every fact: Name {
     if draft.facts.has(fact.text) { not result.work.found.names.has(fact) }
@@ -54,7 +57,7 @@ pub fn Calculation.new(draft: Frozen<Draft>, amount: Str) -> Calculation {
   var work = Work { draft, amount: name, found: Findings(draft.value), goals: [:name(name)] }
   question = work.run()
   proof soundness.conflicts_are_found(draft.value, work.found, work.contests)
-  Calculation { work, question, asked: proof_only(list_of(question)) }
+  Calculation { work, question, asked: proof_only(list_of(question)), weight: draft.weight }
 }
 
 // Answers the question, with none if the fact is unknown, and goes on to the next or to the result.
@@ -63,6 +66,9 @@ pub fn Calculation.answer(edit self, value: Value?) {
     and (value is not some(given) or given.kind() == @work.draft.facts[fact.text])
 
   claim @asked == old @asked + list_of(@question)
+
+  // **Each member adds the draft's weight,** and no other answer adds any.
+  claim @weight == old @weight + @work.draft.weight * member_count(value)
 
   // An unknown is kept as an unknown, and nothing that was found before is changed.
   claim if old @question is some(fact) { @was_told(fact, value) }
@@ -95,6 +101,17 @@ pub fn Calculation.answer(edit self, value: Value?) {
   @question = @work.run()
   proof soundness.conflicts_are_found(@work.draft.value, @work.found, @work.contests)
   @asked = proof_only(@asked + list_of(@question))
+  @weight += added_weight(@work.draft.value, value)
+}
+
+pub fn added_weight(draft: Draft, answer: Value?) -> Size {
+  claim result == draft.weight * member_count(answer)
+
+  if answer is some(:members(members)) { draft.weight * members.size } else { 0 }
+}
+
+pub spec fn member_count(answer: Value?) -> Int {
+  if answer is some(:members(members)) { members.size } else { 0 }
 }
 
 pub spec fn Calculation.was_told(self, fact: Name, value: Value?) -> Bool {

@@ -22,7 +22,8 @@ pub data Draft {
   group_of: Map<Text, Text>,  // For each fact or amount that's a member's.
   terms: List<Term>,          // The parts of all the formulas.
 
-  // A measure of the memory that the draft can take, and so can each calculation that uses it.
+  // A measure of the memory that the draft can take, and so can each calculation that uses it, and
+  // each member in one.
   weight: Size,
 } where amounts.all((name, _) => not facts.has(name))
 

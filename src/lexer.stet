@@ -50,6 +50,13 @@ pub fn tokenize(written: Str) -> List<Token> fails Mistake {
   tokens
 }
 
+// Whether the text has the form of a name, as a keyword does too.
+pub fn is_word(text: Str) -> Bool {
+  1 <= text.size <= max_name_size
+    and letters.has(text[0])
+    and text.bytes.all(c => word_bytes.has(c))
+}
+
 // The scanner only ends a line at LF. Each break keeps its size, so that offsets don't move.
 fn with_line_feeds(written: Str) -> Text {
   var text: Text = written

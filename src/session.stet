@@ -3,10 +3,11 @@
 part promises
 
 import json
-import ./calculation { Calculation, Work }
+import ./calculation { Calculation, Work, added_weight, member_count }
 import ./checker
 import ./draft { Draft, Kind, Value }
 import ./findings { Name }
+import ./lexer
 import ./number
 import ./protocol {
   Answer, Ask, DraftName, Explain, Explanation, Handle, Household, Load, Open, Refusal, Reply,
@@ -29,8 +30,8 @@ pub type Session {
   // **The room is always what the kept drafts and calculations leave.**
   claim @room
       + @drafts.values().sum(draft => draft.weight)
-      + @waiting.values().sum(calculation => calculation.work.draft.weight)
-      + @finished.values().sum(calculation => calculation.work.draft.weight)
+      + @waiting.values().sum(calculation => calculation.weight)
+      + @finished.values().sum(calculation => calculation.weight)
     == @quota
 
   claim every handle, _ in @finished { handle <= @last_handle }
@@ -50,7 +51,8 @@ pub fn Session.respond(edit self, line: [u8]) -> Reply {
     result is :error(_) or @carried_out(request, result, old self)
   }
 
-  // A good request to open or to answer is accepted, whatever other households are waiting for.
+  // A good request to open or to answer is accepted if it fits, whatever other households are
+  // waiting for.
   claim if protocol.parse_request(line) returns :open(request) {
     (result is not :error(_)) == (old self).can_open(request)
   }
@@ -59,7 +61,11 @@ pub fn Session.respond(edit self, line: [u8]) -> Reply {
       and (old @waiting).get(request.household) is some(asking)
       and asking.question == answered_in(request)
       and read_value(request.value, asking.work.draft.facts[request.fact]) returns given {
-    @calculation_in(result) is some(after) and after.was_told(answered_in(request), given)
+    if asking.work.draft.weight * member_count(given) <= old @room {
+      @calculation_in(result) is some(after) and after.was_told(answered_in(request), given)
+    } else {
+      result is :error(refusal) and refusal.code is :over_quota
+    }
   }
 
   @carry_out(line) catch refusal {
@@ -110,7 +116,7 @@ fn Session.open(edit self, request: Open) -> Reply {
     fail Refusal { code: :no_such_amount, message: "{amount} is of {group}, not of the household" }
   }
 
-  // It's charged in full now, so that no answer is ever refused for lack of room.
+  // It's charged now, so that no answer but a list of members is ever refused for lack of room.
   @check_room(draft.weight)
   @report_progress(household, Calculation(draft, amount))
 }
@@ -127,15 +133,16 @@ fn Session.answer(edit self, request: Answer) -> Reply {
   }
 
   value = read_value(request.value, waiting.work.draft.facts[fact])
+  @check_room(added_weight(waiting.work.draft.value, value))
   var calculation = @waiting.swap_remove(household) else panic("it was just found")
-  @room += calculation.work.draft.weight
+  @room += calculation.weight
   calculation.answer(value)
   @report_progress(household, calculation)
 }
 
 fn Session.cancel(edit self, request: Household) -> Reply {
   calculation = @waiting.swap_remove(request.household) else fail not_open()
-  @room += calculation.work.draft.weight
+  @room += calculation.weight
   :canceled(request)
 }
 
@@ -158,7 +165,7 @@ fn Session.explain(self, request: Explain) -> Reply {
 
 fn Session.release(edit self, request: Handle) -> Reply {
   calculation = @finished.swap_remove(request.handle) else fail no_such_handle()
-  @room += calculation.work.draft.weight
+  @room += calculation.weight
   :released(request)
 }
 
@@ -171,9 +178,9 @@ fn Session.check_room(self, weight: Int) {
 
 // Keeps the calculation, and returns its next question or its result.
 fn Session.report_progress(edit self, household: Str, take calculation: Calculation) -> Reply {
-  proved require not @waiting.has(household) and calculation.work.draft.weight <= @room
+  proved require not @waiting.has(household) and calculation.weight <= @room
 
-  @room -= calculation.work.draft.weight
+  @room -= calculation.weight
   if calculation.question is some(fact) {
     ask = Ask {
       household,
@@ -206,8 +213,19 @@ fn read_value(raw: json.RawJson, kind: Kind) -> Value? fails Refusal {
     (:null, _) => none
     (:bool(truth), :boolean) => :boolean(truth)
     (:text(digits) | :number(digits), :number) => :number(number.parse(digits) else fail refusal)
+    (_, :group) => :members(read_members(raw.text()) else fail refusal)
     else => fail refusal
   }
+}
+
+fn read_members(text: Str) -> List<Text>? {
+  names = try json.try_decode<List<Text>>(text)
+  var seen = Set<Text>()
+  for name in names {
+    if not lexer.is_word(name) or not seen.add(name) { return none }
+  }
+
+  names
 }
 
 fn wanted_value(kind: Kind) -> Text {

@@ -168,6 +168,55 @@ test "a full connection finishes what it has begun, and gets its room back" {
   expect session.room == 60
 }
 
+const head_count = "fact kids: group fact jobs: group rule r: x = sum(kids, 1) + sum(jobs, 10)"
+
+test "a group's answer is a list of distinct names" {
+  var session = session_with(head_count)
+  expect session.send_open("ann", "x")
+    == `{"type":"ask","household":"ann","fact":"kids","kind":"group"}`
+  for value in [
+    "3",
+    "true",
+    `"ada"`,
+    `{}`,
+    "[1]",
+    "[null]",
+    `[["ada"]]`,
+    `["ada","ben","\u0061da"]`,
+  ] {
+    expect part(session.send_answer("ann", "kids", value), "code") == `"bad_value"`
+  }
+
+  bad_names: List<Text> = ["", "1a", "_a", "a b", " a", "a\n", "a#", "zoé", "a".repeat(101)]
+  for name in bad_names {
+    expect part(session.send_answer("ann", "kids", "[{json.quote(name)}]"), "code") == `"bad_value"`
+  }
+
+  names: List<Text> = ["ada", "Ada", "max", "a_1", "a".repeat(100)]
+  _ = session.send_answer("ann", "kids", json.encode(names))
+  expect part(session.send_answer("ann", "jobs", `["ada"]`), "outcome")
+    == `{"kind":"value","value":"15"}`
+}
+
+test "each member weighs as much as the draft, until a cancel or a release" {
+  weight = 36
+  var session = Session(quota: 5 * weight)
+  _ = session.send_load(head_count)
+  _ = session.send_open("ann", "x")
+  expect part(session.send_answer("ann", "kids", `["a","b","c","d"]`), "code") == `"over_quota"`
+  expect part(session.send_answer("ann", "kids", `["a","b","c"]`), "fact") == `"jobs"`
+  expect part(session.send_answer("ann", "jobs", `["a"]`), "code") == `"over_quota"`
+  if each(true, false) {
+    _ = session.send(`{"type":"cancel","household":"ann"}`)
+  } else {
+    expect part(session.send_answer("ann", "jobs", each("[]", "null")), "handle") == "1"
+    expect session.room == 0
+    _ = session.send(`{"type":"release","handle":1}`)
+  }
+
+  expect session.room == 4 * weight
+}
+
 test "a misspelled member is refused, and isn't ignored" {
   var session = session_with("rule r: x = y rule s: y = 1")
   _ = session.send_open("ann", "x")
