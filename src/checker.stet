@@ -28,7 +28,7 @@ fn amounts_in_order(parsed: Parsed) -> List<Text> {
   var uses = List<(Text, Text)>()
   for name, rules in parsed.rules {
     for rule in rules {
-      for term in terms_of(rule, parsed.terms) {
+      for term in rule.terms_in(parsed.terms) {
         :name(used) = term.form else continue
         if parsed.rules.has(used) {
           uses.push((name, used))
@@ -53,14 +53,8 @@ fn line_of_circle(parsed: Parsed, circle: [Text]) -> Int {
   rules = parsed.rules[circle[0]]
   if not circle.any(name => parsed.group_of.has(name)) { return rules[0].line }
   next: Form = :name(circle[1 % circle.size])
-  rules.first_where(rule => terms_of(rule, parsed.terms).any(term => term.form == next))?.line
+  rules.first_where(rule => rule.terms_in(parsed.terms).any(term => term.form == next))?.line
     else panic("a rule uses the next amount")
-}
-
-// A condition's terms come straight after the formula's.
-fn terms_of(rule: Rule, terms: [Term]) -> [Term] {
-  last = rule.condition?.root else rule.formula.root
-  terms[rule.formula.first..last + 1]
 }
 
 // ## Groups
@@ -81,7 +75,7 @@ fn check_groups(parsed: Parsed) {
 fn check_scopes(parsed: Parsed, rule: Rule, rule_group: Text?) {
   // Going backward, a total comes before the terms inside it.
   var around: Total? = none
-  for at, term in reverse terms_of(rule, parsed.terms) {
+  for at, term in reverse rule.terms_in(parsed.terms) {
     if around is some(total) and rule.formula.first + at < total.first { around = none }
     group = around?.group else rule_group
     if term.form is :name(name) { check_use(parsed, name, group, term.line) }

@@ -97,6 +97,12 @@ pub data Rule {
   overrides: List<Text>,
 }
 
+// A condition's terms come straight after the formula's.
+pub fn Rule.terms_in(self, terms: [Term]) -> [Term] {
+  last = @condition?.root else @formula.root
+  terms[@formula.first..last + 1]
+}
+
 // A formula's terms are those from `first` to `root`, and each comes after its operands.
 pub data Formula { text: Text, first: TermId, root: TermId }
 

@@ -3,6 +3,7 @@
 import json
 import random
 import ./session { Session }
+import ./protocol
 
 // In each version, x is the constant plus the facts, which it asks for in this order.
 type Version { text: Text, weight: Int, constant: Int, facts: List<Text> }
@@ -185,7 +186,7 @@ fn compare_with_ledger(seed: u64) -> List<Text> {
   var server = Session(ledger.quota)
   for _ in 0..300 {
     request = any_request(edit rng, ledger.last_handle)
-    reply = json.encode(server.respond(request.line()))
+    reply = protocol.text_of(server.respond(request.line()))
     {
       wanted = ledger.carry_out(request)
       expect reply.starts_with(wanted)

@@ -1,6 +1,7 @@
 // The rule writer's own cases for rules that are written once for each member of a group.
 import json
 import ./session { Session }
+import ./protocol
 
 const family = """
   fact children: group
@@ -37,7 +38,7 @@ fn Tool.new(text: Str = family) -> Tool {
   tool
 }
 
-fn Tool.send(edit self, request: Str) { @reply = json.encode(@server.respond(request)) }
+fn Tool.send(edit self, request: Str) { @reply = protocol.text_of(@server.respond(request)) }
 fn Tool.got(self, field: Str) -> Text { json.parse(@reply).at(field).json() }
 
 fn Tool.open(edit self, amount: Str) {
@@ -190,4 +191,77 @@ test "the words for groups and totals can still be names" {
   tool.open("count")
   tool.finish([("group", "1"), ("of", "2")])
   expect tool.got("outcome") == number("6")
+}
+
+// ## Explanations
+
+fn Tool.explain(edit self, amount: Str, member: Str?) {
+  @send(`{"type":"explain","handle":1,"amount":"#"`.replace("#", amount) + ending(member))
+}
+
+fn Tool.steps(self) -> Text {
+  json.parse(@reply).at("rules").item(0).at("formula").at("steps").json()
+}
+
+test "a total is one step, and only the member that's asked about has steps of its own" {
+  var tool = run("tax", [("disabled.ben", "true"), ("age.cy", "17")])
+  wanted = [
+    `[{"operation":"sum(children)","members":[`,
+    `{"member":"ada","outcome":{"kind":"value","value":"2000"}},`,
+    `{"member":"ben","outcome":{"kind":"value","value":"3000"}#},`,
+    `{"member":"cy","outcome":{"kind":"value","value":"0"}}],`,
+    `"outcome":{"kind":"value","value":"5000"}}]`,
+  ].join("")
+  tool.explain("credits", none)
+  expect tool.steps() == wanted.replace("#", "")
+  expect not json.parse(tool.reply).at("member").has_value()
+  tool.explain("credits", "ben")
+  expect tool.got("member") == `"ben"` and tool.got("outcome") == number("5000")
+  expect tool.steps()
+    == wanted.replace("#", `,"steps":[{"name":"credit","outcome":` + number("3000") + "}]")
+}
+
+test "a member's amount is explained by that member's rules" {
+  var tool = run("tax", [("disabled.ben", "true"), ("age.cy", "17")])
+  tool.explain("credit", "ben")
+  expect tool.got("member") == `"ben"` and tool.got("outcome") == number("3000")
+  statuses = json.parse(tool.reply).at("rules").items().map(report => {
+    "{report.at("rule").text()} {report.at("status").text()} {report.at("by").opt_text() else "-"}"
+  })
+
+  expect statuses == [
+    "care governs -",
+    "foster condition_false -",
+    "young overridden care",
+    "nothing overridden care",
+  ]
+
+  tool = run("shared", [("income", "100")])
+  tool.explain("share", "ben")
+  expect tool.got("outcome") == number("100/3")
+}
+
+test "a member that wasn't reached has no explanation" {
+  var tool = run("tax", [("disabled.ben", "true"), ("fostered.ben", "true")])
+  unreached: List<(Text, Text?)> = [
+    ("credit", "cy"),
+    ("credit", "di"),
+    ("credit", none),
+    ("credits", "cy"),
+    ("credits", "di"),
+    ("tax", "ada"),
+    ("share", "ada"),
+    ("minors", "ada"),
+  ]
+  for (amount, member) in unreached {
+    tool.explain(amount, member)
+    expect tool.got("code") == `"not_reached"`
+  }
+}
+
+test "a total over an unknown group shows that unknown, and no members" {
+  var tool = run("credits", [("children", "null")])
+  tool.explain("credits", none)
+  expect tool.steps()
+    == `[{"operation":"sum(children)","members":[],"outcome":{"kind":"unknown","fact":"children"}}]`
 }

@@ -5,6 +5,7 @@ import json
 import random
 import ./samples { Amount, Bracket, Draft, Expression, Operator, Rule }
 import ./session { Session }
+import ./protocol
 
 // ## Numbers
 
@@ -450,7 +451,7 @@ fn Household.answer(edit self, edit server: Session, name: Str) {
     }
   }
 
-  @reply = json.encode(server.respond(line))
+  @reply = protocol.text_of(server.respond(line))
 }
 
 fn load(edit server: Session, text: Str) {
@@ -465,7 +466,7 @@ fn run_together(edit rng: random.Rng, text: Str, edit households: [Household]) -
   load(edit server, text)
   for at, edit household in households {
     open = `{"type":"open","draft":"d","amount":"a3","household":"#"}`.replace("#", "{at}")
-    household.reply = json.encode(server.respond(open))
+    household.reply = protocol.text_of(server.respond(open))
   }
 
   load(edit server, samples.any_draft(edit rng).text)
@@ -507,7 +508,8 @@ fn compare_with_model(seed: u64) -> List<Text> {
 
     for at, amount in amounts {
       request = json.object().put("type", "explain").put("handle", reply.at("handle").int())
-      explanation = json.parse(json.encode(server.respond(request.put("amount", "a{at}").finish())))
+      explanation =
+        json.parse(protocol.text_of(server.respond(request.put("amount", "a{at}").finish())))
       if model.accounts.get(at) is some(account) {
         expect_explanation(explanation.root(), amount.rules, account)
         for finding in account.rules { seen.push(finding.status) }

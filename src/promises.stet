@@ -18,8 +18,8 @@ spec fn Session.is_truthful(self, reply: Reply, before: Session) -> Bool {
       and told.amount == done.work.amount.text
       and report.tells_outcome(told.outcome, done.work, done.work.amount)
     :explanation(told) => before.finished.get(told.handle) is some(done)
-      and report.tells_outcome(told.outcome, done.work, Name { text: told.amount })
-      and report.tells_rules(told.rules, done.work, Name { text: told.amount })
+      and report.tells_outcome(told.outcome, done.work, explained_in(told, done.work))
+      and report.tells_rules(told.rules, done.work, explained_in(told, done.work))
     :canceled(canceled) => not @waiting.has(canceled.household)
     :released(released) => not @finished.has(released.handle)
     :loaded(_) | :unloaded(_) | :error(_) => true
@@ -28,6 +28,13 @@ spec fn Session.is_truthful(self, reply: Reply, before: Session) -> Bool {
 
 spec fn asked_in(ask: Ask) -> Name { Name { text: ask.fact, member: ask.member } }
 spec fn answered_in(answer: Answer) -> Name { Name { text: answer.fact, member: answer.member } }
+
+spec fn explained_in(told: Explanation, work: Work) -> Name {
+  Name {
+    text: told.amount,
+    member: if work.draft.group_of.has(told.amount) { told.member } else { none },
+  }
+}
 
 spec fn Session.asked_of(self, household: Str) -> [Name] {
   if @waiting.get(household) is some(asking) { asking.asked } else { [] }
@@ -99,6 +106,7 @@ spec fn Session.carried_out(self, request: Request, reply: Reply, before: Sessio
     :cancel(named) => reply == :canceled(named)
     :explain(explain) => reply is :explanation(told)
       and told.handle == explain.handle
+      and told.member == explain.member
       and before.finished.get(told.handle) is some(done)
       and if explain.amount is some(amount) {
         told.amount == amount

@@ -26,7 +26,7 @@ pub data Household { household: Label }
 pub data Handle { handle: Int }
 
 // With no amount, it's about the one that the calculation was opened for.
-pub data Explain { handle: Int, amount: Label? = none }
+pub data Explain { handle: Int, amount: Label? = none, member: Text? = none }
 
 // The value has to be there. It's null if the fact is unknown.
 pub data Answer { household: Label, fact: Label, member: Text? = none, value: json.RawJson }
@@ -79,7 +79,13 @@ pub data Conflict { amount: Text, member: Text?, rules: List<Text>? }
 pub data NoRule { amount: Text, member: Text? }
 pub data Place { line: Int, member: Text? }
 
-pub data Explanation { handle: Int, amount: Text, outcome: Outcome, rules: List<RuleReport> }
+pub data Explanation {
+  handle: Int,
+  amount: Text,
+  member: Text?,
+  outcome: Outcome,
+  rules: List<RuleReport>,
+}
 
 pub data RuleReport {
   rule: Text,
@@ -102,9 +108,20 @@ pub type Status =
 // A formula that wasn't needed has no steps and no outcome.
 pub data Working { text: Text, steps: List<Step>, outcome: Outcome? }
 
-// A step either looks up a name or does an operation. Only brackets have shares.
-pub data Step { name: Text?, operation: Text?, shares: List<Share>?, outcome: Outcome }
+// A step either looks up a name or does an operation. Only brackets have shares, and only totals
+// have members.
+pub data Step {
+  name: Text?,
+  operation: Text?,
+  shares: List<Share>?,
+  members: List<MemberReport>?,
+  outcome: Outcome,
+}
+
 pub data Share { from: Text, to: Text, rate: Text, value: Text }
+
+// Only the member that the request named has steps.
+pub data MemberReport { member: Text, outcome: Outcome, steps: List<Step>? }
 
 // A refused request changes nothing.
 pub data Refusal {
@@ -130,4 +147,8 @@ pub type Code =
   | not_reached
   | over_quota
 
-pub fn line_of(reply: Reply) -> Text { "{json.encode(reply)}\n" }
+pub fn text_of(reply: Reply) -> Text {
+  json.encode_deep(reply) catch _ { panic("totals don't nest, so a reply is shallow") }
+}
+
+pub fn line_of(reply: Reply) -> Text { text_of(reply) + "\n" }

@@ -3,12 +3,12 @@
 import json
 import ./brackets
 import ./calculation { Work }
-import ./draft { Amount, Form, Formula, Term, TermId }
-import ./findings { Name, Outcome, Scope }
+import ./draft { Amount, Form, Formula, Term, TermId, Total }
+import ./findings { Findings, Name, Outcome, Scope }
 import ./meaning
 import ./priority { Verdict }
 import ./protocol {
-  Conflict, Known, NoRule, Place, RuleReport, Share, Status, Step, Unknown, Working,
+  Conflict, Known, MemberReport, NoRule, Place, RuleReport, Share, Status, Step, Unknown, Working,
 }
 import ./soundness
 
@@ -110,8 +110,9 @@ fn rivals(work: Work, amount: Name) -> List<Text> {
 
 // ## Rules
 
-// Reports on each rule for an amount that the calculation reached, exceptions first.
-pub fn rules(work: Work, amount: Name) -> List<RuleReport> {
+// Reports on each rule for an amount that the calculation reached, exceptions first. In a total,
+// the member named by `focus` is shown with its steps.
+pub fn rules(work: Work, amount: Name, focus: Text? = none) -> List<RuleReport> {
   proved require work.is_sound()
     and work.draft.amounts.has(amount.text)
     and work.found.names.has(amount)
@@ -129,7 +130,7 @@ pub fn rules(work: Work, amount: Name) -> List<RuleReport> {
 
   List.filled_by(
     ranked.rules.size,
-    at => rule_report(work.draft.terms, found, ranked, at, verdicts[at], if_it_applies),
+    at => rule_report(work.draft.terms, found, ranked, at, verdicts[at], if_it_applies, focus),
   )
 }
 
@@ -140,6 +141,7 @@ fn rule_report(
   at: Size,
   verdict: Verdict,
   if_it_applies: Status,
+  focus: Text?,
 ) -> RuleReport {
   proved require meaning.is_verdict(amount, at, verdict, found)
   proved require if verdict is :applies { is_status(if_it_applies, none, at, amount, found) }
@@ -160,8 +162,8 @@ fn rule_report(
     line: rule.line,
     status,
     by: stronger.map(by => copy amount.rules[by].name),
-    when: rule.condition.map(condition => working(terms, found, condition)),
-    formula: working(terms, found, rule.formula),
+    when: rule.condition.map(condition => working(terms, found, condition, focus)),
+    formula: working(terms, found, rule.formula, focus),
   }
 }
 
@@ -227,24 +229,33 @@ spec fn tells_formula(told: Working, formula: Formula, found: Scope) -> Bool {
 
 // ## Formulas
 
-fn working(terms: [Term], found: Scope, formula: Formula) -> Working {
+fn working(terms: [Term], found: Scope, formula: Formula, focus: Text?) -> Working {
   claim tells_formula(result, formula, found)
 
-  var steps = List<Step>()
-  for id in formula.first..=formula.root {
+  Working {
+    text: formula.text,
+    steps: steps(terms, found, formula.first, formula.root, focus),
+    outcome: found.get(formula.root).map(worked => brief_outcome(worked)),
+  }
+}
+
+// The terms inside a total were only found for its members, so they aren't the household's steps.
+fn steps(terms: [Term], found: Scope, first: TermId, root: TermId, focus: Text?) -> List<Step> {
+  var all = List<Step>()
+  for id in first..=root {
     worked = found.get(id) else continue
     form = terms[id].form
     if form is :literal(_) { continue }
-    steps.push(Step {
+    all.push(Step {
       name: if form is :name(name) | :member_name(name) { name } else { none },
       operation: operation(found, form),
       shares: shares(found, form),
+      members: if form is :total(total) { members(terms, found.all, total, focus) } else { none },
       outcome: brief_outcome(worked),
     })
   }
 
-  outcome = found.get(formula.root).map(worked => brief_outcome(worked))
-  Working { text: formula.text, steps, outcome }
+  all
 }
 
 // Writes an operation with its operands' values in their places.
@@ -288,5 +299,36 @@ fn shares(found: Scope, form: Form) -> List<Share>? {
     to: "{slice.to}",
     rate: "{slice.rate}",
     value: "{slice.tax()}",
+  })
+}
+
+// ## Totals
+
+// Reports on each member that the total reached.
+fn members(terms: [Term], found: Findings, total: Total, focus: Text?) -> List<MemberReport> {
+  var reports = List<MemberReport>()
+  for member in found.members(total.group) else return reports {
+    scope = found.scope(member)
+    worked = scope.get(total.operand) else break
+    reports.push(MemberReport {
+      member,
+      outcome: brief_outcome(worked),
+      steps: if focus == member {
+        steps(terms, scope, total.first, total.operand, none)
+      } else {
+        none
+      },
+    })
+  }
+
+  reports
+}
+
+// Whether a total in one of the amount's own rules reached the member.
+pub fn totals_reach(work: Work, amount: Str, member: Str) -> Bool {
+  scope = work.found.scope(member)
+  work.draft.amounts[amount].rules.any(rule => {
+    rule.terms_in(work.draft.terms)
+      .any(term => term.form is :total(total) and scope.get(total.operand) is not none)
   })
 }

@@ -149,18 +149,31 @@ fn Session.cancel(edit self, request: Household) -> Reply {
 fn Session.explain(self, request: Explain) -> Reply {
   calculation = @finished.get(request.handle) else fail no_such_handle()
   work = calculation.work
-  amount = Name { text: request.amount else work.amount.text }
-  if not work.draft.amounts.has(amount.text) { fail no_such_amount(amount.text) }
-  if not work.found.names.has(amount) {
-    fail Refusal { code: :not_reached, message: "this calculation didn't need {described(amount)}" }
-  }
-
+  amount = reached_amount(work, request.amount else work.amount.text, request.member)
   :explanation(Explanation {
     handle: request.handle,
     amount: amount.text,
+    member: request.member,
     outcome: report.outcome(work, amount),
-    rules: report.rules(work, amount),
+    rules: report.rules(work, amount, request.member),
   })
+}
+
+// The member says whose amount is meant, or if that's the household's, whose part in its totals.
+fn reached_amount(work: Work, text: Str, member: Text?) -> Name fails Refusal {
+  if not work.draft.amounts.has(text) { fail no_such_amount(text) }
+  is_of_group = work.draft.group_of.has(text)
+  if is_of_group and member is none { fail not_reached("{text} needs a member") }
+  amount = Name { text, member: if is_of_group { member } else { none } }
+  if not work.found.names.has(amount) {
+    fail not_reached("this calculation didn't need {described(amount)}")
+  }
+
+  if not is_of_group and member is some(name) and not report.totals_reach(work, text, name) {
+    fail not_reached("no total in the rules for {text} reached {name}")
+  }
+
+  amount
 }
 
 fn Session.release(edit self, request: Handle) -> Reply {
@@ -251,6 +264,8 @@ fn no_such_amount(name: Str) -> Refusal {
 fn no_such_handle() -> Refusal {
   Refusal { code: :no_such_handle, message: "no result on this connection has that handle" }
 }
+
+fn not_reached(message: Str) -> Refusal { Refusal { code: :not_reached, message } }
 
 fn not_open() -> Refusal {
   Refusal { code: :not_open, message: "this household has no open calculation" }

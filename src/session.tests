@@ -11,7 +11,7 @@ const allowances = """
   rule blind: allowance = 16_000 when is_blind overrides standard
   """
 
-fn Session.send(edit self, request: Str) -> Text { json.encode(@respond(request)) }
+fn Session.send(edit self, request: Str) -> Text { protocol.text_of(@respond(request)) }
 
 fn Session.send_load(edit self, text: Str) -> Text {
   @send(`{"type":"load","draft":"d","text":` + json.quote(text) + "}")
