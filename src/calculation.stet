@@ -198,6 +198,7 @@ fn Work.run(edit self) -> Name? {
     _ = @goals.pop()
   }
 
+  @goals = List<Goal>()  // A result may be kept for long, so this frees the empty list's memory.
   none
 }
 

@@ -21,7 +21,8 @@ pub const options: listener.Options = listener.Options {
   shutdown_timeout: 4s,
   files_per_connection: 0,
   memory_per_connection: 16 << 20,
-  limits: tasks.Limits { cpu: :per_slice(10s), memory: 1 << 30 },
+  // This has room for a full quota, and for writing the largest explanation beside it.
+  limits: tasks.Limits { cpu: :per_slice(10s), memory: 2 << 30 },
 }
 
 pub fn handle_connection(edit connection: listener.Connection) {

@@ -20,6 +20,8 @@ fn main() {
 
   with_connection(port, many_households)
   with_connection(port, heaviest_draft)
+  with_connection(port, largest_group)
+  with_connection(port, most_totals)
   with_connection(port, deepest_formula)
   with_connection(port, longest_line)
   _ = tasks.map_index(
@@ -65,6 +67,34 @@ fn heaviest_draft(edit connection: listener.Connection) {
   for part in ["over_quota", `"status":"governs"`] { expect_reply(edit connection, part) }
 }
 
+// The draft weighs 31, so these members fill the quota. Each is asked for a fact.
+fn largest_group(edit connection: listener.Connection) {
+  count = 64_514
+  connection.send(load("fact g: group fact n of g: number rule r: x = sum(g, n)") + open(0))
+  var requests = members(count + 1) + members(count)
+  for i in 0..count { requests.add(answer(0, "{i}", member(i))) }
+
+  connection.send(requests)
+  for part in ["loaded", `"kind":"group"`, "over_quota"] { expect_reply(edit connection, part) }
+
+  for i in 0..count { expect_reply(edit connection, "\"member\":\"{member(i)}\"") }
+
+  expect_reply(edit connection, "\"value\":\"{count * (count - 1) / 2}\"")
+}
+
+// The largest explanation: each total lists each member, with the longest name and number.
+fn most_totals(edit connection: listener.Connection) {
+  count = 558
+  connection.send(load("fact g: group fact n: number rule r: x = 0{"+sum(g,n)".repeat(500)}"))
+  longest = "{"7".repeat(194)}/{big.Integer.from_int(2).pow(664)}"
+  connection.send(open(0) + members(count, 100) + answer(0, longest))
+  for part in ["loaded", "ask", "ask", `"kind":"value"`] { expect_reply(edit connection, part) }
+
+  request = json.object().put("type", "explain").put("handle", 1)
+  connection.send(request.put("member", member(count - 1, 100)).finish() + "\n")
+  expect_reply(edit connection, `"steps":[{"name":"n"`)
+}
+
 // Each level has an operator of each tightness, which takes the most stack.
 fn deepest_formula(edit connection: listener.Connection) {
   opening = "if false or true and 1 < 2 + 3 * ".repeat(199)
@@ -87,9 +117,16 @@ fn open(household: Int) -> Text {
   request.put("draft", "d").put("amount", "x").finish() + "\n"
 }
 
-fn answer(household: Int, value: Str) -> Text {
+fn answer(household: Int, value: Str, whose: Text? = none) -> Text {
   request = json.object().put("type", "answer").put("household", "{household}")
-  request.put("fact", "n").put("value", value).finish() + "\n"
+  request.put("fact", "n").put("member", whose).put("value", value).finish() + "\n"
+}
+
+fn member(i: Int, size: Size = 0) -> Text { "m{i}".pad_end(size, '_') }
+
+fn members(count: Size, name_size: Size = 0) -> Text {
+  request = json.object().put("type", "answer").put("household", "0").put("fact", "g")
+  request.put("value", List.filled_by(count, i => member(i, name_size))).finish() + "\n"
 }
 
 fn with_connection(port: net.Port, talk: fn(edit listener.Connection) fails listener.EndReason) {
