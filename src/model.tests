@@ -102,6 +102,8 @@ type NoValue { is_unknown: Bool, problems: List<Text> }
 
 fn fault(problem: Str) -> NoValue { NoValue { is_unknown: false, problems: [problem] } }
 
+fn unknown(name: Str) -> NoValue { NoValue { is_unknown: true, problems: ["unknown {name}"] } }
+
 fn is_conflict(problem: Str) -> Bool { problem.starts_with("conflict") }
 
 type Outcome = value(Value) | no_value(NoValue)
@@ -113,19 +115,29 @@ fn Outcome.or_fail(self) -> Value fails NoValue {
   }
 }
 
-// What an expression came to, and the same for each operand. One that wasn't needed has none.
-type Trace { outcome: Outcome, operands: List<Trace?> }
+// What an expression came to, and the same for each operand. One that wasn't needed has none. A
+// total has an operand for each of `members`.
+type Trace { outcome: Outcome, operands: List<Trace?>, members: List<Text> = [] }
 
 // What became of a rule. If it was set aside, `by` has each rule that could be named for that.
 type Finding { status: Text, by: List<Text> = [], when: Trace? = none, formula: Trace? = none }
 
 type Account { outcome: Outcome, rules: List<Finding> }
 
+// What's a member's is named as a copy of it would be, as in `a1_ada`.
+fn owned(name: Str, member: Str?) -> Text {
+  if member is some(whose) { "{name}_{whose}" } else { name }
+}
+
+// A fact or a group that isn't here is unknown.
+data Facts { values: Map<Text, Int>, groups: Map<Text, List<Text>> }
+
 type Model {
-  facts: Map<Text, Int>,  // A fact that isn't here is unknown.
+  facts: Facts,
   needed: Set<Text> = Set(),
-  line: Int = 0,                        // Where the rule that's being worked out is written.
-  accounts: Map<Int, Account> = Map(),  // One for each amount that was reached.
+  line: Int = 0,                         // Where the rule that's being worked out is written.
+  member: Text? = none,                  // Whom it's being worked out for.
+  accounts: Map<Text, Account> = Map(),  // One for each amount that was reached.
 }
 
 fn Model.trace_on(edit self, line: Int, amounts: [Amount], expression: Expression) -> Trace {
@@ -136,6 +148,10 @@ fn Model.trace_on(edit self, line: Int, amounts: [Amount], expression: Expressio
 }
 
 fn Model.trace(edit self, amounts: [Amount], expression: Expression) -> Trace {
+  if expression is :apply(:total(word, group), [operand]) {
+    return @total(amounts, word, group, operand)
+  }
+
   count = if expression is :apply(_, parts) { parts.size } else { 0 }
   var operands: List<Trace?> = List.filled_by(count, _ => none)
   value = @value(amounts, expression, edit operands) catch why {
@@ -150,13 +166,57 @@ fn Model.value(edit self, amounts: [Amount], expression: Expression, edit traces
   match expression {
     :number(hundredths) => :number(ratio(hundredths, 100))
     :truth(holds) => :boolean(holds)
-    :fact(name) => {
-      @needed.add(name)
-      n = @facts.get(name) else fail NoValue { is_unknown: true, problems: ["unknown {name}"] }
-      if name[0] == 'b' { :boolean(n == 1) } else { :number(ratio(n)) }
+    :fact(name) => @fact(name)
+    :member_fact(name) => @fact(owned(name, @member))
+    :amount(n) => {
+      outer = copy @member
+      if amounts[n].group is none { @member = none }
+      outcome = @amount(amounts, n)
+      @member = outer
+      outcome.or_fail()
     }
-    :amount(n) => @amount(amounts, n).or_fail()
     :apply(operator, operands) => @apply(amounts, operator, operands, edit traces)
+  }
+}
+
+fn Model.fact(edit self, name: Str) -> Value fails NoValue {
+  @needed.add(name)
+  n = @facts.values.get(name) else fail unknown(name)
+  if name[0] == 'b' { :boolean(n == 1) } else { :number(ratio(n)) }
+}
+
+fn Model.total(edit self, amounts: [Amount], word: Str, group: Str, operand: Expression) -> Trace {
+  @needed.add(group)
+  members = @facts.groups.get(group)
+    else return Trace { outcome: :no_value(unknown(group)), operands: [] }
+  is_logic = word is "any" | "all"
+  var operands = List<Trace?>(), added = ratio(0), first_unknown: NoValue? = none
+  for member in members {
+    @member = member
+    worked = @trace(amounts, operand)
+    @member = none
+    operands.push(worked)
+    settled = Trace { outcome: worked.outcome, operands, members }
+    match worked.outcome {
+      :value(:number(n)) => added = sum(added, n)
+      :value(:boolean(holds)) => {
+        if is_logic and holds == (word == "any") { return settled }
+        if holds { added = sum(added, ratio(1)) }
+      }
+      :no_value(why) => if first_unknown is none {
+        if not (is_logic and why.is_unknown) { return settled }
+        first_unknown = why
+      } else if why.problems.any(is_conflict) {
+        return settled
+      }
+    }
+  }
+
+  if first_unknown is some(why) { return Trace { outcome: :no_value(why), operands, members } }
+  Trace {
+    outcome: :value(if is_logic { :boolean(word == "all") } else { :number(added) }),
+    operands,
+    members,
   }
 }
 
@@ -199,19 +259,19 @@ fn Model.apply(
     (:sign(sign), :number(a)) => {
       :number(b) =
         @operand(amounts, operands[1], edit traces[1]) else panic("{sign} needs a number")
-      on_numbers(sign, a, b, @line)
+      on_numbers(sign, a, b, owned("{@line}", @member))
     }
     else => panic("the kinds are mixed")
   }
 }
 
-fn on_numbers(sign: Str, a: Ratio, b: Ratio, line: Int) -> Value fails NoValue {
+fn on_numbers(sign: Str, a: Ratio, b: Ratio, place: Str) -> Value fails NoValue {
   match sign {
     "+" => :number(sum(a, b))
     "-" => :number(difference(a, b))
     "*" => :number(product(a, b))
     "/" => if b == ratio(0) {
-      fail fault("division_by_zero {line}")
+      fail fault("division_by_zero {place}")
     } else {
       :number(quotient(a, b))
     }
@@ -232,6 +292,7 @@ fn outranks(rules: [Rule], strong: Int, weak: Int) -> Bool {
 }
 
 fn Model.amount(edit self, amounts: [Amount], amount: Int) -> Outcome {
+  name = owned("a{amount}", @member)
   rules = amounts[amount].rules
   var findings = List.filled_by(rules.size, _ => Finding { status: "" })
   var applying = List<Int>(), in_doubt = List<Int>(), faults = List<Text>(), unknowns = List<Text>()
@@ -258,7 +319,7 @@ fn Model.amount(edit self, amounts: [Amount], amount: Int) -> Outcome {
   }
 
   outcome: Outcome = if applying.size > 1 {
-    :no_value(fault("conflict a{amount} {names(rules, applying).join(" ")}"))
+    :no_value(fault("conflict {name} {names(rules, applying).join(" ")}"))
   } else if faults.any(is_conflict) {
     :no_value(NoValue { is_unknown: false, problems: faults.filter(is_conflict) })
   } else if not faults.is_empty() {
@@ -271,10 +332,10 @@ fn Model.amount(edit self, amounts: [Amount], amount: Int) -> Outcome {
     findings[at].formula = formula
     formula.outcome
   } else {
-    :no_value(fault("no_rule a{amount}"))
+    :no_value(fault("no_rule {name}"))
   }
 
-  @accounts[amount] = Account { outcome, rules: findings }
+  @accounts[name] = Account { outcome, rules: findings }
   outcome
 }
 
@@ -287,14 +348,15 @@ fn names(rules: [Rule], chosen: [Int]) -> List<Text> {
 // Inside a rule's working, a conflict leaves out its rules.
 fn expect_outcome(given: json.Node, wanted: Outcome, is_brief: Bool = false) {
   kind = given.at("kind").text()
+  member = given.at("member").opt_text()
   match wanted {
     :value(:number(n)) => expect kind == "value" and given.at("value").text() == n.text()
     :value(:boolean(holds)) => expect kind == "value" and given.at("value").json() == "{holds}"
     :no_value(why) => match kind {
-      "unknown" => expect why.problems.has("unknown {given.at("fact").text()}")
-      "no_rule" => expect why.problems.has("no_rule {given.at("amount").text()}")
+      "unknown" => expect why.problems.has("unknown {owned(given.at("fact").text(), member)}")
+      "no_rule" => expect why.problems.has("no_rule {owned(given.at("amount").text(), member)}")
       "conflict" => {
-        start = "conflict {given.at("amount").text()} "
+        start = "conflict {owned(given.at("amount").text(), member)} "
         rivals = given.at("rules").opt_list(f: name => copy name.text())
         expect (rivals is none) == is_brief
         expect why.problems.any(problem => {
@@ -302,14 +364,15 @@ fn expect_outcome(given: json.Node, wanted: Outcome, is_brief: Bool = false) {
             and (rivals is not some(named) or named.join(" ") == rest)
         })
       }
-      else => expect why.problems.has("{kind} {given.at("line").int()}")
+      else => expect why.problems.has("{kind} {owned(given.at("line").json(), member)}")
     }
   }
 }
 
 // ## Comparing explanations
 
-fn expect_explanation(given: json.Node, rules: [Rule], wanted: Account) {
+fn expect_explanation(given: json.Node, rules: [Rule], wanted: Account, focus: Text?) {
+  expect given.at("member").opt_text() == focus
   expect_outcome(given.at("outcome"), wanted.outcome)
   listed = given.at("rules").items().list()
   expect listed.size == rules.size
@@ -330,9 +393,9 @@ fn expect_explanation(given: json.Node, rules: [Rule], wanted: Account) {
       expect finding.by.is_empty()
     }
 
-    expect_working(report.at("formula"), rule.formula, finding.formula)
+    expect_working(report.at("formula"), rule.formula, finding.formula, focus)
     if rule.condition is some(condition) {
-      expect_working(report.at("when"), condition, finding.when)
+      expect_working(report.at("when"), condition, finding.when, focus)
     } else {
       expect not report.at("when").has_value()
     }
@@ -343,10 +406,13 @@ type Step {
   name: Text? = none,
   operation: Text? = none,
   shares: List<List<Text>>? = none,
+  members: List<Entry>? = none,
   outcome: Outcome,
 }
 
-fn expect_working(given: json.Node, expression: Expression, worked: Trace?) {
+type Entry { member: Text, outcome: Outcome, steps: List<Step> }
+
+fn expect_working(given: json.Node, expression: Expression, worked: Trace?, focus: Text?) {
   expect given.at("text").text() == samples.written(expression)
   if worked is some(whole) {
     expect_outcome(given.at("outcome"), whole.outcome, is_brief: true)
@@ -354,8 +420,11 @@ fn expect_working(given: json.Node, expression: Expression, worked: Trace?) {
     expect not given.at("outcome").has_value()
   }
 
-  wanted = steps(expression, worked)
-  listed = given.at("steps").items().list()
+  expect_steps(given.at("steps"), steps(expression, worked), focus)
+}
+
+fn expect_steps(given: json.Node, wanted: [Step], focus: Text?) {
+  listed = given.items().list()
   expect listed.size == wanted.size
   for at, step in listed {
     expect step.at("name").opt_text() == wanted[at].name
@@ -366,16 +435,63 @@ fn expect_working(given: json.Node, expression: Expression, worked: Trace?) {
     })
 
     expect shares == wanted[at].shares
+    if wanted[at].members is some(entries) {
+      expect_entries(step.at("members"), entries, focus)
+    } else {
+      expect not step.at("members").has_value()
+    }
   }
+}
+
+fn expect_entries(given: json.Node, wanted: [Entry], focus: Text?) {
+  listed = given.items().list()
+  expect listed.size == wanted.size
+  for at, entry in listed {
+    expect entry.at("member").text() == wanted[at].member
+    expect_outcome(entry.at("outcome"), wanted[at].outcome, is_brief: true)
+    if focus == wanted[at].member {
+      expect_steps(entry.at("steps"), wanted[at].steps, none)
+    } else {
+      expect not entry.at("steps").has_value()
+    }
+  }
+}
+
+fn reaches(worked: Trace?, member: Str) -> Bool {
+  Trace { operands, members, .. } = worked else return false
+  members.first_items(operands.size).has(member) or operands.any(inner => reaches(inner, member))
+}
+
+// Returns none if the request is `not_reached`.
+fn Model.account(self, name: Str, amount: Amount, focus: Text?) -> Account? {
+  if amount.group is not none { return @accounts.get(owned(name, try focus)) }
+  account = try @accounts.get(name)
+  member = focus else return account
+  is_reached =
+    account.rules.any(rule => reaches(rule.when, member) or reaches(rule.formula, member))
+  if is_reached { account } else { none }
 }
 
 // Each operation comes after its operands.
 fn steps(expression: Expression, worked: Trace?) -> List<Step> {
-  Trace { outcome, operands: traces } = worked else return []
+  Trace { outcome, operands: traces, members } = worked else return []
   match expression {
     :number(_) | :truth(_) => []
-    :fact(name) => [Step { name, outcome }]
+    :fact(name) | :member_fact(name) => [Step { name, outcome }]
     :amount(n) => [Step { name: "a{n}", outcome }]
+    :apply(:total(word, group), operands) => {
+      var entries = List<Entry>()
+      for at, own in traces {
+        reached = own else continue
+        entries.push(Entry {
+          member: members[at],
+          outcome: reached.outcome,
+          steps: steps(operands[0], own),
+        })
+      }
+
+      [Step { operation: "{word}({group})", members: entries, outcome }]
+    }
     :apply(operator, operands) => {
       var all = List<Step>()
       for at, operand in operands { all += steps(operand, traces[at]) }
@@ -398,6 +514,7 @@ fn operation(operator: Operator, traces: [Trace?]) -> Text {
   match operator {
     :round(step, mode) => "round({parts[0]}, {ratio(step, 100).text()}, {mode})"
     :brackets(_) => "brackets({parts[0]})"
+    :total(_, _) => panic("a total shows no operands")
     :sign(sign) => match sign {
       "negative" => "-({parts[0]})"
       "not" => "not {parts[0]}"
@@ -436,19 +553,22 @@ fn shares(operator: Operator, operand: Trace?) -> List<List<Text>>? {
 
 // ## Running households
 
-type Household { facts: Map<Text, Int>, asked: List<Text> = [], reply: Text = "" }
+data Household { facts: Facts, asked: List<Text> = [], reply: Text = "" }
 
 fn Household.answer(edit self, edit server: Session, name: Str) {
-  fact = json.parse(@reply).at("fact").text()
-  @asked.push(fact)
-  request = json.object().put("type", "answer").put("household", name).put("fact", fact)
-  line = match @facts.get(fact) {
-    none => request.put("value", json.Tree.null).finish()
-    some(n) => if fact[0] == 'b' {
-      request.put("value", n == 1).finish()
-    } else {
-      request.put("value", n).finish()
-    }
+  ask = json.parse(copy @reply)
+  (fact, member) = (ask.at("fact").text(), ask.at("member").opt_text())
+  @asked.push(owned(fact, member))
+  request = json.object()
+    .put("type", "answer")
+    .put("household", name)
+    .put("fact", fact)
+    .put("member", member)
+  line = match (@facts.values.get(owned(fact, member)), @facts.groups.get(fact)) {
+    (some(n), _) if fact[0] == 'b' => request.put("value", n == 1).finish()
+    (some(n), _) => request.put("value", n).finish()
+    (_, some(members)) => request.put("value", members).finish()
+    else => request.put("value", json.Tree.null).finish()
   }
 
   @reply = protocol.text_of(server.respond(line))
@@ -469,7 +589,7 @@ fn run_together(edit rng: random.Rng, text: Str, edit households: [Household]) -
     household.reply = protocol.text_of(server.respond(open))
   }
 
-  load(edit server, samples.any_draft(edit rng).text)
+  load(edit server, samples.any_draft(edit rng, has_groups: true).text)
   while households.any(household => is_ask(household.reply)) {
     at = rng.below(households.size)
     if is_ask(households[at].reply) { households[at].answer(edit server, "{at}") }
@@ -480,41 +600,64 @@ fn run_together(edit rng: random.Rng, text: Str, edit households: [Household]) -
 
 fn is_ask(reply: Str) -> Bool { reply.starts_with(`{"type":"ask"`) }
 
-fn any_facts(edit rng: random.Rng) -> Map<Text, Int> {
-  var facts = Map<Text, Int>()
-  for i in 0..3 {
-    facts["n{i}"] = rng.below(9) - 2
-    facts["b{i}"] = rng.below(2)
+// Both groups draw on these, so they often have namesakes.
+const people: List<Text> = ["ada", "ben", "cy"]
+
+fn any_facts(edit rng: random.Rng) -> Facts {
+  var values = Map<Text, Int>()
+  var groups = Map<Text, List<Text>>()
+  var endings: List<Text> = ["0", "1", "2"]
+  for group in ["g0", "g1"] {
+    var members = people.filter(_ => rng.below(4) > 0)
+    rng.shuffle(edit members)
+    groups[group] = members
+    endings += people.map(member => owned(group, member))
   }
 
-  facts
+  for ending in endings {
+    values["n{ending}"] = rng.below(9) - 2
+    values["b{ending}"] = rng.below(2)
+  }
+
+  Facts { values, groups }
+}
+
+// About one in `odds` is unknown.
+fn partial_facts(edit rng: random.Rng, odds: Size) -> Facts {
+  Facts { values, groups } = any_facts(edit rng)
+  Facts {
+    values: values.filter((_, _) => rng.below(odds) > 0),
+    groups: groups.filter((_, _) => rng.below(odds) > 0),
+  }
 }
 
 // Returns the kind of each household's outcome, and the status of each rule that was explained.
-fn compare_with_model(seed: u64) -> List<Text> {
+// With groups, it returns only those that are a member's.
+fn compare_with_model(seed: u64, has_groups: Bool) -> List<Text> {
   var rng = random.new(seed), seen = List<Text>()
-  Draft { amounts, text } = samples.any_draft(edit rng)
-  var households = List.filled_by(6, _ => Household {
-    facts: any_facts(edit rng).filter((_, _) => rng.below(6) > 0),
-  })
-
+  Draft { amounts, text } = samples.any_draft(edit rng, has_groups)
+  var households = List.filled_by(6, _ => Household { facts: partial_facts(edit rng, 6) })
   var server = run_together(edit rng, text, edit households)
+  focuses: List<Text?> = [none, "ada", "ben"]
   for household in households {
     reply = json.parse(household.reply)
+    outcome = reply.at("outcome")
     var model = Model { facts: household.facts }
-    expect_outcome(reply.at("outcome"), model.amount(amounts, 3))
+    expect_outcome(outcome, model.amount(amounts, 3))
     expect household.asked.sorted() == model.needed.keys().sorted()
-    seen.push(reply.at("outcome").at("kind").text())
+    if outcome.at("member").has_value() == has_groups { seen.push(outcome.at("kind").text()) }
 
     for at, amount in amounts {
-      request = json.object().put("type", "explain").put("handle", reply.at("handle").int())
-      explanation =
-        json.parse(protocol.text_of(server.respond(request.put("amount", "a{at}").finish())))
-      if model.accounts.get(at) is some(account) {
-        expect_explanation(explanation.root(), amount.rules, account)
-        for finding in account.rules { seen.push(finding.status) }
-      } else {
-        expect explanation.at("code").text() == "not_reached"
+      for focus in focuses {
+        explanation = json.parse(explain(edit server, reply.at("handle").int(), "a{at}", focus))
+        if model.account("a{at}", amount, focus) is some(account) {
+          expect_explanation(explanation.root(), amount.rules, account, focus)
+          if (amount.group is not none) == has_groups {
+            seen += account.rules.map(rule => copy rule.status)
+          }
+        } else {
+          expect explanation.at("code").text() == "not_reached"
+        }
       }
     }
   }
@@ -522,32 +665,41 @@ fn compare_with_model(seed: u64) -> List<Text> {
   seen
 }
 
+fn explain(edit server: Session, handle: Int, amount: Str, member: Text?) -> Text {
+  request = json.object().put("type", "explain").put("handle", handle).put("amount", amount)
+  protocol.text_of(server.respond(request.put("member", member).finish()))
+}
+
 test "outcomes, questions and explanations match the model's" (seed: u64) {
-  _ = compare_with_model(seed)
+  for has_groups in [false, true] { _ = compare_with_model(seed, has_groups) }
 }
 
 test "the random drafts often reach each kind of outcome, and each status" {
+  // A value is the one kind of outcome that's never a member's.
+  (has_groups, kinds) = each((false, 5), (true, 4))
   var counts = Map<Text, Int>()
-  for seed in 0..200 {
-    for word in compare_with_model(u64(seed)) { counts.increment(word) }
+  for seed in 0..if has_groups { 600 } else { 200 } {
+    for word in compare_with_model(u64(seed), has_groups) { counts.increment(word) }
   }
 
-  expect counts.size == 5 + 7 and counts.all((_, count) => count >= 10)
+  expect counts.size == kinds + 7 and counts.all((_, count) => count >= 10)
 }
 
 // This doesn't use the model's rules, so it would catch a mistake that they share.
 test "an amount that's given despite an unknown fact doesn't depend on that fact" (seed: u64) {
   var rng = random.new(seed)
-  known = any_facts(edit rng).filter((_, _) => rng.below(4) > 0)
+  known = partial_facts(edit rng, 4)
   var households: List<Household> = [Household { facts: known }]
   for _ in 0..6 {
     var facts = any_facts(edit rng)
-    for name, value in known { facts[name] = value }
+    for name, value in known.values { facts.values[name] = value }
+    for name, members in known.groups { facts.groups[name] = members }
 
     households.push(Household { facts })
   }
 
-  _ = run_together(edit rng, samples.any_draft(edit rng).text, edit households)
+  text = samples.any_draft(edit rng, has_groups: each(false, true)).text
+  _ = run_together(edit rng, text, edit households)
   outcomes = households.map(household => json.parse(household.reply).at("outcome").json())
   if not is_value(outcomes[0]) { return }
   for outcome in outcomes { expect not is_value(outcome) or outcome == outcomes[0] }

@@ -3,9 +3,10 @@
 import random
 
 // The facts are n0 to n2 and b0 to b2. The amounts are a0 to a3, and each may use those before it.
+// If there are groups, they're g0, whose members have the facts ng0 and bg0, and likewise g1.
 pub data Draft { amounts: List<Amount>, text: Text }
 
-pub data Amount { is_boolean: Bool, rules: List<Rule> }
+pub data Amount { is_boolean: Bool, group: Text?, rules: List<Rule> }
 
 pub data Rule {
   name: Text,
@@ -20,12 +21,17 @@ pub type Expression =
   | number(hundredths: Int)
   | truth(Bool)
   | fact(Text)
+  | member_fact(Text)
   | amount(Int)
   | apply(Operator, List<Expression>)
 
 // The signs include `if`, `min` and `max`. A minus before one operand is "negative", and
 // parentheses that weren't needed are "()".
-pub type Operator = sign(Text) | round(step: Int, mode: Text) | brackets(List<Bracket>)
+pub type Operator =
+  | sign(Text)
+  | round(step: Int, mode: Text)
+  | brackets(List<Bracket>)
+  | total(word: Text, group: Text)
 
 pub data Bracket { rate: Int, threshold: Int }
 
@@ -33,15 +39,29 @@ const modes: List<Text> = ["up", "down", "ceiling", "floor", "half_up", "half_do
 
 // ## Drawing
 
-pub fn any_draft(edit rng: random.Rng) -> Draft {
+// What a formula is for, which settles what it may use.
+type Place = without_groups | household | member(group: Text)
+
+pub fn any_draft(edit rng: random.Rng, has_groups: Bool) -> Draft {
   var amounts = List<Amount>()
-  for _ in 0..4 {
+  for at in 0..4 {
     is_boolean = rng.below(4) == 0
-    rules = any_rules(edit rng, amounts, is_boolean)
-    amounts.push(Amount { is_boolean, rules })
+    group: Text? = if has_groups and at < 3 and rng.below(3) > 0 {
+      any_group(edit rng)
+    } else {
+      none
+    }
+
+    place: Place = match group {
+      some(name) => :member(name)
+      none => if has_groups { :household } else { :without_groups }
+    }
+
+    rules = any_rules(edit rng, amounts, place, is_boolean)
+    amounts.push(Amount { is_boolean, group, rules })
   }
 
-  lines = shuffled_lines(edit rng, amounts)
+  lines = shuffled_lines(edit rng, amounts, has_groups)
   for edit amount in amounts {
     for edit rule in amount.rules {
       rule.line = 1
@@ -53,7 +73,17 @@ pub fn any_draft(edit rng: random.Rng) -> Draft {
   Draft { amounts, text: lines.join("\n") }
 }
 
-fn any_rules(edit rng: random.Rng, amounts: [Amount], is_boolean: Bool) -> List<Rule> {
+// Most are of one group, so that they can use each other.
+fn any_group(edit rng: random.Rng) -> Text {
+  if rng.below(4) > 0 { "g0" } else { "g1" }
+}
+
+fn any_rules(
+  edit rng: random.Rng,
+  amounts: [Amount],
+  place: Place,
+  is_boolean: Bool,
+) -> List<Rule> {
   var rules = List<Rule>()
   for at in 0..1 + rng.below(5) {
     overrides = List.filled_by(at, earlier => earlier).filter(_ => rng.below(3) > 0)
@@ -61,11 +91,11 @@ fn any_rules(edit rng: random.Rng, amounts: [Amount], is_boolean: Bool) -> List<
     rules.push(Rule {
       name: "r{amounts.size}_{at}",
       formula: if is_boolean {
-        any_test(edit rng, amounts, 2)
+        any_test(edit rng, amounts, place, 2)
       } else {
-        any_number(edit rng, amounts, 2)
+        any_number(edit rng, amounts, place, 2)
       },
-      condition: if is_general { none } else { any_test(edit rng, amounts, 2) },
+      condition: if is_general { none } else { any_test(edit rng, amounts, place, 2) },
       overrides,
     })
   }
@@ -73,51 +103,77 @@ fn any_rules(edit rng: random.Rng, amounts: [Amount], is_boolean: Bool) -> List<
   rules
 }
 
-fn any_number(edit rng: random.Rng, amounts: [Amount], depth: Int) -> Expression {
+fn any_number(edit rng: random.Rng, amounts: [Amount], place: Place, depth: Int) -> Expression {
+  if place is :household and rng.below(3) == 0 {
+    return any_total(edit rng, amounts, ["sum", "count"])
+  }
+
   if depth == 0 or rng.below(4) == 0 {
-    if any_use(edit rng, amounts, false) is some(amount) { return amount }
+    if any_use(edit rng, amounts, place, false) is some(amount) { return amount }
+    if place is :member(group) and rng.below(2) == 0 { return :member_fact("n{group}") }
     if rng.below(2) == 0 { return :fact("n{rng.below(3)}") }
     return :number([0, 0, 100, 200, 300, 50, 250, 7][rng.below(8)])
   }
 
   signs = ["+", "-", "min", "max", "*", "/", "if", "round", "brackets", "negative", "()"]
   sign = signs[rng.below(signs.size)]
-  first = any_number(edit rng, amounts, depth - 1)
+  first = any_number(edit rng, amounts, place, depth - 1)
   match sign {
     "round" => :apply(:round([1, 50, 100, 200, 200][rng.below(5)], modes[rng.below(7)]), [first])
     "brackets" => :apply(:brackets(any_brackets(edit rng)), [first])
     "negative" | "()" => :apply(:sign(sign), [first])
     // Leaving out the amounts keeps the numbers short.
-    "*" | "/" => :apply(:sign(sign), [first, any_number(edit rng, [], depth - 1)])
+    "*" | "/" => :apply(:sign(sign), [first, any_number(edit rng, [], place, depth - 1)])
     "if" => :apply(:sign(sign), [
-      any_test(edit rng, amounts, depth - 1),
+      any_test(edit rng, amounts, place, depth - 1),
       first,
-      any_number(edit rng, amounts, depth - 1),
+      any_number(edit rng, amounts, place, depth - 1),
     ])
-    else => :apply(:sign(sign), [first, any_number(edit rng, amounts, depth - 1)])
+    else => :apply(:sign(sign), [first, any_number(edit rng, amounts, place, depth - 1)])
   }
 }
 
-fn any_test(edit rng: random.Rng, amounts: [Amount], depth: Int) -> Expression {
+fn any_test(edit rng: random.Rng, amounts: [Amount], place: Place, depth: Int) -> Expression {
+  if place is :household and rng.below(3) == 0 {
+    return any_total(edit rng, amounts, ["any", "all"])
+  }
+
   if depth == 0 or rng.below(3) == 0 {
-    if any_use(edit rng, amounts, true) is some(amount) { return amount }
+    if any_use(edit rng, amounts, place, true) is some(amount) { return amount }
+    if place is :member(group) and rng.below(2) == 0 { return :member_fact("b{group}") }
     return if rng.below(8) == 0 { :truth(rng.below(2) == 0) } else { :fact("b{rng.below(3)}") }
   }
 
   if rng.below(2) == 0 {
     sign = ["<", "<=", ">", ">=", "==", "!="][rng.below(6)]
-    return :apply(:sign(sign), List.filled_by(2, _ => any_number(edit rng, amounts, depth - 1)))
+    return :apply(
+      :sign(sign),
+      List.filled_by(2, _ => any_number(edit rng, amounts, place, depth - 1)),
+    )
   }
 
   (sign, count) =
     [("not", 1), ("and", 2), ("or", 2), ("and", 2), ("or", 2), ("if", 3), ("()", 1)][rng.below(7)]
-  :apply(:sign(sign), List.filled_by(count, _ => any_test(edit rng, amounts, depth - 1)))
+  :apply(:sign(sign), List.filled_by(count, _ => any_test(edit rng, amounts, place, depth - 1)))
+}
+
+fn any_total(edit rng: random.Rng, amounts: [Amount], words: [Str]) -> Expression {
+  word = words[rng.below(words.size)]
+  group = any_group(edit rng)
+  operand = if word == "sum" {
+    any_number(edit rng, amounts, :member(group), 1)
+  } else {
+    any_test(edit rng, amounts, :member(group), 1)
+  }
+
+  :apply(:total(word, group), [operand])
 }
 
 // Sometimes returns an earlier amount of this kind.
-fn any_use(edit rng: random.Rng, amounts: [Amount], is_boolean: Bool) -> Expression? {
+fn any_use(edit rng: random.Rng, amounts: [Amount], place: Place, is_boolean: Bool) -> Expression? {
   if amounts.is_empty() or rng.below(3) == 0 { return none }
   at = rng.below(amounts.size)
+  if amounts[at].group is some(group) and place != :member(group) { return none }
   if amounts[at].is_boolean == is_boolean { :amount(at) } else { none }
 }
 
@@ -132,20 +188,29 @@ fn any_brackets(edit rng: random.Rng) -> List<Bracket> {
 // ## Writing
 
 // The lines are shuffled, since their order isn't meant to matter.
-fn shuffled_lines(edit rng: random.Rng, amounts: [Amount]) -> List<Text> {
+fn shuffled_lines(edit rng: random.Rng, amounts: [Amount], has_groups: Bool) -> List<Text> {
   var lines = List.filled_by(3, i => "fact n{i}: number fact b{i}: boolean")
+  if has_groups {
+    lines += ["g0", "g1"].map(
+      g => "fact {g}: group fact n{g} of {g}: number fact b{g} of {g}: boolean"
+    )
+  }
+
   for at, amount in amounts {
-    for rule in amount.rules {
-      var line = "rule {rule.name}: a{at} = {written(rule.formula)}"
-      if rule.condition is some(condition) { line.add(" when {written(condition)}") }
-      weaker = rule.overrides.map(weak => copy amount.rules[weak].name)
-      if not weaker.is_empty() { line.add(" overrides {weaker.join(", ")}") }
-      lines.push(line)
-    }
+    defined: Text = if amount.group is some(group) { "a{at} of {group}" } else { "a{at}" }
+    for rule in amount.rules { lines.push(written_rule(defined, rule, amount.rules)) }
   }
 
   rng.shuffle(edit lines)
   lines
+}
+
+pub fn written_rule(defined: Str, rule: Rule, rules: [Rule]) -> Text {
+  var line = "rule {rule.name}: {defined} = {written(rule.formula)}"
+  if rule.condition is some(condition) { line.add(" when {written(condition)}") }
+  weaker = rule.overrides.map(weak => copy rules[weak].name)
+  if not weaker.is_empty() { line.add(" overrides {weaker.join(", ")}") }
+  line
 }
 
 // Adds only the parentheses that are needed, so that the parser has to know what binds tightest.
@@ -153,9 +218,10 @@ pub fn written(expression: Expression) -> Text {
   match expression {
     :number(hundredths) => decimal(hundredths)
     :truth(holds) => "{holds}"
-    :fact(name) => name
+    :fact(name) | :member_fact(name) => name
     :amount(n) => "a{n}"
     :apply(:round(step, mode), operands) => "round({written(operands[0])}, {decimal(step)}, {mode})"
+    :apply(:total(word, group), operands) => "{word}({group}, {written(operands[0])})"
     :apply(:brackets(rising), operands) => {
       parts = rising.map(bracket => "{bracket.rate}% above {decimal(bracket.threshold)}")
       "brackets({written(operands[0])}, {parts.join(", ")})"

@@ -247,7 +247,7 @@ fn damaged(edit rng: random.Rng, text: Str) -> Text {
 
 test "a damaged draft is refused at one of its lines, or else runs to a result" (seed: u64) {
   var rng = random.new(seed), session = Session()
-  whole = samples.any_draft(edit rng).text
+  whole = samples.any_draft(edit rng, has_groups: each(false, true)).text
   for _ in 0..10 {
     text = damaged(edit rng, whole)
     var reply = session.send_load(text)
@@ -259,7 +259,13 @@ test "a damaged draft is refused at one of its lines, or else runs to a result" 
 
     reply = session.send_open("ann", "a3")
     while part(reply, "type") == `"ask"` {
-      value: Str = if part(reply, "kind") == `"number"` { "2" } else { "false" }
+      var value: Text = match part(reply, "kind") {
+        `"number"` => "2"
+        `"group"` => `["ada","ben"]`
+        else => "false"
+      }
+
+      if reply.contains(`"member"`) { value.add(`,"member":` + part(reply, "member")) }
       reply = session.send_answer("ann", json.parse(reply).at("fact").text(), value)
     }
 
