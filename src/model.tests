@@ -125,12 +125,12 @@ type Finding { status: Text, by: List<Text> = [], when: Trace? = none, formula: 
 type Account { outcome: Outcome, rules: List<Finding> }
 
 // What's a member's is named as a copy of it would be, as in `a1_ada`.
-fn owned(name: Str, member: Str?) -> Text {
+pub fn owned(name: Str, member: Str?) -> Text {
   if member is some(whose) { "{name}_{whose}" } else { name }
 }
 
 // A fact or a group that isn't here is unknown.
-data Facts { values: Map<Text, Int>, groups: Map<Text, List<Text>> }
+pub data Facts { values: Map<Text, Int>, groups: Map<Text, List<Text>> }
 
 type Model {
   facts: Facts,
@@ -553,7 +553,7 @@ fn shares(operator: Operator, operand: Trace?) -> List<List<Text>>? {
 
 // ## Running households
 
-data Household { facts: Facts, asked: List<Text> = [], reply: Text = "" }
+pub data Household { facts: Facts, asked: List<Text> = [], reply: Text = "" }
 
 fn Household.answer(edit self, edit server: Session, name: Str) {
   ask = json.parse(copy @reply)
@@ -581,7 +581,7 @@ fn load(edit server: Session, text: Str) {
 
 // Runs the households through a3 on one session, answering their questions in a random order. Once
 // they've begun, the draft is replaced by another with the same names, which mustn't show.
-fn run_together(edit rng: random.Rng, text: Str, edit households: [Household]) -> Session {
+pub fn run_together(edit rng: random.Rng, text: Str, edit households: [Household]) -> Session {
   var server = Session()
   load(edit server, text)
   for at, edit household in households {
@@ -623,7 +623,7 @@ fn any_facts(edit rng: random.Rng) -> Facts {
 }
 
 // About one in `odds` is unknown.
-fn partial_facts(edit rng: random.Rng, odds: Size) -> Facts {
+pub fn partial_facts(edit rng: random.Rng, odds: Size) -> Facts {
   Facts { values, groups } = any_facts(edit rng)
   Facts {
     values: values.filter((_, _) => rng.below(odds) > 0),
