@@ -5,17 +5,19 @@ import random
 import ./session { Session }
 import ./protocol
 
-// In each version, x is the constant plus the facts, which it asks for in this order.
+// In each version, x is the constant plus the facts, which it asks for in this order. The fact
+// g is a group, which adds its count of members.
 type Version { text: Text, weight: Int, constant: Int, facts: List<Text> }
 
 fn any_version(edit rng: random.Rng) -> Version {
   constant = 100 * rng.below(9)
-  names: List<Text> = if rng.below(2) == 0 { ["m", "n"] } else { ["n", "m"] }
-  facts = copy names[..rng.below(3)]
-  var text = "fact m: number fact n: number rule r: x = {constant}", words = 14
+  var names: List<Text> = ["m", "n", "g"]
+  rng.shuffle(edit names)
+  facts = copy names[..rng.below(4)]
+  var text = "fact m: number fact n: number fact g: group rule r: x = {constant}", words = 18
   for fact in facts {
-    text.add(" + {fact} * 2 - {fact}")
-    words += 6
+    text.add(if fact == "g" { " + count(g, true)" } else { " + {fact} * 2 - {fact}" })
+    words += if fact == "g" { 7 } else { 6 }
   }
 
   text.add(" #{"-".repeat(rng.below(300))}")
@@ -32,7 +34,7 @@ type Request =
   | release(handle: Int)
   | nonsense
 
-type Answer = number(Int) | unknown | wrong_kind
+type Answer = number(Size) | unknown | wrong_kind  // For g, a number is a count of members.
 
 fn any_request(edit rng: random.Rng, last_handle: Int) -> Request {
   draft = "d{rng.below(2)}"
@@ -42,9 +44,10 @@ fn any_request(edit rng: random.Rng, last_handle: Int) -> Request {
     0..=1 => :load(draft, if rng.below(5) > 0 { any_version(edit rng) } else { none })
     2 => :unload(draft)
     3..=6 => :open(household, draft, if rng.below(6) > 0 { "x" } else { "n" })
-    7..=12 => :answer(household, ["m", "n"][rng.below(2)], match rng.below(6) {
+    7..=12 => :answer(household, ["m", "n", "g"][rng.below(3)], match rng.below(6) {
       0 => :unknown
       1 => :wrong_kind
+      2..=3 => :number(rng.below(4))
       else => :number(rng.below(50))
     })
     13 => :cancel(household)
@@ -70,6 +73,7 @@ fn Request.line(self) -> Text {
     :answer(household, fact, value) => {
       named = request.put("type", "answer").put("household", household).put("fact", fact)
       match value {
+        :number(n) if fact == "g" => named.put("value", List.filled_by(n, i => "m{i}")).finish()
         :number(n) => named.put("value", n).finish()
         :unknown => named.put("value", json.Tree.null).finish()
         :wrong_kind => named.put("value", true).finish()
@@ -132,8 +136,15 @@ fn Ledger.carry_out(edit self, request: Request) -> Text fails Refused {
       match value {
         :wrong_kind => fail Refused { code: "bad_value" }
         :unknown => @finish(household, weight, `{"kind":"unknown","fact":"` + fact + `"}`)
-        :number(n) =>
-          @go_on(household, Waiting { weight, total: total + n, facts_left: facts_left[1..] })
+        :number(n) => {
+          added = if fact == "g" { n * weight } else { 0 }
+          @expect_room(added)
+          @go_on(household, Waiting {
+            weight: weight + added,
+            total: total + n,
+            facts_left: facts_left[1..],
+          })
+        }
       }
     }
     :cancel(household) => {
@@ -162,7 +173,8 @@ fn Ledger.go_on(edit self, household: Str, take waiting: Waiting) -> Text {
   }
 
   ask = json.object().put("type", "ask").put("household", household)
-  reply = ask.put("fact", waiting.facts_left[0]).put("kind", "number").finish()
+  kind: Str = if waiting.facts_left[0] == "g" { "group" } else { "number" }
+  reply = ask.put("fact", waiting.facts_left[0]).put("kind", kind).finish()
   @waiting[household] = waiting
   reply
 }
@@ -182,7 +194,7 @@ fn Ledger.finish(edit self, household: Str, weight: Int, outcome: Str) -> Text {
 // Returns each reply's type, or its code if it's a refusal.
 fn compare_with_ledger(seed: u64) -> List<Text> {
   var rng = random.new(seed), seen = List<Text>()
-  var ledger = Ledger { quota: 20 + rng.below(400) }
+  var ledger = Ledger { quota: 20 + rng.below(600) }
   var server = Session(ledger.quota)
   for _ in 0..300 {
     request = any_request(edit rng, ledger.last_handle)
