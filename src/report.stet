@@ -232,30 +232,29 @@ spec fn tells_formula(told: Working, formula: Formula, found: Scope) -> Bool {
 fn working(terms: [Term], found: Scope, formula: Formula, focus: Text?) -> Working {
   claim tells_formula(result, formula, found)
 
-  Working {
-    text: formula.text,
-    steps: steps(terms, found, formula.first, formula.root, focus),
-    outcome: found.get(formula.root).map(worked => brief_outcome(worked)),
+  var steps = List<Step>()
+  for id in formula.first..=formula.root {
+    var step = step_at(terms, found, id) else continue
+    if terms[id].form is :total(total) { step.members = members(terms, found.all, total, focus) }
+    steps.push(step)
   }
+
+  outcome = found.get(formula.root).map(worked => brief_outcome(worked))
+  Working { text: formula.text, steps, outcome }
 }
 
 // The terms inside a total were only found for its members, so they aren't the household's steps.
-fn steps(terms: [Term], found: Scope, first: TermId, root: TermId, focus: Text?) -> List<Step> {
-  var all = List<Step>()
-  for id in first..=root {
-    worked = found.get(id) else continue
-    form = terms[id].form
-    if form is :literal(_) { continue }
-    all.push(Step {
-      name: if form is :name(name) | :member_name(name) { name } else { none },
-      operation: operation(found, form),
-      shares: shares(found, form),
-      members: if form is :total(total) { members(terms, found.all, total, focus) } else { none },
-      outcome: brief_outcome(worked),
-    })
+fn step_at(terms: [Term], found: Scope, id: TermId) -> Step? {
+  worked = try found.get(id)
+  form = terms[id].form
+  if form is :literal(_) { return none }
+  Step {
+    name: if form is :name(name) | :member_name(name) { name } else { none },
+    operation: operation(found, form),
+    shares: shares(found, form),
+    members: none,
+    outcome: brief_outcome(worked),
   }
-
-  all
 }
 
 // Writes an operation with its operands' values in their places.
@@ -313,15 +312,18 @@ fn members(terms: [Term], found: Findings, total: Total, focus: Text?) -> List<M
     reports.push(MemberReport {
       member,
       outcome: brief_outcome(worked),
-      steps: if focus == member {
-        steps(terms, scope, total.first, total.operand, none)
-      } else {
-        none
-      },
+      steps: if focus == member { member_steps(terms, scope, total) } else { none },
     })
   }
 
   reports
+}
+
+fn member_steps(terms: [Term], found: Scope, total: Total) -> List<Step> {
+  var steps = List<Step>()
+  for id in total.first..=total.operand { steps.push(step_at(terms, found, id) else continue) }
+
+  steps
 }
 
 // Whether a total in one of the amount's own rules reached the member.
