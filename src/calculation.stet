@@ -186,7 +186,7 @@ fn Work.run(edit self) -> Name? {
           find_amount(name, @draft.value, edit @found, edit @contests)
         }
         :subtotal(subtotal) => if not @found.subtotals.has(subtotal) {
-          @found.subtotals[subtotal] = formula.evaluate_subtotal(subtotal, @found)
+          find_subtotal(subtotal, @draft.value, edit @found, @contests)
         }
       }
     } catch needed {
@@ -223,6 +223,27 @@ fn find_term(
   outcome = formula.evaluate(draft.terms[id], found.scope(member))
   found.set_term(id, member, outcome)
   proof soundness.adding_term(draft, old found, found, contests, id, member)
+}
+
+fn find_subtotal(
+  subtotal: Subtotal,
+  draft: Draft,
+  edit found: Findings,
+  contests: Map<Name, Contest>,
+) fails Goal {
+  proved require soundness.is_sound(draft, found, contests) and not found.subtotals.has(subtotal)
+
+  claim soundness.is_sound(draft, found, contests) and found.extends(old found)
+  claim if succeeds {
+    found.adds_only(:subtotal(subtotal), old found) and identical(found.names, old found.names)
+  }
+
+  claim if fails needed {
+    identical(found, old found) and meaning.leads_to(:subtotal(subtotal), needed, draft, found)
+  }
+
+  found.subtotals[subtotal] = formula.evaluate_subtotal(subtotal, found)
+  proof soundness.adding_subtotal(draft, old found, found, contests, subtotal)
 }
 
 fn find_amount(name: Name, draft: Draft, edit found: Findings, edit contests: Map<Name, Contest>)

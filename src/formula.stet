@@ -109,6 +109,16 @@ fn combine(operator: Logic, first: Outcome, right: TermId, found: Scope) -> Bool
 
 // Takes one more member into a total. Like `evaluate`, it fails with the next thing that it needs.
 pub fn evaluate_subtotal(subtotal: Subtotal, found: Findings) -> Outcome fails Goal {
+  claim if succeeds { meaning.is_subtotal(subtotal, result, found) }
+  claim if fails needed {
+    meaning.subtotal_needs(subtotal, needed, found) and not found.has(needed)
+  }
+
+  // A value is only withheld if it's too large.
+  claim if value_of_subtotal(subtotal, found) returns value {
+    succeeds and (result == :value(value) or (value is :number(n) and n.is_too_large()))
+  }
+
   value = value_of_subtotal(subtotal, found) catch Problem(problem) { return :problem(problem) }
   if value is :number(n) and n.is_too_large() {
     return :problem(:too_large(subtotal.total.line, none))

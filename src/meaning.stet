@@ -4,7 +4,7 @@ import ./draft {
   Aggregate, Amount, Arithmetic, Comparison, Draft, Form, Term, TermId, Total, Value,
 }
 import ./findings { Findings, Goal, Name, Outcome, Problem, Scope, Subtotal }
-import ./number { Number }
+import ./number { Number, Ratio }
 import ./priority { Verdict }
 
 // ## Formulas
@@ -185,6 +185,42 @@ spec fn outcome_of_total(total: Total, found: Findings) -> Outcome? {
     :value(:members(members)) => found.subtotals.get(Subtotal { total, count: members.size })
     :value(_) => none
     :problem(problem) => :problem(problem)
+  }
+}
+
+// Whether the subtotal comes to this, given the one before it and its last member's operand.
+pub spec fn is_subtotal(subtotal: Subtotal, outcome: Outcome, found: Findings) -> Bool {
+  Subtotal { total, count } = subtotal
+  if count == 0 {
+    return match total.operator {
+      :sum | :count => outcome is :value(:number(n)) and n.top() == 0
+      :any | :all => outcome is :value(:boolean(truth)) and truth == (total.operator is :all)
+    }
+  }
+
+  member = last_member(subtotal, found) else return false
+  earlier = before_last_member(subtotal, found) else return false
+  if not goes_on(total.operator, earlier) { return outcome == earlier }
+  next = found.at(total.operand, member) else return false
+  if total.operator is :any | :all {
+    passes_unknown =
+      next is :problem(:conflict(_)) or next == :value(:boolean(total.operator is :any))
+    return outcome == if earlier is :problem(_) and not passes_unknown { earlier } else { next }
+  }
+
+  if next is :problem(_) { return outcome == next }
+  outcome == :problem(:too_large(total.line, none))
+    or (earlier is :value(:number(a))
+      and outcome is :value(:number(n))
+      and n.has_value(a.ratio().plus(added_by(next))))
+}
+
+// What a member's operand adds to a sum or a count, if it has a value.
+pub spec fn added_by(operand: Outcome?) -> Ratio {
+  match operand {
+    some(:value(:number(n))) => n.ratio()
+    some(:value(:boolean(true))) => Ratio { top: 1, bottom: 1 }
+    else => Ratio { top: 0, bottom: 1 }
   }
 }
 

@@ -1,12 +1,13 @@
 // Says that all a calculation has found follows from its draft, and shows that finding more doesn't
 // undo that. Only proofs use this.
 import ./draft { Amount, Draft, Term, TermId }
-import ./findings { Findings, Goal, Name, Outcome, Scope }
+import ./findings { Findings, Goal, Name, Outcome, Scope, Subtotal }
 import ./meaning
 import ./priority { Contest, Verdict }
 
 pub spec fn is_sound(draft: Draft, found: Findings, contests: Map<Name, Contest>) -> Bool {
   terms_follow(draft, found)
+    and subtotals_follow(found)
     and amounts_follow(draft, found, contests)
     and conflicts_are_real(draft, found)
 }
@@ -17,6 +18,14 @@ spec fn terms_follow(draft: Draft, found: Findings) -> Bool {
       if found.at(id, member) is some(outcome) {
         id < draft.terms.size and meaning.is_outcome(draft.terms[id], outcome, found.scope(member))
       }
+    }
+  }
+}
+
+spec fn subtotals_follow(found: Findings) -> Bool {
+  every subtotal: Subtotal {
+    if found.subtotals.get(subtotal) is some(outcome) {
+      meaning.is_subtotal(subtotal, outcome, found)
     }
   }
 }
@@ -38,7 +47,9 @@ spec fn amounts_follow(draft: Draft, found: Findings, contests: Map<Name, Contes
 spec fn conflicts_are_real(draft: Draft, found: Findings) -> Bool {
   (every member: Text? {
     every id: TermId { is_real(found.at(id, member), draft, found) }
-  }) and every name: Name { is_real(found.names.get(name), draft, found) }
+  })
+    and (every subtotal: Subtotal { is_real(found.subtotals.get(subtotal), draft, found) })
+    and every name: Name { is_real(found.names.get(name), draft, found) }
 }
 
 // If the outcome is a conflict, it names an amount that was reached, and two of its rules apply.
@@ -186,11 +197,33 @@ pub proof fn adding_term(
   require after.at(id, member) is some(outcome)
     and meaning.is_outcome(draft.terms[id], outcome, before.scope(member))
   require identical(after.names, before.names) and after.has_same_terms_but(id, member, before)
+  require identical(after.subtotals, before.subtotals)
 
   claim after.extends(before) and is_sound(draft, after, contests)
 
   all_stay(draft, before, after, contests)
   prove is_real(after.at(id, member), draft, before)
+}
+
+pub proof fn adding_subtotal(
+  draft: Draft,
+  before: Findings,
+  after: Findings,
+  contests: Map<Name, Contest>,
+  subtotal: Subtotal,
+) {
+  require is_sound(draft, before, contests) and not before.subtotals.has(subtotal)
+  require identical(after.names, before.names) and after.has_same_terms(before)
+  require after.subtotals.get(subtotal) is some(outcome)
+    and meaning.is_subtotal(subtotal, outcome, before)
+  require every other: Subtotal {
+    other == subtotal or after.subtotals.get(other) == before.subtotals.get(other)
+  }
+
+  claim after.extends(before) and is_sound(draft, after, contests)
+
+  all_stay(draft, before, after, contests)
+  prove is_real(after.subtotals.get(subtotal), draft, before)
 }
 
 pub proof fn adding_name(
@@ -202,6 +235,7 @@ pub proof fn adding_name(
 ) {
   require is_sound(draft, before, contests)
   require not before.names.has(name) and after.has_same_terms(before)
+  require identical(after.subtotals, before.subtotals)
   require every other: Name {
     other == name or after.names.get(other) == before.names.get(other)
   }
@@ -244,6 +278,14 @@ proof fn link_stays(goal: Goal, next: Goal, draft: Draft, before: Findings, afte
 // What followed from the earlier findings follows from the later ones too.
 proof fn all_stay(draft: Draft, before: Findings, after: Findings, contests: Map<Name, Contest>) {
   require after.extends(before)
+
+  claim every subtotal: Subtotal {
+    every outcome: Outcome {
+      if meaning.is_subtotal(subtotal, outcome, before) {
+        meaning.is_subtotal(subtotal, outcome, after)
+      }
+    }
+  }
 
   claim every term in draft.terms {
     every member: Text? {
