@@ -6,6 +6,7 @@ import ./formula
 import ./meaning
 import ./priority { Contest }
 import ./soundness { is_faithful }
+import ./totals
 
 pub type Calculation {
   pub readonly work: Work,
@@ -37,6 +38,10 @@ pub type Calculation {
 
   claim @work.loses_no_conflict()
 
+  // **Nobody is left out or counted twice.** A total only has a value if its group is known, and
+  // that value takes in each member once, unless one member settles it.
+  claim totals.are_complete(@work.draft.value, @work.found)
+
   // **A fact is only asked for if the requested amount needs it.**
   claim if @question is some(fact) { @work.is_on_track() and @work.is_waiting_for(fact) }
 
@@ -57,6 +62,7 @@ pub fn Calculation.new(draft: Frozen<Draft>, amount: Str) -> Calculation {
   var work = Work { draft, amount: name, found: Findings(draft.value), goals: [:name(name)] }
   question = work.run()
   proof soundness.conflicts_are_found(draft.value, work.found, work.contests)
+  proof totals.soundness_suffices(draft.value, work.found, work.contests)
   Calculation { work, question, asked: proof_only(list_of(question)), weight: draft.weight }
 }
 
@@ -100,6 +106,7 @@ pub fn Calculation.answer(edit self, value: Value?) {
   )
   @question = @work.run()
   proof soundness.conflicts_are_found(@work.draft.value, @work.found, @work.contests)
+  proof totals.soundness_suffices(@work.draft.value, @work.found, @work.contests)
   @asked = proof_only(@asked + list_of(@question))
   @weight += added_weight(@work.draft.value, value)
 }

@@ -205,7 +205,8 @@ pub spec fn is_subtotal(subtotal: Subtotal, outcome: Outcome, found: Findings) -
   if total.operator is :any | :all {
     passes_unknown =
       next is :problem(:conflict(_)) or next == :value(:boolean(total.operator is :any))
-    return outcome == if earlier is :problem(_) and not passes_unknown { earlier } else { next }
+    if earlier is :problem(_) and not passes_unknown { return outcome == earlier }
+    return next is :value(:boolean(_)) | :problem(_) and outcome == next
   }
 
   if next is :problem(_) { return outcome == next }

@@ -145,6 +145,11 @@ pub proof fn sum_is_exact(a: Number, x: Ratio, b: Number, y: Ratio, sum: Number)
   claim sum.has_value(x.plus(y))
 }
 
+pub proof fn adding_is_exact(a: Number, x: Ratio, added: Ratio, sum: Number) {
+  require a.has_value(x), sum.has_value(a.ratio().plus(added))
+  claim sum.has_value(x.plus(added))
+}
+
 pub proof fn product_is_exact(a: Number, x: Ratio, b: Number, product: Number) {
   require a.has_value(x), product.has_value(a.ratio().times(b.ratio()))
   claim product.has_value(x.times(b.ratio()))

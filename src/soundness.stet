@@ -22,7 +22,7 @@ spec fn terms_follow(draft: Draft, found: Findings) -> Bool {
   }
 }
 
-spec fn subtotals_follow(found: Findings) -> Bool {
+pub spec fn subtotals_follow(found: Findings) -> Bool {
   every subtotal: Subtotal {
     if found.subtotals.get(subtotal) is some(outcome) {
       meaning.is_subtotal(subtotal, outcome, found)
