@@ -76,9 +76,10 @@ bo {'kind': 'conflict', 'amount': 'allowance', 'rules': ['blind', 'senior']}
 ## Drafts
 A draft has facts and rules, in any order. Line breaks don't matter, and `#` starts a comment.
 
-    fact NAME: number
-    fact NAME: boolean
-    rule NAME: AMOUNT = FORMULA [when CONDITION] [overrides RULE, RULE…]
+    fact GROUP: group
+    fact NAME [of GROUP]: number
+    fact NAME [of GROUP]: boolean
+    rule NAME: AMOUNT [of GROUP] = FORMULA [when CONDITION] [overrides RULE, RULE…]
 
 A name is a letter followed by letters, digits and `_`. An amount is a number or a boolean, as its rules make it. A draft is refused if it uses an undefined name, mixes numbers with booleans, or has a circle of amounts or of overrides.
 
@@ -97,22 +98,54 @@ A name is a letter followed by letters, digits and `_`. An amount is a number or
 
 **Which facts are asked for.** A formula is worked out from left to right. It skips the untaken branch of an `if`, and the right side of `false and`, `true or` and `0 *`. It stops at the first operand that has no value, and has that operand's problem. The exception is an unknown on the left of `and` or `or`, since `unknown and false` is false, and `unknown or true` is true. A conflict on the right is passed on, and anything else there leaves the unknown.
 
+### Rules for each member
+```
+fact children: group
+fact age of children: number
+
+rule nothing: credit of children = 0
+rule young: credit of children = 2_000 when age < 17 overrides nothing
+rule added: credits = sum(children, credit)
+```
+
+A draft may have several groups. Each member has its own value of its group's facts and amounts, and which rule governs is decided for each member separately. A member's rule may use that member's facts and amounts, and the household's.
+
+A household's rule reaches the members through a total. Its second operand is worked out for each member, and may use what a member's rule may. A total behaves just like its operator written out over the members in their order, including what's skipped and how unknowns and conflicts pass.
+
+| Total | Written out | With no members |
+|-|-|-|
+| `sum(GROUP, FORMULA)` | `a + b + …` | 0 |
+| `count(GROUP, CONDITION)` | `(if a then 1 else 0) + …` | 0 |
+| `any(GROUP, CONDITION)` | `a or b or …` | false |
+| `all(GROUP, CONDITION)` | `a and b and …` | true |
+
+A draft is refused if it has:
+- a member's fact or amount outside its group's rules and totals;
+- a total inside another total or a member's rule;
+- a group that's used as a value or is `of` a group, or anything else used as a group;
+- an amount whose rules disagree about its group;
+- a circle through a total.
+
+`group`, `of`, `sum`, `count`, `any` and `all` can also be names.
+
 ## Protocol
 Each message is one line of JSON, whose `type` says what it is. Every request gets exactly one reply, in order, and a tool needn't wait for one before it sends the next. The server calls back by replying with `ask`.
 
 | Request | Reply |
 |-|-|
 | `load` {draft, text} | `loaded` {draft}. It replaces a draft of that name, for later calculations only. |
-| `open` {household, draft, amount} | `ask` {household, fact, kind}, or `result` {household, amount, outcome, handle} |
-| `answer` {household, fact, value} | The next `ask`, or the `result`. After a result, the household's name is free again. |
+| `open` {household, draft, amount} | `ask` {household, fact, member?, kind}, or `result` {household, amount, outcome, handle}. A member's amount is `no_such_amount`. |
+| `answer` {household, fact, member?, value} | The next `ask`, or the `result`. After a result, the household's name is free again. |
 | `cancel` {household} | `canceled` {household} |
-| `explain` {handle, amount?} | `explanation` {handle, amount, outcome, rules}, for the requested amount or any that it needed |
+| `explain` {handle, amount?, member?} | `explanation` {handle, amount, member?, outcome, rules}, for the requested amount or any that it needed |
 | `release` {handle} | `released` {handle} |
 | `unload` {draft} | `unloaded` {draft} |
 
 An answer's value is `true`, `false`, a number without an exponent, a string such as `"-12.50"` or `"1/3"`, or `null` if the fact is unknown. Numbers in replies are strings: a decimal where one is exact, and otherwise a fraction.
 
-An **outcome**'s `kind` is `value` {value}, `unknown` {fact}, `conflict` {amount, rules}, `no_rule` {amount}, `division_by_zero` {line} or `too_large` {line}.
+A group is asked for when one of its totals is first reached, as a fact of kind `group`. Its value is a list of distinct names, each formed like a name in a draft, or `null`. The same name in two groups means two unrelated members. An `ask` for a member's fact has `member`, and the `answer` has to repeat it. A wrong, missing or unwanted `member` is `not_asked`.
+
+An **outcome**'s `kind` is `value` {value}, `unknown` {fact}, `conflict` {amount, rules}, `no_rule` {amount}, `division_by_zero` {line} or `too_large` {line}. It also has `member` if its fact or amount is a member's. The last two have it if they arise in a member's rule or a total's second operand.
 
 An **explanation** lists each of the amount's rules as {rule, line, status, by?, when?, formula}, with exceptions first.
 
@@ -128,37 +161,41 @@ An **explanation** lists each of the amount's rules as {rule, line, status, by?,
 
 `when` and `formula` are {text, steps, outcome?}, with no steps or outcome if they weren't needed. A step is {name, outcome} for a fact or an amount, or else {operation, outcome}, as in `"round(4308.6425, 0.01, half_up)"`. There `?` is an operand with no value, and `_` is one that wasn't needed. Brackets also have `shares`, each {from, to, rate, value}. Inside `when` and `formula`, a conflict names only its amount, which you can explain in turn.
 
+A total is one step, whose operation reads like `"sum(children)"`. It has `members`, with {member, outcome} for each member that it reached, in order. With a `member`, `explain` gives that member's rules for a member's amount, and for a household's amount it adds `steps` to that member's entries. It's `not_reached` if that amount, or the totals in its rules, never reached the member, or if a member's amount is requested without one.
+
 Any request may get an **`error`** {household?, code, message, line?}, and then it has changed nothing. The codes are `bad_request`, `bad_draft`, `no_such_draft`, `no_such_amount`, `already_open`, `not_open`, `not_asked`, `bad_value`, `no_such_handle`, `not_reached` and `over_quota`. The connection closes after three others: `not_json`, `too_long` and `full`.
 
 ## Limits
 - A line has at most 1 MiB, and a tool may send 16 MiB before it reads a reply. A connection closes after an hour of silence, of a line that's unfinished, or of replies that can't be sent.
 - A draft has at most 50,000 words, numbers and signs, nested 200 deep, counting the innermost name or number. Its names have 100 characters, and the name of a draft or a household has 200 bytes.
 - A number's numerator and denominator have at most 200 digits each. A longer result is `too_large`, and is never rounded to fit.
-- A draft weighs 10, plus its count of words, numbers and signs, plus 1 for each 100 bytes. Each calculation weighs as much as its draft, until it's canceled or released. A connection may keep 2,000,000, which is over 18,000 households for the draft above, and at worst about 750 MB. The largest explanation is about 70 MB, and takes 200 MB more to write. If the server runs out of memory, it drops connections.
+- A draft weighs 10, plus its count of words, numbers and signs, plus 1 for each 100 bytes. Each calculation weighs as much as its draft, and as much again for each member of each group, until it's canceled or released. A list of members that doesn't fit is `over_quota`, and its question stays open. No other answer is refused for room.
+- A connection may keep 2,000,000, which is over 18,000 households for income.tax, and at worst about 750 MB. The largest explanation is about 70 MB without totals, and takes 200 MB more to write. With them it's about 250 MB, and takes 600 MB more. A connection may use 2 GiB. If the server runs out of memory, it drops connections.
 
 ## What's proved, and what's tested
 The proofs start at a draft and a request that have been read, and end at the reply before it's written as JSON. They cover each request that gets a reply. That a request never panics and always ends is only tested.
 
 Proved:
-- **Conflicts.** An amount's ranking is exactly what its rules' `overrides` say. A rule applies if its condition is true, and every rule that outranks it was found not to apply. If two apply for an amount that's reached, its outcome is that conflict, and the result is a conflict too, though it may name another amount's. A conflict in a result or an explanation's `outcome` is always a real one, and names the rules that apply and no others. Only a rule that governs gives an amount its value.
+- **Conflicts.** What follows holds for each member's amounts too. An amount's ranking is exactly what its rules' `overrides` say. A rule applies if its condition is true, and every rule that outranks it was found not to apply. If two apply for an amount that's reached, its outcome is that conflict, and the result is a conflict too, though it may name another amount's. A conflict in a result or an explanation's `outcome` is always a real one, and names the rules that apply and no others. Only a rule that governs gives an amount its value.
 - **Unknowns.** An answer is kept as it was read, and an unknown as an unknown. Each part of a formula has a value only if the operands that have values settle it. Otherwise it has the problem of the first operand that it needs and that has one, or a conflict that follows an unknown, or it divides by zero or is too large. A condition with no value is never taken as false. That one condition's fault comes before another's unknown is only tested, unless the fault is a conflict.
-- **Questions.** No `ask` repeats a fact within a calculation. Each fact that's asked for is needed by a chain of rules and operands from the requested amount, with no overridden rule or untaken branch in it.
+- **Totals.** A total has a value only if its group is known. A `sum` or a `count` is then the exact sum over the listed members, each taken once and each with a value. `any` is false, or `all` true, only if every member's condition is, and has the other value only if some member's has. Otherwise a total has the problem that its operator would, or is too large, and no member is needed once those before have settled it. A formula that's worked out for a member reads only that member's facts and amounts, and the household's. Telling which names are a member's is only tested, and so is that a whole draft gives what its copied rules would.
+- **Questions.** Within a calculation, no `ask` repeats a group, a household's fact, or the same fact of the same member, and an answer is only taken for the fact and member that were asked about. Each fact that's asked for is needed by a chain of rules and operands from the requested amount, with no overridden rule or untaken branch in it.
 - **Exact amounts.** Every operator and comparison, `min`, `max` and `if` gives its exact value. `round` gives the multiple that its mode calls for, and `brackets` gives the sum of each rate on its own slice. Where `too_large` begins, and that fractions are in lowest terms, are only tested.
-- **Households stay apart.** A request changes no calculation but the one that its reply names. A calculation starts with no facts, learns only its own answers, and keeps the draft that it began with. A good `open` that fits in the quota is accepted, and so is a good `answer`, whatever other households are waiting for.
-- **Explanations.** An explanation comes from its handle's calculation, which stays the same until it's released. It lists each of the amount's rules, and each status and `by` is true of that rule. Its `when` and `formula` have that rule's text, and the outcome that was found. Their steps and shares are only tested.
-- **Refusals and the quota.** A request that gets an `error` has changed nothing. A connection's room is always its quota less the weight of the drafts and calculations that it keeps, and is never negative. What a draft weighs, and the memory that this stands for, aren't proved.
+- **Households stay apart.** A request changes no calculation but the one that its reply names. A calculation starts with no facts, learns only its own answers, and keeps the draft that it began with. A good `open` that fits in the quota is accepted, and so is a good `answer` unless it lists members that don't fit, whatever other households are waiting for.
+- **Explanations.** An explanation comes from its handle's calculation, which stays the same until it's released. It lists each of the amount's rules, and each status and `by` is true of that rule. Its `when` and `formula` have that rule's text, and the outcome that was found. Their steps, shares and members, and when a member is `not_reached`, are only tested.
+- **Refusals and the quota.** A request that gets an `error` has changed nothing. A connection's room is always its quota less the weight of the drafts and calculations that it keeps, and is never negative. Each member adds its draft's weight, and a list that doesn't fit is `over_quota`. What a draft weighs, and the memory that this stands for, aren't proved.
 
 Checked as it runs, since they come from a library's unproved code: that a common divisor really divides, on each operation, and that each rule comes after its exceptions, on each `load`.
 
 Only tested:
-- Reading drafts, requests and numbers, and refusing bad ones. That includes precedence, kinds, circles, rising thresholds, and reading `null` as unknown.
+- Reading drafts, requests and numbers, and refusing bad ones. That includes precedence, kinds, circles, misused groups, that members' names are well formed and distinct, rising thresholds, and reading `null` as unknown.
 - Writing replies. That includes the digits of every number in an outcome, and the order of a conflict's rules.
-- That good requests other than `open` and `answer` are accepted, which code a refusal has, and that a draft stays under its name until it's replaced or unloaded.
+- That good requests other than `open` and `answer` are accepted, which code any other refusal has, and that a draft stays under its name until it's replaced or unloaded.
 - Connections: the order of replies, the limits on a line and on a pause, and that connections stay apart.
 
-src/model.tests compares outcomes, questions and whole explanations with a plain model, on random drafts from src/samples.tests. src/ledger.tests compares replies, refusals and the room with a plain ledger, on random requests. test/run.stet runs the largest inputs through the built server.
+src/model.tests compares outcomes, questions and whole explanations with a plain model, on random drafts from src/samples.tests. src/copies.tests compares such drafts with their rules copied for each member. src/ledger.tests compares replies, refusals and the room with a plain ledger, on random requests. test/run.stet runs the largest inputs through the built server.
 
 ## The code
-In src/, lexer, parser and checker turn text into a draft. calculation works backward through one, using formula for each term and priority for each amount, and report explains what it found. session carries out one connection's requests, and talk reads and writes its lines.
+In src/, lexer, parser and checker turn text into a draft. calculation works backward through one, using formula for each term and each member's step in a total, and priority for each amount, and report explains what it found. session carries out one connection's requests, and talk reads and writes its lines.
 
-Three files are only for proofs. meaning says what formulas and rules mean, soundness says that a calculation's findings follow from that, and promises says what holds of each reply.
+Four files are only for proofs. meaning says what formulas and rules mean, soundness says that a calculation's findings follow from that, totals says what a total's value means for all of its members, and promises says what holds of each reply.
