@@ -1,19 +1,20 @@
 # Notes
 
 ## Open questions
-- **May a member's name be one of a draft's reserved words?** Taken as yes, so a child can be `max`. It has a name's form and its limit of 100 characters, and `Ada` and `ada` are two members.
-- **What is a member's outcome in the explanation of a `count`?** Taken as the condition's, true or false, and not the 1 or 0 that it adds.
-- **Which are an amount's totals, when it's explained with a `member`?** Taken as those written in its own rules. So if `tax` only uses `credits`, which is a `sum`, then `tax` with a member is `not_reached`.
-- **Which line has a circle?** One with a member's amount in it is reported at a rule that's part of it. Any other is still reported at the first rule of the first amount that its message names, which may not be part of it. Should those move too?
+- **What if a group that would be taken over doesn't fit, and it's only reached after an `answer`?** The ticket refuses an `open` that reaches one, but no answer other than a list is ever refused for room. So the answer is accepted and the group is asked for, as it would be afresh. Its members' facts are still taken over, by name. Should that answer be `over_quota` instead?
+- **Should answers weigh anything before they're taken over?** Taken as no, so `from` never needs more room than opening afresh. But then a released result's answers stay in memory outside the quota, for as long as a calculation from it is waiting.
+- **Is a fact the same one if a revised draft changes its kind or its group?** Taken as no, so it's asked for. That includes the facts of a group that's renamed.
 
 ## What must always hold
 1. When two exceptions apply and neither takes priority, I get a conflict that names both, and never an amount. That goes for every amount that my calculation reaches, and if several conflict, I get one of them.
 2. A fact that I don't know, the household's or a member's, is never treated as zero or as false. An unknown group is never treated as empty.
 3. In one calculation I'm never asked twice for a group, a household's fact, or the same fact of the same member. Nor am I asked for one that only an overridden rule or an untaken branch needs.
 4. Amounts are exact. Nothing is rounded unless a rule says so.
-5. A household that's waiting for a fact holds up no other, and its facts never reach another's result.
+5. A household that's waiting for a fact holds up no other, and its facts never reach another's result, unless I name its result in `from`.
 6. A result's explanation shows what was really used, even if I've changed the draft since.
 7. I get the amounts and conflicts that I'd get by copying the rules for each member: nobody is left out, counted twice or given another's facts.
+8. Going on from a result, I get the outcome and the explanations that I'd get by opening afresh and describing the same household.
+9. Going on from a result, I'm asked nothing that a fresh calculation wouldn't ask me.
 
 ## Other rules
 - An exception applies whenever its own condition holds. It doesn't need the condition of the rule that it overrides.
@@ -28,9 +29,15 @@
 - A total over an unknown group has an empty list of `members`, and its outcome is the unknown.
 - If two groups each have a member of the name given to `explain`, a household's amount has `steps` for both.
 - A list of members that's both malformed and too long for the quota is `bad_value`.
+- A member's name may be one of a draft's reserved words, so a child can be `max`. It has a name's form and its limit of 100 characters, and `Ada` and `ada` are two members.
+- In the explanation of a `count`, a member's outcome is the condition's, true or false, and not the 1 or 0 that it adds.
+- When an amount is explained with a `member`, its totals are those written in its own rules. So if `tax` only uses `credits`, which is a `sum`, then `tax` with a member is `not_reached`.
+- `from` may name any kept result, whatever its outcome, and even if it was opened under another household's name.
+- Only answers are taken over. If a revised draft turns an amount into a fact, that fact is asked for.
+- An `open` with several faults gets the first of `already_open`, `no_such_draft`, `no_such_amount`, `no_such_handle` and `over_quota`.
 - A `member` of `null` in a request is the same as none.
 - An outcome names one unknown fact, even if several were met. The explanation shows them all.
-- A circle of amounts is refused even if no household could go all the way around it.
+- A circle of amounts is refused even if no household could go all the way around it. It's reported at the line of a rule that's part of it.
 - A conflict's rules are in alphabetical order. The order of rules in a draft never gives priority.
 - If several rules could be a rule's `by`, it names just one. One that applies comes before one that's undecided.
 - A request that repeats a JSON field, or has one that its type doesn't, is a `bad_request`.
