@@ -48,10 +48,9 @@ fn amounts_in_order(parsed: Parsed) -> List<Text> {
   }
 }
 
-// Each amount in the circle uses the next. NOTES.md has a question about the line.
+// Each amount in the circle uses the next. Returns the line of a rule in which the first does so.
 fn line_of_circle(parsed: Parsed, circle: [Text]) -> Int {
   rules = parsed.rules[circle[0]]
-  if not circle.any(name => parsed.group_of.has(name)) { return rules[0].line }
   next: Form = :name(circle[1 % circle.size])
   rules.first_where(rule => rule.terms_in(parsed.terms).any(term => term.form == next))?.line
     else panic("a rule uses the next amount")

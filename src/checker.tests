@@ -20,6 +20,13 @@ test "an amount can't depend on itself" {
     == "2: an amount depends on itself: x uses y uses x"
 }
 
+test "a circle is reported at a rule that's part of it" {
+  expect mistake_in("rule a: x = 1\nrule b: x = x + 1 overrides a")
+    == "2: an amount depends on itself: x uses x"
+  expect mistake_in("rule a: x = z rule b: z = 1\nrule c: x = 2 when y > 0\nrule d: y = x")
+    == "2: an amount depends on itself: x uses y uses x"
+}
+
 test "numbers and booleans don't mix" {
   for (formula, message) in [
     ("n + b", "`+` needs a number, but has a boolean"),
