@@ -1,5 +1,6 @@
 // One household's calculation. It works backward from an amount, and stops at each fact that it
 // needs. Its place is kept as data, so a waiting calculation holds no task and no stack.
+import ./answers { Answers }
 import ./draft { Amount, Draft, TermId, Value }
 import ./findings { Findings, Goal, Name, Outcome, Problem, Scope, Subtotal }
 import ./formula
@@ -11,8 +12,11 @@ import ./totals
 pub type Calculation {
   pub readonly work: Work,
   pub readonly question: Name?,  // The fact that it's waiting for. With none, it has its result.
-  pub readonly asked: ProofOnly<List<Name>>,  // Every question so far.
+  pub readonly asked: ProofOnly<List<Name>>,  // Every question so far, even if it was taken over.
   pub readonly weight: Size,  // What it takes of the quota.
+
+  // The answers that it may take over. They weigh nothing until it does, so they're shared.
+  pub readonly earlier: Frozen<Answers>?,
 }
   // **No fact is asked for twice,** whether it's a group, the household's or one member's.
   claim every fact in @asked { @asked.count_of(fact) == 1 }
@@ -45,7 +49,11 @@ pub type Calculation {
   // **A fact is only asked for if the requested amount needs it.**
   claim if @question is some(fact) { @work.is_on_track() and @work.is_waiting_for(fact) }
 
-pub fn Calculation.new(draft: Frozen<Draft>, amount: Str) -> Calculation {
+pub fn Calculation.new(
+  draft: Frozen<Draft>,
+  amount: Str,
+  earlier: Frozen<Answers>? = none,
+) -> Calculation {
   require draft.amounts.has(amount)
 
   claim result.asked == list_of(result.question)
@@ -63,7 +71,13 @@ pub fn Calculation.new(draft: Frozen<Draft>, amount: Str) -> Calculation {
   question = work.run()
   proof soundness.conflicts_are_found(draft.value, work.found, work.contests)
   proof totals.soundness_suffices(draft.value, work.found, work.contests)
-  Calculation { work, question, asked: proof_only(list_of(question)), weight: draft.weight }
+  Calculation {
+    work,
+    question,
+    asked: proof_only(list_of(question)),
+    weight: draft.weight,
+    earlier,
+  }
 }
 
 // Answers the question, with none if the fact is unknown, and goes on to the next or to the result.
@@ -109,6 +123,21 @@ pub fn Calculation.answer(edit self, value: Value?) {
   proof totals.soundness_suffices(@work.draft.value, @work.found, @work.contests)
   @asked = proof_only(@asked + list_of(@question))
   @weight += added_weight(@work.draft.value, value)
+}
+
+// Answers each question as it was answered for the earlier result. It stops at one that wasn't, or
+// at a group whose members would take it past `max_weight`.
+pub fn Calculation.take_over(edit self, max_weight: Size) {
+  while @earlier_answer() is some(value) {
+    if added_weight(@work.draft.value, value) > max_weight - @weight { return }
+    @answer(value)
+  }
+
+  if @question is none { @earlier = none }  // A result may be kept for long, so this frees them.
+}
+
+pub fn Calculation.earlier_answer(self) -> Value? {
+  (try @earlier).value.get(try @question, @work.draft.value)
 }
 
 pub fn added_weight(draft: Draft, answer: Value?) -> Size {
