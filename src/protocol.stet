@@ -20,8 +20,10 @@ pub Request is Json { tag = :member("type") }
 
 pub data Load { draft: Label, text: Text }
 pub data DraftName { draft: Label }
-pub data Open { household: Label, draft: Label, amount: Label }
 pub data Household { household: Label }
+
+// `from` is the handle of a result whose answers are to be taken over.
+pub data Open { household: Label, draft: Label, amount: Label, from: Int? = none }
 
 pub data Handle { handle: Int }
 

@@ -3,6 +3,7 @@
 part promises
 
 import json
+import ./answers { Answers }
 import ./calculation { Calculation, Work, added_weight, member_count }
 import ./checker
 import ./draft { Draft, Kind, Value }
@@ -22,6 +23,8 @@ pub type Session {
   drafts: Map<Text, Frozen<Draft>> = Map(),
   waiting: Map<Text, Calculation> = Map(),  // By household. Each is waiting for a fact.
   finished: Map<Int, Calculation> = Map(),  // By handle.
+  // The answers of each result that has been opened from. All calculations from it share them.
+  passed_on: Map<Int, Frozen<Answers>> = Map(),
   // A handle is never used again, so a stale one can't explain the wrong result.
   last_handle: Int = 0,
   pub readonly room: Size,  // What's left of the quota.
@@ -105,7 +108,7 @@ fn Session.unload(edit self, request: DraftName) -> Reply {
 }
 
 fn Session.open(edit self, request: Open) -> Reply {
-  Open { household, draft: name, amount } = request
+  Open { household, draft: name, amount, from } = request
   if @waiting.has(household) {
     fail Refusal { code: :already_open, message: "this household is waiting for a fact" }
   }
@@ -116,9 +119,22 @@ fn Session.open(edit self, request: Open) -> Reply {
     fail Refusal { code: :no_such_amount, message: "{amount} is of {group}, not of the household" }
   }
 
+  earlier = from.map(handle => @answers_of(handle))
+
   // It's charged now, so that no answer but a list of members is ever refused for lack of room.
   @check_room(draft.weight)
-  @report_progress(household, Calculation(draft, amount))
+  var calculation = Calculation(draft, amount, earlier)
+  calculation.take_over(@room)
+
+  // The only answer that's ever left untaken is a list of members that don't fit.
+  if calculation.earlier_answer() is not none { fail over_quota() }
+  if from is some(handle) and earlier is some(answers) { @passed_on[handle] = answers }
+  @report_progress(household, calculation)
+}
+
+fn Session.answers_of(self, handle: Int) -> Frozen<Answers> fails Refusal {
+  done = @finished.get(handle) else fail no_such_handle()
+  @passed_on.get(handle) else Frozen.of(Answers(done.work.draft.value, done.work.found))
 }
 
 fn Session.answer(edit self, request: Answer) -> Reply {
@@ -137,6 +153,7 @@ fn Session.answer(edit self, request: Answer) -> Reply {
   var calculation = @waiting.swap_remove(household) else panic("it was just found")
   @room += calculation.weight
   calculation.answer(value)
+  calculation.take_over(@room)  // A group that doesn't fit is asked for, so this answer stands.
   @report_progress(household, calculation)
 }
 
@@ -178,15 +195,13 @@ fn reached_amount(work: Work, text: Str, member: Text?) -> Name fails Refusal {
 
 fn Session.release(edit self, request: Handle) -> Reply {
   calculation = @finished.swap_remove(request.handle) else fail no_such_handle()
+  _ = @passed_on.swap_remove(request.handle)
   @room += calculation.weight
   :released(request)
 }
 
 fn Session.check_room(self, weight: Int) {
-  if weight > @room {
-    message = "this connection is full, so release a result, cancel a household or unload a draft"
-    fail Refusal { code: :over_quota, message }
-  }
+  if weight > @room { fail over_quota() }
 }
 
 // Keeps the calculation, and returns its next question or its result.
@@ -263,6 +278,11 @@ fn no_such_amount(name: Str) -> Refusal {
 
 fn no_such_handle() -> Refusal {
   Refusal { code: :no_such_handle, message: "no result on this connection has that handle" }
+}
+
+fn over_quota() -> Refusal {
+  message = "this connection is full, so release a result, cancel a household or unload a draft"
+  Refusal { code: :over_quota, message }
 }
 
 fn not_reached(message: Str) -> Refusal { Refusal { code: :not_reached, message } }

@@ -1,0 +1,178 @@
+// The rule writer's own cases for going on from a result's answers, and how that meets the quota.
+import json
+import ./session { Session }
+import ./protocol
+
+const v1 = """
+  fact children: group
+  fact income: number
+  fact age of children: number
+  rule nothing: credit of children = 0
+  rule young: credit of children = 2_000 when age < 17 overrides nothing
+  rule added: credits = sum(children, credit)
+  rule due: tax = max(0, 20% * income - credits)
+  """
+
+const care = """
+  fact disabled of children: boolean
+  rule care: credit of children = 3_000 when disabled overrides young
+  """
+
+// All of its requests are about the household `ann`.
+type Tool { server: Session, reply: Text = "" }
+
+fn Tool.new() -> Tool {
+  var tool = Tool { server: Session() }
+  tool.load("v1", v1)
+  tool
+}
+
+fn Tool.send(edit self, request: Str) { @reply = protocol.text_of(@server.respond(request)) }
+fn Tool.got(self, field: Str) -> Text { json.parse(@reply).at(field).json() }
+
+fn Tool.load(edit self, draft: Str, text: Str) {
+  @send(json.object().put("type", "load").put("draft", draft).put("text", text).finish())
+  expect @got("type") == `"loaded"`
+}
+
+// `from` is any JSON.
+fn Tool.open(edit self, draft: Str, amount: Str, from: Str) {
+  names = `"draft":"` + draft + `","amount":"` + amount
+  @send(`{"type":"open","household":"ann",` + names + `","from":` + from + "}")
+}
+
+fn Tool.release(edit self, handle: Int) {
+  @send(json.object().put("type", "release").put("handle", handle).finish())
+  expect @got("type") == `"released"`
+}
+
+// Each answer has to be the one that's being asked for. A member's is written as in `age.ada`.
+fn Tool.answer(edit self, interview: [(Str, Str)]) {
+  for (question, value) in interview {
+    @try_answer(question, value)
+    expect @got("type") != `"error"`
+  }
+}
+
+fn Tool.try_answer(edit self, question: Str, value: Str) {
+  (fact, member) = question.cut('.')
+  whose = member.map(name => json.quote(name)) else "null"
+  names = `"fact":"` + fact + `","member":` + whose
+  @send(`{"type":"answer","household":"ann",` + names + `,"value":` + value + "}")
+}
+
+fn number(digits: Str) -> Text { `{"kind":"value","value":"#"}`.replace("#", digits) }
+
+fn with_first_result(bens_age: Str = "17") -> Tool {
+  var tool = Tool()
+  tool.open("v1", "tax", "null")
+  tool.answer([
+    ("income", "50000"),
+    ("children", `["ada","ben"]`),
+    ("age.ada", "5"),
+    ("age.ben", bens_age),
+  ])
+  expect tool.got("handle") == "1"
+  tool
+}
+
+test "a second amount asks nothing again, and passes on just the answers that it used" {
+  var tool = with_first_result()
+  expect tool.got("outcome") == number("8000")
+  tool.open("v1", "credits", "1")
+  expect tool.got("outcome") == number("2000") and tool.got("handle") == "2"
+  tool.send(`{"type":"explain","handle":2}`)
+  expect tool.reply.contains(
+    [
+      `{"operation":"sum(children)","members":[`,
+      `{"member":"ada","outcome":{"kind":"value","value":"2000"}},`,
+      `{"member":"ben","outcome":{"kind":"value","value":"0"}}]`,
+    ].join("")
+  )
+
+  tool.open("v1", "tax", "2")
+  tool.answer([("income", "60000")])
+  expect tool.got("outcome") == number("10000")
+}
+
+test "a revised draft asks only for its new facts, even if the earlier result is released" {
+  var tool = with_first_result()
+  tool.load("v2", "{v1.replace("age < 17", "age < 18")}\n{care}")
+  tool.open("v2", "tax", "1")
+  if each(false, true) { tool.release(1) }
+  tool.answer([("disabled.ada", "true"), ("disabled.ben", "false")])
+  expect tool.got("outcome") == number("5000")
+
+  tool.send(`{"type":"explain","handle":2,"amount":"credit","member":"ben"}`)
+  explanation = json.parse(tool.reply)
+  young = explanation.at("rules").item(1)
+  expect young.at("rule").text() == "young" and young.at("status").text() == "governs"
+  expect young.at("when").at("steps").item(0).json()
+    == `{"name":"age","outcome":` + number("17") + "}"
+}
+
+test "`from` has to be the handle of a kept result" {
+  var tool = with_first_result()
+  tool.open("v1", "credits", "1")
+  tool.release(1)
+  for from in ["1", "99", "0", "-1"] {
+    tool.open("v1", "tax", from)
+    expect tool.got("code") == `"no_such_handle"` and tool.got("household") == `"ann"`
+  }
+
+  for from in [`"two"`, `"2"`, "2.5", "true", "[2]", "99999999999999999999"] {
+    tool.open("v1", "tax", from)
+    expect tool.got("code") == `"bad_request"`
+  }
+}
+
+test "a fact that was unknown is asked for again" {
+  var tool = with_first_result(bens_age: "null")
+  expect tool.got("outcome") == `{"kind":"unknown","fact":"age","member":"ben"}`
+  tool.open("v1", "tax", "1")
+  tool.answer([("age.ben", "3")])
+  expect tool.got("outcome") == number("6000")
+}
+
+// ## The quota
+
+fn many_children() -> List<Text> { List.filled_by(15_000, i => "child{i}") }
+
+// Result 1 takes more than half of the quota.
+fn with_heavy_result() -> Tool {
+  var tool = Tool()
+  tool.open("v1", "credits", "null")
+  tool.try_answer("children", json.encode(many_children()))
+  for child in many_children() { tool.try_answer("age.{child}", "5") }
+
+  expect tool.got("outcome") == number("30000000")
+  tool
+}
+
+test "an open is refused if the members that it takes over don't fit" {
+  var tool = with_heavy_result()
+  tool.open("v1", "credits", "1")
+  expect tool.got("code") == `"over_quota"`
+  tool.send(`{"type":"cancel","household":"ann"}`)
+  expect tool.got("code") == `"not_open"`
+}
+
+test "members weigh nothing until they're reached" {
+  var tool = with_heavy_result()
+  tool.open("v1", "tax", "1")
+  tool.release(1)
+  tool.answer([("income", "200000000")])
+  expect tool.got("outcome") == number("10000000")
+}
+
+test "an answer that leads to members who don't fit is accepted, and their group is asked for" {
+  var tool = with_heavy_result()
+  tool.open("v1", "tax", "1")
+  tool.answer([("income", "200000000")])
+  expect tool.got("fact") == `"children"`
+  tool.try_answer("children", json.encode(many_children()))
+  expect tool.got("code") == `"over_quota"`
+  tool.release(1)
+  tool.try_answer("children", json.encode(many_children()))
+  expect tool.got("outcome") == number("10000000")
+}
