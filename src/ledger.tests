@@ -27,7 +27,7 @@ fn any_version(edit rng: random.Rng) -> Version {
 type Request =
   | load(draft: Text, version: Version?)  // With no version, the text has a mistake.
   | unload(draft: Text)
-  | open(household: Text, draft: Text, amount: Text)
+  | open(household: Text, draft: Text, amount: Text, from: Int?)
   | answer(household: Text, fact: Text, value: Answer)
   | cancel(household: Text)
   | explain(handle: Int)
@@ -43,7 +43,7 @@ fn any_request(edit rng: random.Rng, last_handle: Int) -> Request {
   match rng.below(20) {
     0..=1 => :load(draft, if rng.below(5) > 0 { any_version(edit rng) } else { none })
     2 => :unload(draft)
-    3..=6 => :open(household, draft, if rng.below(6) > 0 { "x" } else { "n" })
+    3..=6 => :open(household, draft, if rng.below(6) > 0 { "x" } else { "n" }, none)
     7..=12 => :answer(household, ["m", "n", "g"][rng.below(3)], match rng.below(6) {
       0 => :unknown
       1 => :wrong_kind
@@ -66,9 +66,9 @@ fn Request.line(self) -> Text {
       .put("text", version?.text else "rule")
       .finish()
     :unload(draft) => request.put("type", "unload").put("draft", draft).finish()
-    :open(household, draft, amount) => {
+    :open(household, draft, amount, from) => {
       named = request.put("type", "open").put("household", household)
-      named.put("draft", draft).put("amount", amount).finish()
+      named.put("draft", draft).put("amount", amount).put("from", from).finish()
     }
     :answer(household, fact, value) => {
       named = request.put("type", "answer").put("household", household).put("fact", fact)
@@ -88,8 +88,27 @@ fn Request.line(self) -> Text {
 
 // ## The ledger
 
-type Waiting { weight: Int, total: Int, facts_left: List<Text> }
-type Finished { weight: Int, outcome: Text }
+type Waiting {
+  draft_weight: Int,
+  weight: Int,
+  total: Int,
+  facts_left: List<Text>,
+  earlier: Map<Text, Int>,
+  used: Map<Text, Int> = Map(),
+}
+
+fn Waiting.added_by(self, answer: Int) -> Int {
+  if @facts_left[0] == "g" { answer * @draft_weight } else { 0 }
+}
+
+fn Waiting.use(edit self, answer: Int) {
+  @weight += @added_by(answer)
+  @total += answer
+  fact = @facts_left.remove(0)
+  @used[fact] = answer
+}
+
+type Finished { weight: Int, outcome: Text, used: Map<Text, Int> }
 type Refused { code: Text }
 
 type Ledger {
@@ -98,6 +117,7 @@ type Ledger {
   waiting: Map<Text, Waiting> = Map(),
   finished: Map<Int, Finished> = Map(),
   last_handle: Int = 0,
+  events: List<Text> = [],  // What became of each earlier answer that was reached.
 }
 
 // It's added up afresh each time, so it can't drift as a running total could.
@@ -121,29 +141,39 @@ fn Ledger.carry_out(edit self, request: Request) -> Text fails Refused {
       _ = @drafts.swap_remove(draft) else fail Refused { code: "no_such_draft" }
       `{"type":"unloaded","draft":"` + draft + `"}`
     }
-    :open(household, draft, amount) => {
+    :open(household, draft, amount, from) => {
       if @waiting.has(household) { fail Refused { code: "already_open" } }
       Version { weight, constant, facts, .. } = @drafts.get(draft)
         else fail Refused { code: "no_such_draft" }
       if amount != "x" { fail Refused { code: "no_such_amount" } }
+      var earlier = Map<Text, Int>()
+      if from is some(handle) {
+        earlier = @finished.get(handle)?.used else fail Refused { code: "no_such_handle" }
+      }
+
       @expect_room(weight)
-      @go_on(household, Waiting { weight, total: constant, facts_left: facts })
+      var begun = Waiting {
+        draft_weight: weight,
+        weight,
+        total: constant,
+        facts_left: facts,
+        earlier,
+      }
+
+      if not @take_over(household, edit begun) { fail Refused { code: "over_quota" } }
+      @go_on(household, begun)
     }
     :answer(household, fact, value) => {
-      Waiting { weight, total, facts_left } = @waiting.get(household)
-        else fail Refused { code: "not_open" }
-      if fact != facts_left[0] { fail Refused { code: "not_asked" } }
+      var waiting = copy (@waiting.get(household) else fail Refused { code: "not_open" })
+      if fact != waiting.facts_left[0] { fail Refused { code: "not_asked" } }
       match value {
         :wrong_kind => fail Refused { code: "bad_value" }
-        :unknown => @finish(household, weight, `{"kind":"unknown","fact":"` + fact + `"}`)
+        :unknown => @finish(household, waiting, `{"kind":"unknown","fact":"` + fact + `"}`)
         :number(n) => {
-          added = if fact == "g" { n * weight } else { 0 }
-          @expect_room(added)
-          @go_on(household, Waiting {
-            weight: weight + added,
-            total: total + n,
-            facts_left: facts_left[1..],
-          })
+          @expect_room(waiting.added_by(n))
+          waiting.use(n)
+          _ = @take_over(household, edit waiting)
+          @go_on(household, waiting)
         }
       }
     }
@@ -167,9 +197,23 @@ fn Ledger.expect_room(self, added: Int) {
   if @weight() + added > @quota { fail Refused { code: "over_quota" } }
 }
 
+// Returns false if it stops at members who don't fit.
+fn Ledger.take_over(edit self, household: Str, edit waiting: Waiting) -> Bool {
+  others = @weight() - (@waiting.get(household)?.weight else 0)
+  request: Str = if @waiting.has(household) { "answer" } else { "open" }
+  while waiting.facts_left.first() is some(fact) and waiting.earlier.get(fact) is some(answer) {
+    fits = others + waiting.weight + waiting.added_by(answer) <= @quota
+    @events.push("{if fits { "taken over" } else { "too heavy" }} at {request}")
+    if not fits { return false }
+    waiting.use(answer)
+  }
+
+  true
+}
+
 fn Ledger.go_on(edit self, household: Str, take waiting: Waiting) -> Text {
   if waiting.facts_left.is_empty() {
-    return @finish(household, waiting.weight, `{"kind":"value","value":"` + "{waiting.total}\"}")
+    return @finish(household, waiting, `{"kind":"value","value":"` + "{waiting.total}\"}")
   }
 
   ask = json.object().put("type", "ask").put("household", household)
@@ -179,10 +223,10 @@ fn Ledger.go_on(edit self, household: Str, take waiting: Waiting) -> Text {
   reply
 }
 
-fn Ledger.finish(edit self, household: Str, weight: Int, outcome: Str) -> Text {
+fn Ledger.finish(edit self, household: Str, done: Waiting, outcome: Str) -> Text {
   _ = @waiting.swap_remove(household)
   @last_handle += 1
-  @finished[@last_handle] = Finished { weight, outcome }
+  @finished[@last_handle] = Finished { weight: done.weight, outcome, used: done.used }
   `{"type":"result","household":"`
     + household
     + `","amount":"x","outcome":`
@@ -191,13 +235,31 @@ fn Ledger.finish(edit self, household: Str, weight: Int, outcome: Str) -> Text {
 
 // ## The comparison
 
-// Returns each reply's type, or its code if it's a refusal.
-fn compare_with_ledger(seed: u64) -> List<Text> {
+// Answers an open question, or else opens from a result, which is usually a kept one. Blind
+// requests would seldom reach an earlier answer.
+fn apt_request(edit rng: random.Rng, ledger: Ledger) -> Request {
+  household = "h{rng.below(3)}"
+  if ledger.waiting.get(household) is some(waiting) {
+    return :answer(household, waiting.facts_left[0], :number(rng.below(6)))
+  }
+
+  handles = ledger.finished.keys() + [rng.below(ledger.last_handle + 2)]
+  :open(household, "d{rng.below(2)}", "x", rng.choice(handles))
+}
+
+// Returns each reply's type, or its code if it's a refusal. If half of the requests are apt, it
+// returns the ledger's events instead.
+fn compare_with_ledger(seed: u64, is_apt: Bool = false) -> List<Text> {
   var rng = random.new(seed), seen = List<Text>()
   var ledger = Ledger { quota: 20 + rng.below(600) }
   var server = Session(ledger.quota)
   for _ in 0..300 {
-    request = any_request(edit rng, ledger.last_handle)
+    request = if is_apt and rng.below(2) == 0 {
+      apt_request(edit rng, ledger)
+    } else {
+      any_request(edit rng, ledger.last_handle)
+    }
+
     reply = protocol.text_of(server.respond(request.line()))
     {
       wanted = ledger.carry_out(request)
@@ -211,11 +273,11 @@ fn compare_with_ledger(seed: u64) -> List<Text> {
     expect server.room == ledger.quota - ledger.weight()
   }
 
-  seen
+  if is_apt { ledger.events } else { seen }
 }
 
 test "replies and room match the ledger's, and a refused request changes nothing" (seed: u64) {
-  _ = compare_with_ledger(seed)
+  for is_apt in [false, true] { _ = compare_with_ledger(seed, is_apt) }
 }
 
 test "the random requests often reach each reply, and each refusal that they can" {
@@ -225,4 +287,14 @@ test "the random requests often reach each reply, and each refusal that they can
   }
 
   expect counts.size == 7 + 10 and counts.all((_, count) => count >= 30)
+}
+
+test "apt requests often reach earlier answers that fit and that don't, at an open or an answer" {
+  var counts = Map<Text, Int>()
+  for seed in 0..400 {
+    for event in compare_with_ledger(u64(seed), is_apt: true) { counts.increment(event) }
+  }
+
+  expect counts.size == 4
+  for _, count in counts { expect count >= 20 }
 }

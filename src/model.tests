@@ -685,6 +685,52 @@ test "the random drafts often reach each kind of outcome, and each status" {
   expect counts.size == kinds + 7 and counts.all((_, count) => count >= 10)
 }
 
+// Runs one household through a3, and returns it with its handle.
+fn run_from(edit server: Session, facts: Facts, from: Int?) -> (Household, Int) {
+  open = json.object().put("type", "open").put("draft", "d").put("amount", "a3")
+  reply = protocol.text_of(server.respond(open.put("household", "h").put("from", from).finish()))
+  var household = Household { facts, reply }
+  while is_ask(household.reply) { household.answer(edit server, "h") }
+
+  handle = json.parse(household.reply).at("handle").int()
+  (household, handle)
+}
+
+// A result and all of its explanations, without their handle.
+fn all_replies(edit server: Session, household: Household, handle: Int) -> List<Text> {
+  var replies: List<Text> = [household.reply]
+  for at in 0..4 {
+    replies.push(explain(edit server, handle, "a{at}", none))
+    for member in people { replies.push(explain(edit server, handle, "a{at}", member)) }
+  }
+
+  replies.map(reply => reply.replace("\"handle\":{handle}", ""))
+}
+
+// Each draft goes on from the last one's result, and some unknowns are found out in between.
+test "going on from a result is like opening afresh, less the answered questions" (seed: u64) {
+  var rng = random.new(seed), server = Session()
+  var facts = partial_facts(edit rng, 4), answered = List<Text>()
+  var from: Int? = none
+  for _ in 0..5 {
+    Draft { amounts, text } = samples.any_draft(edit rng, has_groups: true)
+    load(edit server, text)
+    (fresh, fresh_handle) = run_from(edit server, facts, none)
+    (going_on, handle) = run_from(edit server, facts, from)
+    expect going_on.asked == fresh.asked.filter(fact => not answered.has(fact))
+    wanted = all_replies(edit server, fresh, fresh_handle)
+    expect all_replies(edit server, going_on, handle) == wanted
+    var model = Model { facts }
+    expect_outcome(json.parse(going_on.reply).at("outcome"), model.amount(amounts, 3))
+
+    from = handle
+    answered = model.needed.keys().filter(fact => facts.values.has(fact) or facts.groups.has(fact))
+    found_out = partial_facts(edit rng, 2)
+    for name, value in found_out.values { _ = facts.values.get_or_insert(name, value) }
+    for name, members in found_out.groups { _ = facts.groups.get_or_insert(name, members) }
+  }
+}
+
 // This doesn't use the model's rules, so it would catch a mistake that they share.
 test "an amount that's given despite an unknown fact doesn't depend on that fact" (seed: u64) {
   var rng = random.new(seed)
