@@ -21,6 +21,7 @@ fn main() {
   with_connection(port, many_households)
   with_connection(port, heaviest_draft)
   with_connection(port, largest_group)
+  with_connection(port, most_taken_over)
   with_connection(port, most_totals)
   with_connection(port, deepest_formula)
   with_connection(port, longest_line)
@@ -82,6 +83,28 @@ fn largest_group(edit connection: listener.Connection) {
   expect_reply(edit connection, "\"value\":\"{count * (count - 1) / 2}\"")
 }
 
+// The drafts weigh 31 and 37. Thousands of households wait on one large result's answers, which
+// would take far too much memory if each had a copy. Then one takes them over, and fills the quota.
+fn most_taken_over(edit connection: listener.Connection) {
+  (count, households) = (50_000, 4_053)
+  draft = "fact g: group fact n of g: number rule r: x = sum(g, n)"
+  var requests = load(draft) + open(0) + members(count)
+  for i in 0..count { requests.add(answer(0, "{i}", member(i))) }
+
+  requests.add(load("fact m: number " + draft.replace("sum", "m + sum")))
+  for i in 0..households { requests.add(open(i, from: 1)) }
+
+  requests.add(`{"type":"release","handle":1}` + "\n")
+  connection.send(requests + `{"type":"answer","household":"0","fact":"m","value":1}` + "\n")
+  expect_reply(edit connection, "loaded")
+  for _ in 0..=count { expect_reply(edit connection, "ask") }
+  for part in [`"handle":1`, "loaded"] { expect_reply(edit connection, part) }
+  for _ in 0..households { expect_reply(edit connection, `"fact":"m"`) }
+
+  expect_reply(edit connection, "released")
+  expect_reply(edit connection, "\"value\":\"{1 + count * (count - 1) / 2}\"")
+}
+
 // The largest explanation: each total lists each member, with the longest name and number.
 fn most_totals(edit connection: listener.Connection) {
   count = 558
@@ -112,9 +135,9 @@ fn load(text: Str) -> Text {
   json.object().put("type", "load").put("draft", "d").put("text", text).finish() + "\n"
 }
 
-fn open(household: Int) -> Text {
+fn open(household: Int, from: Int? = none) -> Text {
   request = json.object().put("type", "open").put("household", "{household}")
-  request.put("draft", "d").put("amount", "x").finish() + "\n"
+  request.put("draft", "d").put("amount", "x").put("from", from).finish() + "\n"
 }
 
 fn answer(household: Int, value: Str, whose: Text? = none) -> Text {
