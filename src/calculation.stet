@@ -20,10 +20,13 @@ pub type Calculation {
 }
   // **No fact is asked for twice,** whether it's a group, the household's or one member's.
   claim every fact in @asked { @asked.count_of(fact) == 1 }
-  claim every fact in @asked { @work.found.names.has(fact) or @question == fact }
+  claim every fact: Name { @asked.has(fact) == (@knows(fact) or @question == fact) }
   claim if @question is some(fact) {
     @work.draft.facts.has(fact.text) and not @work.found.names.has(fact)
   }
+
+  // **Each member adds the draft's weight,** whether it was listed or taken over.
+  claim @weight == @work.draft.weight * (1 + members_in(@asked, @work.found))
 
   // **Every outcome follows from the draft and the answers.**
   claim @work.is_sound()
@@ -59,7 +62,7 @@ pub fn Calculation.new(
   claim result.asked == list_of(result.question)
   claim identical(result.work.draft, draft) and result.work.amount == Name { text: amount }
 
-  claim result.weight == draft.weight
+  claim result.weight == draft.weight and identical(result.earlier, earlier)
 
   // It knows no fact until it's told.
   claim every fact: Name {
@@ -85,7 +88,7 @@ pub fn Calculation.answer(edit self, value: Value?) {
   require @question is some(fact)
     and (value is not some(given) or given.kind() == @work.draft.facts[fact.text])
 
-  claim @asked == old @asked + list_of(@question)
+  claim @asked == old @asked + list_of(@question) and identical(@earlier, old @earlier)
 
   // **Each member adds the draft's weight,** and no other answer adds any.
   claim @weight == old @weight + @work.draft.weight * member_count(value)
@@ -118,17 +121,33 @@ pub fn Calculation.answer(edit self, value: Value?) {
     old @work.found,
     @work.found,
   )
+  spec answered = fact
   @question = @work.run()
   proof soundness.conflicts_are_found(@work.draft.value, @work.found, @work.contests)
   proof totals.soundness_suffices(@work.draft.value, @work.found, @work.contests)
   @asked = proof_only(@asked + list_of(@question))
+  proof counting_members(old @asked, old @work.found, @work.found, answered)
+  prove members_in(@asked, @work.found) == members_in(old @asked, @work.found)
+  prove members_in(@asked, @work.found)
+    == members_in(old @asked, old @work.found) + member_count(value)
   @weight += added_weight(@work.draft.value, value)
 }
 
 // Answers each question as it was answered for the earlier result. It stops at one that wasn't, or
 // at a group whose members would take it past `max_weight`.
 pub fn Calculation.take_over(edit self, max_weight: Size) {
+  proved require @weight <= max_weight
+
+  claim @weight <= max_weight and @only_took_over(old self)
+  claim if @question is not none { identical(@earlier, old @earlier) }
+  claim if @earlier_answer() is some(value) {
+    @weight + @work.draft.weight * member_count(value) > max_weight
+  }
+
   while @earlier_answer() is some(value) {
+    invariant @weight <= max_weight and @only_took_over(old self)
+    invariant identical(@earlier, old @earlier)
+
     if added_weight(@work.draft.value, value) > max_weight - @weight { return }
     @answer(value)
   }
@@ -157,6 +176,49 @@ pub spec fn Calculation.was_told(self, fact: Name, value: Value?) -> Bool {
     } else {
       kept is :problem(:unknown(named)) and named == fact
     }
+}
+
+// Whether the fact has been answered or taken over, even as an unknown.
+pub spec fn Calculation.knows(self, fact: Name) -> Bool {
+  @work.draft.facts.has(fact.text) and @work.found.names.has(fact)
+}
+
+// The answer that it would take over, if it reached the fact.
+pub spec fn Calculation.offered(self, fact: Name) -> Value? {
+  (try @earlier).value.get(fact, @work.draft.value)
+}
+
+// Whether it has kept all that it had, and learned no fact but those that it was offered.
+spec fn Calculation.only_took_over(self, before: Calculation) -> Bool {
+  identical(@work.draft, before.work.draft)
+    and @work.amount == before.work.amount
+    and @work.found.extends(before.work.found)
+    and (every fact in before.asked { @asked.has(fact) })
+    and every fact: Name {
+      if @knows(fact) and not before.knows(fact) {
+        before.offered(fact) is some(value) and @was_told(fact, value)
+      }
+    }
+}
+
+spec fn members_in(facts: [Name], found: Findings) -> Int {
+  facts.sum(fact => members_of(fact, found))
+}
+
+spec fn members_of(fact: Name, found: Findings) -> Int {
+  if found.names.get(fact) is some(:value(:members(members))) { members.size } else { 0 }
+}
+
+proof fn counting_members(facts: [Name], before: Findings, after: Findings, learned: Name) {
+  require after.extends(before), not before.names.has(learned)
+  require every fact in facts { before.names.has(fact) or fact == learned }
+
+  claim members_in(facts, after)
+    == members_in(facts, before) + facts.count_of(learned) * members_of(learned, after)
+
+  if not facts.is_empty() {
+    counting_members(facts[..facts.size - 1], before, after, learned)
+  }
 }
 
 spec fn list_of(question: Name?) -> [Name] {

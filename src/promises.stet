@@ -8,8 +8,10 @@ spec fn Session.is_truthful(self, reply: Reply, before: Session) -> Bool {
     :ask(ask) => @waiting.get(ask.household) is some(asking)
       and asking.question == asked_in(ask)
       and not before.asked_of(ask.household).has(asked_in(ask))
-      and asking.asked == before.asked_of(ask.household) + [asked_in(ask)]
+      and asking.asked.has(asked_in(ask))
+      and (every fact in before.asked_of(ask.household) { asking.asked.has(fact) })
       and before.leads_to(ask.household, asking)
+      and @has_to_ask(asking, asked_in(ask))
     :result(told) => @finished.get(told.handle) is some(done)
       and done.question is none
       and told.handle > before.last_handle
@@ -40,22 +42,52 @@ spec fn Session.asked_of(self, household: Str) -> [Name] {
   if @waiting.get(household) is some(asking) { asking.asked } else { [] }
 }
 
-// **A household's facts are its own.** Its calculation starts with none, and then keeps its draft
-// and all that it has found, and learns only the fact that it asked for.
+// A calculation keeps its draft, and all that it has found.
 spec fn Session.leads_to(self, household: Str, next: Calculation) -> Bool {
   Work { draft, amount, found, .. } = next.work
-  previous = @waiting.get(household) else return every fact: Name {
-    if draft.facts.has(fact.text) { not found.names.has(fact) }
-  }
-
+  previous = @waiting.get(household) else return true
   identical(draft, previous.work.draft)
     and amount == previous.work.amount
     and found.extends(previous.work.found)
+}
+
+// What the result in `from` passes on to a calculation on `draft`. That's the answers that it used,
+// other than unknowns, for facts that still have the same kind and group.
+spec fn Session.passes_on(self, from: Int?, fact: Name, draft: Draft) -> Value? {
+  done = try @finished.get(try from)
+  some(:value(value)) = done.work.found.names.get(fact) else return none
+  is_same_fact = done.work.draft.facts.has(fact.text)
+    and draft.facts.get(fact.text) == value.kind()
+    and draft.group_of.get(fact.text) == done.work.draft.group_of.get(fact.text)
+  if is_same_fact { value } else { none }
+}
+
+// **A household's facts are its own.** Its calculation starts with none but those that the result
+// in `from` passes on, and is offered just those for later.
+spec fn Session.begins(self, request: Open, begun: Calculation) -> Bool {
+  begun.work.amount == Name { text: request.amount }
+    and @drafts.get(request.draft) is some(draft)
+    and identical(begun.work.draft, draft)
     and every fact: Name {
-      if draft.facts.has(fact.text) and previous.question != fact {
-        found.names.has(fact) == previous.work.found.names.has(fact)
-      }
+      passed = @passes_on(request.from, fact, draft.value)
+      (begun.question is none or begun.offered(fact) == passed)
+        and if begun.knows(fact) { passed is some(value) and begun.was_told(fact, value) }
     }
+}
+
+// After that, it learns only the fact that it asked for and those that it was offered.
+spec fn goes_on(asking: Calculation, next: Calculation) -> Bool {
+  every fact: Name {
+    (next.question is none or next.offered(fact) == asking.offered(fact))
+      and if next.knows(fact) and not asking.knows(fact) and asking.question != fact {
+        asking.offered(fact) is some(value) and next.was_told(fact, value)
+      }
+  }
+}
+
+// **What was answered isn't asked for again,** unless it's a group whose members don't fit.
+spec fn Session.has_to_ask(self, asking: Calculation, fact: Name) -> Bool {
+  if asking.offered(fact) is some(value) { asking.work.draft.weight * member_count(value) > @room }
 }
 
 // **A request touches only the household and the handle that its reply names.** So loading a draft
@@ -96,13 +128,14 @@ spec fn Session.carried_out(self, request: Request, reply: Reply, before: Sessio
     :open(open) => household_of(reply) == open.household
       and not before.waiting.has(open.household)
       and @calculation_in(reply) is some(begun)
-      and begun.work.amount == Name { text: open.amount }
-      and before.drafts.get(open.draft) is some(draft)
-      and identical(begun.work.draft, draft)
+      and before.begins(open, begun)
+      and if begun.question is some(fact) { begun.offered(fact) is none }
     :answer(answer) => household_of(reply) == answer.household
       and reply is :ask(_) | :result(_)
       and before.waiting.get(answer.household) is some(asking)
       and asking.question == answered_in(answer)
+      and @calculation_in(reply) is some(next)
+      and goes_on(asking, next)
     :cancel(named) => reply == :canceled(named)
     :explain(explain) => reply is :explanation(told)
       and told.handle == explain.handle
@@ -131,4 +164,18 @@ spec fn Session.can_open(self, request: Open) -> Bool {
     and draft.amounts.has(request.amount)
     and not draft.group_of.has(request.amount)
     and draft.weight <= @room
+    and if request.from is some(handle) { @finished.has(handle) }
+}
+
+spec fn Session.may_refuse(self, request: Open, code: protocol.Code) -> Bool {
+  not @can_open(request)
+    or (code is :over_quota and any begun: Calculation { @runs_out_of_room(request, begun) })
+}
+
+// Whether the request's calculation needs a group that's passed on, and whose members don't fit.
+spec fn Session.runs_out_of_room(self, request: Open, begun: Calculation) -> Bool {
+  @begins(request, begun)
+    and begun.question is some(group)
+    and begun.offered(group) is some(:members(members))
+    and begun.weight + begun.work.draft.weight * members.size > @room
 }

@@ -38,6 +38,10 @@ pub type Session {
     == @quota
 
   claim every handle, _ in @finished { handle <= @last_handle }
+  claim every handle, answers in @passed_on {
+    @finished.get(handle) is some(done)
+      and answers.value.are_those_of(done.work.draft.value, done.work.found)
+  }
 
 pub fn Session.new(quota: Size = default_quota) -> Session {
   claim result.room == quota
@@ -57,7 +61,11 @@ pub fn Session.respond(edit self, line: [u8]) -> Reply {
   // A good request to open or to answer is accepted if it fits, whatever other households are
   // waiting for.
   claim if protocol.parse_request(line) returns :open(request) {
-    (result is not :error(_)) == (old self).can_open(request)
+    if result is :error(refusal) {
+      (old self).may_refuse(request, refusal.code)
+    } else {
+      (old self).can_open(request)
+    }
   }
 
   claim if protocol.parse_request(line) returns :answer(request)
@@ -107,7 +115,20 @@ fn Session.unload(edit self, request: DraftName) -> Reply {
   :unloaded(request)
 }
 
-fn Session.open(edit self, request: Open) -> Reply {
+fn Session.open(edit self, request: Open) -> Reply fails Refusal {
+  claim @quota == old @quota
+  claim if fails refusal {
+    identical(self, old self) and (old self).may_refuse(request, refusal.code)
+  }
+
+  claim if succeeds {
+    (old self).can_open(request) and @carried_out(:open(request), result, old self)
+  }
+
+  claim if succeeds {
+    @is_truthful(result, old self) and @leaves_others_alone(result, old self)
+  }
+
   Open { household, draft: name, amount, from } = request
   if @waiting.has(household) {
     fail Refusal { code: :already_open, message: "this household is waiting for a fact" }
@@ -124,20 +145,37 @@ fn Session.open(edit self, request: Open) -> Reply {
   // It's charged now, so that no answer but a list of members is ever refused for lack of room.
   @check_room(draft.weight)
   var calculation = Calculation(draft, amount, earlier)
+  prove every fact: Name {
+    calculation.offered(fact) == @passes_on(from, fact, draft.value)
+  }
+
   calculation.take_over(@room)
 
   // The only answer that's ever left untaken is a list of members that don't fit.
-  if calculation.earlier_answer() is not none { fail over_quota() }
+  if calculation.earlier_answer() is not none {
+    prove @runs_out_of_room(request, calculation)
+    fail over_quota()
+  }
+
   if from is some(handle) and earlier is some(answers) { @passed_on[handle] = answers }
   @report_progress(household, calculation)
 }
 
 fn Session.answers_of(self, handle: Int) -> Frozen<Answers> fails Refusal {
+  claim if @finished.get(handle) is some(done) {
+    succeeds and result.value.are_those_of(done.work.draft.value, done.work.found)
+  }
+
   done = @finished.get(handle) else fail no_such_handle()
   @passed_on.get(handle) else Frozen.of(Answers(done.work.draft.value, done.work.found))
 }
 
 fn Session.answer(edit self, request: Answer) -> Reply {
+  claim if succeeds { @carried_out(:answer(request), result, old self) }
+  claim if succeeds {
+    @is_truthful(result, old self) and @leaves_others_alone(result, old self)
+  }
+
   Answer { household, fact, member, .. } = request
   waiting = @waiting.get(household) else fail not_open()
   question = waiting.question else panic("it's waiting")
@@ -154,6 +192,12 @@ fn Session.answer(edit self, request: Answer) -> Reply {
   @room += calculation.weight
   calculation.answer(value)
   calculation.take_over(@room)  // A group that doesn't fit is asked for, so this answer stands.
+  prove (old self).leads_to(household, calculation)
+  prove if calculation.question is some(next) { not (old self).asked_of(household).has(next) }
+  prove if calculation.question is some(next) and calculation.offered(next) is some(list) {
+    calculation.work.draft.weight * member_count(list) > @room - calculation.weight
+  }
+
   @report_progress(household, calculation)
 }
 
