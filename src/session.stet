@@ -192,6 +192,7 @@ fn Session.answer(edit self, request: Answer) -> Reply {
   @room += calculation.weight
   calculation.answer(value)
   calculation.take_over(@room)  // A group that doesn't fit is asked for, so this answer stands.
+  prove calculation.was_told(answered_in(request), value)
   prove (old self).leads_to(household, calculation)
   prove if calculation.question is some(next) { not (old self).asked_of(household).has(next) }
   prove if calculation.question is some(next) and calculation.offered(next) is some(list) {
