@@ -134,7 +134,7 @@ Each message is one line of JSON, whose `type` says what it is. Every request ge
 | Request | Reply |
 |-|-|
 | `load` {draft, text} | `loaded` {draft}. It replaces a draft of that name, for later calculations only. |
-| `open` {household, draft, amount} | `ask` {household, fact, member?, kind}, or `result` {household, amount, outcome, handle}. A member's amount is `no_such_amount`. |
+| `open` {household, draft, amount, from?} | `ask` {household, fact, member?, kind}, or `result` {household, amount, outcome, handle}. A member's amount is `no_such_amount`. |
 | `answer` {household, fact, member?, value} | The next `ask`, or the `result`. After a result, the household's name is free again. |
 | `cancel` {household} | `canceled` {household} |
 | `explain` {handle, amount?, member?} | `explanation` {handle, amount, member?, outcome, rules}, for the requested amount or any that it needed |
@@ -144,6 +144,12 @@ Each message is one line of JSON, whose `type` says what it is. Every request ge
 An answer's value is `true`, `false`, a number without an exponent, a string such as `"-12.50"` or `"1/3"`, or `null` if the fact is unknown. Numbers in replies are strings: a decimal where one is exact, and otherwise a fraction.
 
 A group is asked for when one of its totals is first reached, as a fact of kind `group`. Its value is a list of distinct names, each formed like a name in a draft, or `null`. The same name in two groups means two unrelated members. An `ask` for a member's fact has `member`, and the `answer` has to repeat it. A wrong, missing or unwanted `member` is `not_asked`.
+
+An `open` may go on **`from`** the handle of an earlier result, whatever that one's draft and amount. When it reaches a fact or a group that was answered for that result, it takes the answer over instead of asking.
+- A result passes on just the answers that it used, whether it asked for them or took them over.
+- A fact is asked for again if it was answered with `null`, or if the new draft gives it another kind or group.
+- Once the `open` is accepted, the earlier result may be released.
+- A `from` that names no kept result is `no_such_handle`, and `null` is the same as none.
 
 An **outcome**'s `kind` is `value` {value}, `unknown` {fact}, `conflict` {amount, rules}, `no_rule` {amount}, `division_by_zero` {line} or `too_large` {line}. It also has `member` if its fact or amount is a member's. The last two have it if they arise in a member's rule or a total's second operand.
 
@@ -170,7 +176,8 @@ Any request may get an **`error`** {household?, code, message, line?}, and then 
 - A draft has at most 50,000 words, numbers and signs, nested 200 deep, counting the innermost name or number. Its names have 100 characters, and the name of a draft or a household has 200 bytes.
 - A number's numerator and denominator have at most 200 digits each. A longer result is `too_large`, and is never rounded to fit.
 - A draft weighs 10, plus its count of words, numbers and signs, plus 1 for each 100 bytes. Each calculation weighs as much as its draft, and as much again for each member of each group, until it's canceled or released. A list of members that doesn't fit is `over_quota`, and its question stays open. No other answer is refused for room.
-- A connection may keep 2,000,000, which is over 18,000 households for income.tax, and at worst about 750 MB. The largest explanation is about 70 MB without totals, and takes 200 MB more to write. With them it's about 250 MB, and takes 600 MB more. A connection may use 2 GiB. If the server runs out of memory, it drops connections.
+- Members that are taken over weigh the same, from when their group is reached. If an `open` reaches members that don't fit, it's `over_quota`. If an `answer` leads to them, it's accepted, and their group is asked for.
+- A connection may keep 2,000,000, which is over 18,000 households for income.tax, and at worst about 750 MB. The largest explanation is about 70 MB without totals, and takes 200 MB more to write. With them it's about 250 MB, and takes 600 MB more. A result's answers are also kept, outside the quota, while any calculation from it is waiting, which is about 4 MB for 15,000 members with a fact each. A connection may use 2 GiB. If the server runs out of memory, it drops connections.
 
 ## What's proved, and what's tested
 The proofs start at a draft and a request that have been read, and end at the reply before it's written as JSON. They cover each request that gets a reply. That a request never panics and always ends is only tested.
@@ -180,10 +187,11 @@ Proved:
 - **Unknowns.** An answer is kept as it was read, and an unknown as an unknown. Each part of a formula has a value only if the operands that have values settle it. Otherwise it has the problem of the first operand that it needs and that has one, or a conflict that follows an unknown, or it divides by zero or is too large. A condition with no value is never taken as false. That one condition's fault comes before another's unknown is only tested, unless the fault is a conflict.
 - **Totals.** A total has a value only if its group is known. A `sum` or a `count` is then the exact sum over the listed members, each taken once and each with a value. `any` is false, or `all` true, only if every member's condition is, and has the other value only if some member's has. Otherwise a total has the problem that its operator would, or is too large, and no member is needed once those before have settled it. A formula that's worked out for a member reads only that member's facts and amounts, and the household's. Telling which names are a member's is only tested, and so is that a whole draft gives what its copied rules would.
 - **Questions.** Within a calculation, no `ask` repeats a group, a household's fact, or the same fact of the same member, and an answer is only taken for the fact and member that were asked about. Each fact that's asked for is needed by a chain of rules and operands from the requested amount, with no overridden rule or untaken branch in it.
+- **Going on from a result.** All that's proved here holds with `from` too. Each fact that's taken over has the value that it had in that result, where it was a known fact of the same kind and group. No such fact is asked for, even once that result is released, unless it's a group that an `answer` leads to and whose members don't fit. That the whole outcome and explanations are those of opening afresh, and that it asks nothing more, are only tested.
 - **Exact amounts.** Every operator and comparison, `min`, `max` and `if` gives its exact value. `round` gives the multiple that its mode calls for, and `brackets` gives the sum of each rate on its own slice. Where `too_large` begins, and that fractions are in lowest terms, are only tested.
-- **Households stay apart.** A request changes no calculation but the one that its reply names. A calculation starts with no facts, learns only its own answers, and keeps the draft that it began with. A good `open` that fits in the quota is accepted, and so is a good `answer` unless it lists members that don't fit, whatever other households are waiting for.
+- **Households stay apart.** A request changes no calculation but the one that its reply names. A calculation learns only its own answers and those of the result in its `from`, and keeps the draft that it began with. A good `open` is accepted if it fits in the quota with the members that it takes over, and so is a good `answer` unless it lists members that don't fit, whatever other households are waiting for.
 - **Explanations.** An explanation comes from its handle's calculation, which stays the same until it's released. It lists each of the amount's rules, and each status and `by` is true of that rule. Its `when` and `formula` have that rule's text, and the outcome that was found. Their steps, shares and members, and when a member is `not_reached`, are only tested.
-- **Refusals and the quota.** A request that gets an `error` has changed nothing. A connection's room is always its quota less the weight of the drafts and calculations that it keeps, and is never negative. Each member adds its draft's weight, and a list that doesn't fit is `over_quota`. What a draft weighs, and the memory that this stands for, aren't proved.
+- **Refusals and the quota.** A request that gets an `error` has changed nothing. A connection's room is always its quota less the weight of the drafts and calculations that it keeps, and is never negative. Each member adds its draft's weight, whether it's listed or taken over, and an answer's list that doesn't fit is `over_quota`. What a draft weighs, and the memory that this stands for, aren't proved.
 
 Checked as it runs, since they come from a library's unproved code: that a common divisor really divides, on each operation, and that each rule comes after its exceptions, on each `load`.
 
@@ -193,9 +201,9 @@ Only tested:
 - That good requests other than `open` and `answer` are accepted, which code any other refusal has, and that a draft stays under its name until it's replaced or unloaded.
 - Connections: the order of replies, the limits on a line and on a pause, and that connections stay apart.
 
-src/model.tests compares outcomes, questions and whole explanations with a plain model, on random drafts from src/samples.tests. src/copies.tests compares such drafts with their rules copied for each member. src/ledger.tests compares replies, refusals and the room with a plain ledger, on random requests. test/run.stet runs the largest inputs through the built server.
+src/model.tests compares outcomes, questions and whole explanations with a plain model, on random drafts from src/samples.tests, and compares going on from a result with opening afresh. src/copies.tests compares such drafts with their rules copied for each member. src/ledger.tests compares replies, refusals and the room with a plain ledger, on random requests. test/run.stet runs the largest inputs through the built server.
 
 ## The code
-In src/, lexer, parser and checker turn text into a draft. calculation works backward through one, using formula for each term and each member's step in a total, and priority for each amount, and report explains what it found. session carries out one connection's requests, and talk reads and writes its lines.
+In src/, lexer, parser and checker turn text into a draft. calculation works backward through one, using formula for each term and each member's step in a total, and priority for each amount, and report explains what it found. answers holds what a result passes on. session carries out one connection's requests, and talk reads and writes its lines.
 
 Four files are only for proofs. meaning says what formulas and rules mean, soundness says that a calculation's findings follow from that, totals says what a total's value means for all of its members, and promises says what holds of each reply.
