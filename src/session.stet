@@ -170,10 +170,22 @@ fn Session.answers_of(self, handle: Int) -> Frozen<Answers> fails Refusal {
   @passed_on.get(handle) else Frozen.of(Answers(done.work.draft.value, done.work.found))
 }
 
-fn Session.answer(edit self, request: Answer) -> Reply {
+fn Session.answer(edit self, request: Answer) -> Reply fails Refusal {
   claim if succeeds { @carried_out(:answer(request), result, old self) }
   claim if succeeds {
     @is_truthful(result, old self) and @leaves_others_alone(result, old self)
+  }
+
+  claim if (old @waiting).get(request.household) is some(asking)
+      and asking.question == answered_in(request)
+      and read_value(request.value, asking.work.draft.facts[request.fact]) returns given {
+    if asking.work.draft.weight * member_count(given) <= old @room {
+      succeeds
+        and @calculation_in(result) is some(after)
+        and after.was_told(answered_in(request), given)
+    } else {
+      fails refusal and refusal.code is :over_quota
+    }
   }
 
   Answer { household, fact, member, .. } = request
@@ -192,7 +204,6 @@ fn Session.answer(edit self, request: Answer) -> Reply {
   @room += calculation.weight
   calculation.answer(value)
   calculation.take_over(@room)  // A group that doesn't fit is asked for, so this answer stands.
-  prove calculation.was_told(answered_in(request), value)
   prove (old self).leads_to(household, calculation)
   prove if calculation.question is some(next) { not (old self).asked_of(household).has(next) }
   prove if calculation.question is some(next) and calculation.offered(next) is some(list) {
