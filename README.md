@@ -180,26 +180,34 @@ Any request may get an **`error`** {household?, code, message, line?}, and then 
 - A connection may keep 2,000,000, which is over 18,000 households for income.tax, and at worst about 750 MB. The largest explanation is about 70 MB without totals, and takes 200 MB more to write. With them it's about 250 MB, and takes 600 MB more. A result's answers are also kept, outside the quota, while any calculation from it is waiting, which is about 4 MB for 15,000 members with a fact each. A connection may use 2 GiB. If the server runs out of memory, it drops connections.
 
 ## What's proved, and what's tested
-The proofs start at a draft and a request that have been read, and end at the reply before it's written as JSON. They cover each request that gets a reply. That a request never panics and always ends is only tested.
+The proofs start once a draft and a request have been read, and end before the reply is written. So a number is proved exact as it's worked out, but that the reply shows that same number is only tested. They cover each request that gets a reply, with or without `from`, and members' amounts as well as the household's.
 
 Proved:
-- **Conflicts.** What follows holds for each member's amounts too. An amount's ranking is exactly what its rules' `overrides` say. A rule applies if its condition is true, and every rule that outranks it was found not to apply. If two apply for an amount that's reached, its outcome is that conflict, and the result is a conflict too, though it may name another amount's. A conflict in a result or an explanation's `outcome` is always a real one, and names the rules that apply and no others. Only a rule that governs gives an amount its value.
-- **Unknowns.** An answer is kept as it was read, and an unknown as an unknown. Each part of a formula has a value only if the operands that have values settle it. Otherwise it has the problem of the first operand that it needs and that has one, or a conflict that follows an unknown, or it divides by zero or is too large. A condition with no value is never taken as false. That one condition's fault comes before another's unknown is only tested, unless the fault is a conflict.
-- **Totals.** A total has a value only if its group is known. A `sum` or a `count` is then the exact sum over the listed members, each taken once and each with a value. `any` is false, or `all` true, only if every member's condition is, and has the other value only if some member's has. Otherwise a total has the problem that its operator would, or is too large, and no member is needed once those before have settled it. A formula that's worked out for a member reads only that member's facts and amounts, and the household's. Telling which names are a member's is only tested, and so is that a whole draft gives what its copied rules would.
-- **Questions.** Within a calculation, no `ask` repeats a group, a household's fact, or the same fact of the same member, and an answer is only taken for the fact and member that were asked about. Each fact that's asked for is needed by a chain of rules and operands from the requested amount, with no overridden rule or untaken branch in it.
-- **Going on from a result.** All that's proved here holds with `from` too. Each fact that's taken over has the value that it had in that result, where it was a known fact of the same kind and group. No such fact is asked for, even once that result is released, unless it's a group that an `answer` leads to and whose members don't fit. That the whole outcome and explanations are those of opening afresh, and that it asks nothing more, are only tested.
-- **Exact amounts.** Every operator and comparison, `min`, `max` and `if` gives its exact value. `round` gives the multiple that its mode calls for, and `brackets` gives the sum of each rate on its own slice. Where `too_large` begins, and that fractions are in lowest terms, are only tested.
-- **Households stay apart.** A request changes no calculation but the one that its reply names. A calculation learns only its own answers and those of the result in its `from`, and keeps the draft that it began with. A good `open` is accepted if it fits in the quota with the members that it takes over, and so is a good `answer` unless it lists members that don't fit, whatever other households are waiting for.
-- **Explanations.** An explanation comes from its handle's calculation, which stays the same until it's released. It lists each of the amount's rules, and each status and `by` is true of that rule. Its `when` and `formula` have that rule's text, and the outcome that was found. Their steps, shares and members, and when a member is `not_reached`, are only tested.
-- **Refusals and the quota.** A request that gets an `error` has changed nothing. A connection's room is always its quota less the weight of the drafts and calculations that it keeps, and is never negative. Each member adds its draft's weight, whether it's listed or taken over, and an answer's list that doesn't fit is `over_quota`. What a draft weighs, and the memory that this stands for, aren't proved.
+- **Conflicts.** Priority comes from `overrides`, and from nothing else. If two rules apply for an amount that's reached, and no rule that outranks them applies or is undecided, that amount is a conflict. So is the result, though it may name another amount's. A conflict in a result or an explanation's `outcome` is always a real one, and names just the rules that apply. Only a rule that governs gives an amount its value.
+- **Unknowns.** An answer is kept as it was read, and an unknown is never taken as zero or false. A formula has a value only if what's known settles it. Unknowns and faults pass through a formula as "Which facts are asked for" says, and a condition with no value is never taken as false.
+- **Totals.** A total has a value only if its group is known. A `sum` or a `count` that has a value is exact, and takes in each listed member once. `any` and `all` give what `or` and `and` would over the members. Unknowns and faults pass as if the total were written out, and it stops at the member who settles it. A formula that's worked out for a member reads only that member's facts and amounts, and the household's.
+- **Questions.** A calculation never asks twice for a group, a household's fact, or the same fact of the same member. It asks only for facts that the requested amount needs, and never for the sake of an overridden rule or an untaken branch. An answer is only accepted for the fact and member that were asked about.
+- **Going on from a result.** A fact is only taken over if that result knew it, with the same kind and group, and it keeps its value. Such a fact is never asked for, even once that result is released. The exception is a group that's reached after an `answer`, and whose members don't fit in the quota.
+- **Exact amounts.** Any value that an operator, a comparison, `min`, `max` or `if` gives is exact. `round` gives the multiple that its mode calls for, and `brackets` gives the sum of each rate on its own slice.
+- **Households stay apart.** A request changes no calculation but the one that its reply names. A calculation learns only its own answers and those of the result in its `from`, and keeps the draft that it began with. A valid `open` or `answer` is refused only as `over_quota`, whatever other households are waiting for.
+- **Explanations.** An explanation comes from its handle's calculation, which stays the same until it's released. It lists each of the amount's rules, and each status and `by` is true of that rule. Its `when` and `formula` have that rule's text, and the outcome that was found.
+- **Refusals and the quota.** A request that gets an `error` has changed nothing. A connection's drafts and calculations never weigh more than its quota, and each gives its weight back when it goes. Each member adds its draft's weight, whether it's listed or taken over. A valid `answer` is `over_quota` exactly when it lists members that don't fit, and a valid `open` only when its draft or the members from its `from` don't.
 
-Checked as it runs, since they come from a library's unproved code: that a common divisor really divides, on each operation, and that each rule comes after its exceptions, on each `load`.
+Nothing is proved about memory. Answers that are waiting to be taken over weigh nothing, so the quota doesn't limit them, and REVIEWS.md shows them taking a connection past its 2 GiB.
+
+Checked as it runs, since they come from a library's unproved code: that reducing a fraction leaves no remainder, on each operation, and that each rule is sorted after its exceptions, on each `load`.
 
 Only tested:
-- Reading drafts, requests and numbers, and refusing bad ones. That includes precedence, kinds, circles, misused groups, that members' names are well formed and distinct, rising thresholds, and reading `null` as unknown.
-- Writing replies. That includes the digits of every number in an outcome, and the order of a conflict's rules.
-- That good requests other than `open` and `answer` are accepted, which code any other refusal has, and that a draft stays under its name until it's replaced or unloaded.
-- Connections: the order of replies, the limits on a line and on a pause, and that connections stay apart.
+- That a request never panics, and always ends.
+- Reading drafts, requests and numbers, and refusing bad ones. That includes precedence, kinds, circles, which names are a member's, misused groups, that members' names are well formed and distinct, rising thresholds, what a draft weighs, and reading `null` as unknown.
+- Which numbers are `too_large`. The proofs allow that outcome in place of any number.
+- That a `no_rule`, `division_by_zero` or `too_large` in one rule's condition is reported before an unknown in another's.
+- That a whole draft gives what its rules would if they were copied for each member.
+- That `from` gives the outcome and explanations of opening afresh, and asks nothing more. Also that it takes over only the facts that it reaches, and so weighs and passes on no others.
+- An explanation's steps, shares and members, and when a member is `not_reached`.
+- Writing replies. That includes every number in an outcome, that fractions are in lowest terms, the `kind` in an `ask`, and the order of a conflict's rules.
+- That valid requests other than `open` and `answer` are accepted, which code an invalid one gets, and that a draft stays under its name until it's replaced or unloaded.
+- Connections: the order of replies, the limits on a line and on a pause, and that one connection can't see or change another's work.
 
 src/model.tests compares outcomes, questions and whole explanations with a plain model, on random drafts from src/samples.tests, and compares going on from a result with opening afresh. src/copies.tests compares such drafts with their rules copied for each member. src/ledger.tests compares replies, refusals and the room with a plain ledger, on random requests. test/run.stet runs the largest inputs through the built server.
 
