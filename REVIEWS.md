@@ -42,3 +42,29 @@ README.md or NOTES.md allows each of these, but they could hurt a user.
 - A chain, a circle and a conflict of 8,300 rules each, 4,100 rules that override one another, and 12,400 brackets. Each took about 0.1 s or less.
 - Eight ways to fill the quota without `from`, which took at most 710 MB. Writing a 230 MB explanation took 720 MB more, a little over README.md's 600 MB. A chain of 2,000 results with 10,000 members, each released in turn, stayed at 65 MB.
 - 100,000 requests followed by a half-close or by junk, which lost no reply, and a second connection during a 7 s calculation, which was answered at once.
+
+## 2027-01-08, at 27eb380
+No new bug. The code is the same as in the review above, and its memory bug is still there: 900 rounds held 2.6 GB, with nothing refused. Closing that connection gave all of it back.
+
+### For the owner to decide
+README.md or NOTES.md allows each of these, but they could hurt a user.
+- **One `NaN` loses every household on the connection.** Python's `json.dumps` writes `NaN` for `float("nan")`, which is how many tables mark a missing number, and README.md's example passes its values straight to it. That answer gets `not_json`, and the connection closes with all of its drafts, waiting households and handles. An unsuitable value that's valid JSON only costs its own request.
+- **An unknown can hide a missing rule behind an amount,** as it can a conflict. In the draft below, with `k` false, an `n` of `null` gives the value "100". An `n` of 1 gives `no_rule` for `limit`, as any other number would.
+
+      fact n: number
+      fact k: boolean
+      rule a: limit = 5 when false
+      rule g: x = 100
+      rule e: x = 0 when n > limit and k overrides g
+
+- **After a refused revision, results come from the old draft, and don't say so.** Load `fact income: number rule r: x = 20% * income`, and open `x` with an income of 50000. Load it again with the typo `25 %`, which is `bad_draft`, and open from the first result. The value is the old "10000". A tool that sends its requests without waiting has only the earlier `error` to warn it.
+
+### Tried, with nothing found
+- 100,000 random formulas against Python's own precedence, fractions and decimal rounding, comparing the text of each value. They had all seven modes, negative numbers and brackets. Also 100,000 sums, quotients and roundings of answers of up to 200 digits, including which are `too_large`.
+- 739,000 damaged drafts, with households run and explained on the 31,000 that loaded, and 222,000 damaged request lines. Each got a reply, and `not_json` agreed with Python's reader.
+- README.md's example, line numbers under each of the five line breaks, eight kinds of nesting at and past the limit, and first requests that resemble HTTP.
+- 16 MiB of requests before any read, and junk or an overlong line behind 3,000 unread replies. No reply was lost. Real pauses of eight minutes lost nothing either: before a first request, between requests, inside a line, and with replies unread.
+- 753 connections at once, after which the next got `full`. A newcomer beside 12 busy connections was answered at once. The server stopped 3.5 s after a SIGTERM under that load, and restarted on the same port.
+- Leaks: 120 connections closed or reset with large results, and 1,500 rounds of load, open, unload, explain and release on one connection. Memory stayed at 50 MB or less.
+- Fourteen ways to fill most or all of the quota, including a replaced draft for each result. They took at most 700 MB before any explanation. Writing a 216 MB explanation took 715 MB more, much as in the review above.
+- 8,000 facts, 3,500 exceptions, 4,400 groups, 4,000 levels of shared amounts, and 20,000 members' shares of a total. Each took under 2 s, and going on from it gave the same outcome.
