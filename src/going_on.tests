@@ -18,8 +18,8 @@ const care = """
   rule care: credit of children = 3_000 when disabled overrides young
   """
 
-// All of its requests are about the household `ann`.
-type Tool { server: Session, reply: Text = "" }
+// Its requests are about `household`.
+type Tool { server: Session, household: Text = "ann", reply: Text = "" }
 
 fn Tool.new() -> Tool {
   var tool = Tool { server: Session() }
@@ -38,7 +38,11 @@ fn Tool.load(edit self, draft: Str, text: Str) {
 // `from` is any JSON.
 fn Tool.open(edit self, draft: Str, amount: Str, from: Str) {
   names = `"draft":"` + draft + `","amount":"` + amount
-  @send(`{"type":"open","household":"ann",` + names + `","from":` + from + "}")
+  @send(`{"type":"open","household":"` + @household + `",` + names + `","from":` + from + "}")
+}
+
+fn Tool.cancel(edit self, household: Str) {
+  @send(json.object().put("type", "cancel").put("household", household).finish())
 }
 
 fn Tool.release(edit self, handle: Int) {
@@ -58,7 +62,7 @@ fn Tool.try_answer(edit self, question: Str, value: Str) {
   (fact, member) = question.cut('.')
   whose = member.map(name => json.quote(name)) else "null"
   names = `"fact":"` + fact + `","member":` + whose
-  @send(`{"type":"answer","household":"ann",` + names + `,"value":` + value + "}")
+  @send(`{"type":"answer","household":"` + @household + `",` + names + `,"value":` + value + "}")
 }
 
 fn number(digits: Str) -> Text { `{"kind":"value","value":"#"}`.replace("#", digits) }
@@ -126,6 +130,33 @@ test "`from` has to be the handle of a kept result" {
   }
 }
 
+test "a household can't go on from another's result" {
+  var tool = with_first_result()
+  for other in ["bo", "Ann", "ann "] {
+    tool.household = other
+    tool.open("v1", "tax", "1")
+    expect tool.got("code") == `"other_household"` and tool.got("household") == json.quote(other)
+    expect tool.got("message") == `"that result belongs to the household ann"`
+    tool.cancel(other)
+    expect tool.got("code") == `"not_open"`
+  }
+
+  tool.household = "bo"
+  tool.open("v1", "tax", "null")
+  tool.answer([("income", "90000"), ("children", "[]")])
+  expect tool.got("outcome") == number("18000") and tool.got("handle") == "2"
+  tool.household = "ann"
+  tool.open("v1", "credits", "1")
+  expect tool.got("outcome") == number("2000") and tool.got("handle") == "3"
+
+  tool.household = "bo"
+  tool.open("v1", "tax", "3")
+  expect tool.got("code") == `"other_household"`
+  tool.release(1)
+  tool.open("v1", "tax", "1")
+  expect tool.got("code") == `"no_such_handle"`
+}
+
 test "a fact that was unknown is asked for again" {
   var tool = with_first_result(bens_age: "null")
   expect tool.got("outcome") == `{"kind":"unknown","fact":"age","member":"ben"}`
@@ -153,7 +184,7 @@ test "an open is refused if the members that it takes over don't fit" {
   var tool = with_heavy_result()
   tool.open("v1", "credits", "1")
   expect tool.got("code") == `"over_quota"`
-  tool.send(`{"type":"cancel","household":"ann"}`)
+  tool.cancel("ann")
   expect tool.got("code") == `"not_open"`
 }
 
