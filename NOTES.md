@@ -10,7 +10,7 @@
 2. A fact that I don't know, the household's or a member's, is never treated as zero or as false. An unknown group is never treated as empty.
 3. In one calculation I'm never asked twice for a group, a household's fact, or the same fact of the same member. Nor am I asked for one that only an overridden rule or an untaken branch needs.
 4. Amounts are exact. Nothing is rounded unless a rule says so.
-5. A household that's waiting for a fact holds up no other, and its facts never reach another's result, unless I name its result in `from`.
+5. A household that's waiting for a fact holds up no other, and its facts never reach another's result.
 6. A result's explanation shows what was really used, even if I've changed the draft since.
 7. I get the amounts and conflicts that I'd get by copying the rules for each member: nobody is left out, counted twice or given another's facts.
 8. Going on from a result, I get the outcome and the explanations that I'd get by opening afresh and describing the same household.

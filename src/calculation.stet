@@ -10,6 +10,7 @@ import ./soundness { is_faithful }
 import ./totals
 
 pub type Calculation {
+  pub readonly household: Text,
   pub readonly work: Work,
   pub readonly question: Name?,  // The fact that it's waiting for. With none, it has its result.
   pub readonly asked: ProofOnly<List<Name>>,  // Every question so far, even if it was taken over.
@@ -53,13 +54,14 @@ pub type Calculation {
   claim if @question is some(fact) { @work.is_on_track() and @work.is_waiting_for(fact) }
 
 pub fn Calculation.new(
+  household: Str,
   draft: Frozen<Draft>,
   amount: Str,
   earlier: Frozen<Answers>? = none,
 ) -> Calculation {
   require draft.amounts.has(amount)
 
-  claim result.asked == list_of(result.question)
+  claim result.household == household and result.asked == list_of(result.question)
   claim identical(result.work.draft, draft) and result.work.amount == Name { text: amount }
 
   claim result.weight == draft.weight and identical(result.earlier, earlier)
@@ -75,6 +77,7 @@ pub fn Calculation.new(
   proof soundness.conflicts_are_found(draft.value, work.found, work.contests)
   proof totals.soundness_suffices(draft.value, work.found, work.contests)
   Calculation {
+    household,
     work,
     question,
     asked: proof_only(list_of(question)),

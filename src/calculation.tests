@@ -29,7 +29,7 @@ fn finish(
   interview: [(Str, Value?)],
   earlier: Frozen<Answers>? = none,
 ) -> Calculation {
-  var calculation = Calculation(Frozen.of(checker.read_draft(text)), amount, earlier)
+  var calculation = Calculation("ann", Frozen.of(checker.read_draft(text)), amount, earlier)
   calculation.take_over(ample_room)
   for (fact, value) in interview {
     (name, member) = fact.cut('.')
@@ -220,7 +220,7 @@ test "an amount is never taken over as a fact, nor a fact as an amount" {
 
 test "a group is only taken over if its members fit" {
   draft = Frozen.of(checker.read_draft("{family} rule r: x = sum(kids, n)"))
-  var calculation = Calculation(draft, "x", earlier_answers())
+  var calculation = Calculation("ann", draft, "x", earlier_answers())
   calculation.take_over(2 * draft.weight - 1)
   expect calculation.question == Name { text: "kids" } and calculation.weight == draft.weight
   calculation.take_over(2 * draft.weight)

@@ -40,7 +40,7 @@ fn any_request(edit rng: random.Rng, last_handle: Int) -> Request {
   draft = "d{rng.below(2)}"
   household = "h{rng.below(3)}"
   handle = last_handle + 1 - rng.below(min(last_handle + 2, 1 + rng.below(30)))
-  match rng.below(20) {
+  match rng.below(23) {
     0..=1 => :load(draft, if rng.below(5) > 0 { any_version(edit rng) } else { none })
     2 => :unload(draft)
     3..=6 => :open(household, draft, if rng.below(6) > 0 { "x" } else { "n" }, none)
@@ -53,6 +53,7 @@ fn any_request(edit rng: random.Rng, last_handle: Int) -> Request {
     13 => :cancel(household)
     14 => :explain(handle)
     15 => :nonsense
+    16..=18 => :open(household, draft, if rng.below(6) > 0 { "x" } else { "n" }, handle)
     else => :release(handle)
   }
 }
@@ -108,7 +109,7 @@ fn Waiting.use(edit self, answer: Int) {
   @used[fact] = answer
 }
 
-type Finished { weight: Int, outcome: Text, used: Map<Text, Int> }
+type Finished { household: Text, weight: Int, outcome: Text, used: Map<Text, Int> }
 type Refused { code: Text }
 
 type Ledger {
@@ -148,7 +149,9 @@ fn Ledger.carry_out(edit self, request: Request) -> Text fails Refused {
       if amount != "x" { fail Refused { code: "no_such_amount" } }
       var earlier = Map<Text, Int>()
       if from is some(handle) {
-        earlier = @finished.get(handle)?.used else fail Refused { code: "no_such_handle" }
+        done = @finished.get(handle) else fail Refused { code: "no_such_handle" }
+        if done.household != household { fail Refused { code: "other_household" } }
+        earlier = done.used
       }
 
       @expect_room(weight)
@@ -226,7 +229,7 @@ fn Ledger.go_on(edit self, household: Str, take waiting: Waiting) -> Text {
 fn Ledger.finish(edit self, household: Str, done: Waiting, outcome: Str) -> Text {
   _ = @waiting.swap_remove(household)
   @last_handle += 1
-  @finished[@last_handle] = Finished { weight: done.weight, outcome, used: done.used }
+  @finished[@last_handle] = Finished { household, weight: done.weight, outcome, used: done.used }
   `{"type":"result","household":"`
     + household
     + `","amount":"x","outcome":`

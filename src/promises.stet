@@ -14,6 +14,7 @@ spec fn Session.is_truthful(self, reply: Reply, before: Session) -> Bool {
       and @has_to_ask(asking, asked_in(ask))
     :result(told) => @finished.get(told.handle) is some(done)
       and done.question is none
+      and done.household == told.household
       and told.handle > before.last_handle
       and not @waiting.has(told.household)
       and before.leads_to(told.household, done)
@@ -51,10 +52,11 @@ spec fn Session.leads_to(self, household: Str, next: Calculation) -> Bool {
     and found.extends(previous.work.found)
 }
 
-// What the result in `from` passes on to a calculation on `draft`. That's the answers that it used,
-// other than unknowns, for facts that still have the same kind and group.
-spec fn Session.passes_on(self, from: Int?, fact: Name, draft: Draft) -> Value? {
-  done = try @finished.get(try from)
+// What the household's own result in `from` passes on to a calculation on `draft`. That's the
+// answers that it used, other than unknowns, for facts that still have the same kind and group.
+spec fn Session.passes_on(self, request: Open, fact: Name, draft: Draft) -> Value? {
+  done = try @finished.get(try request.from)
+  if done.household != request.household { return none }
   some(:value(value)) = done.work.found.names.get(fact) else return none
   is_same_fact = done.work.draft.facts.has(fact.text)
     and draft.facts.get(fact.text) == value.kind()
@@ -62,14 +64,14 @@ spec fn Session.passes_on(self, from: Int?, fact: Name, draft: Draft) -> Value? 
   if is_same_fact { value } else { none }
 }
 
-// **A household's facts are its own.** Its calculation starts with none but those that the result
-// in `from` passes on, and is offered just those for later.
+// **A household's facts are its own.** Its calculation starts with none but those that its own
+// earlier result passes on, and is offered just those for later.
 spec fn Session.begins(self, request: Open, begun: Calculation) -> Bool {
   begun.work.amount == Name { text: request.amount }
     and @drafts.get(request.draft) is some(draft)
     and identical(begun.work.draft, draft)
     and every fact: Name {
-      passed = @passes_on(request.from, fact, draft.value)
+      passed = @passes_on(request, fact, draft.value)
       (begun.question is none or begun.offered(fact) == passed)
         and if begun.knows(fact) { passed is some(value) and begun.was_told(fact, value) }
     }
@@ -164,7 +166,7 @@ spec fn Session.can_open(self, request: Open) -> Bool {
     and draft.amounts.has(request.amount)
     and not draft.group_of.has(request.amount)
     and draft.weight <= @room
-    and if request.from is some(handle) { @finished.has(handle) }
+    and if request.from is some(handle) { @finished.get(handle)?.household == request.household }
 }
 
 spec fn Session.may_refuse(self, request: Open, code: protocol.Code) -> Bool {

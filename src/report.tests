@@ -3,7 +3,7 @@ import ./checker
 
 // Explains x, for a household whose facts are all unknown.
 fn explained(text: Str) -> List<RuleReport> {
-  var calculation = Calculation(Frozen.of(checker.read_draft("fact b: boolean {text}")), "x")
+  var calculation = Calculation("ann", Frozen.of(checker.read_draft("fact b: boolean {text}")), "x")
   while calculation.question is not none { calculation.answer(none) }
 
   rules(calculation.work, Name { text: "x" })

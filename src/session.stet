@@ -37,6 +37,7 @@ pub type Session {
       + @finished.values().sum(calculation => calculation.weight)
     == @quota
 
+  claim every household, calculation in @waiting { calculation.household == household }
   claim every handle, _ in @finished { handle <= @last_handle }
   claim every handle, answers in @passed_on {
     @finished.get(handle) is some(done)
@@ -144,9 +145,9 @@ fn Session.open(edit self, request: Open) -> Reply fails Refusal {
 
   // It's charged now, so that no answer but a list of members is ever refused for lack of room.
   @check_room(draft.weight)
-  var calculation = Calculation(draft, amount, earlier)
+  var calculation = Calculation(household, draft, amount, earlier)
   prove every fact: Name {
-    calculation.offered(fact) == @passes_on(from, fact, draft.value)
+    calculation.offered(fact) == @passes_on(request, fact, draft.value)
   }
 
   calculation.take_over(@room)
@@ -158,7 +159,7 @@ fn Session.open(edit self, request: Open) -> Reply fails Refusal {
   }
 
   if from is some(handle) and earlier is some(answers) { @passed_on[handle] = answers }
-  @report_progress(household, calculation)
+  @report_progress(calculation)
 }
 
 fn Session.answers_of(self, handle: Int) -> Frozen<Answers> fails Refusal {
@@ -210,7 +211,7 @@ fn Session.answer(edit self, request: Answer) -> Reply fails Refusal {
     calculation.work.draft.weight * member_count(list) > @room - calculation.weight
   }
 
-  @report_progress(household, calculation)
+  @report_progress(calculation)
 }
 
 fn Session.cancel(edit self, request: Household) -> Reply {
@@ -261,9 +262,10 @@ fn Session.check_room(self, weight: Int) {
 }
 
 // Keeps the calculation, and returns its next question or its result.
-fn Session.report_progress(edit self, household: Str, take calculation: Calculation) -> Reply {
-  proved require not @waiting.has(household) and calculation.weight <= @room
+fn Session.report_progress(edit self, take calculation: Calculation) -> Reply {
+  proved require not @waiting.has(calculation.household) and calculation.weight <= @room
 
+  household = copy calculation.household
   @room -= calculation.weight
   if calculation.question is some(fact) {
     ask = Ask {
