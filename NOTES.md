@@ -32,9 +32,9 @@
 - A member's name may be one of a draft's reserved words, so a child can be `max`. It has a name's form and its limit of 100 characters, and `Ada` and `ada` are two members.
 - In the explanation of a `count`, a member's outcome is the condition's, true or false, and not the 1 or 0 that it adds.
 - When an amount is explained with a `member`, its totals are those written in its own rules. So if `tax` only uses `credits`, which is a `sum`, then `tax` with a member is `not_reached`.
-- `from` may name any kept result, whatever its outcome, and even if it was opened under another household's name.
+- `from` may name any of the household's kept results, whatever its outcome.
 - Only answers are taken over. If a revised draft turns an amount into a fact, that fact is asked for.
-- An `open` with several faults gets the first of `already_open`, `no_such_draft`, `no_such_amount`, `no_such_handle` and `over_quota`.
+- An `open` with several faults gets the first of `already_open`, `no_such_draft`, `no_such_amount`, `no_such_handle`, `other_household` and `over_quota`.
 - A `member` of `null` in a request is the same as none.
 - An outcome names one unknown fact, even if several were met. The explanation shows them all.
 - A circle of amounts is refused even if no household could go all the way around it. It's reported at the line of a rule that's part of it.

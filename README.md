@@ -145,11 +145,12 @@ An answer's value is `true`, `false`, a number without an exponent, a string suc
 
 A group is asked for when one of its totals is first reached, as a fact of kind `group`. Its value is a list of distinct names, each formed like a name in a draft, or `null`. The same name in two groups means two unrelated members. An `ask` for a member's fact has `member`, and the `answer` has to repeat it. A wrong, missing or unwanted `member` is `not_asked`.
 
-An `open` may go on **`from`** the handle of an earlier result, whatever that one's draft and amount. When it reaches a fact or a group that was answered for that result, it takes the answer over instead of asking.
+An `open` may go on **`from`** the handle of the same household's earlier result, whatever that one's draft and amount. When it reaches a fact or a group that was answered for that result, it takes the answer over instead of asking.
 - A result passes on just the answers that it used, whether it asked for them or took them over.
 - A fact is asked for again if it was answered with `null`, or if the new draft gives it another kind or group.
 - Once the `open` is accepted, the earlier result may be released.
 - A `from` that names no kept result is `no_such_handle`, and `null` is the same as none.
+- A `from` that names another household's result is `other_household`, and the message says whose it is. A household is known only by its exact name. So `Ann` isn't `ann`, and if you use `ann` again for a different family, the server takes them for the same household.
 
 An **outcome**'s `kind` is `value` {value}, `unknown` {fact}, `conflict` {amount, rules}, `no_rule` {amount}, `division_by_zero` {line} or `too_large` {line}. It also has `member` if its fact or amount is a member's. The last two have it if they arise in a member's rule or a total's second operand.
 
@@ -169,7 +170,7 @@ An **explanation** lists each of the amount's rules as {rule, line, status, by?,
 
 A total is one step, whose operation reads like `"sum(children)"`. It has `members`, with {member, outcome} for each member that it reached, in order. With a `member`, `explain` gives that member's rules for a member's amount, and for a household's amount it adds `steps` to that member's entries. It's `not_reached` if that amount, or the totals in its rules, never reached the member, or if a member's amount is requested without one.
 
-Any request may get an **`error`** {household?, code, message, line?}, and then it has changed nothing. The codes are `bad_request`, `bad_draft`, `no_such_draft`, `no_such_amount`, `already_open`, `not_open`, `not_asked`, `bad_value`, `no_such_handle`, `not_reached` and `over_quota`. The connection closes after three others: `not_json`, `too_long` and `full`.
+Any request may get an **`error`** {household?, code, message, line?}, and then it has changed nothing. The codes are `bad_request`, `bad_draft`, `no_such_draft`, `no_such_amount`, `already_open`, `not_open`, `not_asked`, `bad_value`, `no_such_handle`, `other_household`, `not_reached` and `over_quota`. The connection closes after three others: `not_json`, `too_long` and `full`.
 
 ## Limits
 - A line has at most 1 MiB, and a tool may send 16 MiB before it reads a reply. A connection closes after an hour of silence, of a line that's unfinished, or of replies that can't be sent.
@@ -189,7 +190,7 @@ Proved:
 - **Questions.** A calculation never asks twice for a group, a household's fact, or the same fact of the same member. It asks only for facts that the requested amount needs, and never for the sake of an overridden rule or an untaken branch. An answer is only accepted for the fact and member that were asked about.
 - **Going on from a result.** A fact is only taken over if that result knew it, with the same kind and group, and it keeps its value. Such a fact is never asked for, even once that result is released. The exception is a group that's reached after an `answer`, and whose members don't fit in the quota.
 - **Exact amounts.** Any value that an operator, a comparison, `min`, `max` or `if` gives is exact. `round` gives the multiple that its mode calls for, and `brackets` gives the sum of each rate on its own slice.
-- **Households stay apart.** A request changes no calculation but the one that its reply names. A calculation learns only its own answers and those of the result in its `from`, and keeps the draft that it began with. A valid `open` or `answer` is refused only as `over_quota`, whatever other households are waiting for.
+- **Households stay apart.** A request changes no calculation but the one that its reply names. A household's facts never reach another's result: a calculation learns only its own answers and those of the result in its `from`, and an `open` is only accepted if that result has the same household's name. A calculation keeps the draft that it began with. A valid `open` or `answer` is refused only as `over_quota`, whatever other households are waiting for.
 - **Explanations.** An explanation comes from its handle's calculation, which stays the same until it's released. It lists each of the amount's rules, and each status and `by` is true of that rule. Its `when` and `formula` have that rule's text, and the outcome that was found.
 - **Refusals and the quota.** A request that gets an `error` has changed nothing. A connection's drafts and calculations never weigh more than its quota, and each gives its weight back when it goes. Each member adds its draft's weight, whether it's listed or taken over. A valid `answer` is `over_quota` exactly when it lists members that don't fit, and a valid `open` only when its draft or the members from its `from` don't.
 

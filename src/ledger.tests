@@ -238,15 +238,16 @@ fn Ledger.finish(edit self, household: Str, done: Waiting, outcome: Str) -> Text
 
 // ## The comparison
 
-// Answers an open question, or else opens from a result, which is usually a kept one. Blind
-// requests would seldom reach an earlier answer.
+// Answers an open question, or else opens from a result, which is usually the household's own.
+// Blind requests would seldom reach an earlier answer.
 fn apt_request(edit rng: random.Rng, ledger: Ledger) -> Request {
   household = "h{rng.below(3)}"
   if ledger.waiting.get(household) is some(waiting) {
     return :answer(household, waiting.facts_left[0], :number(rng.below(6)))
   }
 
-  handles = ledger.finished.keys() + [rng.below(ledger.last_handle + 2)]
+  own = ledger.finished.filter((_, done) => done.household == household)
+  handles = own.keys() + [rng.below(ledger.last_handle + 2)]
   :open(household, "d{rng.below(2)}", "x", rng.choice(handles))
 }
 
@@ -285,11 +286,11 @@ test "replies and room match the ledger's, and a refused request changes nothing
 
 test "the random requests often reach each reply, and each refusal that they can" {
   var counts = Map<Text, Int>()
-  for seed in 0..30 {
+  for seed in 0..60 {
     for word in compare_with_ledger(u64(seed)) { counts.increment(word) }
   }
 
-  expect counts.size == 7 + 10 and counts.all((_, count) => count >= 30)
+  expect counts.size == 7 + 11 and counts.all((_, count) => count >= 30)
 }
 
 test "apt requests often reach earlier answers that fit and that don't, at an open or an answer" {

@@ -146,6 +146,7 @@ pub type Code =
   | not_asked
   | bad_value
   | no_such_handle
+  | other_household
   | not_reached
   | over_quota
 

@@ -23,7 +23,7 @@ pub type Session {
   drafts: Map<Text, Frozen<Draft>> = Map(),
   waiting: Map<Text, Calculation> = Map(),  // By household. Each is waiting for a fact.
   finished: Map<Int, Calculation> = Map(),  // By handle.
-  // The answers of each result that has been opened from. All calculations from it share them.
+  // The answers of each result that has been opened from, so that they're only gathered once.
   passed_on: Map<Int, Frozen<Answers>> = Map(),
   // A handle is never used again, so a stale one can't explain the wrong result.
   last_handle: Int = 0,
@@ -141,7 +141,7 @@ fn Session.open(edit self, request: Open) -> Reply fails Refusal {
     fail Refusal { code: :no_such_amount, message: "{amount} is of {group}, not of the household" }
   }
 
-  earlier = from.map(handle => @answers_of(handle))
+  earlier = from.map(handle => @answers_of(household, handle))
 
   // It's charged now, so that no answer but a list of members is ever refused for lack of room.
   @check_room(draft.weight)
@@ -162,12 +162,15 @@ fn Session.open(edit self, request: Open) -> Reply fails Refusal {
   @report_progress(calculation)
 }
 
-fn Session.answers_of(self, handle: Int) -> Frozen<Answers> fails Refusal {
-  claim if @finished.get(handle) is some(done) {
+fn Session.answers_of(self, household: Str, handle: Int) -> Frozen<Answers> fails Refusal {
+  claim if @finished.get(handle) is some(done) and done.household == household {
     succeeds and result.value.are_those_of(done.work.draft.value, done.work.found)
+  } else {
+    fails
   }
 
   done = @finished.get(handle) else fail no_such_handle()
+  if done.household != household { fail other_household(done.household) }
   @passed_on.get(handle) else Frozen.of(Answers(done.work.draft.value, done.work.found))
 }
 
@@ -336,6 +339,10 @@ fn no_such_amount(name: Str) -> Refusal {
 
 fn no_such_handle() -> Refusal {
   Refusal { code: :no_such_handle, message: "no result on this connection has that handle" }
+}
+
+fn other_household(owner: Str) -> Refusal {
+  Refusal { code: :other_household, message: "that result belongs to the household {owner}" }
 }
 
 fn over_quota() -> Refusal {

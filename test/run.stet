@@ -83,25 +83,23 @@ fn largest_group(edit connection: listener.Connection) {
   expect_reply(edit connection, "\"value\":\"{count * (count - 1) / 2}\"")
 }
 
-// The drafts weigh 31 and 37. Thousands of households wait on one large result's answers, which
-// would take far too much memory if each had a copy. Then one takes them over, and fills the quota.
+// The drafts weigh 31 and 37. The household takes over a released result's answers, and that fills
+// the quota.
 fn most_taken_over(edit connection: listener.Connection) {
-  (count, households) = (50_000, 4_053)
+  count = 54_052
   draft = "fact g: group fact n of g: number rule r: x = sum(g, n)"
   var requests = load(draft) + open(0) + members(count)
   for i in 0..count { requests.add(answer(0, "{i}", member(i))) }
 
   requests.add(load("fact m: number " + draft.replace("sum", "m + sum")))
-  for i in 0..households { requests.add(open(i, from: 1)) }
-
-  requests.add(`{"type":"release","handle":1}` + "\n")
+  requests.add(open(0, from: 1) + `{"type":"release","handle":1}` + "\n")
   connection.send(requests + `{"type":"answer","household":"0","fact":"m","value":1}` + "\n")
   expect_reply(edit connection, "loaded")
   for _ in 0..=count { expect_reply(edit connection, "ask") }
-  for part in [`"handle":1`, "loaded"] { expect_reply(edit connection, part) }
-  for _ in 0..households { expect_reply(edit connection, `"fact":"m"`) }
+  for part in [`"handle":1`, "loaded", `"fact":"m"`, "released"] {
+    expect_reply(edit connection, part)
+  }
 
-  expect_reply(edit connection, "released")
   expect_reply(edit connection, "\"value\":\"{1 + count * (count - 1) / 2}\"")
 }
 
