@@ -167,16 +167,20 @@ test "a fact that was unknown is asked for again" {
 
 // ## The quota
 
-fn many_children() -> List<Text> { List.filled_by(15_000, i => "child{i}") }
+fn children(count: Size) -> Text { json.encode(List.filled_by(count, i => "child{i}")) }
+
+fn Tool.get_credits(edit self, child_count: Size) {
+  @open("v1", "credits", "null")
+  @try_answer("children", children(child_count))
+  for i in 0..child_count { @try_answer("age.child{i}", "5") }
+
+  expect @got("outcome") == number("{2_000 * child_count}")
+}
 
 // Result 1 takes more than half of the quota.
 fn with_heavy_result() -> Tool {
   var tool = Tool()
-  tool.open("v1", "credits", "null")
-  tool.try_answer("children", json.encode(many_children()))
-  for child in many_children() { tool.try_answer("age.{child}", "5") }
-
-  expect tool.got("outcome") == number("30000000")
+  tool.get_credits(15_000)
   tool
 }
 
@@ -201,9 +205,60 @@ test "an answer that leads to members who don't fit is accepted, and their group
   tool.open("v1", "tax", "1")
   tool.answer([("income", "200000000")])
   expect tool.got("fact") == `"children"`
-  tool.try_answer("children", json.encode(many_children()))
+  tool.try_answer("children", children(15_000))
   expect tool.got("code") == `"over_quota"`
   tool.release(1)
-  tool.try_answer("children", json.encode(many_children()))
+  tool.try_answer("children", children(15_000))
   expect tool.got("outcome") == number("10000000")
+}
+
+fn Tool.in_use(self) -> Int { 2_000_000 - @server.room }
+
+// Leaves the household waiting for its income, on a released result with 10,000 children.
+fn Tool.wait_on_released(edit self, household: Str) {
+  @household = household
+  @get_credits(10_000)
+  handle = json.parse(@reply).at("handle").int()
+  @open("v1", "tax", "{handle}")
+  expect @got("fact") == `"income"`
+  @release(handle)
+}
+
+test "households that wait on released results fill the quota" {
+  set_time_limit(120s)
+  var tool = Tool()
+  for round in 1..=16 {
+    tool.wait_on_released("h{round}")
+    expect tool.in_use() == 74 + round * (74 + 80_004)
+  }
+
+  tool.household = "h17"
+  tool.open("v1", "credits", "null")
+  tool.try_answer("children", children(10_000))
+  expect tool.got("code") == `"over_quota"`
+  tool.cancel("h1")
+  tool.answer([("children", children(10_000))])
+  tool.cancel("h17")
+  tool.household = "h2"
+  tool.answer([("income", "150000000")])
+  expect tool.got("outcome") == number("10000000")
+}
+
+test "a released result's answers take room until the calculation has its result" {
+  var tool = Tool()
+  tool.wait_on_released("h1")
+  tool.expect_room_for(25_942)
+  tool.household = "h1"
+  tool.answer([("income", "150000000")])
+  tool.release(2)
+  tool.expect_room_for(27_025)
+}
+
+fn Tool.expect_room_for(edit self, child_count: Size) {
+  @household = "bo"
+  @open("v1", "credits", "null")
+  @try_answer("children", children(child_count + 1))
+  expect @got("code") == `"over_quota"`
+  @answer([("children", children(child_count))])
+  @cancel("bo")
 }
