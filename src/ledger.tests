@@ -94,6 +94,7 @@ type Waiting {
   weight: Int,
   total: Int,
   facts_left: List<Text>,
+  from: Int?,
   earlier: Map<Text, Int>,
   used: Map<Text, Int> = Map(),
 }
@@ -126,6 +127,12 @@ fn Ledger.weight(self) -> Int {
   @drafts.values().sum(version => version.weight)
     + @waiting.values().sum(waiting => waiting.weight)
     + @finished.values().sum(finished => finished.weight)
+    + @waiting.values().sum(waiting => @released_weight(waiting))
+}
+
+fn Ledger.released_weight(self, waiting: Waiting) -> Int {
+  if waiting.from is not some(handle) or @finished.has(handle) { return 0 }
+  4 * waiting.earlier.size + 4 * (waiting.earlier.get("g") else 0)
 }
 
 // Returns how the reply has to start. A refusal leaves the ledger alone, so if one changed the
@@ -160,6 +167,7 @@ fn Ledger.carry_out(edit self, request: Request) -> Text fails Refused {
         weight,
         total: constant,
         facts_left: facts,
+        from,
         earlier,
       }
 
@@ -203,7 +211,8 @@ fn Ledger.expect_room(self, added: Int) {
 // Returns false if it stops at members who don't fit.
 fn Ledger.take_over(edit self, household: Str, edit waiting: Waiting) -> Bool {
   others = @weight() - (@waiting.get(household)?.weight else 0)
-  request: Str = if @waiting.has(household) { "answer" } else { "open" }
+  var request: Text = if @waiting.has(household) { "answer" } else { "open" }
+  if @released_weight(waiting) > 0 { request.add(", after a release") }
   while waiting.facts_left.first() is some(fact) and waiting.earlier.get(fact) is some(answer) {
     fits = others + waiting.weight + waiting.added_by(answer) <= @quota
     @events.push("{if fits { "taken over" } else { "too heavy" }} at {request}")
@@ -238,11 +247,12 @@ fn Ledger.finish(edit self, household: Str, done: Waiting, outcome: Str) -> Text
 
 // ## The comparison
 
-// Answers an open question, or else opens from a result, which is usually the household's own.
-// Blind requests would seldom reach an earlier answer.
+// Answers an open question, releases the result that's waited on, or else opens from a result,
+// which is usually the household's own. Blind requests would seldom reach an earlier answer.
 fn apt_request(edit rng: random.Rng, ledger: Ledger) -> Request {
   household = "h{rng.below(3)}"
   if ledger.waiting.get(household) is some(waiting) {
+    if waiting.from is some(handle) and rng.below(3) == 0 { return :release(handle) }
     return :answer(household, waiting.facts_left[0], :number(rng.below(6)))
   }
 
@@ -293,12 +303,12 @@ test "the random requests often reach each reply, and each refusal that they can
   expect counts.size == 7 + 11 and counts.all((_, count) => count >= 30)
 }
 
-test "apt requests often reach earlier answers that fit and that don't, at an open or an answer" {
+test "apt requests often reach earlier answers that fit and that don't, released or not" {
   var counts = Map<Text, Int>()
   for seed in 0..400 {
     for event in compare_with_ledger(u64(seed), is_apt: true) { counts.increment(event) }
   }
 
-  expect counts.size == 4
+  expect counts.size == 6
   for _, count in counts { expect count >= 20 }
 }
