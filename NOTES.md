@@ -1,10 +1,5 @@
 # Notes
 
-## Open questions
-- **What if a group that would be taken over doesn't fit, and it's only reached after an `answer`?** The ticket refuses an `open` that reaches one, but no answer other than a list is ever refused for room. So the answer is accepted and the group is asked for, as it would be afresh. Its members' facts are still taken over, by name. Should that answer be `over_quota` instead?
-- **Should answers weigh anything before they're taken over?** Taken as no, so `from` never needs more room than opening afresh. But then a released result's answers stay in memory outside the quota, for as long as a calculation from it is waiting.
-- **Is a fact the same one if a revised draft changes its kind or its group?** Taken as no, so it's asked for. That includes the facts of a group that's renamed.
-
 ## What must always hold
 1. When two exceptions apply and neither takes priority, I get a conflict that names both, and never an amount. That goes for every amount that my calculation reaches, and if several conflict, I get one of them.
 2. A fact that I don't know, the household's or a member's, is never treated as zero or as false. An unknown group is never treated as empty.
@@ -15,6 +10,8 @@
 7. I get the amounts and conflicts that I'd get by copying the rules for each member: nobody is left out, counted twice or given another's facts.
 8. Going on from a result, I get the outcome and the explanations that I'd get by opening afresh and describing the same household.
 9. Going on from a result, I'm asked nothing that a fresh calculation wouldn't ask me.
+10. Every draft, calculation and answer that a connection keeps counts toward its quota, and gives its weight back when it goes.
+11. A refused request changes nothing.
 
 ## Other rules
 - An exception applies whenever its own condition holds. It doesn't need the condition of the rule that it overrides.
@@ -33,6 +30,9 @@
 - In the explanation of a `count`, a member's outcome is the condition's, true or false, and not the 1 or 0 that it adds.
 - When an amount is explained with a `member`, its totals are those written in its own rules. So if `tax` only uses `credits`, which is a `sum`, then `tax` with a member is `not_reached`.
 - `from` may name any of the household's kept results, whatever its outcome.
+- A group that doesn't fit when an `answer` leads to it is asked for, as it would be afresh. Its members' facts are still taken over, by name.
+- A fact isn't the same one if a revised draft changes its kind or its group, so it's asked for. That includes the facts of a group that's renamed.
+- All of a released result's answers weigh, even those that the waiting calculation has already taken over or will never use.
 - Only answers are taken over. If a revised draft turns an amount into a fact, that fact is asked for.
 - An `open` with several faults gets the first of `already_open`, `no_such_draft`, `no_such_amount`, `no_such_handle`, `other_household` and `over_quota`.
 - A `member` of `null` in a request is the same as none.

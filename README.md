@@ -178,7 +178,8 @@ Any request may get an **`error`** {household?, code, message, line?}, and then 
 - A number's numerator and denominator have at most 200 digits each. A longer result is `too_large`, and is never rounded to fit.
 - A draft weighs 10, plus its count of words, numbers and signs, plus 1 for each 100 bytes. Each calculation weighs as much as its draft, and as much again for each member of each group, until it's canceled or released. A list of members that doesn't fit is `over_quota`, and its question stays open. No other answer is refused for room.
 - Members that are taken over weigh the same, from when their group is reached. If an `open` reaches members that don't fit, it's `over_quota`. If an `answer` leads to them, it's accepted, and their group is asked for.
-- A connection may keep 2,000,000, which is over 18,000 households for income.tax, and at worst about 750 MB. The largest explanation is about 70 MB without totals, and takes 200 MB more to write. With them it's about 250 MB, and takes 600 MB more. A result's answers are also kept, outside the quota, while any calculation from it is waiting, which is about 4 MB for 15,000 members with a fact each. A connection may use 2 GiB. If the server runs out of memory, it drops connections.
+- While a calculation waits on a released result, each answer that the result passes on weighs 4, a group's included, plus 4 for each member listed. That lasts until the calculation has its result or is canceled. It's on top of the members that it takes over, so it can leave a group without room. A `release` is never refused for room.
+- A connection may keep 2,000,000, which is over 18,000 households for income.tax, and at worst about 750 MB. The largest explanation is about 70 MB without totals, and takes 200 MB more to write. With them it's about 250 MB, and takes 600 MB more. A connection may use 2 GiB. If the server runs out of memory, it drops connections.
 
 ## What's proved, and what's tested
 The proofs start once a draft and a request have been read, and end before the reply is written. So a number is proved exact as it's worked out, but that the reply shows that same number is only tested. They cover each request that gets a reply, with or without `from`, and members' amounts as well as the household's.
@@ -190,13 +191,13 @@ Proved:
 - **Questions.** A calculation never asks twice for a group, a household's fact, or the same fact of the same member. It asks only for facts that the requested amount needs, and never for the sake of an overridden rule or an untaken branch. An answer is only accepted for the fact and member that were asked about.
 - **Going on from a result.** A fact is only taken over if that result knew it, with the same kind and group, and it keeps its value. Such a fact is never asked for, even once that result is released. The exception is a group that's reached after an `answer`, and whose members don't fit in the quota.
 - **Exact amounts.** Any value that an operator, a comparison, `min`, `max` or `if` gives is exact. `round` gives the multiple that its mode calls for, and `brackets` gives the sum of each rate on its own slice.
-- **Households stay apart.** A request changes no calculation but the one that its reply names. A household's facts never reach another's result: a calculation learns only its own answers and those of the result in its `from`, and an `open` is only accepted if that result has the same household's name. A calculation keeps the draft that it began with. A valid `open` or `answer` is refused only as `over_quota`, whatever other households are waiting for.
+- **Households stay apart.** A request changes no calculation but the one that its reply names, though a `release` adds weight to one that waits on its result. A household's facts never reach another's result: a calculation learns only its own answers and those of the result in its `from`, and an `open` is only accepted if that result has the same household's name. A calculation keeps the draft that it began with. A valid `open` or `answer` is refused only as `over_quota`, whatever other households are waiting for.
 - **Explanations.** An explanation comes from its handle's calculation, which stays the same until it's released. It lists each of the amount's rules, and each status and `by` is true of that rule. Its `when` and `formula` have that rule's text, and the outcome that was found.
-- **Refusals and the quota.** A request that gets an `error` has changed nothing. A connection's drafts and calculations never weigh more than its quota, and each gives its weight back when it goes. Each member adds its draft's weight, whether it's listed or taken over. A valid `answer` is `over_quota` exactly when it lists members that don't fit, and a valid `open` only when its draft or the members from its `from` don't.
+- **Refusals and the quota.** A request that gets an `error` has changed nothing. A connection's drafts and calculations never weigh more than its quota, and each gives its weight back when it goes. Each member adds its draft's weight, whether it's listed or taken over. A released result's answers add theirs for just as long as a calculation waits on it, and a kept result's `release` is never refused. A valid `answer` is `over_quota` exactly when it lists members that don't fit, and a valid `open` only when its draft or the members from its `from` don't.
 
-Nothing is proved about memory. Answers that are waiting to be taken over weigh nothing, so the quota doesn't limit them, and REVIEWS.md shows them taking a connection past its 2 GiB.
+Nothing is proved about memory. The figures under "Limits" were measured by hand.
 
-Checked as it runs, since they come from a library's unproved code: that reducing a fraction leaves no remainder, on each operation, and that each rule is sorted after its exceptions, on each `load`.
+Checked as it runs, since they come from a library's unproved code: that reducing a fraction leaves no remainder, on each operation, and that each rule is sorted after its exceptions, on each `load`. It's also checked, on each `release`, that the result's answers fit in the room that it leaves.
 
 Only tested:
 - That a request never panics, and always ends.

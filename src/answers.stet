@@ -1,15 +1,26 @@
 // The answers that a result passes on to later calculations. They hold nothing else of the result
 // or of its draft, so that releasing it still frees those.
+import ./calculation { member_count }
 import ./draft { Draft, Value }
 import ./findings { Findings, Name }
 
-pub type Answers { given: Map<Name, Given> }
+// What an answer or a listed member weighs. It takes at least this many words and signs to declare
+// a fact, so a result outweighs its answers, and releasing it never needs room.
+const item_weight = 4
+
+pub type Answers {
+  pub readonly handle: Int,   // The result's.
+  pub readonly weight: Size,  // What they take of the quota if they outlast the result.
+  given: Map<Name, Given>,
+}
+  // **Each answer weighs 4, and so does each member that's listed.**
+  claim @weight == 4 * @given.size + 4 * @given.values().sum(given => member_count(given.value))
 
 type Given { value: Value, group: Text? }
 
 // The facts that a calculation reached, apart from those that were unknown.
-pub fn Answers.new(draft: Draft, found: Findings) -> Answers {
-  claim result.are_those_of(draft, found)
+pub fn Answers.new(handle: Int, draft: Draft, found: Findings) -> Answers {
+  claim result.handle == handle and result.are_those_of(draft, found)
 
   var given = Map<Name, Given>()
   for name, outcome in found.names {
@@ -18,7 +29,12 @@ pub fn Answers.new(draft: Draft, found: Findings) -> Answers {
     }
   }
 
-  Answers { given }
+  var items = given.size
+  for _, answer in given {
+    if answer.value is :members(members) { items += members.size }
+  }
+
+  Answers { handle, weight: item_weight * items, given }
 }
 
 // If `draft` gives the name another kind or another group, it's another fact, and has no answer.

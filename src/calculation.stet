@@ -16,8 +16,10 @@ pub type Calculation {
   pub readonly asked: ProofOnly<List<Name>>,  // Every question so far, even if it was taken over.
   pub readonly weight: Size,  // What it takes of the quota.
 
-  // The answers that it may take over. They weigh nothing until it does, so they're shared.
+  // The answers that it may take over, and what they add to its weight. That's nothing until their
+  // result is released.
   pub readonly earlier: Frozen<Answers>?,
+  pub readonly earlier_weight: Size = 0,
 }
   // **No fact is asked for twice,** whether it's a group, the household's or one member's.
   claim every fact in @asked { @asked.count_of(fact) == 1 }
@@ -27,7 +29,7 @@ pub type Calculation {
   }
 
   // **Each member adds the draft's weight,** whether it was listed or taken over.
-  claim @weight == @work.draft.weight * (1 + members_in(@asked, @work.found))
+  claim @weight == @work.draft.weight * (1 + members_in(@asked, @work.found)) + @earlier_weight
 
   // **Every outcome follows from the draft and the answers.**
   claim @work.is_sound()
@@ -64,7 +66,8 @@ pub fn Calculation.new(
   claim result.household == household and result.asked == list_of(result.question)
   claim identical(result.work.draft, draft) and result.work.amount == Name { text: amount }
 
-  claim result.weight == draft.weight and identical(result.earlier, earlier)
+  claim result.weight == draft.weight
+  claim identical(result.earlier, earlier) and result.earlier_weight == 0
 
   // It knows no fact until it's told.
   claim every fact: Name {
@@ -91,7 +94,7 @@ pub fn Calculation.answer(edit self, value: Value?) {
   require @question is some(fact)
     and (value is not some(given) or given.kind() == @work.draft.facts[fact.text])
 
-  claim @asked == old @asked + list_of(@question) and identical(@earlier, old @earlier)
+  claim @asked == old @asked + list_of(@question) and @has_same_earlier(old self)
 
   // **Each member adds the draft's weight,** and no other answer adds any.
   claim @weight == old @weight + @work.draft.weight * member_count(value)
@@ -142,20 +145,33 @@ pub fn Calculation.take_over(edit self, max_weight: Size) {
   proved require @weight <= max_weight
 
   claim @weight <= max_weight and @only_took_over(old self)
-  claim if @question is not none { identical(@earlier, old @earlier) }
+  claim if @question is none {
+    @earlier is none and @earlier_weight == 0
+  } else {
+    @has_same_earlier(old self)
+  }
+
   claim if @earlier_answer() is some(value) {
     @weight + @work.draft.weight * member_count(value) > max_weight
   }
 
   while @earlier_answer() is some(value) {
     invariant @weight <= max_weight and @only_took_over(old self)
-    invariant identical(@earlier, old @earlier)
+    invariant @has_same_earlier(old self)
 
     if added_weight(@work.draft.value, value) > max_weight - @weight { return }
     @answer(value)
   }
 
-  if @question is none { @earlier = none }  // A result may be kept for long, so this frees them.
+  if @question is none {
+    @earlier = none  // A result may be kept for long, so this frees them.
+    @weigh_earlier(0)
+  }
+}
+
+pub fn Calculation.weigh_earlier(edit self, weight: Size) {
+  @weight += weight - @earlier_weight
+  @earlier_weight = weight
 }
 
 pub fn Calculation.earlier_answer(self) -> Value? {
@@ -189,6 +205,18 @@ pub spec fn Calculation.knows(self, fact: Name) -> Bool {
 // The answer that it would take over, if it reached the fact.
 pub spec fn Calculation.offered(self, fact: Name) -> Value? {
   (try @earlier).value.get(fact, @work.draft.value)
+}
+
+pub spec fn Calculation.differs_only_in_weight(self, before: Calculation) -> Bool {
+  @household == before.household
+    and identical(@work, before.work)
+    and @question == before.question
+    and @asked == before.asked
+    and identical(@earlier, before.earlier)
+}
+
+spec fn Calculation.has_same_earlier(self, before: Calculation) -> Bool {
+  identical(@earlier, before.earlier) and @earlier_weight == before.earlier_weight
 }
 
 // Whether it has kept all that it had, and learned no fact but those that it was offered.

@@ -187,7 +187,7 @@ const only_ada: Value = :members(["ada"])
 fn earlier_answers() -> Frozen<Answers> {
   text = "{family} fact m: number fact u: number rule r: x = y + sum(kids, n) + u rule s: y = 2 * m"
   done = finish(text, "x", [("m", whole(10)), ("kids", only_ada), ("n.ada", whole(7)), ("u", none)])
-  Frozen.of(Answers(done.work.draft.value, done.work.found))
+  Frozen.of(Answers(1, done.work.draft.value, done.work.found))
 }
 
 fn go_on(text: Str, interview: [(Str, Value?)]) -> Outcome {

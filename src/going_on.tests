@@ -192,7 +192,7 @@ test "an open is refused if the members that it takes over don't fit" {
   expect tool.got("code") == `"not_open"`
 }
 
-test "members weigh nothing until they're reached" {
+test "members don't add the draft's weight until they're reached" {
   var tool = with_heavy_result()
   tool.open("v1", "tax", "1")
   tool.release(1)
@@ -261,4 +261,44 @@ fn Tool.expect_room_for(edit self, child_count: Size) {
   expect @got("code") == `"over_quota"`
   @answer([("children", children(child_count))])
   @cancel("bo")
+}
+
+test "a released result's answers can leave its own group without room" {
+  (count, fits) = each((24_388, true), (24_389, false))  // Each child takes 74 + 8.
+  var tool = Tool()
+  tool.get_credits(count)
+  tool.open("v1", "tax", "1")
+  tool.release(1)
+  tool.answer([("income", "0")])
+  if fits {
+    expect tool.got("outcome") == number("0") and tool.in_use() == 74 * (2 + count)
+  } else {
+    expect tool.got("fact") == `"children"` and tool.in_use() == 74 * 2 + 4 + 8 * count
+  }
+}
+
+// This draft is little but its facts, so its answers are as heavy as they can be beside a result.
+test "a release needs no room, however many facts and members there are" {
+  (own, theirs, count) = (each(0, 1, 40), each(0, 1, 40), each(0, 1, 40))
+  var text = "fact last:number rule w:waits=last fact g:group ", formula = "0"
+  for i in 0..own + theirs {
+    text.add("fact n{i}{if i < own { "" } else { " of g" }}:number ")
+    formula.add("+n{i}")
+  }
+
+  var tool = Tool()
+  tool.load("d", "{text}rule r:x=sum(g,{formula})")
+  tool.open("d", "x", "null")
+  tool.answer([("g", children(count))])
+  for child in 0..count {
+    for i in (if child == 0 { 0 } else { own })..own + theirs {
+      tool.try_answer(if i < own { "n{i}" } else { "n{i}.child{child}" }, "1")
+    }
+  }
+
+  tool.open("d", "waits", "1")
+  expect tool.got("fact") == `"last"`
+  before = tool.in_use()
+  tool.release(1)
+  expect tool.in_use() < before
 }

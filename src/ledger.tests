@@ -247,18 +247,26 @@ fn Ledger.finish(edit self, household: Str, done: Waiting, outcome: Str) -> Text
 
 // ## The comparison
 
-// Answers an open question, releases the result that's waited on, or else opens from a result,
-// which is usually the household's own. Blind requests would seldom reach an earlier answer.
+// Blind requests would seldom reach an earlier answer. Here a household that's waiting answers, or
+// releases the result that it waits on. Any other revises a draft, gives up a light result, or
+// opens from a result that's usually its own.
 fn apt_request(edit rng: random.Rng, ledger: Ledger) -> Request {
   household = "h{rng.below(3)}"
   if ledger.waiting.get(household) is some(waiting) {
-    if waiting.from is some(handle) and rng.below(3) == 0 { return :release(handle) }
-    return :answer(household, waiting.facts_left[0], :number(rng.below(6)))
+    if waiting.from is some(handle) and rng.below(2) == 0 { return :release(handle) }
+    most_members = (ledger.quota - ledger.weight()) / waiting.draft_weight
+    n = if rng.below(2) == 0 { rng.below(6) } else { max(most_members - 1, 0) }
+    return :answer(household, waiting.facts_left[0], :number(n))
   }
 
   own = ledger.finished.filter((_, done) => done.household == household)
-  handles = own.keys() + [rng.below(ledger.last_handle + 2)]
-  :open(household, "d{rng.below(2)}", "x", rng.choice(handles))
+  draft = "d{rng.below(2)}"
+  if rng.below(3) == 0 { return :load(draft, any_version(edit rng)) }
+  if own.size > 1 and own.keys().min_by(handle => own[handle].weight) is some(lightest) {
+    return :release(lightest)
+  }
+
+  :open(household, draft, "x", rng.choice(own.keys() + [rng.below(ledger.last_handle + 2)]))
 }
 
 // Returns each reply's type, or its code if it's a refusal. If half of the requests are apt, it
@@ -305,7 +313,7 @@ test "the random requests often reach each reply, and each refusal that they can
 
 test "apt requests often reach earlier answers that fit and that don't, released or not" {
   var counts = Map<Text, Int>()
-  for seed in 0..400 {
+  for seed in 0..1200 {
     for event in compare_with_ledger(u64(seed), is_apt: true) { counts.increment(event) }
   }
 

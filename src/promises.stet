@@ -87,18 +87,38 @@ spec fn goes_on(asking: Calculation, next: Calculation) -> Bool {
   }
 }
 
+// **No answer is kept outside the quota.** Those that a calculation may take over count as part of
+// their result, and once that's released, as part of the calculation.
+spec fn counts_its_answers(
+  calculation: Calculation,
+  finished: Map<Int, Calculation>,
+  last_handle: Int,
+) -> Bool {
+  answers = calculation.earlier else return calculation.earlier_weight == 0
+  if finished.get(answers.handle) is some(done) {
+    done.household == calculation.household and calculation.earlier_weight == 0
+  } else {
+    answers.handle <= last_handle and calculation.earlier_weight == answers.weight
+  }
+}
+
 // **What was answered isn't asked for again,** unless it's a group whose members don't fit.
 spec fn Session.has_to_ask(self, asking: Calculation, fact: Name) -> Bool {
   if asking.offered(fact) is some(value) { asking.work.draft.weight * member_count(value) > @room }
 }
 
 // **A request touches only the household and the handle that its reply names.** So loading a draft
-// changes no calculation and no explanation.
+// changes no calculation and no explanation. A release changes only the weight of one that waits.
 spec fn Session.leaves_others_alone(self, reply: Reply, before: Session) -> Bool {
   @last_handle >= before.last_handle
     and (every household: Text {
       household_of(reply) == household
         or identical(@waiting.get(household), before.waiting.get(household))
+        or (reply is :released(released)
+          and before.waiting.get(household) is some(asking)
+          and asking.earlier?.handle == released.handle
+          and @waiting.get(household) is some(next)
+          and next.differs_only_in_weight(asking))
     })
     and every handle: Int {
       handle_of(reply) == handle or identical(@finished.get(handle), before.finished.get(handle))

@@ -37,10 +37,15 @@ pub type Session {
       + @finished.values().sum(calculation => calculation.weight)
     == @quota
 
-  claim every household, calculation in @waiting { calculation.household == household }
+  claim every household, calculation in @waiting {
+    calculation.household == household and counts_its_answers(calculation, @finished, @last_handle)
+  }
+
+  claim every _, done in @finished { done.earlier is none and done.earlier_weight == 0 }
   claim every handle, _ in @finished { handle <= @last_handle }
   claim every handle, answers in @passed_on {
     @finished.get(handle) is some(done)
+      and answers.handle == handle
       and answers.value.are_those_of(done.work.draft.value, done.work.found)
   }
 
@@ -78,6 +83,12 @@ pub fn Session.respond(edit self, line: [u8]) -> Reply {
     } else {
       result is :error(refusal) and refusal.code is :over_quota
     }
+  }
+
+  // **A release is never refused for room.**
+  claim if protocol.parse_request(line) returns :release(request)
+      and (old @finished).has(request.handle) {
+    result == :released(request)
   }
 
   @carry_out(line) catch refusal {
@@ -164,14 +175,16 @@ fn Session.open(edit self, request: Open) -> Reply fails Refusal {
 
 fn Session.answers_of(self, household: Str, handle: Int) -> Frozen<Answers> fails Refusal {
   claim if @finished.get(handle) is some(done) and done.household == household {
-    succeeds and result.value.are_those_of(done.work.draft.value, done.work.found)
+    succeeds
+      and result.handle == handle
+      and result.value.are_those_of(done.work.draft.value, done.work.found)
   } else {
     fails
   }
 
   done = @finished.get(handle) else fail no_such_handle()
   if done.household != household { fail other_household(done.household) }
-  @passed_on.get(handle) else Frozen.of(Answers(done.work.draft.value, done.work.found))
+  @passed_on.get(handle) else Frozen.of(Answers(handle, done.work.draft.value, done.work.found))
 }
 
 fn Session.answer(edit self, request: Answer) -> Reply fails Refusal {
@@ -208,6 +221,7 @@ fn Session.answer(edit self, request: Answer) -> Reply fails Refusal {
   @room += calculation.weight
   calculation.answer(value)
   calculation.take_over(@room)  // A group that doesn't fit is asked for, so this answer stands.
+  prove calculation.household == household
   prove (old self).leads_to(household, calculation)
   prove if calculation.question is some(next) { not (old self).asked_of(household).has(next) }
   prove if calculation.question is some(next) and calculation.offered(next) is some(list) {
@@ -253,10 +267,28 @@ fn reached_amount(work: Work, text: Str, member: Text?) -> Name fails Refusal {
   amount
 }
 
-fn Session.release(edit self, request: Handle) -> Reply {
-  calculation = @finished.swap_remove(request.handle) else fail no_such_handle()
+fn Session.release(edit self, request: Handle) -> Reply fails Refusal {
+  claim @quota == old @quota and fails == not (old @finished).has(request.handle)
+  claim if fails {
+    identical(self, old self)
+  } else {
+    result == :released(request)
+      and @is_truthful(result, old self)
+      and @leaves_others_alone(result, old self)
+  }
+
+  done = @finished.swap_remove(request.handle) else fail no_such_handle()
   _ = @passed_on.swap_remove(request.handle)
-  @room += calculation.weight
+  @room += done.weight
+
+  // Only its own household can be waiting on it.
+  if edit @waiting.get(done.household) is some(waiting)
+      and waiting.earlier is some(answers)
+      and answers.handle == request.handle {
+    @room -= answers.weight
+    waiting.weigh_earlier(answers.weight)
+  }
+
   :released(request)
 }
 
@@ -267,6 +299,8 @@ fn Session.check_room(self, weight: Int) {
 // Keeps the calculation, and returns its next question or its result.
 fn Session.report_progress(edit self, take calculation: Calculation) -> Reply {
   proved require not @waiting.has(calculation.household) and calculation.weight <= @room
+  proved require counts_its_answers(calculation, @finished, @last_handle)
+  proved require if calculation.question is none { calculation.earlier is none }
 
   household = copy calculation.household
   @room -= calculation.weight

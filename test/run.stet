@@ -86,7 +86,7 @@ fn largest_group(edit connection: listener.Connection) {
 // The drafts weigh 31 and 37. The household takes over a released result's answers, and that fills
 // the quota.
 fn most_taken_over(edit connection: listener.Connection) {
-  count = 54_052
+  count = 44_442
   draft = "fact g: group fact n of g: number rule r: x = sum(g, n)"
   var requests = load(draft) + open(0) + members(count)
   for i in 0..count { requests.add(answer(0, "{i}", member(i))) }
