@@ -95,6 +95,14 @@ test "neither a member's amount nor a group can be opened" {
   expect part(session.send_open("ann", each("x", "kids")), "code") == `"no_such_amount"`
 }
 
+test "a rule after a form feed, a vertical tab or U+0085 is on a line of its own" {
+  start = "rule g: x = 100\n{each("# relief", "")}{each("\u{c}", "\u{b}", "\u{85}")}"
+  var session = session_with("{start}rule e: x = 0 overrides g")
+  expect part(session.send_open("ann", "x"), "outcome") == `{"kind":"value","value":"0"}`
+  refusal = session.send_load("{start}rule e: x = y overrides g")
+  expect part(refusal, "code") == `"bad_draft"` and part(refusal, "line") == "3"
+}
+
 test "a canceled household starts afresh" {
   var session = session_with(allowances)
   _ = session.send_open("ann", "tax")
