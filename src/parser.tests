@@ -1,3 +1,5 @@
+import extra/ucd/breaks as ucd
+
 fn mistake_in(text: Str) -> Text {
   _ = parse(text) catch mistake { return "{mistake.line}: {mistake.message}" }
   "none"
@@ -9,11 +11,21 @@ test "facts are declared with their kinds, among comments" {
 }
 
 test "each kind of line break ends a comment, and counts as one line" {
-  breaks: List<Text> = ["\n", "\r\n", "\r", "\u{2028}", "\u{2029}"]
+  breaks: List<Text> = ["\n", "\r\n", "\r", "\u{b}", "\u{c}", "\u{85}", "\u{2028}", "\u{2029}"]
   (a, b) = (each(breaks), each(breaks))
   rules = parse("# é{a}{a}rule r: x = 1 + # why{b}2{a}#{b}rule s: x = 3 # last").rules["x"]
   expect rules.map(rule => rule.line) == [3, 6]
   expect rules.map(rule => rule.formula.text) == ["1 + # why{b}2", "3"]
+}
+
+test "a character ends a comment just if Unicode says that it ends a line" {
+  for code in 0..=0x10ffff {
+    character = Char.of(u32(code)) else continue
+    lines = ucd.line_segments("a{character}b").filter(part => part.break_kind is :mandatory)
+    words = lexer.tokenize("# a{character}b").filter(token => token.kind is :word)
+    wanted: List<Int> = if lines.size == 2 { [2] } else { [] }
+    expect (code, words.map(token => token.line)) == (code, wanted)
+  }
 }
 
 test "a mistake in a fact is reported with its line" {
