@@ -43,6 +43,6 @@
 - A request that repeats a JSON field, or has one that its type doesn't, is a `bad_request`.
 - Handles count up from 1 on each connection, and are never used again.
 - A blank line isn't JSON, so it closes the connection.
-- A draft's line, and so its comment, ends at LF, CR LF, CR, U+2028 or U+2029.
+- A draft's line, and so its comment, ends at LF, CR LF, CR, a form feed, a vertical tab, U+0085, U+2028 or U+2029.
 - A request ends with its line break. If the tool stops sending before that, the request gets no reply.
 - A draft that starts with a byte-order mark is refused.

@@ -10,7 +10,15 @@ const digits = ascii_set("0123456789")
 const word_bytes = ascii_set_where(c => c is 'a'..='z' | 'A'..='Z' | '0'..='9' | '_')
 const number_bytes = ascii_set("0123456789._%")
 
-const other_line_breaks: List<Text> = ["\r\n", "\r", "\u{2028}", "\u{2029}"]
+const other_line_breaks: List<Text> = [
+  "\r\n",
+  "\r",
+  "\u{b}",
+  "\u{c}",
+  "\u{85}",
+  "\u{2028}",
+  "\u{2029}",
+]
 
 // A sign comes before any that it starts with.
 const signs: List<Text> = [

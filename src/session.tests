@@ -261,7 +261,8 @@ test "a damaged draft is refused at one of its lines, or else runs to a result" 
     var reply = session.send_load(text)
     if part(reply, "type") == `"error"` {
       expect part(reply, "code") == `"bad_draft"`
-      expect 1 <= json.parse(reply).at("line").int() <= 1 + text.count("\n") + text.count("\r")
+      breaks = ["\n", "\r", "\u{b}", "\u{c}", "\u{85}"].sum(line_break => text.count(line_break))
+      expect 1 <= json.parse(reply).at("line").int() <= 1 + breaks
       continue
     }
 
