@@ -3,7 +3,7 @@ import json
 import ./session { Session }
 import ./protocol
 
-const v1 = """
+pub const v1 = """
   fact children: group
   fact income: number
   fact age of children: number

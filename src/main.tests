@@ -1,6 +1,8 @@
 // These tests run the real main on a simulated network and clock.
+import json
 import tasks
 import server/scenarios { checkpoint, close, send_sigterm, wait, write_bytes }
+import ./going_on
 
 with scenarios
 
@@ -87,7 +89,38 @@ test "a request that repeats a member is refused, and costs no household anythin
   })
 }
 
-test "a line that isn't JSON closes the connection, and the lines after it aren't run" {
+test "one NaN loses no draft, household or handle" {
+  with_server(() => {
+    _ = send("a", load_empty.replace(`""`, json.quote(going_on.v1)))
+    for household in ["ann", "bo"] { _ = send("a", open(household).replace(`"x"`, `"tax"`)) }
+
+    _ = tell("ann", "income", "50000")
+    _ = tell("ann", "children", `["ada","ben"]`)
+    _ = tell("ann", "age", `5,"member":"ada"`)
+    expect tell("ann", "age", `17,"member":"ben"`).ends_with(`"value":"8000"},"handle":1}`)
+
+    for value in ["NaN", "Infinity"] { expect is_not_json(tell("bo", "income", value)) }
+
+    expect is_not_json(send("a", ""))
+    expect tell("bo", "income", `"NaN"`).contains(`"code":"bad_value"`)
+    _ = tell("bo", "income", "90000")
+    expect tell("bo", "children", "[]").ends_with(`"value":"18000"},"handle":2}`)
+    expect send("a", `{"type":"explain","handle":1}`)
+      .contains(`"amount":"tax","outcome":{"kind":"value","value":"8000"}`)
+
+    reply = write_bytes("b", "hello\n", 1s)
+    expect is_not_json(reply.bytes().utf8_lossy()) and reply.is_closed()
+  })
+}
+
+fn tell(household: Str, fact: Str, value: Str) -> Text {
+  names = `"household":"` + household + `","fact":"` + fact
+  send("a", `{"type":"answer",` + names + `","value":` + value + "}")
+}
+
+fn is_not_json(reply: Str) -> Bool { reply.starts_with(`{"type":"error","code":"not_json"`) }
+
+test "a first line that isn't JSON closes the connection, and the lines after it aren't run" {
   with_server(() => {
     reply = write_bytes("a", "HELLO\n{load_empty}\n", 1s)
     expect reply.bytes().utf8_lossy().lines() is [only] and only.contains(`"code":"not_json"`)
