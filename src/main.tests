@@ -1,5 +1,6 @@
 // These tests run the real main on a simulated network and clock.
 import json
+import random
 import tasks
 import server/scenarios { checkpoint, close, send_sigterm, wait, write_bytes }
 import ./going_on
@@ -125,6 +126,44 @@ test "a first line that isn't JSON closes the connection, and the lines after it
     reply = write_bytes("a", "HELLO\n{load_empty}\n", 1s)
     expect reply.bytes().utf8_lossy().lines() is [only] and only.contains(`"code":"not_json"`)
     expect reply.is_closed()
+  })
+}
+
+// Cuts the request short, or adds something that JSON doesn't allow.
+fn spoiled(edit rng: random.Rng, request: Str) -> List<u8> {
+  at = rng.below(request.size)
+  match rng.below(5) {
+    0 => concat([" ".repeat(rng.below(2))])
+    1 => concat([request[..at]])
+    2 => concat([request[..at], [[u8(0), 0x80, 0xff][rng.below(3)]], request[at..]])
+    3 => concat([request, request[at..]])
+    else => concat([request.replace("}", `,"n":` + ["NaN}", "-Infinity}", "None}"][rng.below(3)])])
+  }
+}
+
+test "what isn't JSON closes a connection until a request is accepted, and then does nothing" (
+  seed: u64,
+) {
+  requests: List<Text> = [
+    load_double,
+    open("ann"),
+    answer("ann", 4),
+    `{"type":"explain","handle":1}`,
+    `{"type":"unload","draft":"d"}`,
+    `{"type":"dance"}`,
+  ]
+  with_server(() => {
+    var rng = random.new(seed), has_accepted = false
+    for _ in 0..20 {
+      request = requests[rng.below(requests.size)]
+      refused = write_bytes("noisy", concat([spoiled(edit rng, request), "\n"]), 1s)
+      expect refused.bytes().utf8_lossy().lines() is [only] and is_not_json(only)
+      expect refused.is_closed() == not has_accepted
+
+      reply = send("clean", request)
+      expect send("noisy", request) == reply
+      if not reply.starts_with(`{"type":"error"`) { has_accepted = true }
+    }
   })
 }
 
