@@ -42,7 +42,7 @@
 - If several rules could be a rule's `by`, it names just one. One that applies comes before one that's undecided.
 - A request that repeats a JSON field, or has one that its type doesn't, is a `bad_request`.
 - Handles count up from 1 on each connection, and are never used again.
-- A blank line isn't JSON, so it closes the connection.
+- A `not_json` names no household, even if its line would but for a `NaN`. The string `"NaN"` is JSON, and is a `bad_value`.
 - A draft's line, and so its comment, ends at LF, CR LF, CR, a form feed, a vertical tab, U+0085, U+2028 or U+2029.
 - A request ends with its line break. If the tool stops sending before that, the request gets no reply.
 - A draft that starts with a byte-order mark is refused.

@@ -170,7 +170,7 @@ An **explanation** lists each of the amount's rules as {rule, line, status, by?,
 
 A total is one step, whose operation reads like `"sum(children)"`. It has `members`, with {member, outcome} for each member that it reached, in order. With a `member`, `explain` gives that member's rules for a member's amount, and for a household's amount it adds `steps` to that member's entries. It's `not_reached` if that amount, or the totals in its rules, never reached the member, or if a member's amount is requested without one.
 
-Any request may get an **`error`** {household?, code, message, line?}, and then it has changed nothing. The codes are `bad_request`, `bad_draft`, `no_such_draft`, `no_such_amount`, `already_open`, `not_open`, `not_asked`, `bad_value`, `no_such_handle`, `other_household`, `not_reached` and `over_quota`. The connection closes after three others: `not_json`, `too_long` and `full`.
+Any request may get an **`error`** {household?, code, message, line?}, and then it has changed nothing. The codes are `not_json`, `bad_request`, `bad_draft`, `no_such_draft`, `no_such_amount`, `already_open`, `not_open`, `not_asked`, `bad_value`, `no_such_handle`, `other_household`, `not_reached` and `over_quota`. The connection closes after two others, `too_long` and `full`. It also closes after `not_json` if none of its requests has been accepted yet. A blank line isn't JSON, and nor is `NaN` or `Infinity`, so send `null` for a missing number.
 
 ## Limits
 - A line has at most 1 MiB, and a tool may send 16 MiB before it reads a reply. A connection closes after an hour of silence, of a line that's unfinished, or of replies that can't be sent.
@@ -209,7 +209,7 @@ Only tested:
 - An explanation's steps, shares and members, and when a member is `not_reached`.
 - Writing replies. That includes every number in an outcome, that fractions are in lowest terms, the `kind` in an `ask`, and the order of a conflict's rules.
 - That valid requests other than `open` and `answer` are accepted, which code an invalid one gets, and that a draft stays under its name until it's replaced or unloaded.
-- Connections: the order of replies, the limits on a line and on a pause, and that one connection can't see or change another's work.
+- Connections: the order of replies, the limits on a line and on a pause, when `not_json` closes one, and that one connection can't see or change another's work.
 
 src/model.tests compares outcomes, questions and whole explanations with a plain model, on random drafts from src/samples.tests, and compares going on from a result with opening afresh. src/copies.tests compares such drafts with their rules copied for each member. src/ledger.tests compares replies, refusals and the room with a plain ledger, on random requests. test/run.stet runs the largest inputs through the built server.
 

@@ -26,7 +26,7 @@ pub const options: listener.Options = listener.Options {
 }
 
 pub fn handle_connection(edit connection: listener.Connection) {
-  var session = Session()
+  var session = Session(), has_accepted = false
   loop {
     connection.mark_idle()  // A shutdown doesn't wait for a connection that is between requests.
     line = connection.read_line(max_line_size)
@@ -35,8 +35,12 @@ pub fn handle_connection(edit connection: listener.Connection) {
     reply = serving.yielding(() => session.respond(line))
     connection.send_while_reading(serving.yielding(() => protocol.line_of(reply)), max_unread_size)
 
-    // The client may be speaking some other protocol, so its later lines mustn't run as requests.
-    if reply is :error(refusal) and refusal.code is :not_json { return }
+    // Until a request is accepted, the client may be speaking some other protocol, whose later
+    // lines mustn't run as requests.
+    match reply {
+      :error(refusal) => if refusal.code is :not_json and not has_accepted { return }
+      else => has_accepted = true
+    }
   }
 }
 
