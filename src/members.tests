@@ -168,6 +168,22 @@ test "a refused list, or an answer for the wrong member, leaves the question ope
   expect tool.got("code") == `"no_such_amount"`
 }
 
+test "a refused list names the first name at fault, and says what's wrong with it" {
+  var tool = Tool()
+  tool.open("credits")
+  tool.answer("children", none, `["ada","Mary Ann","Zoé"]`)
+  expect tool.got("code") == `"bad_value"`
+  expect tool.got("message") == json.quote("`Mary Ann` isn't a name, which is {name_form}")
+  tool.answer("children", none, `["ada","ben","ada"]`)
+  expect tool.got("code") == `"bad_value"`
+  expect tool.got("message") == json.quote("`ada` is repeated in the list")
+  tool.answer("children", none, `["Mary_Ann"]`)
+  tool.finish([])
+  expect tool.got("outcome") == number("2000")
+}
+
+const name_form = "a letter (A-Z or a-z) followed by letters, digits and `_`, up to 100 characters"
+
 test "each misuse of a group is refused at its line" {
   added = each(
     "rule r: x = age",

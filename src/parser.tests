@@ -131,6 +131,18 @@ test "rounding names its step and mode, and thresholds rise" {
     == "1: each threshold has to be higher than the one before"
 }
 
+test "a refused number says what's wrong with it" {
+  expect mistake_in("fact n: number rule t: top = 5 rule r: x = brackets(n, 10% above top)")
+    == "1: a threshold must be a plain number, but found `top`"
+  expect mistake_in("rule r: x = round(1, -1, up)")
+    == "1: a step must be a plain number above zero, but found `-`"
+  expect mistake_in("rule r: x = 1.") == "1: `1.` isn't a well-formed number"
+  expect mistake_in("rule r: x = 5%%") == "1: `5%%` isn't a well-formed number"
+  nines = "9".repeat(201)
+  expect mistake_in("rule r: x = {nines}")
+    == "1: expected a number of up to 200 digits, but found `{nines}`"
+}
+
 test "a draft has 50,000 tokens at most" {
   largest = "rule r: x = 1{"+1".repeat(24_997)}"
   expect mistake_in(largest) == "none"
