@@ -184,6 +184,22 @@ test "a refused list names the first name at fault, and says what's wrong with i
 
 const name_form = "a letter (A-Z or a-z) followed by letters, digits and `_`, up to 100 characters"
 
+test "any list of names is refused for its first fault, or else accepted" {
+  good: List<Text> = ["ada", "Ada", "a".repeat(100)]
+  pool = good + ["", "Zoé", "a".repeat(101)]
+  names: List<Text> = [each(pool), each(pool), each(pool)]
+  var tool = Tool()
+  tool.open("credits")
+  tool.answer("children", none, json.encode(names))
+  var faults = List<Text>()
+  for at, name in names {
+    if not good.has(name) { faults.push("`{name}` isn't a name, which is {name_form}") }
+    if names[..at].has(name) { faults.push("`{name}` is repeated in the list") }
+  }
+
+  expect json.parse(tool.reply).at("message").opt_text() == faults.first()
+}
+
 test "each misuse of a group is refused at its line" {
   added = each(
     "rule r: x = age",

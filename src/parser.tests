@@ -88,8 +88,7 @@ test "a mistake in a rule is reported with its line" {
   expect mistake_in("fact x: number\nrule r: x = 1") == "2: x is a fact, so no rule can define it"
   expect mistake_in("rule r: x = 1 +\nrule s: y = 1") == "2: expected a formula, but found `rule`"
   expect mistake_in("rule r: x = 1,000") == "1: expected `fact` or `rule`, but found `,`"
-  expect mistake_in("rule r: x = 1.2.3")
-    == "1: expected a number of up to 200 digits, but found `1.2.3`"
+  expect mistake_in("rule r: x = 1.2.3") == "1: `1.2.3` isn't a well-formed number"
 }
 
 test "a formula may be long, but not endlessly deep" {
@@ -141,6 +140,37 @@ test "a refused number says what's wrong with it" {
   nines = "9".repeat(201)
   expect mistake_in("rule r: x = {nines}")
     == "1: expected a number of up to 200 digits, but found `{nines}`"
+}
+
+// Each place where only a number will do, and what's said of anything else there.
+const number_places: List<(Text, Text)> = [
+  ("round(1,\n#, up)", "a step must be a plain number above zero"),
+  ("brackets(1,\n# above 0)", "a rate must be a plain number"),
+  ("brackets(1, -\n# above 0)", "a rate must be a plain number"),
+  ("brackets(1, 1% above\n#)", "a threshold must be a plain number"),
+  ("brackets(1, 1% above -\n#)", "a threshold must be a plain number"),
+]
+
+test "wherever a number is needed, anything else is refused for not being one" {
+  (place, reason) = each(number_places)
+  other = each("top", "n_1", "true", "min", "(", ")", "+", ",")
+  expect mistake_in("rule r: x = {place.replace("#", other)}") == "2: {reason}, but found `{other}`"
+}
+
+test "wherever a number stands, only a well-formed one is refused for its length" {
+  place = each(number_places.map(pair => pair.0) + ["1 +\n#"])
+  digits = "7".repeat(each(1, 190, 201, 2_000))
+  good: List<Text> = ["", "_007", ".3", "%", ".3_3%"]
+  ending = each(good + [".", "._", ".%", "..3", ".3.3", "%%", "%3", "%.3"])
+  wanted: Text = if not good.has(ending) {
+    "2: `{digits}{ending}` isn't a well-formed number"
+  } else if digits.size > 200 {
+    "2: expected a number of up to 200 digits, but found `{digits}{ending}`"
+  } else {
+    "none"
+  }
+
+  expect mistake_in("rule r: x = {place.replace("#", digits + ending)}") == wanted
 }
 
 test "a draft has 50,000 tokens at most" {
