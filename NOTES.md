@@ -26,6 +26,8 @@
 - A total over an unknown group has an empty list of `members`, and its outcome is the unknown.
 - If two groups each have a member of the name given to `explain`, a household's amount has `steps` for both.
 - A list of members that's both malformed and too long for the quota is `bad_value`.
+- A refused list's message names the first name at fault, and says that it's repeated or what form a name must have. If an item that isn't a string comes first, it just asks for a list of names.
+- A draft's refusal mentions the 200 digits only for a well-formed number that's too long.
 - A member's name may be one of a draft's reserved words, so a child can be `max`. It has a name's form and its limit of 100 characters, and `Ada` and `ada` are two members.
 - In the explanation of a `count`, a member's outcome is the condition's, true or false, and not the 1 or 0 that it adds.
 - When an amount is explained with a `member`, its totals are those written in its own rules. So if `tax` only uses `credits`, which is a `sum`, then `tax` with a member is `not_reached`.

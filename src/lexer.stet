@@ -58,6 +58,9 @@ pub fn tokenize(written: Str) -> List<Token> fails Mistake {
   tokens
 }
 
+pub const word_form: Text =
+  "a letter (A-Z or a-z) followed by letters, digits and `_`, up to {max_name_size} characters"
+
 // Whether the text has the form of a name, as a keyword does too.
 pub fn is_word(text: Str) -> Bool {
   1 <= text.size <= max_name_size

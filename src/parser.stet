@@ -233,7 +233,7 @@ fn Parser.rounding(edit self) -> Form {
   operand = @expression()
   @expect_token(",")
   line = @peek().line
-  step = @number()
+  step = @plain_number("a step must be a plain number above zero")
   if not step.is_positive() { fail Mistake { line, message: "a rounding step can't be 0" } }
   @expect_token(",")
   mode = Round.from_name(@peek().text)
@@ -251,9 +251,9 @@ fn Parser.brackets(edit self) -> Form {
   var rising = List<Bracket>()
   loop {
     line = @peek().line
-    rate = @signed_number()
+    rate = @signed_number("a rate must be a plain number")
     @expect_token("above")
-    threshold = @signed_number()
+    threshold = @signed_number("a threshold must be a plain number")
     if rising.last() is some(previous) and not previous.threshold.is_below(threshold) {
       fail Mistake { line, message: "each threshold has to be higher than the one before" }
     }
@@ -301,10 +301,15 @@ fn Parser.expect_token(edit self, text: Str) {
 // A number such as 12_500, 0.35 or 7.5%.
 fn Parser.number(edit self) -> Number {
   written = @peek().text.replace("_", "")
-  value = if written.strip_suffix("%") is some(percent) {
-    number.parse(percent)?.divided_by(number.whole(100))
+  decimal = written.trim_suffix("%")
+  if not is_decimal(decimal) {
+    fail Mistake { line: @peek().line, message: "`{@peek().text}` isn't a well-formed number" }
+  }
+
+  value = if written.ends_with("%") {
+    number.parse(decimal)?.divided_by(number.whole(100))
   } else {
-    number.parse(written)
+    number.parse(decimal)
   }
 
   if value is not some(found) or found.is_too_large() {
@@ -315,8 +320,19 @@ fn Parser.number(edit self) -> Number {
   found
 }
 
-fn Parser.signed_number(edit self) -> Number {
-  if @eat("-") { @number().negated() } else { @number() }
+fn is_decimal(text: Str) -> Bool {
+  text.count(".") <= 1
+    and text.split('.').all(digits => not digits.is_empty() and digits.bytes.all(c => c.is_digit()))
+}
+
+// A number in a place where no other formula will do, as `requirement` tells the writer.
+fn Parser.plain_number(edit self, requirement: Str) -> Number {
+  if @peek().kind is not :number { fail @unmet(requirement) }
+  @number()
+}
+
+fn Parser.signed_number(edit self, requirement: Str) -> Number {
+  if @eat("-") { @plain_number(requirement).negated() } else { @plain_number(requirement) }
 }
 
 fn Parser.name(edit self, wanted: Str = "a name") -> Text {
@@ -327,8 +343,10 @@ fn Parser.name(edit self, wanted: Str = "a name") -> Text {
   name
 }
 
-fn Parser.expected(self, wanted: Str) -> Mistake {
+fn Parser.expected(self, wanted: Str) -> Mistake { @unmet("expected {wanted}") }
+
+fn Parser.unmet(self, requirement: Str) -> Mistake {
   token = @peek()
   found: Text = if token.kind is :end { "the end" } else { "`{token.text}`" }
-  Mistake { line: token.line, message: "expected {wanted}, but found {found}" }
+  Mistake { line: token.line, message: "{requirement}, but found {found}" }
 }

@@ -330,25 +330,29 @@ fn Session.report_progress(edit self, take calculation: Calculation) -> Reply {
 
 // Returns none for null. A JSON number is read from its digits, and never through a float.
 fn read_value(raw: json.RawJson, kind: Kind) -> Value? fails Refusal {
-  refusal = Refusal { code: :bad_value, message: wanted_value(kind) }
+  refusal = bad_value(wanted_value(kind))
   parsed = json.parse(raw.text()) catch _ { fail refusal }
   match (parsed.root().value(), kind) {
     (:null, _) => none
     (:bool(truth), :boolean) => :boolean(truth)
     (:text(digits) | :number(digits), :number) => :number(number.parse(digits) else fail refusal)
-    (_, :group) => :members(read_members(raw.text()) else fail refusal)
+    (:list(items), :group) => :members(read_members(items))
     else => fail refusal
   }
 }
 
-fn read_members(text: Str) -> List<Text>? {
-  names = try json.try_decode<List<Text>>(text)
-  var seen = Set<Text>()
-  for name in names {
-    if not lexer.is_word(name) or not seen.add(name) { return none }
+fn read_members(items: json.Items) -> List<Text> fails Refusal {
+  var names = Set<Text>()
+  for item in items {
+    name = item.as_text() else fail bad_value(wanted_value(:group))
+    if not lexer.is_word(name) {
+      fail bad_value("`{name}` isn't a name, which is {lexer.word_form}")
+    }
+
+    if not names.add(name) { fail bad_value("`{name}` is repeated in the list") }
   }
 
-  names
+  names.keys()
 }
 
 fn wanted_value(kind: Kind) -> Text {
@@ -383,6 +387,8 @@ fn over_quota() -> Refusal {
   message = "this connection is full, so release a result, cancel a household or unload a draft"
   Refusal { code: :over_quota, message }
 }
+
+fn bad_value(message: Str) -> Refusal { Refusal { code: :bad_value, message } }
 
 fn not_reached(message: Str) -> Refusal { Refusal { code: :not_reached, message } }
 
