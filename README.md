@@ -179,7 +179,7 @@ Any request may get an **`error`** {household?, code, message, line?}, and then 
 - A draft weighs 10, plus its count of words, numbers and signs, plus 1 for each 100 bytes. Each calculation weighs as much as its draft, and as much again for each member of each group, until it's canceled or released. A list of members that doesn't fit is `over_quota`, and its question stays open. No other answer is refused for room.
 - Members that are taken over weigh the same, from when their group is reached. If an `open` reaches members that don't fit, it's `over_quota`. If an `answer` leads to them, it's accepted, and their group is asked for.
 - While a calculation waits on a released result, each answer that the result passes on weighs 4, a group's included, plus 4 for each member listed. That lasts until the calculation has its result or is canceled. It's on top of the members that it takes over, so it can leave a group without room. A `release` is never refused for room.
-- A connection may keep 2,000,000, which is over 18,000 households for income.tax, and at worst about 750 MB. The largest explanation is about 70 MB without totals, and takes 200 MB more to write. With them it's about 250 MB, and takes 600 MB more. A connection may use 2 GiB. If the server runs out of memory, it drops connections.
+- A connection may keep 2,000,000, which is over 18,000 households for income.tax, and at worst about 750 MB. Filled with the longest answers of released results, it takes about 350 MB. The largest explanation is about 70 MB without totals, and takes about 230 MB more to write. With them it's about 250 MB, and one of 229 MB takes about 740 MB more. A connection may use 2 GiB. If the server runs out of memory, it drops connections.
 
 ## What's proved, and what's tested
 The proofs start once a draft and a request have been read, and end before the reply is written. So a number is proved exact as it's worked out, but that the reply shows that same number is only tested. They cover each request that gets a reply, with or without `from`, and members' amounts as well as the household's.
@@ -208,7 +208,7 @@ Only tested:
 - That `from` gives the outcome and explanations of opening afresh, and asks nothing more. Also that it takes over only the facts that it reaches, and so weighs and passes on no others.
 - An explanation's steps, shares and members, and when a member is `not_reached`.
 - Writing replies. That includes every number in an outcome, that fractions are in lowest terms, the `kind` in an `ask`, and the order of a conflict's rules.
-- That valid requests other than `open` and `answer` are accepted, which code an invalid one gets, and that a draft stays under its name until it's replaced or unloaded.
+- That valid requests other than `open`, `answer` and `release` are accepted, which code an invalid one gets, and that a draft stays under its name until it's replaced or unloaded.
 - Connections: the order of replies, the limits on a line and on a pause, when `not_json` closes one, and that one connection can't see or change another's work.
 
 src/model.tests compares outcomes, questions and whole explanations with a plain model, on random drafts from src/samples.tests, and compares going on from a result with opening afresh. src/copies.tests compares such drafts with their rules copied for each member. src/ledger.tests compares replies, refusals and the room with a plain ledger, on random requests. test/run.stet runs the largest inputs through the built server.
