@@ -1,5 +1,3 @@
-import extra/ucd/breaks as ucd
-
 fn mistake_in(text: Str) -> Text {
   _ = parse(text) catch mistake { return "{mistake.line}: {mistake.message}" }
   "none"
@@ -21,9 +19,9 @@ test "each kind of line break ends a comment, and counts as one line" {
 test "a character ends a comment just if Unicode says that it ends a line" {
   for code in 0..=0x10ffff {
     character = Char.of(u32(code)) else continue
-    lines = ucd.line_segments("a{character}b").filter(part => part.break_kind is :mandatory)
+    is_break = code is 0x0a..=0x0d | 0x85 | 0x2028 | 0x2029  // UAX #14's mandatory breaks.
     words = lexer.tokenize("# a{character}b").filter(token => token.kind is :word)
-    wanted: List<Int> = if lines.size == 2 { [2] } else { [] }
+    wanted: List<Int> = if is_break { [2] } else { [] }
     expect (code, words.map(token => token.line)) == (code, wanted)
   }
 }
