@@ -1,7 +1,7 @@
 // How a test talks to the server. It writes a request with test/requests.stet, sends it, and reads
 // the reply, as in `tool.send(open("tax")).question() == "income"`.
 import json
-import /test/requests { load }
+import /test/requests { answer, load }
 import ./protocol
 import ./session { Session }
 
@@ -17,6 +17,15 @@ pub fn Tool.new(text: Str, take session: Session = Session()) -> Tool {
 
 pub fn Tool.send(edit self, request: Str) -> Reply {
   Reply(protocol.text_of(@session.respond(request)))
+}
+
+// Sends each question's answer, and returns the last reply. None may be refused, so these have to
+// be the questions that are asked, in order.
+pub fn Tool.answer_each(edit self, answers: [(Str, Str)], household: Str = "ann") -> Reply {
+  replies = answers.map(((question, value)) => @send(answer(question, value, household)))
+  for reply in replies { expect reply.code() is none }
+
+  replies[replies.size - 1]
 }
 
 // ## Replies
@@ -42,6 +51,13 @@ pub fn Reply.question(self) -> Text? {
 pub fn Reply.outcome(self) -> Text { @at("outcome").json() }
 pub fn Reply.handle(self) -> Int { @at("handle").int() }
 
+// An explanation's rules, each with its status and `by`, as in "young overridden care".
+pub fn Reply.statuses(self) -> List<Text> {
+  @at("rules").items().map(report => {
+    "{report.at("rule").text()} {report.at("status").text()} {report.at("by").opt_text() else "-"}"
+  })
+}
+
 // ## JSON that many tests need
 
 pub const loaded = `{"type":"loaded","draft":"v1"}`
@@ -50,3 +66,6 @@ pub const loaded = `{"type":"loaded","draft":"v1"}`
 pub fn value_of(digits: Str) -> Text {
   json.object().put("kind", "value").put("value", digits).finish()
 }
+
+// The list of members c0, c1 and so on.
+pub fn children(count: Size) -> Text { json.encode(List.filled_by(count, i => "c{i}")) }

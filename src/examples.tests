@@ -1,0 +1,20 @@
+// The rule writer's own drafts, which tests on several subjects use.
+
+pub const family = """
+  fact children: group
+  fact income: number
+  fact age of children: number
+  fact disabled of children: boolean
+  fact fostered of children: boolean
+  rule nothing: credit of children = 0
+  rule young: credit of children = 2_000 when age < 17 overrides nothing
+  rule care: credit of children = 3_000 when disabled overrides young
+  rule foster: credit of children = 2_500 when fostered overrides young
+  rule added: credits = sum(children, credit)
+  rule due: tax = max(0, 20% * income - credits)
+  rule baby: has_baby = any(children, age < 1)
+  rule school: all_minors = all(children, age < 18)
+  rule heads: minors = count(children, age < 18)
+  rule split: share of children = income / minors
+  rule back: shared = sum(children, share)
+  """
