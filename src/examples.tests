@@ -1,5 +1,21 @@
 // The rule writer's own drafts, which tests on several subjects use.
 
+pub const v1 = """
+  fact children: group
+  fact income: number
+  fact age of children: number
+  rule nothing: credit of children = 0
+  rule young: credit of children = 2_000 when age < 17 overrides nothing
+  rule added: credits = sum(children, credit)
+  rule due: tax = max(0, 20% * income - credits)
+  """
+
+// A revision adds this to `v1`.
+pub const care = """
+  fact disabled of children: boolean
+  rule care: credit of children = 3_000 when disabled overrides young
+  """
+
 pub const family = """
   fact children: group
   fact income: number

@@ -3,7 +3,7 @@ import json
 import random
 import tasks
 import server/scenarios { checkpoint, close, send_sigterm, wait, write_bytes }
-import ./going_on
+import ./examples
 
 with scenarios
 
@@ -92,7 +92,7 @@ test "a request that repeats a member is refused, and costs no household anythin
 
 test "one NaN loses no draft, household or handle" {
   with_server(() => {
-    _ = send("a", load_empty.replace(`""`, json.quote(going_on.v1)))
+    _ = send("a", load_empty.replace(`""`, json.quote(examples.v1)))
     for household in ["ann", "bo"] { _ = send("a", open(household).replace(`"x"`, `"tax"`)) }
 
     _ = tell("ann", "income", "50000")

@@ -19,12 +19,17 @@ pub fn Tool.send(edit self, request: Str) -> Reply {
   Reply(protocol.text_of(@session.respond(request)))
 }
 
+// Fails the test if the request is refused.
+pub fn Tool.send_ok(edit self, request: Str) -> Reply {
+  reply = @send(request)
+  expect reply.code() == none
+  reply
+}
+
 // Sends each question's answer, and returns the last reply. None may be refused, so these have to
 // be the questions that are asked, in order.
 pub fn Tool.answer_each(edit self, answers: [(Str, Str)], household: Str = "ann") -> Reply {
-  replies = answers.map(((question, value)) => @send(answer(question, value, household)))
-  for reply in replies { expect reply.code() is none }
-
+  replies = answers.map(((question, value)) => @send_ok(answer(question, value, household)))
   replies[replies.size - 1]
 }
 
