@@ -1,9 +1,10 @@
 // These tests run the real main on a simulated network and clock.
-import json
 import random
 import tasks
 import server/scenarios { checkpoint, close, send_sigterm, wait, write_bytes }
-import ./examples
+import /test/requests { answer, explain, load, open, unload, with_field }
+import ./examples { v1 }
+import ./tool { Reply, loaded, value_of }
 
 with scenarios
 
@@ -12,120 +13,129 @@ fn with_server(scenario: fn()) {
 }
 
 // Sends a line on the named connection, which stays open, and returns the reply.
-fn send(connection: Str, request: Str) -> Text {
-  write_bytes(connection, "{request}\n", 1s).bytes().utf8_lossy().trim_end()
+fn send(connection: Str, request: Str) -> Reply {
+  only_reply(write_bytes(connection, "{request}\n", 1s).bytes())
 }
 
-const load_empty = `{"type":"load","draft":"d","text":""}`
-const loaded = `{"type":"loaded","draft":"d"}`
-
-const load_double = `{"type":"load","draft":"d","text":"fact n: number rule r: x = 2 * n"}`
-
-fn open(household: Str) -> Text {
-  `{"type":"open","household":"#","draft":"d","amount":"x"}`.replace("#", household)
+fn replies_in(received: [u8]) -> List<Reply> {
+  received.utf8_lossy().lines().map(line => Reply(line))
 }
 
-fn answer(household: Str, n: Int) -> Text {
-  `{"type":"answer","household":"#","fact":"n","value":`.replace("#", household) + "{n}}"
+fn only_reply(received: [u8]) -> Reply {
+  replies = replies_in(received)
+  expect replies.size == 1
+  replies[0]
 }
+
+const double = "fact n: number rule r: x = 2 * n"
 
 test "a household that waits for a fact holds up no other" {
   with_server(() => {
-    expect send("a", load_double) == loaded
-    expect send("a", open("slow")) == `{"type":"ask","household":"slow","fact":"n","kind":"number"}`
-    expect send("a", "{open("quick")}\n{answer("quick", 4)}").contains(`"value":"8"`)
+    expect send("a", load(double)).line == loaded
+    expect send("a", open("x", "slow")).line
+      == `{"type":"ask","household":"slow","fact":"n","kind":"number"}`
+    quick = write_bytes("a", "{open("x", "quick")}\n{answer("n", "4", "quick")}\n", 1s)
+    expect replies_in(quick.bytes()) is [_, second] and second.outcome() == value_of("8")
     wait(50m)
-    expect send("a", answer("slow", 5)).contains(`"value":"10"`)
+    expect send("a", answer("n", "5", "slow")).outcome() == value_of("10")
   })
 }
 
 test "connections that use the same names at once share nothing" {
   with_server(() => {
     results = simulate(only: [], () => tasks.map_index(3, i => {
-      for request in [copy load_double, open("ann")] { _ = send("tool-{i}", request) }
+      for request in [load(double), open("x")] { _ = send("tool-{i}", request) }
 
-      send("tool-{i}", answer("ann", i))
+      send("tool-{i}", answer("n", "{i}"))
     }))
 
     for i, result in results {
-      expect result.ends_with("\"value\":\"{2 * i}\"},\"handle\":1}")
+      expect result.outcome() == value_of("{2 * i}") and result.handle() == 1
     }
 
     close("tool-0")
-    expect send("tool-0", `{"type":"explain","handle":1}`).contains(`"code":"no_such_handle"`)
-    expect send("tool-0", open("ann")).contains(`"code":"no_such_draft"`)
+    expect send("tool-0", explain(1)).code() == "no_such_handle"
+    expect send("tool-0", open("x")).code() == "no_such_draft"
   })
 }
 
 test "a refused request leaves the connection open" {
   with_server(() => {
-    expect send("a", `{"type":"load","draft":"d","text":"\nfact"}`)
+    expect send("a", load("\nfact")).line
       == `{"type":"error","code":"bad_draft","message":"expected a name, but found the end","line":2}`
-    expect send("a", `{"type":"dance"}`).contains(`"code":"bad_request"`)
-    expect send("a", load_empty) == loaded
+    expect send("a", `{"type":"dance"}`).code() == "bad_request"
+    expect send("a", load("")).line == loaded
   })
 }
 
 test "one household's refused answer costs another nothing" {
   with_server(() => {
-    for request in [copy load_double, open("ann"), open("bo")] { _ = send("a", request) }
+    for request in [load(double), open("x"), open("x", "bo")] { _ = send("a", request) }
 
-    expect send("a", answer("ann", 1).replace(":1}", ":true}")).contains(`"code":"bad_value"`)
-    expect send("a", answer("ann", 1).replace(`"n"`, `"m"`)).contains(`"code":"not_asked"`)
-    expect send("a", answer("cy", 1)).contains(`"code":"not_open"`)
-    expect send("a", answer("bo", 4)).contains(`"value":"8"`)
+    expect send("a", answer("n", "true")).code() == "bad_value"
+    expect send("a", answer("m", "1")).code() == "not_asked"
+    expect send("a", answer("n", "1", "cy")).code() == "not_open"
+    expect send("a", answer("n", "4", "bo")).outcome() == value_of("8")
   })
 }
 
 test "a request that repeats a member is refused, and costs no household anything" {
   with_server(() => {
-    for request in [copy load_double, open("ann")] { _ = send("a", request) }
+    for request in [load(double), open("x")] { _ = send("a", request) }
 
-    for ending in [`:1,"value":2}`, `:1,"type":"answer"}`, `:{"a":1,"a":2}}`] {
-      expect send("a", answer("ann", 1).replace(":1}", ending))
-        .contains(`"household":"ann","code":"bad_request"`)
+    for request in [
+      with_field(answer("n", "1"), "value", "2"),
+      with_field(answer("n", "1"), "type", `"answer"`),
+      answer("n", `{"a":1,"a":2}`),
+    ] {
+      refusal = send("a", request)
+      expect refusal.code() == "bad_request" and refusal.at("household").text() == "ann"
     }
 
-    expect send("a", answer("ann", 4)).contains(`"value":"8"`)
+    expect send("a", answer("n", "4")).outcome() == value_of("8")
   })
 }
 
 test "one NaN loses no draft, household or handle" {
   with_server(() => {
-    _ = send("a", load_empty.replace(`""`, json.quote(examples.v1)))
-    for household in ["ann", "bo"] { _ = send("a", open(household).replace(`"x"`, `"tax"`)) }
+    for request in [
+      load(v1),
+      open("tax"),
+      open("tax", "bo"),
+      answer("income", "50000"),
+      answer("children", `["ada","ben"]`),
+      answer("age.ada", "5"),
+    ] {
+      _ = send("a", request)
+    }
 
-    _ = tell("ann", "income", "50000")
-    _ = tell("ann", "children", `["ada","ben"]`)
-    _ = tell("ann", "age", `5,"member":"ada"`)
-    expect tell("ann", "age", `17,"member":"ben"`).ends_with(`"value":"8000"},"handle":1}`)
+    anns = send("a", answer("age.ben", "17"))
+    expect anns.outcome() == value_of("8000") and anns.handle() == 1
 
-    for value in ["NaN", "Infinity"] { expect is_not_json(tell("bo", "income", value)) }
+    for value in ["NaN", "Infinity"] {
+      expect is_not_json(send("a", answer("income", value, "bo")))
+    }
 
     expect is_not_json(send("a", ""))
-    expect tell("bo", "income", `"NaN"`).contains(`"code":"bad_value"`)
-    _ = tell("bo", "income", "90000")
-    expect tell("bo", "children", "[]").ends_with(`"value":"18000"},"handle":2}`)
-    expect send("a", `{"type":"explain","handle":1}`)
-      .contains(`"amount":"tax","outcome":{"kind":"value","value":"8000"}`)
+    expect send("a", answer("income", `"NaN"`, "bo")).code() == "bad_value"
+    _ = send("a", answer("income", "90000", "bo"))
+    bos = send("a", answer("children", "[]", "bo"))
+    expect bos.outcome() == value_of("18000") and bos.handle() == 2
+    explanation = send("a", explain(1))
+    expect explanation.at("amount").text() == "tax" and explanation.outcome() == value_of("8000")
 
-    reply = write_bytes("b", "hello\n", 1s)
-    expect is_not_json(reply.bytes().utf8_lossy()) and reply.is_closed()
+    received = write_bytes("b", "hello\n", 1s)
+    expect is_not_json(only_reply(received.bytes())) and received.is_closed()
   })
 }
 
-fn tell(household: Str, fact: Str, value: Str) -> Text {
-  names = `"household":"` + household + `","fact":"` + fact
-  send("a", `{"type":"answer",` + names + `","value":` + value + "}")
-}
-
-fn is_not_json(reply: Str) -> Bool { reply.starts_with(`{"type":"error","code":"not_json"`) }
+// It names no household, even if the line was meant to.
+fn is_not_json(reply: Reply) -> Bool { reply.line.starts_with(`{"type":"error","code":"not_json"`) }
 
 test "a first line that isn't JSON closes the connection, and the lines after it aren't run" {
   with_server(() => {
-    reply = write_bytes("a", "HELLO\n{load_empty}\n", 1s)
-    expect reply.bytes().utf8_lossy().lines() is [only] and only.contains(`"code":"not_json"`)
-    expect reply.is_closed()
+    received = write_bytes("a", "HELLO\n{load("")}\n", 1s)
+    expect is_not_json(only_reply(received.bytes())) and received.is_closed()
   })
 }
 
@@ -145,11 +155,11 @@ test "what isn't JSON closes a connection until a request is accepted, and then 
   seed: u64,
 ) {
   requests: List<Text> = [
-    load_double,
-    open("ann"),
-    answer("ann", 4),
-    `{"type":"explain","handle":1}`,
-    `{"type":"unload","draft":"d"}`,
+    load(double),
+    open("x"),
+    answer("n", "4"),
+    explain(1),
+    unload(),
     `{"type":"dance"}`,
   ]
   with_server(() => {
@@ -157,19 +167,19 @@ test "what isn't JSON closes a connection until a request is accepted, and then 
     for _ in 0..20 {
       request = requests[rng.below(requests.size)]
       refused = write_bytes("noisy", concat([spoiled(edit rng, request), "\n"]), 1s)
-      expect refused.bytes().utf8_lossy().lines() is [only] and is_not_json(only)
+      expect is_not_json(only_reply(refused.bytes()))
       expect refused.is_closed() == not has_accepted
 
       reply = send("clean", request)
-      expect send("noisy", request) == reply
-      if not reply.starts_with(`{"type":"error"`) { has_accepted = true }
+      expect send("noisy", request).line == reply.line
+      if reply.code() is none { has_accepted = true }
     }
   })
 }
 
 test "a tool that pauses before it reads its replies loses nothing" {
   with_server(() => {
-    _ = write_bytes("a", "{load_empty}\n".repeat(5_000), 0s)
+    _ = write_bytes("a", "{load("")}\n".repeat(5_000), 0s)
     wait(5m)
     expect write_bytes("a", "", 1s).bytes().utf8_lossy().count(loaded) == 5_000
   })
@@ -177,7 +187,7 @@ test "a tool that pauses before it reads its replies loses nothing" {
 
 test "a tool has an hour, wherever it pauses" {
   count = each(1, 5_000)  // The larger batch's replies fill the socket.
-  batch = "{load_empty}\n".repeat(count)
+  batch = "{load("")}\n".repeat(count)
   sent = each(0, 1, batch.size - 1, batch.size)
   with_server(() => {
     _ = write_bytes("a", batch[..sent], 0s)
@@ -193,7 +203,7 @@ test "a tool has an hour, wherever it pauses" {
 
 test "a shutdown gives a client that isn't reading only a few seconds" {
   with_server(() => {
-    _ = write_bytes("a", "{load_empty}\n".repeat(5_000), 0s)
+    _ = write_bytes("a", "{load("")}\n".repeat(5_000), 0s)
     wait(1s)
     since = checkpoint()
     send_sigterm()
@@ -204,7 +214,7 @@ test "a shutdown gives a client that isn't reading only a few seconds" {
 
 test "a shutdown doesn't wait for an idle client" {
   with_server(() => {
-    expect send("a", load_empty) == loaded
+    expect send("a", load("")).line == loaded
     since = checkpoint()
     send_sigterm()
     expect since.exit_codes() == [0]
