@@ -1,9 +1,9 @@
 // Runs a random draft beside one that has its rules copied for each member, and its totals written
 // out, as a rule writer would do by hand. The server runs both, so this doesn't rest on the model.
-import json
 import random
-import ./model { Household, owned }
+import ./model { Facts, Household, owned }
 import ./samples { Amount, Expression, Rule }
+import ./tool { Reply, Tool }
 
 type Copier { amounts: List<Amount>, groups: Map<Text, List<Text>> }
 
@@ -70,14 +70,18 @@ fn written_out(word: Str, operands: [Expression]) -> Expression {
 }
 
 // The outcome, with the names that the copied draft has.
-fn outcome_in(reply: Str) -> Text {
-  parsed = json.parse(reply)
-  outcome = parsed.at("outcome")
+fn outcome_in(reply: Reply) -> Text {
+  outcome = reply.at("outcome")
   member = outcome.at("member").opt_text()
   names = ["fact", "amount"].filter_map(key => outcome.at(key).opt_text())
     + (outcome.at("rules").opt_list(f: rule => copy rule.text()) else [])
   fields = ["kind", "value", "line"].filter(key => outcome.at(key).has_value())
   "{fields.map(key => outcome.at(key).json())} {names.map(name => owned(name, member))}"
+}
+
+fn run(edit rng: random.Rng, text: Str, facts: Facts) -> Household {
+  var tool = Tool(text)
+  model.run_together(edit rng, edit tool, [facts])[0]
 }
 
 test "outcomes and questions are those of the rules copied for each member" (seed: u64) {
@@ -86,14 +90,9 @@ test "outcomes and questions are those of the rules copied for each member" (see
   for _ in 0..6 {
     facts = model.partial_facts(edit rng, 8)
     if facts.groups.size < 2 { continue }  // Nobody can copy the rules for an unknown group.
-    var once = [Household { facts }], copied = [Household { facts }]
-    _ = model.run_together(edit rng, draft.text, edit once)
-    _ = model.run_together(
-      edit rng,
-      Copier { amounts: draft.amounts, groups: facts.groups }.text(),
-      edit copied,
-    )
-    expect outcome_in(once[0].reply) == outcome_in(copied[0].reply)
-    expect once[0].asked.filter(fact => not facts.groups.has(fact)) == copied[0].asked
+    once = run(edit rng, draft.text, facts)
+    copied = run(edit rng, Copier { amounts: draft.amounts, groups: facts.groups }.text(), facts)
+    expect outcome_in(once.reply) == outcome_in(copied.reply)
+    expect once.asked.filter(fact => not facts.groups.has(fact)) == copied.asked
   }
 }

@@ -2,8 +2,9 @@
 // plain ledger of what the connection keeps. The ledger is written from README.md.
 import json
 import random
+import /test/requests
 import ./session { Session }
-import ./protocol
+import ./tool { Tool, children, value_of }
 
 // In each version, x is the constant plus the facts, which it asks for in this order. The fact
 // g is a group, which adds its count of members.
@@ -59,31 +60,23 @@ fn any_request(edit rng: random.Rng, last_handle: Int) -> Request {
 }
 
 fn Request.line(self) -> Text {
-  request = json.object()
   match self {
-    :load(draft, version) => request
-      .put("type", "load")
-      .put("draft", draft)
-      .put("text", version?.text else "rule")
-      .finish()
-    :unload(draft) => request.put("type", "unload").put("draft", draft).finish()
-    :open(household, draft, amount, from) => {
-      named = request.put("type", "open").put("household", household)
-      named.put("draft", draft).put("amount", amount).put("from", from).finish()
-    }
-    :answer(household, fact, value) => {
-      named = request.put("type", "answer").put("household", household).put("fact", fact)
-      match value {
-        :number(n) if fact == "g" => named.put("value", List.filled_by(n, i => "m{i}")).finish()
-        :number(n) => named.put("value", n).finish()
-        :unknown => named.put("value", json.Tree.null).finish()
-        :wrong_kind => named.put("value", true).finish()
-      }
-    }
-    :cancel(household) => request.put("type", "cancel").put("household", household).finish()
-    :explain(handle) => request.put("type", "explain").put("handle", handle).finish()
-    :release(handle) => request.put("type", "release").put("handle", handle).finish()
-    :nonsense => request.put("type", "cancel").finish()
+    :load(draft, version) => requests.load(version?.text else "rule", draft)
+    :unload(draft) => requests.unload(draft)
+    :open(household, draft, amount, from) => requests.open(amount, household, draft, from)
+    :answer(household, fact, value) => requests.answer(fact, value.written_for(fact), household)
+    :cancel(household) => requests.cancel(household)
+    :explain(handle) => requests.explain(handle)
+    :release(handle) => requests.release(handle)
+    :nonsense => `{"type":"cancel"}`
+  }
+}
+
+fn Answer.written_for(self, fact: Str) -> Text {
+  match self {
+    :number(n) => if fact == "g" { children(n) } else { "{n}" }
+    :unknown => "null"
+    :wrong_kind => "true"
   }
 }
 
@@ -225,7 +218,7 @@ fn Ledger.take_over(edit self, household: Str, edit waiting: Waiting) -> Bool {
 
 fn Ledger.go_on(edit self, household: Str, take waiting: Waiting) -> Text {
   if waiting.facts_left.is_empty() {
-    return @finish(household, waiting, `{"kind":"value","value":"` + "{waiting.total}\"}")
+    return @finish(household, waiting, value_of("{waiting.total}"))
   }
 
   ask = json.object().put("type", "ask").put("household", household)
@@ -274,7 +267,7 @@ fn apt_request(edit rng: random.Rng, ledger: Ledger) -> Request {
 fn compare_with_ledger(seed: u64, is_apt: Bool = false) -> List<Text> {
   var rng = random.new(seed), seen = List<Text>()
   var ledger = Ledger { quota: 20 + rng.below(600) }
-  var server = Session(ledger.quota)
+  var tool = Tool { session: Session(ledger.quota) }
   for _ in 0..300 {
     request = if is_apt and rng.below(2) == 0 {
       apt_request(edit rng, ledger)
@@ -282,17 +275,17 @@ fn compare_with_ledger(seed: u64, is_apt: Bool = false) -> List<Text> {
       any_request(edit rng, ledger.last_handle)
     }
 
-    reply = protocol.text_of(server.respond(request.line()))
+    reply = tool.send(request.line())
     {
       wanted = ledger.carry_out(request)
-      expect reply.starts_with(wanted)
-      seen.push(json.parse(reply).at("type").text())
+      expect reply.line.starts_with(wanted)
+      seen.push(reply.at("type").text())
     } catch Refused(refused) {
-      expect json.parse(reply).at("code").text() == refused.code
+      expect reply.code() == refused.code
       seen.push(refused.code)
     }
 
-    expect server.room == ledger.quota - ledger.weight()
+    expect tool.session.room == ledger.quota - ledger.weight()
   }
 
   if is_apt { ledger.events } else { seen }

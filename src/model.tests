@@ -3,9 +3,9 @@
 import big { Integer }
 import json
 import random
+import /test/requests { answer, explain, load, open }
 import ./samples { Amount, Bracket, Draft, Expression, Operator, Rule }
-import ./session { Session }
-import ./protocol
+import ./tool { Reply, Tool }
 
 // ## Numbers
 
@@ -371,7 +371,7 @@ fn expect_outcome(given: json.Node, wanted: Outcome, is_brief: Bool = false) {
 
 // ## Comparing explanations
 
-fn expect_explanation(given: json.Node, rules: [Rule], wanted: Account, focus: Text?) {
+fn expect_explanation(given: Reply, rules: [Rule], wanted: Account, focus: Text?) {
   expect given.at("member").opt_text() == focus
   expect_outcome(given.at("outcome"), wanted.outcome)
   listed = given.at("rules").items().list()
@@ -553,52 +553,50 @@ fn shares(operator: Operator, operand: Trace?) -> List<List<Text>>? {
 
 // ## Running households
 
-pub data Household { facts: Facts, asked: List<Text> = [], reply: Text = "" }
+// `reply` is the latest about this household, and `asked` has the questions that it has answered.
+pub data Household { name: Text, facts: Facts, reply: Reply, asked: List<Text> = [] }
 
-fn Household.answer(edit self, edit server: Session, name: Str) {
-  ask = json.parse(copy @reply)
-  (fact, member) = (ask.at("fact").text(), ask.at("member").opt_text())
+// Opens a3, which may use all of the other amounts.
+fn Household.new(edit tool: Tool, name: Str, facts: Facts, from: Int? = none) -> Household {
+  Household { name, facts, reply: tool.send(open("a3", name, from: from)) }
+}
+
+fn Household.is_waiting(self) -> Bool { @reply.question() is not none }
+
+fn Household.answer_next(edit self, edit tool: Tool) {
+  question = @reply.question() else panic("it's waiting")
+  (fact, member) = question.cut('.')
   @asked.push(owned(fact, member))
-  request = json.object()
-    .put("type", "answer")
-    .put("household", name)
-    .put("fact", fact)
-    .put("member", member)
-  line = match (@facts.values.get(owned(fact, member)), @facts.groups.get(fact)) {
-    (some(n), _) if fact[0] == 'b' => request.put("value", n == 1).finish()
-    (some(n), _) => request.put("value", n).finish()
-    (_, some(members)) => request.put("value", members).finish()
-    else => request.put("value", json.Tree.null).finish()
+  value: Text = match (@facts.values.get(owned(fact, member)), @facts.groups.get(fact)) {
+    (some(n), _) if fact[0] == 'b' => "{n == 1}"
+    (some(n), _) => "{n}"
+    (_, some(members)) => json.encode(members)
+    else => "null"
   }
 
-  @reply = protocol.text_of(server.respond(line))
+  @reply = tool.send(answer(question, value, @name))
 }
 
-fn load(edit server: Session, text: Str) {
-  request = json.object().put("type", "load").put("draft", "d").put("text", text)
-  expect server.respond(request.finish()) is :loaded(_)
-}
-
-// Runs the households through a3 on one session, answering their questions in a random order. Once
-// they've begun, the draft is replaced by another with the same names, which mustn't show.
-pub fn run_together(edit rng: random.Rng, text: Str, edit households: [Household]) -> Session {
-  var server = Session()
-  load(edit server, text)
-  for at, edit household in households {
-    open = `{"type":"open","draft":"d","amount":"a3","household":"#"}`.replace("#", "{at}")
-    household.reply = protocol.text_of(server.respond(open))
-  }
-
-  load(edit server, samples.any_draft(edit rng, has_groups: true).text)
-  while households.any(household => is_ask(household.reply)) {
+// Runs a household with each of these facts to its result, answering their questions in a random
+// order. Once they've begun, the draft is replaced by another with the same names, which mustn't
+// show.
+pub fn run_together(edit rng: random.Rng, edit tool: Tool, facts: [Facts]) -> List<Household> {
+  var households = List.filled_by(facts.size, at => Household(edit tool, "{at}", facts[at]))
+  _ = tool.send_ok(load(samples.any_draft(edit rng, has_groups: true).text))
+  while households.any(household => household.is_waiting()) {
     at = rng.below(households.size)
-    if is_ask(households[at].reply) { households[at].answer(edit server, "{at}") }
+    if households[at].is_waiting() { households[at].answer_next(edit tool) }
   }
 
-  server
+  households
 }
 
-fn is_ask(reply: Str) -> Bool { reply.starts_with(`{"type":"ask"`) }
+fn run_alone(edit tool: Tool, facts: Facts, from: Int?) -> Household {
+  var household = Household(edit tool, "ann", facts, from)
+  while household.is_waiting() { household.answer_next(edit tool) }
+
+  household
+}
 
 // Both groups draw on these, so they often have namesakes.
 const people: List<Text> = ["ada", "ben", "cy"]
@@ -636,12 +634,11 @@ pub fn partial_facts(edit rng: random.Rng, odds: Size) -> Facts {
 fn compare_with_model(seed: u64, has_groups: Bool) -> List<Text> {
   var rng = random.new(seed), seen = List<Text>()
   Draft { amounts, text } = samples.any_draft(edit rng, has_groups)
-  var households = List.filled_by(6, _ => Household { facts: partial_facts(edit rng, 6) })
-  var server = run_together(edit rng, text, edit households)
+  var tool = Tool(text)
+  facts = List.filled_by(6, _ => partial_facts(edit rng, 6))
   focuses: List<Text?> = [none, "ada", "ben"]
-  for household in households {
-    reply = json.parse(household.reply)
-    outcome = reply.at("outcome")
+  for household in run_together(edit rng, edit tool, facts) {
+    outcome = household.reply.at("outcome")
     var model = Model { facts: household.facts }
     expect_outcome(outcome, model.amount(amounts, 3))
     expect household.asked.sorted() == model.needed.keys().sorted()
@@ -649,25 +646,20 @@ fn compare_with_model(seed: u64, has_groups: Bool) -> List<Text> {
 
     for at, amount in amounts {
       for focus in focuses {
-        explanation = json.parse(explain(edit server, reply.at("handle").int(), "a{at}", focus))
+        explanation = tool.send(explain(household.reply.handle(), "a{at}", focus))
         if model.account("a{at}", amount, focus) is some(account) {
-          expect_explanation(explanation.root(), amount.rules, account, focus)
+          expect_explanation(explanation, amount.rules, account, focus)
           if (amount.group is not none) == has_groups {
             seen += account.rules.map(rule => copy rule.status)
           }
         } else {
-          expect explanation.at("code").text() == "not_reached"
+          expect explanation.code() == "not_reached"
         }
       }
     }
   }
 
   seen
-}
-
-fn explain(edit server: Session, handle: Int, amount: Str, member: Text?) -> Text {
-  request = json.object().put("type", "explain").put("handle", handle).put("amount", amount)
-  protocol.text_of(server.respond(request.put("member", member).finish()))
 }
 
 test "outcomes, questions and explanations match the model's" (seed: u64) {
@@ -685,23 +677,15 @@ test "the random drafts often reach each kind of outcome, and each status" {
   expect counts.size == kinds + 7 and counts.all((_, count) => count >= 10)
 }
 
-// Runs one household through a3, and returns it with its handle.
-fn run_from(edit server: Session, facts: Facts, from: Int?) -> (Household, Int) {
-  open = json.object().put("type", "open").put("draft", "d").put("amount", "a3")
-  reply = protocol.text_of(server.respond(open.put("household", "h").put("from", from).finish()))
-  var household = Household { facts, reply }
-  while is_ask(household.reply) { household.answer(edit server, "h") }
-
-  handle = json.parse(household.reply).at("handle").int()
-  (household, handle)
-}
-
 // A result and all of its explanations, without their handle.
-fn all_replies(edit server: Session, household: Household, handle: Int) -> List<Text> {
-  var replies: List<Text> = [household.reply]
+fn all_replies(edit tool: Tool, result: Reply) -> List<Text> {
+  handle = result.handle()
+  var replies: List<Text> = [result.line]
   for at in 0..4 {
-    replies.push(explain(edit server, handle, "a{at}", none))
-    for member in people { replies.push(explain(edit server, handle, "a{at}", member)) }
+    replies.push(tool.send(explain(handle, "a{at}")).line)
+    for member in people {
+      replies.push(tool.send(explain(handle, "a{at}", member)).line)
+    }
   }
 
   replies.map(reply => reply.replace("\"handle\":{handle}", ""))
@@ -709,21 +693,21 @@ fn all_replies(edit server: Session, household: Household, handle: Int) -> List<
 
 // Each draft goes on from the last one's result, and some unknowns are found out in between.
 test "going on from a result is like opening afresh, less the answered questions" (seed: u64) {
-  var rng = random.new(seed), server = Session()
+  var rng = random.new(seed), tool = Tool {}
   var facts = partial_facts(edit rng, 4), answered = List<Text>()
   var from: Int? = none
   for _ in 0..5 {
     Draft { amounts, text } = samples.any_draft(edit rng, has_groups: true)
-    load(edit server, text)
-    (fresh, fresh_handle) = run_from(edit server, facts, none)
-    (going_on, handle) = run_from(edit server, facts, from)
+    _ = tool.send_ok(load(text))
+    fresh = run_alone(edit tool, facts, none)
+    going_on = run_alone(edit tool, facts, from)
     expect going_on.asked == fresh.asked.filter(fact => not answered.has(fact))
-    wanted = all_replies(edit server, fresh, fresh_handle)
-    expect all_replies(edit server, going_on, handle) == wanted
+    wanted = all_replies(edit tool, fresh.reply)
+    expect all_replies(edit tool, going_on.reply) == wanted
     var model = Model { facts }
-    expect_outcome(json.parse(going_on.reply).at("outcome"), model.amount(amounts, 3))
+    expect_outcome(going_on.reply.at("outcome"), model.amount(amounts, 3))
 
-    from = handle
+    from = going_on.reply.handle()
     answered = model.needed.keys().filter(fact => facts.values.has(fact) or facts.groups.has(fact))
     found_out = partial_facts(edit rng, 2)
     for name, value in found_out.values { _ = facts.values.get_or_insert(name, value) }
@@ -735,18 +719,17 @@ test "going on from a result is like opening afresh, less the answered questions
 test "an amount that's given despite an unknown fact doesn't depend on that fact" (seed: u64) {
   var rng = random.new(seed)
   known = partial_facts(edit rng, 4)
-  var households: List<Household> = [Household { facts: known }]
+  var versions: List<Facts> = [known]
   for _ in 0..6 {
     var facts = any_facts(edit rng)
     for name, value in known.values { facts.values[name] = value }
     for name, members in known.groups { facts.groups[name] = members }
 
-    households.push(Household { facts })
+    versions.push(facts)
   }
 
-  text = samples.any_draft(edit rng, has_groups: each(false, true)).text
-  _ = run_together(edit rng, text, edit households)
-  outcomes = households.map(household => json.parse(household.reply).at("outcome").json())
+  var tool = Tool(samples.any_draft(edit rng, has_groups: each(false, true)).text)
+  outcomes = run_together(edit rng, edit tool, versions).map(household => household.reply.outcome())
   if not is_value(outcomes[0]) { return }
   for outcome in outcomes { expect not is_value(outcome) or outcome == outcomes[0] }
 }
