@@ -1,5 +1,5 @@
 // The rule writer's own cases for going on from a result's answers, and how that meets the quota.
-import /test/requests { answer, cancel, explain, load, open, release, with_field }
+import /test/requests { answer, cancel, explain, load, open, release, unload, with_field }
 import ./examples { care, v1 }
 import ./tool { Tool, children, value_of }
 
@@ -88,6 +88,53 @@ test "a fact that was unknown is asked for again" {
   expect tool.send(answer("age.ben", "3")).outcome() == value_of("6000")
 }
 
+// Result 1 is ann's credits, so it passes on no income.
+fn with_credits() -> Tool {
+  var tool = Tool(v1)
+  _ = tool.send(open("credits"))
+  first = tool.answer_each([("children", `["ada","ben"]`), ("age.ada", "5"), ("age.ben", "17")])
+  expect first.handle() == 1 and first.outcome() == value_of("2000")
+  tool
+}
+
+test "a canceled calculation adds nothing to what its result passes on" {
+  var tool = with_credits()
+  _ = tool.send_ok(load("{v1}\n{care}", "v2"))
+  _ = tool.send(open("tax", draft: "v2", from: 1))
+  expect tool.send(answer("income", "90000")).question() == "disabled.ada"
+  _ = tool.send_ok(cancel())
+
+  _ = tool.send(open("tax", draft: "v2", from: 1))
+  second =
+    tool.answer_each([("income", "50000"), ("disabled.ada", "true"), ("disabled.ben", "false")])
+  expect second.outcome() == value_of("7000") and second.handle() == 2
+}
+
+test "a calculation goes on after its draft is unloaded and its result is released" {
+  var tool = with_credits()
+  for request in [open("tax", from: 1), unload(), release(1)] { _ = tool.send_ok(request) }
+
+  second = tool.send(answer("income", "50000"))
+  expect second.outcome() == value_of("8000") and second.handle() == 2
+  expect tool.send(explain(2, "credit", "ben")).statuses()
+    == ["young condition_false -", "nothing governs -"]
+  expect tool.send(open("tax", from: 1)).code() == "no_such_draft"
+}
+
+test "a mended draft goes on from a conflict, which is still explained as one" {
+  text = "fact age: number fact blind: boolean rule g: x = 1 "
+    + "rule s: x = 2 when age >= 65 overrides g rule b: x = 2 when blind overrides g"
+  conflict = `{"kind":"conflict","amount":"x","rules":["b","s"]}`  // Though both give 2.
+  var tool = Tool(text)
+  _ = tool.send(open("x"))
+  first = tool.answer_each([("age", "70"), ("blind", "true")])
+  expect first.outcome() == conflict and first.handle() == 1
+
+  _ = tool.send_ok(load("{text}, s"))
+  expect tool.send(open("x", from: 1)).outcome() == value_of("2")
+  expect tool.send(explain(1)).outcome() == conflict
+}
+
 // ## The quota
 
 // Gets the credits for this many young children, and returns the result's handle.
@@ -127,6 +174,14 @@ test "an answer that leads to members who don't fit is accepted, and their group
   expect tool.send(answer("children", children(15_000))).code() == "over_quota"
   _ = tool.send_ok(release(1))
   expect tool.send(answer("children", children(15_000))).outcome() == value_of("10000000")
+}
+
+test "a group without room may be listed anew, and its members' facts are taken over by name" {
+  var tool = with_heavy_result()
+  _ = tool.send(open("tax", from: 1))
+  expect tool.send(answer("income", "50000")).question() == "children"
+  expect tool.send(answer("children", `["c7","zoe"]`)).question() == "age.zoe"
+  expect tool.send(answer("age.zoe", "17")).outcome() == value_of("8000")
 }
 
 fn in_use(tool: Tool) -> Int { 2_000_000 - tool.session.room }

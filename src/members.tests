@@ -1,7 +1,7 @@
 // The rule writer's own cases for rules that are written once for each member of a group.
 import json
 import /test/requests { answer, explain, load, open }
-import ./examples { family }
+import ./examples { family, v1 }
 import ./tool { Reply, Tool, children, value_of }
 
 table usual_answer(fact: Str) -> Str {
@@ -94,6 +94,17 @@ test "a child's rule may use a household's amount that's a total of the same chi
   expect outcome("shared", [("income", "null")]) == `{"kind":"unknown","fact":"income"}`
 }
 
+test "a sum of 60 unlike ratios is too large, even if it's then rounded" {
+  (count, wanted) = each((59, value_of("0.001965")), (60, copy `{"kind":"too_large","line":1}`))
+  var tool =
+    Tool("fact g: group fact n of g: number rule r: x = round(sum(g, 1 / n), 0.000001, half_up)")
+  _ = tool.send(open("x"))
+  var reply = tool.send(answer("g", children(count)))
+  for i in 0..count { reply = tool.send(answer("n.c{i}", "{30_001 + i}")) }
+
+  expect reply.outcome() == wanted
+}
+
 test "a refused list, or an answer for the wrong member, leaves the question open" {
   var tool = Tool(family)
   _ = tool.send(open("credits"))
@@ -127,6 +138,19 @@ test "a refused list names the first name at fault, and says what's wrong with i
 
   next = tool.send(answer("children", `["Mary_Ann"]`))
   expect finish(edit tool, next, []).reply.outcome() == value_of("2000")
+}
+
+test "a list's first fault comes before its later ones, and before its weight" {
+  var tool = Tool(v1)
+  _ = tool.send(open("credits"))
+  names = List.filled_by(30_000, i => "c{i}")
+  expect tool.send(answer("children", json.encode(names))).code() == "over_quota"
+  repeated = tool.send(answer("children", json.encode(names + ["c0"])))
+  expect repeated.code() == "bad_value"
+  expect repeated.at("message").text() == "`c0` is repeated in the list"
+  mixed = tool.send(answer("children", `[3,"Mary Ann"]`))
+  expect mixed.code() == "bad_value"
+  expect mixed.at("message").text() == "expected null, or a list of distinct names"
 }
 
 const name_form = "a letter (A-Z or a-z) followed by letters, digits and `_`, up to 100 characters"

@@ -1,5 +1,5 @@
-// Runs the built server over real sockets, with the largest inputs that it allows.
-// Its path is in PROGRAM, and a free port is in PORT.
+// Runs the built server over real sockets, with the largest inputs that it allows, and with a
+// socket that's half closed. Its path is in PROGRAM, and a free port is in PORT.
 import big
 import exec
 import json
@@ -7,7 +7,7 @@ import net
 import settings
 import tasks
 import server/listener
-import ./requests { answer, explain, load, open, release }
+import ./requests { answer, explain, load, open, release, unload }
 
 const max_reply_size = 1 << 30
 
@@ -26,6 +26,7 @@ fn main() {
   with_connection(port, most_totals)
   with_connection(port, deepest_formula)
   with_connection(port, longest_line)
+  with_connection(port, unfinished_line)
   _ = tasks.map_index(
     20,
     i => with_connection(port, connection => one_household(edit connection, i)),
@@ -126,6 +127,17 @@ fn longest_line(edit connection: listener.Connection) {
   spare = (1 << 20) - load("").size
   send(edit connection, [load("#".repeat(spare)), load("#".repeat(spare + 1))])
   for part in ["loaded", "too_long"] { expect_reply(edit connection, part) }
+}
+
+// A request without its line break gets no reply, even once the tool has stopped sending.
+fn unfinished_line(edit connection: listener.Connection) {
+  send(edit connection, [load("")])
+  expect_reply(edit connection, "loaded")
+  connection.send(unload())
+  connection.flush()
+  Net.shutdown(connection.socket)
+  received = connection.read_some(500) catch :closed { return }
+  panic("expected no reply, but got {received.utf8_lossy()}")
 }
 
 fn member(i: Int, size: Size = 0) -> Text { "m{i}".pad_end(size, '_') }
