@@ -1,4 +1,5 @@
 import ./checker
+import ./findings { Outcome }
 import ./number
 
 const allowances = """

@@ -73,7 +73,7 @@ spec fn Session.begins(self, request: Open, begun: Calculation) -> Bool {
     and every fact: Name {
       passed = @passes_on(request, fact, draft.value)
       (begun.question is none or begun.offered(fact) == passed)
-        and if begun.knows(fact) { passed is some(value) and begun.was_told(fact, value) }
+        and if begun.knows(fact) { passed is some(value) and begun.work.was_told(fact, value) }
     }
 }
 
@@ -82,7 +82,7 @@ spec fn goes_on(asking: Calculation, next: Calculation) -> Bool {
   every fact: Name {
     (next.question is none or next.offered(fact) == asking.offered(fact))
       and if next.knows(fact) and not asking.knows(fact) and asking.question != fact {
-        asking.offered(fact) is some(value) and next.was_told(fact, value)
+        asking.offered(fact) is some(value) and next.work.was_told(fact, value)
       }
   }
 }

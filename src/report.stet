@@ -2,7 +2,6 @@
 // from a bracket's share, so an explanation shows what the calculation really did.
 import json
 import ./brackets
-import ./calculation { Work }
 import ./draft { Amount, Form, Formula, Term, TermId, Total }
 import ./findings { Findings, Name, Outcome, Scope }
 import ./meaning
@@ -11,6 +10,7 @@ import ./protocol {
   Conflict, Known, MemberReport, NoRule, Place, RuleReport, Share, Status, Step, Unknown, Working,
 }
 import ./soundness
+import ./work { Work }
 
 // ## Outcomes
 

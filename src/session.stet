@@ -4,7 +4,7 @@ part promises
 
 import json
 import ./answers { Answers }
-import ./calculation { Calculation, Work, added_weight, member_count }
+import ./calculation { Calculation, added_weight, member_count }
 import ./checker
 import ./draft { Draft, Kind, Value }
 import ./findings { Name }
@@ -15,6 +15,7 @@ import ./protocol {
   Request, Result,
 }
 import ./report
+import ./work { Work }
 
 // The total weight of the drafts and calculations that one connection may keep.
 const default_quota = 2_000_000
@@ -79,7 +80,7 @@ pub fn Session.respond(edit self, line: [u8]) -> Reply {
       and asking.question == answered_in(request)
       and read_value(request.value, asking.work.draft.facts[request.fact]) returns given {
     if asking.work.draft.weight * member_count(given) <= old @room {
-      @calculation_in(result) is some(after) and after.was_told(answered_in(request), given)
+      @calculation_in(result) is some(after) and after.work.was_told(answered_in(request), given)
     } else {
       result is :error(refusal) and refusal.code is :over_quota
     }
@@ -199,7 +200,7 @@ fn Session.answer(edit self, request: Answer) -> Reply fails Refusal {
     if asking.work.draft.weight * member_count(given) <= old @room {
       succeeds
         and @calculation_in(result) is some(after)
-        and after.was_told(answered_in(request), given)
+        and after.work.was_told(answered_in(request), given)
     } else {
       fails refusal and refusal.code is :over_quota
     }
