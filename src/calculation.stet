@@ -1,6 +1,5 @@
 // One household's calculation: the question that it's waiting on, and what it weighs. Its `Work`
 // does the search that leads to each question.
-import ./answers { Answers }
 import ./draft { Draft, Value }
 import ./findings { Findings, Name }
 import ./meaning
@@ -14,11 +13,6 @@ pub type Calculation {
   pub readonly question: Name?,  // The fact that it's waiting for. With none, it has its result.
   pub readonly asked: ProofOnly<List<Name>>,  // Every question so far, even if it was taken over.
   pub readonly weight: Size,  // What it takes of the quota.
-
-  // The answers that it may take over, and what they add to its weight. That's nothing until their
-  // result is released.
-  pub readonly earlier: Frozen<Answers>?,
-  pub readonly earlier_weight: Size = 0,
 }
   // **No fact is asked for twice,** whether it's a group, the household's or one member's.
   claim every fact in @asked { @asked.count_of(fact) == 1 }
@@ -28,7 +22,7 @@ pub type Calculation {
   }
 
   // **Each member adds the draft's weight,** whether it was listed or taken over.
-  claim @weight == @work.draft.weight * (1 + members_in(@asked, @work.found)) + @earlier_weight
+  claim @weight == @work.draft.weight * (1 + members_in(@asked, @work.found))
 
   // **Every outcome follows from the draft and the answers.**
   claim @work.is_sound()
@@ -54,19 +48,13 @@ pub type Calculation {
   // **A fact is only asked for if the requested amount needs it.**
   claim if @question is some(fact) { @work.is_on_track() and @work.is_waiting_for(fact) }
 
-pub fn Calculation.new(
-  household: Str,
-  draft: Frozen<Draft>,
-  amount: Str,
-  earlier: Frozen<Answers>? = none,
-) -> Calculation {
+pub fn Calculation.new(household: Str, draft: Frozen<Draft>, amount: Str) -> Calculation {
   require draft.amounts.has(amount)
 
   claim result.household == household and result.asked == list_of(result.question)
   claim identical(result.work.draft, draft) and result.work.amount == Name { text: amount }
 
   claim result.weight == draft.weight
-  claim identical(result.earlier, earlier) and result.earlier_weight == 0
 
   // It knows no fact until it's told.
   claim every fact: Name {
@@ -83,7 +71,6 @@ pub fn Calculation.new(
     question,
     asked: proof_only(list_of(question)),
     weight: draft.weight,
-    earlier,
   }
 }
 
@@ -92,7 +79,7 @@ pub fn Calculation.answer(edit self, value: Value?) {
   require @question is some(fact)
     and (value is not some(given) or given.kind() == @work.draft.facts[fact.text])
 
-  claim @asked == old @asked + list_of(@question) and @has_same_earlier(old self)
+  claim @asked == old @asked + list_of(@question)
 
   // **Each member adds the draft's weight,** and no other answer adds any.
   claim @weight == old @weight + @work.draft.weight * member_count(value)
@@ -123,45 +110,6 @@ pub fn Calculation.answer(edit self, value: Value?) {
   @weight += added_weight(@work.draft.value, value)
 }
 
-// Answers each question as it was answered for the earlier result. It stops at one that wasn't, or
-// at a group whose members would take it past `max_weight`.
-pub fn Calculation.take_over(edit self, max_weight: Size) {
-  proved require @weight <= max_weight
-
-  claim @weight <= max_weight and @only_took_over(old self)
-  claim if @question is none {
-    @earlier is none and @earlier_weight == 0
-  } else {
-    @has_same_earlier(old self)
-  }
-
-  claim if @earlier_answer() is some(value) {
-    @weight + @work.draft.weight * member_count(value) > max_weight
-  }
-
-  while @earlier_answer() is some(value) {
-    invariant @weight <= max_weight and @only_took_over(old self)
-    invariant @has_same_earlier(old self)
-
-    if added_weight(@work.draft.value, value) > max_weight - @weight { return }
-    @answer(value)
-  }
-
-  if @question is none {
-    @earlier = none  // A result may be kept for long, so this frees them.
-    @weigh_earlier(0)
-  }
-}
-
-pub fn Calculation.weigh_earlier(edit self, weight: Size) {
-  @weight += weight - @earlier_weight
-  @earlier_weight = weight
-}
-
-pub fn Calculation.earlier_answer(self) -> Value? {
-  (try @earlier).value.get(try @question, @work.draft.value)
-}
-
 pub fn added_weight(draft: Draft, answer: Value?) -> Size {
   claim result == draft.weight * member_count(answer)
 
@@ -177,36 +125,6 @@ pub spec fn member_count(answer: Value?) -> Int {
 // Whether the fact has been answered or taken over, even as an unknown.
 pub spec fn Calculation.knows(self, fact: Name) -> Bool {
   @work.draft.facts.has(fact.text) and @work.found.names.has(fact)
-}
-
-// The answer that it would take over, if it reached the fact.
-pub spec fn Calculation.offered(self, fact: Name) -> Value? {
-  (try @earlier).value.get(fact, @work.draft.value)
-}
-
-pub spec fn Calculation.differs_only_in_weight(self, before: Calculation) -> Bool {
-  @household == before.household
-    and identical(@work, before.work)
-    and @question == before.question
-    and @asked == before.asked
-    and identical(@earlier, before.earlier)
-}
-
-spec fn Calculation.has_same_earlier(self, before: Calculation) -> Bool {
-  identical(@earlier, before.earlier) and @earlier_weight == before.earlier_weight
-}
-
-// Whether it has kept all that it had, and learned no fact but those that it was offered.
-spec fn Calculation.only_took_over(self, before: Calculation) -> Bool {
-  identical(@work.draft, before.work.draft)
-    and @work.amount == before.work.amount
-    and @work.found.extends(before.work.found)
-    and (every fact in before.asked { @asked.has(fact) })
-    and every fact: Name {
-      if @knows(fact) and not before.knows(fact) {
-        before.offered(fact) is some(value) and @work.was_told(fact, value)
-      }
-    }
 }
 
 spec fn members_in(facts: [Name], found: Findings) -> Int {

@@ -21,35 +21,17 @@ fn whole(n: Int) -> Value { :number(number.whole(n)) }
 const yes: Value = :boolean(true)
 const no: Value = :boolean(false)
 
-const ample_room = 1_000_000
-
 // Expects just these questions, in this order. A member's fact is written as in `age.ada`.
-fn finish(
-  text: Str,
-  amount: Str,
-  interview: [(Str, Value?)],
-  earlier: Frozen<Answers>? = none,
-) -> Calculation {
-  var calculation = Calculation("ann", Frozen.of(checker.read_draft(text)), amount, earlier)
-  calculation.take_over(ample_room)
-  for (fact, value) in interview {
+fn calculate(text: Str, amount: Str, answers: [(Str, Value?)]) -> Outcome {
+  var calculation = Calculation("ann", Frozen.of(checker.read_draft(text)), amount)
+  for (fact, value) in answers {
     (name, member) = fact.cut('.')
     expect calculation.question == Name { text: name, member }
     calculation.answer(value)
-    calculation.take_over(ample_room)
   }
 
-  expect calculation.question is none and calculation.earlier is none
-  calculation
-}
-
-fn calculate(
-  text: Str,
-  amount: Str,
-  interview: [(Str, Value?)],
-  earlier: Frozen<Answers>? = none,
-) -> Outcome {
-  finish(text, amount, interview, earlier).work.found.names[Name { text: amount }]
+  expect calculation.question is none
+  calculation.work.found.names[Name { text: amount }]
 }
 
 test "an exception that applies spares the questions of the rule that it overrides" {
@@ -121,8 +103,8 @@ const family = """
 
 const three: Value = :members(["ada", "ben", "cy"])
 
-fn total(formula: Str, interview: [(Str, Value?)]) -> Outcome {
-  calculate("{family} rule r: x = {formula}", "x", interview)
+fn total(formula: Str, answers: [(Str, Value?)]) -> Outcome {
+  calculate("{family} rule r: x = {formula}", "x", answers)
 }
 
 test "totals take each member in order, and share the group and its facts" {
@@ -178,52 +160,4 @@ test "a fault names a member only if it arises in that member's own working" {
     ("n.ada", whole(1)),
     ("n.ben", whole(1)),
   ]) == :problem(:too_large(2, none))
-}
-
-// ## Taking answers over
-
-const only_ada: Value = :members(["ada"])
-
-// From a result in which m is 10, u is unknown, ada's n is 7, and the amount y is 20.
-fn earlier_answers() -> Frozen<Answers> {
-  text = "{family} fact m: number fact u: number rule r: x = y + sum(kids, n) + u rule s: y = 2 * m"
-  done = finish(text, "x", [("m", whole(10)), ("kids", only_ada), ("n.ada", whole(7)), ("u", none)])
-  Frozen.of(Answers(1, done.work.draft.value, done.work.found))
-}
-
-fn go_on(text: Str, interview: [(Str, Value?)]) -> Outcome {
-  calculate(text, "x", interview, earlier_answers())
-}
-
-test "answers are taken over before and after a question, but an unknown is asked for again" {
-  text = "{family} fact m: number fact u: number rule r: x = m + u + sum(kids, n)"
-  expect go_on(text, [("u", whole(100))]) == :value(whole(117))
-}
-
-test "a fact whose kind has changed is asked for" {
-  expect go_on("fact m: boolean rule r: x = m", [("m", yes)]) == :value(yes)
-  expect go_on("fact m: group rule r: x = sum(m, 1)", [("m", three)]) == :value(whole(3))
-  expect go_on("fact kids: number rule r: x = kids", [("kids", whole(2))]) == :value(whole(2))
-}
-
-test "a fact whose group has changed is asked for, even of a namesake" {
-  expect go_on("fact n: number rule r: x = n", [("n", whole(1))]) == :value(whole(1))
-  text = "fact kids: group fact m of kids: number rule r: x = sum(kids, m)"
-  expect go_on(text, [("m.ada", whole(1))]) == :value(whole(1))
-  moved = "fact kids: group fact jobs: group fact n of jobs: number rule r: x = sum(jobs, n)"
-  expect go_on(moved, [("jobs", only_ada), ("n.ada", whole(1))]) == :value(whole(1))
-}
-
-test "an amount is never taken over as a fact, nor a fact as an amount" {
-  expect go_on("fact y: number rule r: x = y", [("y", whole(1))]) == :value(whole(1))
-  expect go_on("rule r: x = m rule s: m = 1", []) == :value(whole(1))
-}
-
-test "a group is only taken over if its members fit" {
-  draft = Frozen.of(checker.read_draft("{family} rule r: x = sum(kids, n)"))
-  var calculation = Calculation("ann", draft, "x", earlier_answers())
-  calculation.take_over(2 * draft.weight - 1)
-  expect calculation.question == Name { text: "kids" } and calculation.weight == draft.weight
-  calculation.take_over(2 * draft.weight)
-  expect calculation.question is none and calculation.weight == 2 * draft.weight
 }

@@ -1,6 +1,8 @@
 // The rule writer's own cases for going on from a result's answers, and how that meets the quota.
 import /test/requests { answer, cancel, explain, load, open, release, unload, with_field }
+import ./checker
 import ./examples { care, v1 }
+import ./number
 import ./tool { Tool, children, value_of }
 
 // Result 1 is ann's tax.
@@ -133,6 +135,61 @@ test "a mended draft goes on from a conflict, which is still explained as one" {
   _ = tool.send_ok(load("{text}, s"))
   expect tool.send(open("x", from: 1)).outcome() == value_of("2")
   expect tool.send(explain(1)).outcome() == conflict
+}
+
+// ## Which facts are taken over
+
+const kids = "fact kids: group fact n of kids: number"
+
+// Goes on to the draft's x from a result in which m is 10, u is unknown, ada's n is 7, and the
+// amount y is 20. It expects just these questions, and returns the outcome.
+fn go_on(text: Str, answers: [(Str, Str)]) -> Text {
+  var tool =
+    Tool("{kids} fact m: number fact u: number rule r: x = y + sum(kids, n) + u rule s: y = 2 * m")
+  _ = tool.send(open("x"))
+  _ = tool.answer_each([("m", "10"), ("kids", `["ada"]`), ("n.ada", "7"), ("u", "null")])
+  _ = tool.send_ok(load(text))
+  opened = tool.send_ok(open("x", from: 1))
+  if answers.is_empty() { opened.outcome() } else { tool.answer_each(answers).outcome() }
+}
+
+test "answers are taken over before and after a question, but an unknown is asked for again" {
+  text = "{kids} fact m: number fact u: number rule r: x = m + u + sum(kids, n)"
+  expect go_on(text, [("u", "100")]) == value_of("117")
+}
+
+test "a fact whose kind has changed is asked for" {
+  expect go_on("fact m: boolean rule r: x = m", [("m", "true")]) == `{"kind":"value","value":true}`
+  expect go_on("fact m: group rule r: x = sum(m, 1)", [("m", `["ada","ben","cy"]`)])
+    == value_of("3")
+  expect go_on("fact kids: number rule r: x = kids", [("kids", "2")]) == value_of("2")
+}
+
+test "a fact whose group has changed is asked for, even of a namesake" {
+  expect go_on("fact n: number rule r: x = n", [("n", "1")]) == value_of("1")
+  text = "fact kids: group fact m of kids: number rule r: x = sum(kids, m)"
+  expect go_on(text, [("m.ada", "1")]) == value_of("1")
+  moved = "fact kids: group fact jobs: group fact n of jobs: number rule r: x = sum(jobs, n)"
+  expect go_on(moved, [("jobs", `["ada"]`), ("n.ada", "1")]) == value_of("1")
+}
+
+test "an amount is never taken over as a fact, nor a fact as an amount" {
+  expect go_on("fact y: number rule r: x = y", [("y", "1")]) == value_of("1")
+  expect go_on("rule r: x = m rule s: m = 1", []) == value_of("1")
+}
+
+test "a group is only taken over if its members fit" {
+  draft = Frozen.of(checker.read_draft("{kids} rule r: x = sum(kids, n)"))
+  var first = Interview(Calculation("ann", draft, "x"), none)
+  first.answer(:members(["ada"]))
+  first.answer(:number(number.whole(7)))
+  source = Source { handle: 1, answers: first.finish().answers() }
+
+  var second = Interview(Calculation("ann", draft, "x"), source)
+  second.take_over(2 * draft.weight - 1)
+  expect second.calculation.question == Name { text: "kids" } and second.weight() == draft.weight
+  second.take_over(2 * draft.weight)
+  expect second.calculation.question is none and second.weight() == 2 * draft.weight
 }
 
 // ## The quota

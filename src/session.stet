@@ -3,11 +3,11 @@
 part promises
 
 import json
-import ./answers { Answers }
 import ./calculation { Calculation, added_weight, member_count }
 import ./checker
 import ./draft { Draft, Kind, Value }
 import ./findings { Name }
+import ./going_on { Finished, Interview, Source }
 import ./lexer
 import ./number
 import ./protocol {
@@ -22,10 +22,8 @@ const default_quota = 2_000_000
 
 pub type Session {
   drafts: Map<Text, Frozen<Draft>> = Map(),
-  waiting: Map<Text, Calculation> = Map(),  // By household. Each is waiting for a fact.
-  finished: Map<Int, Calculation> = Map(),  // By handle.
-  // The answers of each result that has been opened from, so that they're only gathered once.
-  passed_on: Map<Int, Frozen<Answers>> = Map(),
+  waiting: Map<Text, Interview> = Map(),  // By household. Each is waiting for a fact.
+  finished: Map<Int, Finished> = Map(),   // By handle.
   // A handle is never used again, so a stale one can't explain the wrong result.
   last_handle: Int = 0,
   pub readonly room: Size,  // What's left of the quota.
@@ -34,21 +32,16 @@ pub type Session {
   // **The room is always what the kept drafts and calculations leave.**
   claim @room
       + @drafts.values().sum(draft => draft.weight)
-      + @waiting.values().sum(calculation => calculation.weight)
-      + @finished.values().sum(calculation => calculation.weight)
+      + @waiting.values().sum(interview => interview.weight())
+      + @finished.values().sum(done => done.calculation.weight)
     == @quota
 
-  claim every household, calculation in @waiting {
-    calculation.household == household and counts_its_answers(calculation, @finished, @last_handle)
+  claim every household, interview in @waiting {
+    interview.calculation.household == household
+      and counts_its_answers(interview, @finished, @last_handle)
   }
 
-  claim every _, done in @finished { done.earlier is none and done.earlier_weight == 0 }
   claim every handle, _ in @finished { handle <= @last_handle }
-  claim every handle, answers in @passed_on {
-    @finished.get(handle) is some(done)
-      and answers.handle == handle
-      and answers.value.are_those_of(done.work.draft.value, done.work.found)
-  }
 
 pub fn Session.new(quota: Size = default_quota) -> Session {
   claim result.room == quota
@@ -76,7 +69,7 @@ pub fn Session.respond(edit self, line: [u8]) -> Reply {
   }
 
   claim if protocol.parse_request(line) returns :answer(request)
-      and (old @waiting).get(request.household) is some(asking)
+      and (old self).calculation_of(request.household) is some(asking)
       and asking.question == answered_in(request)
       and read_value(request.value, asking.work.draft.facts[request.fact]) returns given {
     if asking.work.draft.weight * member_count(given) <= old @room {
@@ -153,39 +146,41 @@ fn Session.open(edit self, request: Open) -> Reply fails Refusal {
     fail Refusal { code: :no_such_amount, message: "{amount} is of {group}, not of the household" }
   }
 
-  earlier = from.map(handle => @answers_of(household, handle))
+  source = from.map(handle => @source_for(household, handle))
 
   // It's charged now, so that no answer but a list of members is ever refused for lack of room.
   @check_room(draft.weight)
-  var calculation = Calculation(household, draft, amount, earlier)
+  var interview = Interview(Calculation(household, draft, amount), source)
   prove every fact: Name {
-    calculation.offered(fact) == @passes_on(request, fact, draft.value)
+    interview.passed_on(fact) == @passes_on(request, fact, draft.value)
   }
 
-  calculation.take_over(@room)
+  interview.take_over(@room)
 
   // The only answer that's ever left untaken is a list of members that don't fit.
-  if calculation.earlier_answer() is not none {
-    prove @runs_out_of_room(request, calculation)
+  if interview.next_to_take_over() is not none {
+    prove @runs_out_of_room(request, interview)
     fail over_quota()
   }
 
-  if from is some(handle) and earlier is some(answers) { @passed_on[handle] = answers }
-  @report_progress(calculation)
+  if source is some(used) { @finished[used.handle].cache_answers(used.answers) }
+  @report_progress(interview)
 }
 
-fn Session.answers_of(self, household: Str, handle: Int) -> Frozen<Answers> fails Refusal {
-  claim if @finished.get(handle) is some(done) and done.household == household {
+fn Session.source_for(self, household: Str, handle: Int) -> Source fails Refusal {
+  claim if @result_of(handle) is some(done) and done.household == household {
     succeeds
       and result.handle == handle
-      and result.value.are_those_of(done.work.draft.value, done.work.found)
+      and not result.is_released
+      and result.answers.value.are_those_of(done.work)
   } else {
     fails
   }
 
   done = @finished.get(handle) else fail no_such_handle()
-  if done.household != household { fail other_household(done.household) }
-  @passed_on.get(handle) else Frozen.of(Answers(handle, done.work.draft.value, done.work.found))
+  owner = done.calculation.household
+  if owner != household { fail other_household(owner) }
+  Source { handle, answers: done.answers() }
 }
 
 fn Session.answer(edit self, request: Answer) -> Reply fails Refusal {
@@ -194,7 +189,7 @@ fn Session.answer(edit self, request: Answer) -> Reply fails Refusal {
     @is_truthful(result, old self) and @leaves_others_alone(result, old self)
   }
 
-  claim if (old @waiting).get(request.household) is some(asking)
+  claim if (old self).calculation_of(request.household) is some(asking)
       and asking.question == answered_in(request)
       and read_value(request.value, asking.work.draft.facts[request.fact]) returns given {
     if asking.work.draft.weight * member_count(given) <= old @room {
@@ -207,7 +202,7 @@ fn Session.answer(edit self, request: Answer) -> Reply fails Refusal {
   }
 
   Answer { household, fact, member, .. } = request
-  waiting = @waiting.get(household) else fail not_open()
+  waiting = @waiting.get(household)?.calculation else fail not_open()
   question = waiting.question else panic("it's waiting")
   if fact != question.text or member != question.member {
     fail Refusal {
@@ -218,29 +213,30 @@ fn Session.answer(edit self, request: Answer) -> Reply fails Refusal {
 
   value = read_value(request.value, waiting.work.draft.facts[fact])
   @check_room(added_weight(waiting.work.draft.value, value))
-  var calculation = @waiting.swap_remove(household) else panic("it was just found")
-  @room += calculation.weight
-  calculation.answer(value)
-  calculation.take_over(@room)  // A group that doesn't fit is asked for, so this answer stands.
-  prove calculation.household == household
-  prove (old self).leads_to(household, calculation)
-  prove if calculation.question is some(next) { not (old self).asked_of(household).has(next) }
-  prove if calculation.question is some(next) and calculation.offered(next) is some(list) {
-    calculation.work.draft.weight * member_count(list) > @room - calculation.weight
+  var interview = @waiting.swap_remove(household) else panic("it was just found")
+  @room += interview.weight()
+  interview.answer(value)
+  interview.take_over(@room)  // A group that doesn't fit is asked for, so this answer stands.
+  spec after = interview.calculation
+  prove after.household == household
+  prove (old self).leads_to(household, after)
+  prove if after.question is some(next) { not (old self).asked_of(household).has(next) }
+  prove if after.question is some(next) and interview.passed_on(next) is some(list) {
+    after.work.draft.weight * member_count(list) > @room - interview.weight()
   }
 
-  @report_progress(calculation)
+  @report_progress(interview)
 }
 
 fn Session.cancel(edit self, request: Household) -> Reply {
-  calculation = @waiting.swap_remove(request.household) else fail not_open()
-  @room += calculation.weight
+  interview = @waiting.swap_remove(request.household) else fail not_open()
+  @room += interview.weight()
   :canceled(request)
 }
 
 fn Session.explain(self, request: Explain) -> Reply {
-  calculation = @finished.get(request.handle) else fail no_such_handle()
-  work = calculation.work
+  done = @finished.get(request.handle) else fail no_such_handle()
+  work = done.calculation.work
   amount = reached_amount(work, request.amount else work.amount.text, request.member)
   :explanation(Explanation {
     handle: request.handle,
@@ -279,15 +275,13 @@ fn Session.release(edit self, request: Handle) -> Reply fails Refusal {
   }
 
   done = @finished.swap_remove(request.handle) else fail no_such_handle()
-  _ = @passed_on.swap_remove(request.handle)
-  @room += done.weight
+  @room += done.calculation.weight
 
   // Only its own household can be waiting on it.
-  if edit @waiting.get(done.household) is some(waiting)
-      and waiting.earlier is some(answers)
-      and answers.handle == request.handle {
-    @room -= answers.weight
-    waiting.weigh_earlier(answers.weight)
+  if edit @waiting.get(done.calculation.household) is some(interview) {
+    @room += interview.weight()
+    interview.note_release(request.handle)
+    @room -= interview.weight()
   }
 
   :released(request)
@@ -298,34 +292,33 @@ fn Session.check_room(self, weight: Int) {
 }
 
 // Keeps the calculation, and returns its next question or its result.
-fn Session.report_progress(edit self, take calculation: Calculation) -> Reply {
-  proved require not @waiting.has(calculation.household) and calculation.weight <= @room
-  proved require counts_its_answers(calculation, @finished, @last_handle)
-  proved require if calculation.question is none { calculation.earlier is none }
+fn Session.report_progress(edit self, take interview: Interview) -> Reply {
+  proved require not @waiting.has(interview.calculation.household) and interview.weight() <= @room
+  proved require counts_its_answers(interview, @finished, @last_handle)
 
-  household = copy calculation.household
-  @room -= calculation.weight
-  if calculation.question is some(fact) {
-    ask = Ask {
-      household,
-      fact: fact.text,
-      member: fact.member,
-      kind: calculation.work.draft.facts[fact.text],
-    }
+  claim @quota == old @quota and @leaves_others_alone(result, old self)
+  claim @has_kept(old interview, result, old self)
 
-    @waiting[household] = calculation
-    return :ask(ask)
-  }
+  Calculation { household, work, question, .. } = interview.calculation
+  fact = question else return @keep_result(interview.finish())
+  ask = Ask { household, fact: fact.text, member: fact.member, kind: work.draft.facts[fact.text] }
+  @room -= interview.weight()
+  @waiting[ask.household] = interview
+  :ask(ask)
+}
 
+fn Session.keep_result(edit self, take done: Finished) -> Reply {
+  Calculation { household, work, weight, .. } = done.calculation
+  @room -= weight
   @last_handle += 1
   reply: Reply = :result(Result {
     household,
-    amount: calculation.work.amount.text,
-    outcome: report.outcome(calculation.work, calculation.work.amount),
+    amount: work.amount.text,
+    outcome: report.outcome(work, work.amount),
     handle: @last_handle,
   })
 
-  @finished[@last_handle] = calculation
+  @finished[@last_handle] = done
   reply
 }
 
