@@ -6,6 +6,10 @@ pub type Outcome = value(Value) | problem(Problem)
 // A fact or an amount. With no member, it's the household's.
 pub data Name { text: Text, member: Text? = none }
 
+pub fn Name.described(self) -> Text {
+  if @member is some(member) { "{member}'s {@text}" } else { @text }
+}
+
 // Why something has no value. A problem passes unchanged to whatever needs that value.
 pub type Problem =
   | unknown(fact: Name)

@@ -7,10 +7,40 @@ import ./findings { Findings, Name, Outcome, Scope }
 import ./meaning
 import ./priority { Verdict }
 import ./protocol {
-  Conflict, Known, MemberReport, NoRule, Place, RuleReport, Share, Status, Step, Unknown, Working,
+  Conflict, Known, MemberReport, NoRule, Place, Refusal, RuleReport, Share, Status, Step, Unknown,
+  Working,
 }
+import ./refusals { no_such_amount, not_reached }
 import ./soundness
 import ./work { Work }
+
+// ## What can be explained
+
+// The member says whose amount is meant, or if that's the household's, whose part in its totals.
+pub fn reached_amount(work: Work, text: Str, member: Text?) -> Name fails Refusal {
+  if not work.draft.amounts.has(text) { fail no_such_amount(text) }
+  is_of_group = work.draft.group_of.has(text)
+  if is_of_group and member is none { fail not_reached("{text} needs a member") }
+  amount = Name { text, member: if is_of_group { member } else { none } }
+  if not work.found.names.has(amount) {
+    fail not_reached("this calculation didn't need {amount.described()}")
+  }
+
+  if not is_of_group and member is some(name) and not totals_reach(work, text, name) {
+    fail not_reached("no total in the rules for {text} reached {name}")
+  }
+
+  amount
+}
+
+// Whether a total in one of the amount's own rules reached the member.
+fn totals_reach(work: Work, amount: Str, member: Str) -> Bool {
+  scope = work.found.scope(member)
+  work.draft.amounts[amount].rules.any(rule => {
+    rule.terms_in(work.draft.terms)
+      .any(term => term.form is :total(total) and scope.get(total.operand) is not none)
+  })
+}
 
 // ## Outcomes
 
@@ -324,13 +354,4 @@ fn member_steps(terms: [Term], found: Scope, total: Total) -> List<Step> {
   for id in total.first..=total.operand { steps.push(step_at(terms, found, id) else continue) }
 
   steps
-}
-
-// Whether a total in one of the amount's own rules reached the member.
-pub fn totals_reach(work: Work, amount: Str, member: Str) -> Bool {
-  scope = work.found.scope(member)
-  work.draft.amounts[amount].rules.any(rule => {
-    rule.terms_in(work.draft.terms)
-      .any(term => term.form is :total(total) and scope.get(total.operand) is not none)
-  })
 }

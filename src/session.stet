@@ -2,18 +2,17 @@
 // connections share nothing.
 part promises
 
-import json
+import ./answer_value { read_value }
 import ./calculation { Calculation, added_weight, member_count }
 import ./checker
-import ./draft { Draft, Kind, Value }
+import ./draft { Draft, Value }
 import ./findings { Name }
 import ./going_on { Finished, Interview, Source }
-import ./lexer
-import ./number
 import ./protocol {
   Answer, Ask, DraftName, Explain, Explanation, Handle, Household, Load, Open, Refusal, Reply,
   Request, Result,
 }
+import ./refusals
 import ./report
 import ./work { Work }
 
@@ -104,9 +103,7 @@ fn Session.carry_out(edit self, line: [u8]) -> Reply fails Refusal {
 
 // A calculation that has begun keeps the version of the draft that it began with.
 fn Session.load(edit self, request: Load) -> Reply {
-  draft = checker.read_draft(request.text) catch mistake {
-    fail Refusal { code: :bad_draft, message: mistake.message, line: mistake.line }
-  }
+  draft = checker.read_draft(request.text) catch mistake { fail refusals.bad_draft(mistake) }
 
   added_weight = draft.weight - (@drafts.get(request.draft)?.weight else 0)
   @check_room(added_weight)
@@ -116,7 +113,7 @@ fn Session.load(edit self, request: Load) -> Reply {
 }
 
 fn Session.unload(edit self, request: DraftName) -> Reply {
-  draft = @drafts.swap_remove(request.draft) else fail no_such_draft(request.draft)
+  draft = @drafts.swap_remove(request.draft) else fail refusals.no_such_draft(request.draft)
   @room += draft.weight
   :unloaded(request)
 }
@@ -136,15 +133,11 @@ fn Session.open(edit self, request: Open) -> Reply fails Refusal {
   }
 
   Open { household, draft: name, amount, from } = request
-  if @waiting.has(household) {
-    fail Refusal { code: :already_open, message: "this household is waiting for a fact" }
-  }
+  if @waiting.has(household) { fail refusals.already_open() }
 
-  draft = @drafts.get(name) else fail no_such_draft(name)
-  if not draft.amounts.has(amount) { fail no_such_amount(amount) }
-  if draft.group_of.get(amount) is some(group) {
-    fail Refusal { code: :no_such_amount, message: "{amount} is of {group}, not of the household" }
-  }
+  draft = @drafts.get(name) else fail refusals.no_such_draft(name)
+  if not draft.amounts.has(amount) { fail refusals.no_such_amount(amount) }
+  if draft.group_of.get(amount) is some(group) { fail refusals.members_amount(amount, group) }
 
   source = from.map(handle => @source_for(household, handle))
 
@@ -160,7 +153,7 @@ fn Session.open(edit self, request: Open) -> Reply fails Refusal {
   // The only answer that's ever left untaken is a list of members that don't fit.
   if interview.next_to_take_over() is not none {
     prove @runs_out_of_room(request, interview)
-    fail over_quota()
+    fail refusals.over_quota()
   }
 
   if source is some(used) { @finished[used.handle].cache_answers(used.answers) }
@@ -177,9 +170,9 @@ fn Session.source_for(self, household: Str, handle: Int) -> Source fails Refusal
     fails
   }
 
-  done = @finished.get(handle) else fail no_such_handle()
+  done = @finished.get(handle) else fail refusals.no_such_handle()
   owner = done.calculation.household
-  if owner != household { fail other_household(owner) }
+  if owner != household { fail refusals.other_household(owner) }
   Source { handle, answers: done.answers() }
 }
 
@@ -202,14 +195,9 @@ fn Session.answer(edit self, request: Answer) -> Reply fails Refusal {
   }
 
   Answer { household, fact, member, .. } = request
-  waiting = @waiting.get(household)?.calculation else fail not_open()
+  waiting = @waiting.get(household)?.calculation else fail refusals.not_open()
   question = waiting.question else panic("it's waiting")
-  if fact != question.text or member != question.member {
-    fail Refusal {
-      code: :not_asked,
-      message: "this household is waiting for {described(question)}",
-    }
-  }
+  if fact != question.text or member != question.member { fail refusals.not_asked(question) }
 
   value = read_value(request.value, waiting.work.draft.facts[fact])
   @check_room(added_weight(waiting.work.draft.value, value))
@@ -229,15 +217,15 @@ fn Session.answer(edit self, request: Answer) -> Reply fails Refusal {
 }
 
 fn Session.cancel(edit self, request: Household) -> Reply {
-  interview = @waiting.swap_remove(request.household) else fail not_open()
+  interview = @waiting.swap_remove(request.household) else fail refusals.not_open()
   @room += interview.weight()
   :canceled(request)
 }
 
 fn Session.explain(self, request: Explain) -> Reply {
-  done = @finished.get(request.handle) else fail no_such_handle()
+  done = @finished.get(request.handle) else fail refusals.no_such_handle()
   work = done.calculation.work
-  amount = reached_amount(work, request.amount else work.amount.text, request.member)
+  amount = report.reached_amount(work, request.amount else work.amount.text, request.member)
   :explanation(Explanation {
     handle: request.handle,
     amount: amount.text,
@@ -245,23 +233,6 @@ fn Session.explain(self, request: Explain) -> Reply {
     outcome: report.outcome(work, amount),
     rules: report.rules(work, amount, request.member),
   })
-}
-
-// The member says whose amount is meant, or if that's the household's, whose part in its totals.
-fn reached_amount(work: Work, text: Str, member: Text?) -> Name fails Refusal {
-  if not work.draft.amounts.has(text) { fail no_such_amount(text) }
-  is_of_group = work.draft.group_of.has(text)
-  if is_of_group and member is none { fail not_reached("{text} needs a member") }
-  amount = Name { text, member: if is_of_group { member } else { none } }
-  if not work.found.names.has(amount) {
-    fail not_reached("this calculation didn't need {described(amount)}")
-  }
-
-  if not is_of_group and member is some(name) and not report.totals_reach(work, text, name) {
-    fail not_reached("no total in the rules for {text} reached {name}")
-  }
-
-  amount
 }
 
 fn Session.release(edit self, request: Handle) -> Reply fails Refusal {
@@ -274,7 +245,7 @@ fn Session.release(edit self, request: Handle) -> Reply fails Refusal {
       and @leaves_others_alone(result, old self)
   }
 
-  done = @finished.swap_remove(request.handle) else fail no_such_handle()
+  done = @finished.swap_remove(request.handle) else fail refusals.no_such_handle()
   @room += done.calculation.weight
 
   // Only its own household can be waiting on it.
@@ -288,7 +259,7 @@ fn Session.release(edit self, request: Handle) -> Reply fails Refusal {
 }
 
 fn Session.check_room(self, weight: Int) {
-  if weight > @room { fail over_quota() }
+  if weight > @room { fail refusals.over_quota() }
 }
 
 // Keeps the calculation, and returns its next question or its result.
@@ -320,72 +291,4 @@ fn Session.keep_result(edit self, take done: Finished) -> Reply {
 
   @finished[@last_handle] = done
   reply
-}
-
-// Returns none for null. A JSON number is read from its digits, and never through a float.
-fn read_value(raw: json.RawJson, kind: Kind) -> Value? fails Refusal {
-  refusal = bad_value(wanted_value(kind))
-  parsed = json.parse(raw.text()) catch _ { fail refusal }
-  match (parsed.root().value(), kind) {
-    (:null, _) => none
-    (:bool(truth), :boolean) => :boolean(truth)
-    (:text(digits) | :number(digits), :number) => :number(number.parse(digits) else fail refusal)
-    (:list(items), :group) => :members(read_members(items))
-    else => fail refusal
-  }
-}
-
-fn read_members(items: json.Items) -> List<Text> fails Refusal {
-  var names = Set<Text>()
-  for item in items {
-    name = item.as_text() else fail bad_value(wanted_value(:group))
-    if not lexer.is_word(name) {
-      fail bad_value("`{name}` isn't a name, which is {lexer.word_form}")
-    }
-
-    if not names.add(name) { fail bad_value("`{name}` is repeated in the list") }
-  }
-
-  names.keys()
-}
-
-fn wanted_value(kind: Kind) -> Text {
-  match kind {
-    :number => "expected null, or a number such as -12.5 of up to {number.max_digits} digits"
-    :boolean => "expected null, true or false"
-    :group => "expected null, or a list of distinct names"
-  }
-}
-
-fn described(name: Name) -> Text {
-  if name.member is some(member) { "{member}'s {name.text}" } else { name.text }
-}
-
-fn no_such_draft(name: Str) -> Refusal {
-  Refusal { code: :no_such_draft, message: "no draft named {name} is loaded" }
-}
-
-fn no_such_amount(name: Str) -> Refusal {
-  Refusal { code: :no_such_amount, message: "no rule in the draft defines {name}" }
-}
-
-fn no_such_handle() -> Refusal {
-  Refusal { code: :no_such_handle, message: "no result on this connection has that handle" }
-}
-
-fn other_household(owner: Str) -> Refusal {
-  Refusal { code: :other_household, message: "that result belongs to the household {owner}" }
-}
-
-fn over_quota() -> Refusal {
-  message = "this connection is full, so release a result, cancel a household or unload a draft"
-  Refusal { code: :over_quota, message }
-}
-
-fn bad_value(message: Str) -> Refusal { Refusal { code: :bad_value, message } }
-
-fn not_reached(message: Str) -> Refusal { Refusal { code: :not_reached, message } }
-
-fn not_open() -> Refusal {
-  Refusal { code: :not_open, message: "this household has no open calculation" }
 }

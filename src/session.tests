@@ -1,3 +1,4 @@
+import json
 import random
 import /test/requests { answer, cancel, explain, load, open, release, unload, with_field }
 import ./samples
