@@ -11,18 +11,21 @@ pub type Calculation {
   pub readonly household: Text,
   pub readonly work: Work,
   pub readonly question: Name?,  // The fact that it's waiting for. With none, it has its result.
-  pub readonly asked: ProofOnly<List<Name>>,  // Every question so far, even if it was taken over.
-  pub readonly weight: Size,  // What it takes of the quota.
+  pub readonly weight: Size,     // What it takes of the quota.
+
+  // Each fact that it has stopped at, whether the tool was asked for it or it was taken over.
+  pub readonly reached: ProofOnly<List<Name>>,
 }
-  // **No fact is asked for twice,** whether it's a group, the household's or one member's.
-  claim every fact in @asked { @asked.count_of(fact) == 1 }
-  claim every fact: Name { @asked.has(fact) == (@knows(fact) or @question == fact) }
+  // **No fact is asked for twice,** since none is reached twice, whether it's a group, the
+  // household's or one member's.
+  claim every fact in @reached { @reached.count_of(fact) == 1 }
+  claim every fact: Name { @reached.has(fact) == (@knows(fact) or @question == fact) }
   claim if @question is some(fact) {
     @work.draft.facts.has(fact.text) and not @work.found.names.has(fact)
   }
 
   // **Each member adds the draft's weight,** whether it was listed or taken over.
-  claim @weight == @work.draft.weight * (1 + members_in(@asked, @work.found))
+  claim @weight == @work.draft.weight * (1 + member_count_in(@reached, @work.found))
 
   // **Every outcome follows from the draft and the answers.**
   claim @work.is_sound()
@@ -51,7 +54,7 @@ pub type Calculation {
 pub fn Calculation.new(household: Str, draft: Frozen<Draft>, amount: Str) -> Calculation {
   require draft.amounts.has(amount)
 
-  claim result.household == household and result.asked == list_of(result.question)
+  claim result.household == household and result.reached == list_of(result.question)
   claim identical(result.work.draft, draft) and result.work.amount == Name { text: amount }
 
   claim result.weight == draft.weight
@@ -69,7 +72,7 @@ pub fn Calculation.new(household: Str, draft: Frozen<Draft>, amount: Str) -> Cal
     household,
     work,
     question,
-    asked: proof_only(list_of(question)),
+    reached: proof_only(list_of(question)),
     weight: draft.weight,
   }
 }
@@ -79,7 +82,7 @@ pub fn Calculation.answer(edit self, value: Value?) {
   require @question is some(fact)
     and (value is not some(given) or given.kind() == @work.draft.facts[fact.text])
 
-  claim @asked == old @asked + list_of(@question)
+  claim @reached == old @reached + list_of(@question)
 
   // **Each member adds the draft's weight,** and no other answer adds any.
   claim @weight == old @weight + @work.draft.weight * member_count(value)
@@ -102,11 +105,11 @@ pub fn Calculation.answer(edit self, value: Value?) {
   @question = @work.run()
   proof soundness.conflicts_are_found(@work.draft.value, @work.found, @work.contests)
   proof totals.soundness_suffices(@work.draft.value, @work.found, @work.contests)
-  @asked = proof_only(@asked + list_of(@question))
-  proof counting_members(old @asked, old @work.found, @work.found, answered)
-  prove members_in(@asked, @work.found) == members_in(old @asked, @work.found)
-  prove members_in(@asked, @work.found)
-    == members_in(old @asked, old @work.found) + member_count(value)
+  @reached = proof_only(@reached + list_of(@question))
+  proof counting_members(old @reached, old @work.found, @work.found, answered)
+  prove member_count_in(@reached, @work.found) == member_count_in(old @reached, @work.found)
+  prove member_count_in(@reached, @work.found)
+    == member_count_in(old @reached, old @work.found) + member_count(value)
   @weight += added_weight(@work.draft.value, value)
 }
 
@@ -127,11 +130,11 @@ pub spec fn Calculation.knows(self, fact: Name) -> Bool {
   @work.draft.facts.has(fact.text) and @work.found.names.has(fact)
 }
 
-spec fn members_in(facts: [Name], found: Findings) -> Int {
-  facts.sum(fact => members_of(fact, found))
+spec fn member_count_in(facts: [Name], found: Findings) -> Int {
+  facts.sum(fact => member_count_of(fact, found))
 }
 
-spec fn members_of(fact: Name, found: Findings) -> Int {
+spec fn member_count_of(fact: Name, found: Findings) -> Int {
   if found.names.get(fact) is some(:value(:members(members))) { members.size } else { 0 }
 }
 
@@ -139,8 +142,8 @@ proof fn counting_members(facts: [Name], before: Findings, after: Findings, lear
   require after.extends(before), not before.names.has(learned)
   require every fact in facts { before.names.has(fact) or fact == learned }
 
-  claim members_in(facts, after)
-    == members_in(facts, before) + facts.count_of(learned) * members_of(learned, after)
+  claim member_count_in(facts, after)
+    == member_count_in(facts, before) + facts.count_of(learned) * member_count_of(learned, after)
 
   if not facts.is_empty() {
     counting_members(facts[..facts.size - 1], before, after, learned)

@@ -168,7 +168,7 @@ spec fn Interview.only_took_over(self, before: Interview) -> Bool {
     and identical(now.work.draft, then.work.draft)
     and now.work.amount == then.work.amount
     and now.work.found.extends(then.work.found)
-    and (every fact in then.asked { now.asked.has(fact) })
+    and (every fact in then.reached { now.reached.has(fact) })
     and every fact: Name {
       if now.knows(fact) and not then.knows(fact) {
         before.passed_on(fact) is some(value) and now.work.was_told(fact, value)

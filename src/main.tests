@@ -86,7 +86,7 @@ test "one household's refused answer costs another nothing" {
   })
 }
 
-test "a request that repeats a member is refused, and costs no household anything" {
+test "a request that repeats a field is refused, and costs no household anything" {
   with_server(() => {
     for request in [load(double), open("x")] { _ = send("a", request) }
 

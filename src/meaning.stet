@@ -200,7 +200,7 @@ pub spec fn is_subtotal(subtotal: Subtotal, outcome: Outcome, found: Findings) -
 
   member = last_member(subtotal, found) else return false
   earlier = before_last_member(subtotal, found) else return false
-  if not goes_on(total.operator, earlier) { return outcome == earlier }
+  if not needs_next_member(total.operator, earlier) { return outcome == earlier }
   next = found.at(total.operand, member) else return false
   if total.operator is :any | :all {
     passes_unknown =
@@ -236,11 +236,11 @@ pub spec fn subtotal_needs(subtotal: Subtotal, goal: Goal, found: Findings) -> B
       and last_member(subtotal, found) is some(last)
       and member == last
       and before_last_member(subtotal, found) is some(earlier)
-      and goes_on(total.operator, earlier)
+      and needs_next_member(total.operator, earlier)
   }
 }
 
-spec fn goes_on(operator: Aggregate, earlier: Outcome) -> Bool {
+spec fn needs_next_member(operator: Aggregate, earlier: Outcome) -> Bool {
   match operator {
     :sum | :count => earlier is :value(:number(_))
     :any => earlier is :value(:boolean(false)) | :problem(:unknown(_))

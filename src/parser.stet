@@ -302,6 +302,9 @@ fn Parser.expect_token(edit self, text: Str) {
 fn Parser.number(edit self) -> Number {
   written = @peek().text.replace("_", "")
   decimal = written.trim_suffix("%")
+
+  // `number.parse` would refuse this too, but just as it does a number that's too long, and the
+  // writer has to be told which it is.
   if not is_decimal(decimal) {
     fail Mistake { line: @peek().line, message: "`{@peek().text}` isn't a well-formed number" }
   }

@@ -7,9 +7,9 @@ spec fn Session.is_truthful(self, reply: Reply, before: Session) -> Bool {
     // **No household is asked for a fact twice.** Its calculation's list gets each `ask`.
     :ask(ask) => @calculation_of(ask.household) is some(asking)
       and asking.question == asked_in(ask)
-      and not before.asked_of(ask.household).has(asked_in(ask))
-      and asking.asked.has(asked_in(ask))
-      and (every fact in before.asked_of(ask.household) { asking.asked.has(fact) })
+      and not before.reached_by(ask.household).has(asked_in(ask))
+      and asking.reached.has(asked_in(ask))
+      and (every fact in before.reached_by(ask.household) { asking.reached.has(fact) })
       and before.leads_to(ask.household, asking)
       and @has_to_ask(ask.household, asked_in(ask))
     :result(told) => @result_of(told.handle) is some(done)
@@ -45,8 +45,8 @@ spec fn Session.calculation_of(self, household: Str) -> Calculation? {
 
 spec fn Session.result_of(self, handle: Int) -> Calculation? { @finished.get(handle)?.calculation }
 
-spec fn Session.asked_of(self, household: Str) -> [Name] {
-  if @calculation_of(household) is some(asking) { asking.asked } else { [] }
+spec fn Session.reached_by(self, household: Str) -> [Name] {
+  if @calculation_of(household) is some(asking) { asking.reached } else { [] }
 }
 
 // A calculation keeps its draft, and all that it has found.
@@ -91,7 +91,7 @@ spec fn Session.is_source_of(self, request: Open, interview: Interview) -> Bool 
 }
 
 // After that, it learns only the fact that it asked for and those that were passed on.
-spec fn goes_on(asking: Interview, next: Calculation) -> Bool {
+spec fn learns_nothing_else(asking: Interview, next: Calculation) -> Bool {
   every fact: Name {
     if next.knows(fact)
         and not asking.calculation.knows(fact)
@@ -179,7 +179,7 @@ spec fn Session.carried_out(self, request: Request, reply: Reply, before: Sessio
       and before.waiting.get(answer.household) is some(asking)
       and asking.calculation.question == answered_in(answer)
       and @calculation_in(reply) is some(next)
-      and goes_on(asking, next)
+      and learns_nothing_else(asking, next)
       and if next.question is not none {
         @waiting.get(answer.household) is some(interview)
           and identical(interview.source, asking.source)

@@ -1,4 +1,4 @@
-// The messages on the wire. Each is one line of JSON, whose member "type" says what it is.
+// The messages on the wire. Each is one line of JSON, whose field "type" says what it is.
 import json { Json }
 import ./draft { Kind }
 

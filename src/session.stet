@@ -105,9 +105,9 @@ fn Session.carry_out(edit self, line: [u8]) -> Reply fails Refusal {
 fn Session.load(edit self, request: Load) -> Reply {
   draft = checker.read_draft(request.text) catch mistake { fail refusals.bad_draft(mistake) }
 
-  added_weight = draft.weight - (@drafts.get(request.draft)?.weight else 0)
-  @check_room(added_weight)
-  @room -= added_weight
+  growth = draft.weight - (@drafts.get(request.draft)?.weight else 0)
+  @check_room(growth)
+  @room -= growth
   @drafts[request.draft] = Frozen.of(draft)
   :loaded(DraftName { draft: request.draft })
 }
@@ -157,7 +157,7 @@ fn Session.open(edit self, request: Open) -> Reply fails Refusal {
   }
 
   if source is some(used) { @finished[used.handle].cache_answers(used.answers) }
-  @report_progress(interview)
+  @keep_and_reply(interview)
 }
 
 fn Session.source_for(self, household: Str, handle: Int) -> Source fails Refusal {
@@ -208,12 +208,12 @@ fn Session.answer(edit self, request: Answer) -> Reply fails Refusal {
   spec after = interview.calculation
   prove after.household == household
   prove (old self).leads_to(household, after)
-  prove if after.question is some(next) { not (old self).asked_of(household).has(next) }
+  prove if after.question is some(next) { not (old self).reached_by(household).has(next) }
   prove if after.question is some(next) and interview.passed_on(next) is some(list) {
     after.work.draft.weight * member_count(list) > @room - interview.weight()
   }
 
-  @report_progress(interview)
+  @keep_and_reply(interview)
 }
 
 fn Session.cancel(edit self, request: Household) -> Reply {
@@ -262,8 +262,8 @@ fn Session.check_room(self, weight: Int) {
   if weight > @room { fail refusals.over_quota() }
 }
 
-// Keeps the calculation, and returns its next question or its result.
-fn Session.report_progress(edit self, take interview: Interview) -> Reply {
+// Keeps the interview, charges the quota for it, and returns its next question or its result.
+fn Session.keep_and_reply(edit self, take interview: Interview) -> Reply {
   proved require not @waiting.has(interview.calculation.household) and interview.weight() <= @room
   proved require counts_its_answers(interview, @finished, @last_handle)
 
@@ -271,14 +271,14 @@ fn Session.report_progress(edit self, take interview: Interview) -> Reply {
   claim @has_kept(old interview, result, old self)
 
   Calculation { household, work, question, .. } = interview.calculation
-  fact = question else return @keep_result(interview.finish())
+  fact = question else return @keep_with_new_handle(interview.finish())
   ask = Ask { household, fact: fact.text, member: fact.member, kind: work.draft.facts[fact.text] }
   @room -= interview.weight()
   @waiting[ask.household] = interview
   :ask(ask)
 }
 
-fn Session.keep_result(edit self, take done: Finished) -> Reply {
+fn Session.keep_with_new_handle(edit self, take done: Finished) -> Reply {
   Calculation { household, work, weight, .. } = done.calculation
   @room -= weight
   @last_handle += 1

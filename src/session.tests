@@ -190,7 +190,7 @@ test "each member weighs as much as the draft, until a cancel or a release" {
   expect tool.session.room == 4 * weight
 }
 
-test "a misspelled member is refused, and isn't ignored" {
+test "a misspelled field is refused, and isn't ignored" {
   var tool = Tool("rule r: x = y rule s: y = 1")
   _ = tool.send(open("x"))
   expect tool.send(with_field(explain(1), "amont", `"y"`)).code() == "bad_request"
