@@ -34,3 +34,5 @@ pub const family = """
   rule split: share of children = income / minors
   rule back: shared = sum(children, share)
   """
+
+pub const head_count = "fact kids: group fact jobs: group rule r: x = sum(kids, 1) + sum(jobs, 10)"

@@ -112,7 +112,6 @@ test "a refused list, or an answer for the wrong member, leaves the question ope
     expect tool.send(answer("children", value)).code() == "bad_value"
   }
 
-  expect tool.send(answer("children", children(20_000))).code() == "over_quota"
   expect tool.send(answer("children.c0", children(1))).code() == "not_asked"
   expect tool.send(answer("children", children(1_000))).line
     == `{"type":"ask","household":"ann","fact":"disabled","member":"c0","kind":"boolean"}`

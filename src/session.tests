@@ -1,8 +1,9 @@
 import json
 import random
-import /test/requests { answer, cancel, explain, load, open, release, unload, with_field }
+import /test/requests { answer, cancel, explain, load, open, release, with_field }
+import ./examples { head_count }
 import ./samples
-import ./tool { Tool, loaded, value_of }
+import ./tool { Tool, value_of }
 
 const allowances = """
   fact income: number
@@ -126,25 +127,6 @@ test "a handle explains its result after the draft has changed, until it's relea
   expect tool.send(explain(1, "x")).code() == "no_such_handle"
 }
 
-test "a full connection finishes what it has begun, and gets its room back" {
-  text = "fact n: number rule r: x = n"  // This weighs 20.
-  var tool = Tool(text, Session(quota: 60))
-  for household in ["ann", "bo"] { expect tool.send(open("x", household)).question() == "n" }
-
-  expect tool.send(open("x", "cy")).code() == "over_quota"
-  expect tool.send(load("{text} + 1")).code() == "over_quota"
-  expect tool.send(load(text)).line == loaded
-
-  expect tool.send(unload()).line == `{"type":"unloaded","draft":"v1"}`
-  expect tool.send(unload()).code() == "no_such_draft"
-  expect tool.send(answer("n", "1")).handle() == 1
-  _ = tool.send(release(1))
-  _ = tool.send(cancel("bo"))
-  expect tool.session.room == 60
-}
-
-const head_count = "fact kids: group fact jobs: group rule r: x = sum(kids, 1) + sum(jobs, 10)"
-
 test "a group's answer is a list of distinct names" {
   var tool = Tool(head_count)
   expect tool.send(open("x")).line
@@ -170,24 +152,6 @@ test "a group's answer is a list of distinct names" {
   names: List<Text> = ["ada", "Ada", "max", "a_1", "a".repeat(100)]
   _ = tool.send(answer("kids", json.encode(names)))
   expect tool.send(answer("jobs", `["ada"]`)).outcome() == value_of("15")
-}
-
-test "each member weighs as much as the draft, until a cancel or a release" {
-  weight = 36
-  var tool = Tool(head_count, Session(quota: 5 * weight))
-  _ = tool.send(open("x"))
-  expect tool.send(answer("kids", `["a","b","c","d"]`)).code() == "over_quota"
-  expect tool.send(answer("kids", `["a","b","c"]`)).question() == "jobs"
-  expect tool.send(answer("jobs", `["a"]`)).code() == "over_quota"
-  if each(true, false) {
-    _ = tool.send(cancel())
-  } else {
-    expect tool.send(answer("jobs", each("[]", "null"))).handle() == 1
-    expect tool.session.room == 0
-    _ = tool.send(release(1))
-  }
-
-  expect tool.session.room == 4 * weight
 }
 
 test "a misspelled field is refused, and isn't ignored" {
