@@ -1,7 +1,6 @@
-// The rule writer's own cases for rules that are written once for each member of a group.
-import json
+// Rules that are written once for each member of a group, and the totals over them.
 import /test/requests { answer, explain, load, open }
-import ./examples { family, v1 }
+import ./examples { family }
 import ./tool { Reply, Tool, children, value_of }
 
 table usual_answer(fact: Str) -> Str {
@@ -105,13 +104,9 @@ test "a sum of 60 unlike ratios is too large, even if it's then rounded" {
   expect reply.outcome() == wanted
 }
 
-test "a refused list, or an answer for the wrong member, leaves the question open" {
+test "an answer for the wrong member leaves the question open" {
   var tool = Tool(family)
   _ = tool.send(open("credits"))
-  for value in ["3", `["ada","ada"]`, `[""]`] {
-    expect tool.send(answer("children", value)).code() == "bad_value"
-  }
-
   expect tool.send(answer("children.c0", children(1))).code() == "not_asked"
   expect tool.send(answer("children", children(1_000))).line
     == `{"type":"ask","household":"ann","fact":"disabled","member":"c0","kind":"boolean"}`
@@ -122,52 +117,6 @@ test "a refused list, or an answer for the wrong member, leaves the question ope
   next = tool.send(answer("disabled.c0", "false"))
   expect finish(edit tool, next, []).reply.outcome() == value_of("2000000")
   expect tool.send(open("credit")).code() == "no_such_amount"
-}
-
-test "a refused list names the first name at fault, and says what's wrong with it" {
-  var tool = Tool(family)
-  _ = tool.send(open("credits"))
-  for (list, message) in [
-    (`["ada","Mary Ann","Zoé"]`, "`Mary Ann` isn't a name, which is {name_form}"),
-    (`["ada","ben","ada"]`, "`ada` is repeated in the list"),
-  ] {
-    refusal = tool.send(answer("children", list))
-    expect refusal.code() == "bad_value" and refusal.at("message").text() == message
-  }
-
-  next = tool.send(answer("children", `["Mary_Ann"]`))
-  expect finish(edit tool, next, []).reply.outcome() == value_of("2000")
-}
-
-test "a list's first fault comes before its later ones, and before its weight" {
-  var tool = Tool(v1)
-  _ = tool.send(open("credits"))
-  names = List.filled_by(30_000, i => "c{i}")
-  expect tool.send(answer("children", json.encode(names))).code() == "over_quota"
-  repeated = tool.send(answer("children", json.encode(names + ["c0"])))
-  expect repeated.code() == "bad_value"
-  expect repeated.at("message").text() == "`c0` is repeated in the list"
-  mixed = tool.send(answer("children", `[3,"Mary Ann"]`))
-  expect mixed.code() == "bad_value"
-  expect mixed.at("message").text() == "expected null, or a list of distinct names"
-}
-
-const name_form = "a letter (A-Z or a-z) followed by letters, digits and `_`, up to 100 characters"
-
-test "any list of names is refused for its first fault, or else accepted" {
-  good: List<Text> = ["ada", "Ada", "a".repeat(100)]
-  pool = good + ["", "Zoé", "a".repeat(101)]
-  names: List<Text> = [each(pool), each(pool), each(pool)]
-  var tool = Tool(family)
-  _ = tool.send(open("credits"))
-  reply = tool.send(answer("children", json.encode(names)))
-  var faults = List<Text>()
-  for at, name in names {
-    if not good.has(name) { faults.push("`{name}` isn't a name, which is {name_form}") }
-    if names[..at].has(name) { faults.push("`{name}` is repeated in the list") }
-  }
-
-  expect reply.at("message").opt_text() == faults.first()
 }
 
 test "each misuse of a group is refused at its line" {

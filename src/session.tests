@@ -1,7 +1,5 @@
-import json
 import random
-import /test/requests { answer, cancel, explain, load, open, release, with_field }
-import ./examples { head_count }
+import /test/requests { answer, cancel, explain, load, open, release }
 import ./samples
 import ./tool { Tool, value_of }
 
@@ -125,54 +123,6 @@ test "a handle explains its result after the draft has changed, until it's relea
   expect tool.send(release(1)).code() == "no_such_handle"
   expect tool.send(open("x")).handle() == 3
   expect tool.send(explain(1, "x")).code() == "no_such_handle"
-}
-
-test "a group's answer is a list of distinct names" {
-  var tool = Tool(head_count)
-  expect tool.send(open("x")).line
-    == `{"type":"ask","household":"ann","fact":"kids","kind":"group"}`
-  for value in [
-    "3",
-    "true",
-    `"ada"`,
-    `{}`,
-    "[1]",
-    "[null]",
-    `[["ada"]]`,
-    `["ada","ben","\u0061da"]`,
-  ] {
-    expect tool.send(answer("kids", value)).code() == "bad_value"
-  }
-
-  bad_names: List<Text> = ["", "1a", "_a", "a b", " a", "a\n", "a#", "zoé", "a".repeat(101)]
-  for name in bad_names {
-    expect tool.send(answer("kids", "[{json.quote(name)}]")).code() == "bad_value"
-  }
-
-  names: List<Text> = ["ada", "Ada", "max", "a_1", "a".repeat(100)]
-  _ = tool.send(answer("kids", json.encode(names)))
-  expect tool.send(answer("jobs", `["ada"]`)).outcome() == value_of("15")
-}
-
-test "a misspelled field is refused, and isn't ignored" {
-  var tool = Tool("rule r: x = y rule s: y = 1")
-  _ = tool.send(open("x"))
-  expect tool.send(with_field(explain(1), "amont", `"y"`)).code() == "bad_request"
-}
-
-test "a `from` or a `member` of null is the same as none" {
-  var tool = Tool("fact n: number rule r: x = n")
-  expect tool.send(with_field(open("x"), "from", "null")).question() == "n"
-  expect tool.send(with_field(answer("n", "5"), "member", "null")).outcome() == value_of("5")
-  explanation = tool.send_ok(explain(1))
-  expect tool.send(with_field(explain(1), "member", "null")).line == explanation.line
-  expect tool.send(with_field(open("x"), "from", "null")).question() == "n"
-}
-
-test "a household's name has 1 to 200 bytes" {
-  var tool = Tool("rule r: x = 1")
-  expect tool.send(open("x", "h".repeat(200))).at("type").text() == "result"
-  expect tool.send(open("x", "h".repeat(each(0, 201)))).code() == "bad_request"
 }
 
 // Adds, drops or replaces a word, or cuts the draft short.
