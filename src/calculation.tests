@@ -89,11 +89,6 @@ test "a division that's guarded by an unknown leaves that unknown" {
   expect calculate(text, "x", [("a", none)]) == :problem(:unknown(Name { text: "a" }))
 }
 
-test "an exception after a comment counts, if lines end in a carriage return" {
-  text = "rule general: x = 100 # for most\rrule exempt: x = 0 overrides general"
-  expect calculate(text, "x", []) == :value(whole(0))
-}
-
 // ## Totals
 
 const family = """

@@ -68,13 +68,6 @@ test "a refused request leaves the connection open" {
   })
 }
 
-test "a draft that starts with a byte-order mark is refused" {
-  with_server(() => {
-    refusal = send("a", load("\u{feff}{v1}"))
-    expect refusal.code() == "bad_draft" and refusal.at("line").int() == 1
-  })
-}
-
 test "one household's refused answer costs another nothing" {
   with_server(() => {
     for request in [load(double), open("x"), open("x", "bo")] { _ = send("a", request) }

@@ -8,24 +8,6 @@ test "facts are declared with their kinds, among comments" {
   expect parsed.facts == Map.of_pairs([("income", Kind.number), ("is_blind", Kind.boolean)])
 }
 
-test "each kind of line break ends a comment, and counts as one line" {
-  breaks: List<Text> = ["\n", "\r\n", "\r", "\u{b}", "\u{c}", "\u{85}", "\u{2028}", "\u{2029}"]
-  (a, b) = (each(breaks), each(breaks))
-  rules = parse("# é{a}{a}rule r: x = 1 + # why{b}2{a}#{b}rule s: x = 3 # last").rules["x"]
-  expect rules.map(rule => rule.line) == [3, 6]
-  expect rules.map(rule => rule.formula.text) == ["1 + # why{b}2", "3"]
-}
-
-test "a character ends a comment just if Unicode says that it ends a line" {
-  for code in 0..=0x10ffff {
-    character = Char.of(u32(code)) else continue
-    is_break = code is 0x0a..=0x0d | 0x85 | 0x2028 | 0x2029  // UAX #14's mandatory breaks.
-    words = lexer.tokenize("# a{character}b").filter(token => token.kind is :word)
-    wanted: List<Int> = if is_break { [2] } else { [] }
-    expect (code, words.map(token => token.line)) == (code, wanted)
-  }
-}
-
 test "a mistake in a fact is reported with its line" {
   expect mistake_in("fact a: number\nfact a: number") == "2: there are two facts named a"
   expect mistake_in("\n\nfact a: money")

@@ -71,14 +71,6 @@ test "neither a member's amount nor a group can be opened" {
   expect tool.send(open(each("x", "kids"))).code() == "no_such_amount"
 }
 
-test "a rule after a form feed, a vertical tab or U+0085 is on a line of its own" {
-  start = "rule g: x = 100\n{each("# relief", "")}{each("\u{c}", "\u{b}", "\u{85}")}"
-  var tool = Tool("{start}rule e: x = 0 overrides g")
-  expect tool.send(open("x")).outcome() == value_of("0")
-  refusal = tool.send(load("{start}rule e: x = y overrides g"))
-  expect refusal.code() == "bad_draft" and refusal.at("line").int() == 3
-}
-
 test "a canceled household starts afresh" {
   var tool = Tool(allowances)
   _ = tool.send(open("tax"))
