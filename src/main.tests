@@ -177,14 +177,6 @@ test "what isn't JSON closes a connection until a request is accepted, and then 
   })
 }
 
-test "a tool that pauses before it reads its replies loses nothing" {
-  with_server(() => {
-    _ = write_bytes("a", "{load("")}\n".repeat(5_000), 0s)
-    wait(5m)
-    expect write_bytes("a", "", 1s).bytes().utf8_lossy().count(loaded) == 5_000
-  })
-}
-
 test "a tool has an hour, wherever it pauses" {
   count = each(1, 5_000)  // The larger batch's replies fill the socket.
   batch = "{load("")}\n".repeat(count)

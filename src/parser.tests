@@ -78,10 +78,6 @@ test "a formula may be long, but not endlessly deep" {
   expect mistake_in("rule r: x = {opener.repeat(200)}1") == "1: a formula may nest 200 levels deep"
 }
 
-test "an operator isn't a level of nesting" {
-  expect mistake_in("rule r: x = {"1 + 2 * (".repeat(67)}1{")".repeat(67)}") == "none"
-}
-
 test "each way to nest is one level, whatever operators come before it" {
   operators = each("", "1 + ", "a or b and 1 < 2 + 3 * ")
   (opener, closer) = each(
