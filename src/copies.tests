@@ -1,7 +1,7 @@
 // Runs a random draft beside one that has its rules copied for each member, and its totals written
 // out, as a rule writer would do by hand. The server runs both, so this doesn't rest on the model.
 import random
-import ./model { Facts, Household, owned }
+import ./households { Facts, Household, owned, partial_facts, run_together }
 import ./samples { Amount, Expression, Rule }
 import ./tool { Reply, Tool }
 
@@ -81,14 +81,14 @@ fn outcome_in(reply: Reply) -> Text {
 
 fn run(edit rng: random.Rng, text: Str, facts: Facts) -> Household {
   var tool = Tool(text)
-  model.run_together(edit rng, edit tool, [facts])[0]
+  run_together(edit rng, edit tool, [facts])[0]
 }
 
 test "outcomes and questions are those of the rules copied for each member" (seed: u64) {
   var rng = random.new(seed)
   draft = samples.any_draft(edit rng, has_groups: true)
   for _ in 0..6 {
-    facts = model.partial_facts(edit rng, 8)
+    facts = partial_facts(edit rng, 8)
     if facts.groups.size < 2 { continue }  // Nobody can copy the rules for an unknown group.
     once = run(edit rng, draft.text, facts)
     copied = run(edit rng, Copier { amounts: draft.amounts, groups: facts.groups }.text(), facts)

@@ -1,96 +1,12 @@
 // Compares a session with a plain model, on random drafts and households. The model is written from
 // README.md, and calls none of the server's code.
-import big { Integer }
 import json
 import random
-import /test/requests { answer, explain, load, open }
+import /test/requests { explain, load }
+import ./households { Facts, owned, partial_facts, people, run_alone, run_together }
+import ./ratios { Ratio, difference, larger, order, product, quotient, ratio, rounded, sum }
 import ./samples { Amount, Bracket, Draft, Expression, Operator, Rule }
 import ./tool { Reply, Tool }
-
-// ## Numbers
-
-// It's in lowest terms, and `bottom` is positive.
-type Ratio { top: Integer, bottom: Integer }
-
-fn reduced(top: Integer, bottom: Integer) -> Ratio {
-  var common = bottom.abs(), rest = top.abs()
-  while common.div_rem_floor(rest) is some(division) {
-    common = replace(edit rest, division.remainder)
-  }
-
-  divisor = common.mul_int(bottom.sign())
-  Ratio { top: floor_of(top, divisor), bottom: floor_of(bottom, divisor) }
-}
-
-fn floor_of(top: Integer, bottom: Integer) -> Integer {
-  top.div_rem_floor(bottom)?.quotient else panic("bottom isn't 0")
-}
-
-fn ratio(top: Int, bottom: Int = 1) -> Ratio {
-  reduced(Integer.from_int(top), Integer.from_int(bottom))
-}
-
-fn sum(a: Ratio, b: Ratio) -> Ratio {
-  reduced(a.top.mul(b.bottom).add(b.top.mul(a.bottom)), a.bottom.mul(b.bottom))
-}
-
-fn product(a: Ratio, b: Ratio) -> Ratio { reduced(a.top.mul(b.top), a.bottom.mul(b.bottom)) }
-fn quotient(a: Ratio, b: Ratio) -> Ratio { reduced(a.top.mul(b.bottom), a.bottom.mul(b.top)) }
-fn difference(a: Ratio, b: Ratio) -> Ratio { sum(a, product(b, ratio(-1))) }
-fn order(a: Ratio, b: Ratio) -> Int { difference(a, b).top.sign() }
-
-fn larger(a: Ratio, b: Ratio) -> Ratio {
-  if order(a, b) > 0 { a } else { b }
-}
-
-// Chooses between the multiples of `step` on either side.
-fn rounded(a: Ratio, step: Ratio, mode: Str) -> Ratio {
-  steps = quotient(a, step)
-  count = floor_of(steps.top, steps.bottom)
-  below = product(reduced(count, Integer.from_int(1)), step)
-  if below == a { return a }
-  above = sum(below, step)
-  is_positive = a.top.sign() > 0
-  past_half = order(difference(a, below), difference(above, a))
-  goes_up = match mode {
-    "ceiling" => true
-    "floor" => false
-    "up" => is_positive
-    "down" => not is_positive
-    _ if past_half != 0 => past_half > 0
-    "half_up" => is_positive
-    "half_down" => not is_positive
-    else => count.magnitude.is_odd()
-  }
-
-  if goes_up { above } else { below }
-}
-
-// Each threshold changes the rate on all of the base that's above it.
-fn marginal_tax(rising: [Bracket], base: Ratio) -> Ratio {
-  var tax = ratio(0), rate = 0
-  for bracket in rising {
-    excess = larger(difference(base, ratio(bracket.threshold, 100)), ratio(0))
-    tax = sum(tax, product(excess, ratio(bracket.rate - rate, 100)))
-    rate = bracket.rate
-  }
-
-  tax
-}
-
-// A decimal by long division, or a fraction if that doesn't end.
-fn Ratio.text(self) -> Text {
-  size = @top.abs()
-  var text = "{floor_of(size, @bottom)}", rest = size.sub(floor_of(size, @bottom).mul(@bottom))
-  for place in 0..@bottom.magnitude.bit_length() {
-    if rest.is_zero() { break }
-    digit = floor_of(rest.mul_int(10), @bottom)
-    text.add("{if place == 0 { "." } else { "" }}{digit}")
-    rest = rest.mul_int(10).sub(digit.mul(@bottom))
-  }
-
-  if not rest.is_zero() { "{@top}/{@bottom}" } else if @top.negative { "-{text}" } else { text }
-}
 
 // ## The model
 
@@ -123,14 +39,6 @@ type Trace { outcome: Outcome, operands: List<Trace?>, members: List<Text> = [] 
 type Finding { status: Text, by: List<Text> = [], when: Trace? = none, formula: Trace? = none }
 
 type Account { outcome: Outcome, rules: List<Finding> }
-
-// What's a member's is named as a copy of it would be, as in `a1_ada`.
-pub fn owned(name: Str, member: Str?) -> Text {
-  if member is some(whose) { "{name}_{whose}" } else { name }
-}
-
-// A fact or a group that isn't here is unknown.
-pub data Facts { values: Map<Text, Int>, groups: Map<Text, List<Text>> }
 
 type Model {
   facts: Facts,
@@ -285,6 +193,18 @@ fn on_numbers(sign: Str, a: Ratio, b: Ratio, place: Str) -> Value fails NoValue 
     "!=" => :boolean(order(a, b) != 0)
     else => panic("{sign} isn't an operator")
   }
+}
+
+// Each threshold changes the rate on all of the base that's above it.
+fn marginal_tax(rising: [Bracket], base: Ratio) -> Ratio {
+  var tax = ratio(0), rate = 0
+  for bracket in rising {
+    excess = larger(difference(base, ratio(bracket.threshold, 100)), ratio(0))
+    tax = sum(tax, product(excess, ratio(bracket.rate - rate, 100)))
+    rate = bracket.rate
+  }
+
+  tax
 }
 
 fn outranks(rules: [Rule], strong: Int, weak: Int) -> Bool {
@@ -551,84 +471,6 @@ fn shares(operator: Operator, operand: Trace?) -> List<List<Text>>? {
   all
 }
 
-// ## Running households
-
-// `reply` is the latest about this household, and `asked` has the questions that it has answered.
-pub data Household { name: Text, facts: Facts, reply: Reply, asked: List<Text> = [] }
-
-// Opens a3, which may use all of the other amounts.
-fn Household.new(edit tool: Tool, name: Str, facts: Facts, from: Int? = none) -> Household {
-  Household { name, facts, reply: tool.send(open("a3", name, from: from)) }
-}
-
-fn Household.is_waiting(self) -> Bool { @reply.question() is not none }
-
-fn Household.answer_next(edit self, edit tool: Tool) {
-  question = @reply.question() else panic("it's waiting")
-  (fact, member) = question.cut('.')
-  @asked.push(owned(fact, member))
-  value: Text = match (@facts.values.get(owned(fact, member)), @facts.groups.get(fact)) {
-    (some(n), _) if fact[0] == 'b' => "{n == 1}"
-    (some(n), _) => "{n}"
-    (_, some(members)) => json.encode(members)
-    else => "null"
-  }
-
-  @reply = tool.send(answer(question, value, @name))
-}
-
-// Runs a household with each of these facts to its result, answering their questions in a random
-// order. Once they've begun, the draft is replaced by another with the same names, which mustn't
-// show.
-pub fn run_together(edit rng: random.Rng, edit tool: Tool, facts: [Facts]) -> List<Household> {
-  var households = List.filled_by(facts.size, at => Household(edit tool, "{at}", facts[at]))
-  _ = tool.send_ok(load(samples.any_draft(edit rng, has_groups: true).text))
-  while households.any(household => household.is_waiting()) {
-    at = rng.below(households.size)
-    if households[at].is_waiting() { households[at].answer_next(edit tool) }
-  }
-
-  households
-}
-
-fn run_alone(edit tool: Tool, facts: Facts, from: Int?) -> Household {
-  var household = Household(edit tool, "ann", facts, from)
-  while household.is_waiting() { household.answer_next(edit tool) }
-
-  household
-}
-
-// Both groups draw on these, so they often have namesakes.
-const people: List<Text> = ["ada", "ben", "cy"]
-
-fn any_facts(edit rng: random.Rng) -> Facts {
-  var values = Map<Text, Int>()
-  var groups = Map<Text, List<Text>>()
-  var endings: List<Text> = ["0", "1", "2"]
-  for group in ["g0", "g1"] {
-    var members = people.filter(_ => rng.below(4) > 0)
-    rng.shuffle(edit members)
-    groups[group] = members
-    endings += people.map(member => owned(group, member))
-  }
-
-  for ending in endings {
-    values["n{ending}"] = rng.below(9) - 2
-    values["b{ending}"] = rng.below(2)
-  }
-
-  Facts { values, groups }
-}
-
-// About one in `odds` is unknown.
-pub fn partial_facts(edit rng: random.Rng, odds: Size) -> Facts {
-  Facts { values, groups } = any_facts(edit rng)
-  Facts {
-    values: values.filter((_, _) => rng.below(odds) > 0),
-    groups: groups.filter((_, _) => rng.below(odds) > 0),
-  }
-}
-
 // Returns the kind of each household's outcome, and the status of each rule that was explained.
 // With groups, it returns only those that are a member's.
 fn compare_with_model(seed: u64, has_groups: Bool) -> List<Text> {
@@ -714,24 +556,3 @@ test "going on from a result is like opening afresh, less the answered questions
     for name, members in found_out.groups { _ = facts.groups.get_or_insert(name, members) }
   }
 }
-
-// This doesn't use the model's rules, so it would catch a mistake that they share.
-test "an amount that's given despite an unknown fact doesn't depend on that fact" (seed: u64) {
-  var rng = random.new(seed)
-  known = partial_facts(edit rng, 4)
-  var versions: List<Facts> = [known]
-  for _ in 0..6 {
-    var facts = any_facts(edit rng)
-    for name, value in known.values { facts.values[name] = value }
-    for name, members in known.groups { facts.groups[name] = members }
-
-    versions.push(facts)
-  }
-
-  var tool = Tool(samples.any_draft(edit rng, has_groups: each(false, true)).text)
-  outcomes = run_together(edit rng, edit tool, versions).map(household => household.reply.outcome())
-  if not is_value(outcomes[0]) { return }
-  for outcome in outcomes { expect not is_value(outcome) or outcome == outcomes[0] }
-}
-
-fn is_value(outcome: Str) -> Bool { outcome.starts_with(`{"kind":"value"`) }
