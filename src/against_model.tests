@@ -44,15 +44,19 @@ test "outcomes, questions and explanations match the model's" (seed: u64) {
   for has_groups in [false, true] { _ = compare_with_model(seed, has_groups) }
 }
 
-test "the random drafts often reach each kind of outcome, and each status" {
-  // A value is the one kind of outcome that's never a member's.
-  (has_groups, kinds) = each((false, 5), (true, 4))
-  var counts = Map<Text, Int>()
+test "the random drafts often reach each kind of outcome but `too_large`, and each status" {
+  has_groups = each(false, true)
+  var seen = List<Text>()
   for seed in 0..if has_groups { 600 } else { 200 } {
-    for word in compare_with_model(u64(seed), has_groups) { counts.increment(word) }
+    seen += compare_with_model(u64(seed), has_groups)
   }
 
-  expect counts.size == kinds + 7 and counts.all((_, count) => count >= 10)
+  var outcomes: List<Text> = ["unknown", "conflict", "no_rule", "division_by_zero"]
+  if not has_groups { outcomes.push("value") }  // A value never names a member.
+  statuses: List<Text> = [
+    "governs", "conflicts", "may_govern", "condition_false", "undecided", "overridden", "blocked",
+  ]
+  samples.expect_reached(seen, 10, outcomes + statuses)
 }
 
 // A result and all of its explanations, without their handle.

@@ -3,6 +3,7 @@
 import json
 import random
 import /test/requests
+import ./samples { expect_reached }
 import ./session { Session }
 import ./tool { Tool, children, value_of }
 
@@ -37,7 +38,8 @@ type Request =
 
 type Answer = number(Size) | unknown | wrong_kind  // For g, a number is a count of members.
 
-fn any_request(edit rng: random.Rng, last_handle: Int) -> Request {
+fn blind_request(edit rng: random.Rng, ledger: Ledger) -> Request {
+  last_handle = ledger.last_handle
   draft = "d{rng.below(2)}"
   household = "h{rng.below(3)}"
   handle = last_handle + 1 - rng.below(min(last_handle + 2, 1 + rng.below(30)))
@@ -88,7 +90,7 @@ type Waiting {
   total: Int,
   facts_left: List<Text>,
   from: Int?,
-  earlier: Map<Text, Int>,
+  passed_on: Map<Text, Int>,
   used: Map<Text, Int> = Map(),
 }
 
@@ -112,7 +114,7 @@ type Ledger {
   waiting: Map<Text, Waiting> = Map(),
   finished: Map<Int, Finished> = Map(),
   last_handle: Int = 0,
-  events: List<Text> = [],  // What became of each earlier answer that was reached.
+  take_overs: List<Text> = [],  // What became of each passed-on answer that was reached.
 }
 
 // It's added up afresh each time, so it can't drift as a running total could.
@@ -125,7 +127,7 @@ fn Ledger.weight(self) -> Int {
 
 fn Ledger.released_weight(self, waiting: Waiting) -> Int {
   if waiting.from is not some(handle) or @finished.has(handle) { return 0 }
-  4 * waiting.earlier.size + 4 * (waiting.earlier.get("g") else 0)
+  4 * waiting.passed_on.size + 4 * (waiting.passed_on.get("g") else 0)
 }
 
 // Returns how the reply has to start. A refusal leaves the ledger alone, so if one changed the
@@ -147,11 +149,11 @@ fn Ledger.carry_out(edit self, request: Request) -> Text fails Refused {
       Version { weight, constant, facts, .. } = @drafts.get(draft)
         else fail Refused { code: "no_such_draft" }
       if amount != "x" { fail Refused { code: "no_such_amount" } }
-      var earlier = Map<Text, Int>()
+      var passed_on = Map<Text, Int>()
       if from is some(handle) {
         done = @finished.get(handle) else fail Refused { code: "no_such_handle" }
         if done.household != household { fail Refused { code: "other_household" } }
-        earlier = done.used
+        passed_on = done.used
       }
 
       @expect_room(weight)
@@ -161,7 +163,7 @@ fn Ledger.carry_out(edit self, request: Request) -> Text fails Refused {
         total: constant,
         facts_left: facts,
         from,
-        earlier,
+        passed_on,
       }
 
       if not @take_over(household, edit begun) { fail Refused { code: "over_quota" } }
@@ -206,9 +208,9 @@ fn Ledger.take_over(edit self, household: Str, edit waiting: Waiting) -> Bool {
   others = @weight() - (@waiting.get(household)?.weight else 0)
   var request: Text = if @waiting.has(household) { "answer" } else { "open" }
   if @released_weight(waiting) > 0 { request.add(", after a release") }
-  while waiting.facts_left.first() is some(fact) and waiting.earlier.get(fact) is some(answer) {
+  while waiting.facts_left.first() is some(fact) and waiting.passed_on.get(fact) is some(answer) {
     fits = others + waiting.weight + waiting.added_by(answer) <= @quota
-    @events.push("{if fits { "taken over" } else { "too heavy" }} at {request}")
+    @take_overs.push("{if fits { "taken over" } else { "too heavy" }} at {request}")
     if not fits { return false }
     waiting.use(answer)
   }
@@ -240,7 +242,7 @@ fn Ledger.finish(edit self, household: Str, done: Waiting, outcome: Str) -> Text
 
 // ## The comparison
 
-// Blind requests would seldom reach an earlier answer. Here a household that's waiting answers, or
+// Blind requests would seldom reach a passed-on answer. Here a household that's waiting answers, or
 // releases the result that it waits on. Any other revises a draft, gives up a light result, or
 // opens from a result that's usually its own.
 fn apt_request(edit rng: random.Rng, ledger: Ledger) -> Request {
@@ -262,54 +264,69 @@ fn apt_request(edit rng: random.Rng, ledger: Ledger) -> Request {
   :open(household, draft, "x", rng.choice(own.keys() + [rng.below(ledger.last_handle + 2)]))
 }
 
-// Returns each reply's type, or its code if it's a refusal. If half of the requests are apt, it
-// returns the ledger's events instead.
-fn compare_with_ledger(seed: u64, is_apt: Bool = false) -> List<Text> {
-  var rng = random.new(seed), seen = List<Text>()
+fn mixed_request(edit rng: random.Rng, ledger: Ledger) -> Request {
+  if rng.below(2) == 0 { apt_request(edit rng, ledger) } else { blind_request(edit rng, ledger) }
+}
+
+// What one run met: each reply's type, or its code if it's a refusal, and the ledger's
+// `take_overs`.
+type Seen { replies: List<Text>, take_overs: List<Text> }
+
+fn compare_with_ledger(seed: u64, next_request: fn(edit random.Rng, Ledger) -> Request) -> Seen {
+  var rng = random.new(seed), replies = List<Text>()
   var ledger = Ledger { quota: 20 + rng.below(600) }
   var tool = Tool { session: Session(ledger.quota) }
   for _ in 0..300 {
-    request = if is_apt and rng.below(2) == 0 {
-      apt_request(edit rng, ledger)
-    } else {
-      any_request(edit rng, ledger.last_handle)
-    }
-
+    request = next_request(edit rng, ledger)
     reply = tool.send(request.line())
     {
       wanted = ledger.carry_out(request)
       expect reply.line.starts_with(wanted)
-      seen.push(reply.at("type").text())
+      replies.push(reply.at("type").text())
     } catch Refused(refused) {
       expect reply.code() == refused.code
-      seen.push(refused.code)
+      replies.push(refused.code)
     }
 
     expect tool.session.room == ledger.quota - ledger.weight()
   }
 
-  if is_apt { ledger.events } else { seen }
+  Seen { replies, take_overs: ledger.take_overs }
 }
 
 test "replies and room match the ledger's, and a refused request changes nothing" (seed: u64) {
-  for is_apt in [false, true] { _ = compare_with_ledger(seed, is_apt) }
+  _ = compare_with_ledger(seed, blind_request)
+  _ = compare_with_ledger(seed, mixed_request)
 }
 
 test "the random requests often reach each reply, and each refusal that they can" {
-  var counts = Map<Text, Int>()
+  var seen = List<Text>()
   for seed in 0..60 {
-    for word in compare_with_ledger(u64(seed)) { counts.increment(word) }
+    seen += compare_with_ledger(u64(seed), blind_request).replies
   }
 
-  expect counts.size == 7 + 11 and counts.all((_, count) => count >= 30)
+  replies: List<Text> = [
+    "loaded", "unloaded", "ask", "result", "canceled", "explanation", "released",
+  ]
+  refusals: List<Text> = [
+    "bad_request", "bad_draft", "no_such_draft", "no_such_amount", "already_open", "not_open",
+    "not_asked", "bad_value", "no_such_handle", "other_household", "over_quota",
+  ]
+  expect_reached(seen, 30, replies + refusals)
 }
 
-test "apt requests often reach earlier answers that fit and that don't, released or not" {
-  var counts = Map<Text, Int>()
+test "apt requests often reach passed-on answers that fit and that don't, released or not" {
+  var seen = List<Text>()
   for seed in 0..1200 {
-    for event in compare_with_ledger(u64(seed), is_apt: true) { counts.increment(event) }
+    seen += compare_with_ledger(u64(seed), mixed_request).take_overs
   }
 
-  expect counts.size == 6
-  for _, count in counts { expect count >= 20 }
+  expect_reached(seen, 20, [
+    "taken over at open",
+    "taken over at answer",
+    "taken over at answer, after a release",
+    "too heavy at open",
+    "too heavy at answer",
+    "too heavy at answer, after a release",
+  ])
 }

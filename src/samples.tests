@@ -263,3 +263,12 @@ fn decimal(hundredths: Int) -> Text {
   if hundredths % 100 == 0 { return "{hundredths / 100}" }
   "{hundredths / 100}.{(hundredths % 100).zero_pad(2)}"
 }
+
+// ## What was reached
+
+// A random test shows little if it seldom gets anywhere. This expects that each of the wanted cases
+// was seen at least this many times, and that no other was seen.
+pub fn expect_reached(seen: [Text], times: Int, wanted: [Text]) {
+  expect Set.of(seen).keys().sorted() == wanted.sorted()
+  expect wanted.filter(case => seen.count(each => each == case) < times) == []
+}
