@@ -1,6 +1,10 @@
 # Tax Rules That Ask
 
-A TCP server that evaluates draft tax rules with exceptions. A tool loads a draft and opens a calculation for each made-up household. The server works backward from the requested amount, and asks for each fact when it needs it. Many households can be waiting on one connection, and each result has a handle for exploring which rules applied and why.
+This server lets the rule writers at a tax office try draft tax rules on made-up households. A draft is made of formulas, brackets and exceptions to other rules.
+
+The writer's own program, which this page calls the tool, connects over TCP, loads a draft, and asks for an amount, such as one household's tax. The server works backward from that amount, and asks the tool for each fact only when it needs it. While one household waits for an answer, the others on the connection keep moving. Each result has a handle, which the tool can use to see which rules applied and why, or to try a revised draft without answering the same questions again.
+
+To build the server and start it, run:
 
     stet build
     tmp/main --listen 127.0.0.1:9000
@@ -8,6 +12,34 @@ A TCP server that evaluates draft tax rules with exceptions. A tool loads a draf
 There's no sign-in, and nothing is saved. Drafts, calculations and handles belong to their connection, and end with it.
 
 ## Try it
+### One household, by hand
+Each request and each reply is one line of JSON. Connect with `nc 127.0.0.1 9000` or any other TCP client, and send the lines that are marked `>`, without that mark. The server's replies are marked `<`.
+
+First load a draft, and ask for ann's tax. The server needs two facts.
+
+```
+> {"type":"load","draft":"v1","text":"fact income: number fact age: number rule flat: tax = 20% * income rule child: tax = 0 when age < 18 overrides flat"}
+< {"type":"loaded","draft":"v1"}
+> {"type":"open","household":"ann","draft":"v1","amount":"tax"}
+< {"type":"ask","household":"ann","fact":"age","kind":"number"}
+> {"type":"answer","household":"ann","fact":"age","value":40}
+< {"type":"ask","household":"ann","fact":"income","kind":"number"}
+> {"type":"answer","household":"ann","fact":"income","value":50000}
+< {"type":"result","household":"ann","amount":"tax","outcome":{"kind":"value","value":"10000"},"handle":1}
+```
+
+Now load a revised draft, and go on `from` that result's handle. The server takes over ann's income, and asks only for the new fact.
+
+```
+> {"type":"load","draft":"v2","text":"fact income: number fact rent: number rule flat: tax = 20% * (income - rent)"}
+< {"type":"loaded","draft":"v2"}
+> {"type":"open","household":"ann","draft":"v2","amount":"tax","from":1}
+< {"type":"ask","household":"ann","fact":"rent","kind":"number"}
+> {"type":"answer","household":"ann","fact":"rent","value":12000}
+< {"type":"result","household":"ann","amount":"tax","outcome":{"kind":"value","value":"7600"},"handle":2}
+```
+
+### Several households, from a program
 Save this draft as income.tax:
 
 ```
@@ -73,6 +105,8 @@ bo {'kind': 'conflict', 'amount': 'allowance', 'rules': ['blind', 'senior']}
 [('senior', 'conflicts'), ('blind', 'conflicts'), ('standard', 'overridden')]
 ```
 
+cy is a diplomat, and so was asked nothing else. The tool didn't know di's income and answered `null`, so di's tax is unknown. Two exceptions apply to bo, and the last line shows which.
+
 ## Drafts
 A draft has facts and rules, in any order. Line breaks don't matter, and `#` starts a comment.
 
@@ -96,7 +130,7 @@ A name is a letter followed by letters, digits and `_`. An amount is a number or
 2. Otherwise, if a condition has no value, the amount has that condition's problem. A conflict is reported first, then any other fault in the draft, and then an unknown fact.
 3. Otherwise the one that applies governs, and only its formula is worked out. If none applies, the outcome is `no_rule`.
 
-**Which facts are asked for.** A formula is worked out from left to right. It skips the untaken branch of an `if`, and the right side of `false and`, `true or` and `0 *`. It stops at the first operand that has no value, and has that operand's problem. The exception is an unknown on the left of `and` or `or`, since `unknown and false` is false, and `unknown or true` is true. A conflict on the right is passed on, and anything else there leaves the unknown.
+**Which facts are asked for.** The server asks for the facts that it reaches, from the strongest rule down. It does no algebra, so `income - income` asks for `income`. A formula is worked out from left to right. It skips the untaken branch of an `if`, and the right side of `false and`, `true or` and `0 *`. It stops at the first operand that has no value, and has that operand's problem. The exception is an unknown on the left of `and` or `or`, since `unknown and false` is false, and `unknown or true` is true. A conflict on the right is passed on, and anything else there leaves the unknown.
 
 ### Rules for each member
 ```
@@ -145,7 +179,7 @@ An answer's value is `true`, `false`, a number without an exponent, a string suc
 
 A group is asked for when one of its totals is first reached, as a fact of kind `group`. Its value is a list of distinct names, each formed like a name in a draft, or `null`. The same name in two groups means two unrelated members. An `ask` for a member's fact has `member`, and the `answer` has to repeat it. A wrong, missing or unwanted `member` is `not_asked`.
 
-An `open` may go on **`from`** the handle of the same household's earlier result, whatever that one's draft and amount. When it reaches a fact or a group that was answered for that result, it takes the answer over instead of asking.
+An `open` may go on **`from`** the handle of the same household's earlier result, whatever that one's draft, amount and outcome. When it reaches a fact or a group that was answered for that result, it takes the answer over instead of asking.
 - A result passes on just the answers that it used, whether it asked for them or took them over.
 - A fact is asked for again if it was answered with `null`, or if the new draft gives it another kind or group.
 - Once the `open` is accepted, the earlier result may be released.
@@ -168,23 +202,63 @@ An **explanation** lists each of the amount's rules as {rule, line, status, by?,
 
 `when` and `formula` are {text, steps, outcome?}, with no steps or outcome if they weren't needed. A step is {name, outcome} for a fact or an amount, or else {operation, outcome}, as in `"round(4308.6425, 0.01, half_up)"`. There `?` is an operand with no value, and `_` is one that wasn't needed. Brackets also have `shares`, each {from, to, rate, value}. Inside `when` and `formula`, a conflict names only its amount, which you can explain in turn.
 
-A total is one step, whose operation reads like `"sum(children)"`. It has `members`, with {member, outcome} for each member that it reached, in order. With a `member`, `explain` gives that member's rules for a member's amount, and for a household's amount it adds `steps` to that member's entries. It's `not_reached` if that amount, or the totals in its rules, never reached the member, or if a member's amount is requested without one.
+A total is one step, whose operation reads like `"sum(children)"`. It has `members`, with {member, outcome} for each member that it reached, in order. With a `member`, `explain` gives that member's rules for a member's amount, and for a household's amount it adds `steps` to that member's entries. It's `not_reached` if that amount, or the totals in its rules, never reached the member, or if a member's amount is requested without one. So if `tax` only uses `credits`, which is a `sum`, then `tax` with a member is `not_reached`.
 
 Any request may get an **`error`** {household?, code, message, line?}, and then it has changed nothing. The codes are `not_json`, `bad_request`, `bad_draft`, `no_such_draft`, `no_such_amount`, `already_open`, `not_open`, `not_asked`, `bad_value`, `no_such_handle`, `other_household`, `not_reached` and `over_quota`. The connection closes after two others, `too_long` and `full`. It also closes after `not_json` if none of its requests has been accepted yet. A blank line isn't JSON, and nor is `NaN` or `Infinity`, so send `null` for a missing number.
+
+## What may surprise you
+- **An unknown can skip an amount that would conflict or have no rule.** With `n` unknown, `n > limit` stops before it reaches `limit`. So if `k` is false, an exception `when n > limit and k` doesn't apply, and you get the general rule's value, though any known `n` would have shown the fault in `limit`. Try a draft with its facts known too.
+- **A sum of unlike ratios can be `too_large`,** because its exact denominator keeps growing. `sum(g, 1 / n)`, where the members' `n` are 30001, 30002 and so on, is `too_large` at the 60th member. Rounding the sum doesn't help, but rounding inside it does.
+- **A result that an unknown cut short passes on few answers.** If you go on from a full result, and a `null` for a new fact ends the calculation early, the new result passes on only what it had used by then. Keep the full result's handle, and go on from that one.
+- **A group that was answered can be asked for again.** That happens when an answer leads to a group whose members don't fit in the quota, and the `ask` doesn't say why. The same list is then `over_quota` until you make room. Whichever members you list, their facts are still taken over, by name.
+- **A refused `load` leaves the old draft in use.** Later results under that name come from the old draft, and don't say so. Check for `loaded` before you trust them.
 
 ## Limits
 - A line has at most 1 MiB, and a tool may send 16 MiB before it reads a reply. A connection closes after an hour of silence, of a line that's unfinished, or of replies that can't be sent.
 - A draft has at most 50,000 words, numbers and signs, nested 200 deep, counting the innermost name or number. Its names have 100 characters, and the name of a draft or a household has 200 bytes.
 - A number's numerator and denominator have at most 200 digits each. A longer result is `too_large`, and is never rounded to fit.
-- A draft weighs 10, plus its count of words, numbers and signs, plus 1 for each 100 bytes. Each calculation weighs as much as its draft, and as much again for each member of each group, until it's canceled or released. A list of members that doesn't fit is `over_quota`, and its question stays open. No other answer is refused for room.
-- Members that are taken over weigh the same, from when their group is reached. If an `open` reaches members that don't fit, it's `over_quota`. If an `answer` leads to them, it's accepted, and their group is asked for.
-- While a calculation waits on a released result, each answer that the result passes on weighs 4, a group's included, plus 4 for each member listed. That lasts until the calculation has its result or is canceled. It's on top of the members that it takes over, so it can leave a group without room. A `release` is never refused for room.
-- A connection may keep 2,000,000, which is over 18,000 households for income.tax, and at worst about 750 MB. Filled with the longest answers of released results, it takes about 350 MB. The largest explanation is about 70 MB without totals, and takes about 230 MB more to write. With them it's about 250 MB, and one of 229 MB takes about 740 MB more. A connection may use 2 GiB. If the server runs out of memory, it drops connections.
+
+### The quota
+The server limits how much one connection may keep. Each draft and each calculation has a **weight**, which is a rough measure of its memory, and a connection's weights may add up to 2,000,000. That's its **quota**, and it's enough for over 18,000 households with income.tax. A request that would exceed it is `over_quota`. To make room, release a result, cancel a household or unload a draft.
+
+| What | Weighs | Until |
+|-|-|-|
+| A draft | 10, plus its count of words, numbers and signs, plus 1 for each 100 bytes | it's unloaded or replaced |
+| A calculation | as much as its draft | it's canceled, or its result is released |
+| Each member of each group | as much as the draft again, from when its group is listed or taken over | its calculation is canceled or released |
+| A released result's answers, while a calculation that goes on from it is waiting | 4 for each answer that it passes on, a group's included, plus 4 for each member listed | that calculation has its result or is canceled |
+
+- A list of members that doesn't fit is `over_quota`, and its question stays open. No other answer is refused for room, and nor is a `release`.
+- A group is taken over when it's reached. If an `open` reaches members that don't fit, it's `over_quota`. If an `answer` leads to them, it's accepted, and their group is asked for.
+- A released result's answers weigh on top of the members that are taken over, so they can leave a group without room.
+
+### Memory
+A connection may use 2 GiB. If the server runs out of memory, it drops connections. These figures were measured by hand.
+
+| What | Takes about |
+|-|-|
+| A full quota, at worst | 750 MB |
+| A quota that's filled with the longest answers of released results | 350 MB |
+| Writing the largest explanation without totals, which is about 70 MB long | 230 MB more |
+| Writing an explanation of 229 MB. With totals, the largest is about 250 MB long | 740 MB more |
 
 ## What's proved, and what's tested
-The proofs start once a draft and a request have been read, and end before the reply is written. So a number is proved exact as it's worked out, but that the reply shows that same number is only tested. They cover each request that gets a reply, with or without `from`, and members' amounts as well as the household's.
+What's proved is checked by the compiler for every draft and household. What's tested is tried on examples and on random cases. In short, these things are proved:
+- If the calculation finds that two rules apply to one amount, and neither takes priority, the result is a conflict.
+- An unknown fact is never taken as zero or false, and an unknown group is never taken as empty.
+- One calculation never asks for a fact twice, nor for the sake of an overridden rule or an untaken branch.
+- Any number that's worked out is exact, unless a rule rounds it.
+- One household's facts never reach another's result.
+- The status that an explanation gives each rule is true.
+- A refused request changes nothing, and a connection stays within its quota.
 
-Proved:
+Reading your drafts and requests is only tested, and so is writing the replies, including their numbers. So are an explanation's steps, that `from` gives the same outcome as opening afresh, and that every request gets a reply.
+
+To run the proofs and the tests, use `stet prove --thorough` and `stet test --thorough --scripts`.
+
+### Proved, in full
+The proofs start once a draft and a request have been read, and end before the reply is written. They cover each request that gets a reply, with or without `from`, and members' amounts as well as the household's.
+
 - **Conflicts.** Priority comes from `overrides`, and from nothing else. If two rules apply for an amount that's reached, and no rule that outranks them applies or is undecided, that amount is a conflict. So is the result, though it may name another amount's. A conflict in a result or an explanation's `outcome` is always a real one, and names just the rules that apply. Only a rule that governs gives an amount its value.
 - **Unknowns.** An answer is kept as it was read, and an unknown is never taken as zero or false. A formula has a value only if what's known settles it. Unknowns and faults pass through a formula as "Which facts are asked for" says, and a condition with no value is never taken as false.
 - **Totals.** A total has a value only if its group is known. A `sum` or a `count` that has a value is exact, and takes in each listed member once. `any` and `all` give what `or` and `and` would over the members. Unknowns and faults pass as if the total were written out, and it stops at the member who settles it. A formula that's worked out for a member reads only that member's facts and amounts, and the household's.
@@ -195,11 +269,12 @@ Proved:
 - **Explanations.** An explanation comes from its handle's calculation, which stays the same until it's released. It lists each of the amount's rules, and each status and `by` is true of that rule. Its `when` and `formula` have that rule's text, and the outcome that was found.
 - **Refusals and the quota.** A request that gets an `error` has changed nothing. A connection's drafts and calculations never weigh more than its quota, and each gives its weight back when it goes. Each member adds its draft's weight, whether it's listed or taken over. A released result's answers add theirs for just as long as a calculation waits on it, and a kept result's `release` is never refused. A valid `answer` is `over_quota` exactly when it lists members that don't fit, and a valid `open` only when its draft or the members from its `from` don't.
 
-Nothing is proved about memory. The figures under "Limits" were measured by hand.
+Nothing is proved about memory.
 
-Checked as it runs, since they come from a library's unproved code: that reducing a fraction leaves no remainder, on each operation, and that each rule is sorted after its exceptions, on each `load`. It's also checked, on each `release`, that the result's answers fit in the room that it leaves.
+### Checked as it runs
+Two things are checked because they come from a library's unproved code: that reducing a fraction leaves no remainder, on each operation, and that each rule is sorted after its exceptions, on each `load`. It's also checked, on each `release`, that the result's answers fit in the room that it leaves.
 
-Only tested:
+### Only tested
 - That a request never panics, and always ends.
 - Reading drafts, requests and numbers, and refusing bad ones. That includes precedence, kinds, circles, which names are a member's, misused groups, that members' names are well formed and distinct, rising thresholds, what a draft weighs, and reading `null` as unknown.
 - Which numbers are `too_large`. The proofs allow that outcome in place of any number.
@@ -211,9 +286,34 @@ Only tested:
 - That valid requests other than `open`, `answer` and `release` are accepted, which code an invalid one gets, and that a draft stays under its name until it's replaced or unloaded.
 - Connections: the order of replies, the limits on a line and on a pause, when `not_json` closes one, and that one connection can't see or change another's work.
 
-src/model.tests compares outcomes, questions and whole explanations with a plain model, on random drafts from src/samples.tests, and compares going on from a result with opening afresh. src/copies.tests compares such drafts with their rules copied for each member. src/ledger.tests compares replies, refusals and the room with a plain ledger, on random requests. test/run.stet runs the largest inputs through the built server.
-
 ## The code
-In src/, lexer, parser and checker turn text into a draft. calculation works backward through one, using formula for each term and each member's step in a total, and priority for each amount, and report explains what it found. answers holds what a result passes on. session carries out one connection's requests, and talk reads and writes its lines.
+The program is in src/. To follow a request, start at `Session.carry_out`, and to see how an amount is found, start at `Work`.
+
+| Modules | What they do |
+|-|-|
+| main, talk | Listen, and read and write each connection's lines. |
+| protocol, answer_value, refusals | Define the messages, read an answer's value, and word the errors. |
+| session | Carries out one connection's requests, and keeps its quota. |
+| lexer, parser, checker, draft | Turn text into a checked draft. |
+| going_on | Passes a result's answers on, takes them over, and says what they weigh. |
+| calculation | Holds one household's next question and its weight. |
+| work, findings | Search backward from an amount, and keep what's been found. |
+| formula, priority, brackets, number | Work out one term, one member's step in a total, or which rule governs. |
+| report | Decides what can be explained, and explains it. |
 
 Four files are only for proofs. meaning says what formulas and rules mean, soundness says that a calculation's findings follow from that, totals says what a total's value means for all of its members, and promises says what holds of each reply.
+
+### The tests
+A test writes a request with test/requests.stet, and reads its reply with src/tool.tests, as in `tool.send(open("tax")).question() == "income"`. A module's tests are beside it, and main.tests covers whole connections. The other .tests files in src/ are these.
+
+| Files | What they hold |
+|-|-|
+| members, quota | The cases on those two subjects, which span several modules. |
+| against_model | Compares outcomes, questions and whole explanations with a plain model's, and going on from a result with opening afresh. |
+| copies | Compares random drafts with their rules copied for each member. |
+| unknowns | Checks that a value that's given despite an unknown fact doesn't depend on that fact. |
+| ledger | Compares replies, refusals and the room with a plain ledger's, on random requests. |
+| model, ratios | The plain model, and its own arithmetic. |
+| examples, samples, households | Shared drafts, random drafts, and random households with a way to run them. |
+
+The spec functions, the model, the ledger and the copier are written apart from the code that they check, and have to stay so. test/run.stet runs the largest inputs through the built server.
