@@ -248,7 +248,7 @@ What's proved is checked by the compiler for every draft and household. What's t
 - An unknown fact is never taken as zero or false, and an unknown group is never taken as empty.
 - One calculation never asks for a fact twice, nor for the sake of an overridden rule or an untaken branch.
 - Any number that's worked out is exact, unless a rule rounds it.
-- One household's facts never reach another's result.
+- A household's facts never reach the result of a household with another name.
 - The status that an explanation gives each rule is true.
 - A refused request changes nothing, and a connection stays within its quota.
 

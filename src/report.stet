@@ -1,5 +1,6 @@
-// Puts what a calculation found into the protocol's terms. Nothing is worked out again here, apart
-// from a bracket's share, so an explanation shows what the calculation really did.
+// Decides what can be explained, and puts what a calculation found into the protocol's terms.
+// Nothing is worked out again here, apart from a bracket's share, so an explanation shows what the
+// calculation really did.
 import json
 import ./brackets
 import ./draft { Amount, Form, Formula, Term, TermId, Total }
